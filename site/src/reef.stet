@@ -111,7 +111,7 @@ pub fn Reef.stroke(self, fish: Fish, direction: Direction) -> Fish {
   // No stroke climbs more than a row, and none climbs past a place where the fish couldn't rest.
   claim if succeeds and result.row < fish.row { direction == :up and result.row == fish.row - 1 }
 
-  ahead = Fish { ..fish, left: fish.left + direction.columns, row: fish.row + direction.rows }
+  ahead = Fish { ..copy fish, left: fish.left + direction.columns, row: fish.row + direction.rows }
   resting = @settle(ahead)
   if direction == :up and resting.row != ahead.row { fail Blocked.current }
   resting

@@ -1,5 +1,6 @@
 // Helpers that let a test draw its reef as text.
-import ./reef { Fish, Reef, Terrain }
+import ./dive { Dive, Oyster, Tile }
+import ./reef { Cell, Fish, Reef, Terrain }
 
 // In a sketch, # is rock, v is a current, a capital is a shell, and anything else is water.
 pub fn sketch_reef(sketch: Str) -> Reef {
@@ -14,3 +15,23 @@ table terrain_of(mark: u8) -> Terrain {
 }
 
 pub fn fish_at(word: Str, left: Int, row: Int) -> Fish { Fish { word: word.bytes, left, row } }
+
+// A small letter in the sketch is a tile, and * is an oyster that opens for T. The currents are
+// drawn with v, so there's no tile for that.
+pub fn sketch_dive(sketch: Str, fish: Fish) -> Dive {
+  var loose = List<Tile>(), oyster_cell = Cell { column: -9, row: -9 }
+  for row, line in sketch.lines() {
+    for column, mark in line.bytes {
+      cell = Cell { column, row }
+      if mark is 'a'..='z' and mark != 'v' { loose.push(Tile { letter: mark - 32, cell }) }
+      if mark == '*' { oyster_cell = cell }
+    }
+  }
+
+  oyster = Oyster { letter: 'T', cell: oyster_cell }
+  Dive.start(sketch_reef(sketch), fish, loose, oyster) else panic("the sketch breaks a rule")
+}
+
+pub fn tile_at(letter: u8, column: Int, row: Int) -> Tile {
+  Tile { letter, cell: Cell { column, row } }
+}

@@ -1,0 +1,191 @@
+// One attempt at a reef. Every move in the game goes through Dive.play.
+import ./reef { Blocked, Cell, Direction, Fish, Reef, sea_row }
+import ./words { Letter, Word, inserted, is_listed, removed }
+
+// A tile is a loose letter, which a fish may swallow.
+pub data Tile { letter: Letter, cell: Cell }
+
+// An oyster gives its pearl to a fish that comes within reach and has its letter.
+pub data Oyster { letter: Letter, cell: Cell }
+
+// `at` is the letter's position in the longer of the two words.
+pub type Change = swell(tile: Tile, at: Int) | shrink(at: Int)
+pub type Move = swim(Direction) | change(Change)
+
+pub type Refusal = finished | no_such_letter | out_of_reach | unlisted | no_room
+
+pub type Dive {
+  pub readonly reef: Frozen<Reef>,
+  pub readonly fish: Fish,
+  pub readonly loose: List<Tile>,
+  pub readonly oyster: Oyster,
+  pub readonly has_pearl: Bool,
+
+  // These are the words that the fish has been before, oldest first.
+  pub readonly earlier_words: List<Word>,
+
+  // These are all the letters that the dive began with, in the fish or loose.
+  pub readonly stock: List<Letter>,
+}
+  claim is_listed(@fish.word)
+
+  // The fish is never in rock, in a shut shell, or loose in a current.
+  claim @reef.value.holds(@fish)
+
+  // No letter is ever duplicated or lost.
+  claim every letter: Letter {
+    @fish.word.count(own => own == letter) + @loose.count(tile => tile.letter == letter)
+      == @stock.count(stocked => stocked == letter)
+  }
+  claim every tile in @loose { @reef.value.at(tile.cell.column, tile.cell.row) != :rock }
+
+// Returns none if the fish or a tile starts where it can't be, or the word isn't listed.
+pub fn Dive.start(
+  take reef: Reef,
+  take fish: Fish,
+  take loose: List<Tile>,
+  oyster: Oyster,
+) -> Dive? {
+  claim if result is some(dive) {
+    dive.fish == fish and dive.loose == loose and not dive.has_pearl
+  }
+
+  if not is_listed(fish.word) or not reef.holds(fish) { return none }
+  if loose.any(tile => reef.at(tile.cell.column, tile.cell.row) == :rock) { return none }
+
+  stock = fish.word + loose.map(tile => tile.letter)
+  Dive { reef: Frozen.of(reef), fish, loose, oyster, has_pearl: false, earlier_words: [], stock }
+}
+
+pub fn Dive.is_free(self) -> Bool { @fish.row == sea_row }
+
+pub fn Dive.change_count(self) -> Int { @earlier_words.size }
+
+pub fn Dive.play(edit self, move: Move) {
+  claim if fails { identical(self, old self) }
+  claim identical(@reef, old @reef) and @stock == old @stock and @oyster == old @oyster
+
+  // Swimming moves no letter, so a dropped one stays where it fell.
+  claim if succeeds and move is :swim(_) {
+    @fish.word == old @fish.word and @loose == old @loose and @earlier_words == old @earlier_words
+  }
+
+  // Swelling moves one tile that was within reach into the word, and leaves the other tiles alone.
+  claim if succeeds and move is :change(:swell(tile, at)) {
+    old @fish.reaches(tile.cell)
+      and @fish.word == old @fish.word[..at] + [tile.letter] + old @fish.word[at..]
+      and any i in 0..old @loose.size {
+        old @loose[i] == tile and @loose == old @loose[..i] + old @loose[i + 1..]
+      }
+  }
+
+  // Shrinking moves one letter out of the word to a place within reach, and moves no other tile.
+  claim if succeeds and move is :change(:shrink(at)) {
+    @fish.word == old @fish.word[..at] + old @fish.word[at + 1..]
+      and @loose.size == old @loose.size + 1
+      and @loose[..old @loose.size] == old @loose
+      and @loose[old @loose.size].letter == old @fish.word[at]
+      and @fish.reaches(@loose[old @loose.size].cell)
+  }
+
+  // The pearl is won only by reaching the oyster with its letter, and is never lost.
+  claim if succeeds {
+    @has_pearl
+      == (old @has_pearl or (@fish.reaches(@oyster.cell) and @fish.word.has(@oyster.letter)))
+  }
+
+  if @is_free() { fail Refusal.finished }
+  match move {
+    :swim(direction) => @fish = @reef.value.stroke(@fish, direction)
+    :change(:swell(tile, at)) => @swell(tile, at)
+    :change(:shrink(at)) => @shrink(at)
+  }
+
+  if @fish.reaches(@oyster.cell) and @fish.word.has(@oyster.letter) { @has_pearl = true }
+}
+
+fn Dive.swell(edit self, tile: Tile, at: Int) {
+  // A swell that the rules allow is never refused.
+  claim succeeds
+    == (old @loose.has(tile)
+      and 0 <= at <= old @fish.word.size
+      and old @fish.reaches(tile.cell)
+      and is_listed(inserted(old @fish.word, at, tile.letter))
+      and any left in old @fish.left - 1..=old @fish.left {
+        @reef.value.holds(Fish {
+          word: inserted(old @fish.word, at, tile.letter),
+          left,
+          row: old @fish.row,
+        })
+      })
+
+  index = @loose.find(tile) else fail Refusal.no_such_letter
+  if not 0 <= at <= @fish.word.size { fail Refusal.no_such_letter }
+  if not @fish.reaches(tile.cell) { fail Refusal.out_of_reach }
+  word = inserted(@fish.word, at, tile.letter)
+  if not is_listed(word) { fail Refusal.unlisted }
+
+  // The fish grows at the end that's nearer the new letter, or else at the end that has room.
+  leftward = Fish { word, left: @fish.left - 1, row: @fish.row }
+  rightward = Fish { word, left: @fish.left, row: @fish.row }
+  (first, second) = if 2 * at < @fish.word.size {
+    (leftward, rightward)
+  } else {
+    (rightward, leftward)
+  }
+
+  swollen = if @reef.value.holds(first) { first } else { second }
+  if not @reef.value.holds(swollen) { fail Refusal.no_room }
+
+  @earlier_words.push(@fish.word)
+  @fish = swollen
+  _ = @loose.remove(index)
+}
+
+fn Dive.shrink(edit self, at: Int) {
+  if not 0 <= at < @fish.word.size { fail Refusal.no_such_letter }
+  word = removed(@fish.word, at)
+  if not is_listed(word) { fail Refusal.unlisted }
+
+  left = if 2 * at < word.size { @fish.left + 1 } else { @fish.left }
+  shrunk = @reef.value.settle(Fish { word, left, row: @fish.row })
+  dropped = Tile { letter: @fish.word[at], cell: @landing_place(shrunk, @fish.left + at) }
+
+  @earlier_words.push(@fish.word)
+  @fish = shrunk
+  @loose.push(dropped)
+}
+
+// A dropped letter falls into the nearest empty water beside or below the fish, and only goes above
+// it if that's all taken. With no empty water in reach, it stays behind the fish.
+fn Dive.landing_place(self, fish: Fish, from_column: Int) -> Cell {
+  proved require @reef.value.holds(fish) and fish.word.size > 0
+  claim fish.reaches(result) and @reef.value.at(result.column, result.row) != :rock
+
+  var places = List<Cell>()
+  for row in fish.row - 1..=fish.row + 1 {
+    for column in fish.left - 1..=fish.right() {
+      is_behind_fish = row == fish.row and fish.left <= column < fish.right()
+      if not is_behind_fish { places.push(Cell { column, row }) }
+    }
+  }
+
+  empty = places.filter(cell => fish.reaches(cell) and @is_empty_water(cell))
+  nearest =
+    empty.min_by(cell => (cell.row < fish.row, (cell.column - from_column).abs(), -cell.row))
+  nearest else Cell { column: fish.left, row: fish.row }
+}
+
+fn Dive.is_empty_water(self, cell: Cell) -> Bool {
+  @reef.value.at(cell.column, cell.row) == :water
+    and cell.row != sea_row
+    and cell != @oyster.cell
+    and not @loose.any(tile => tile.cell == cell)
+}
+
+// Returns the dive as it would be after this move, or none if the move would be refused.
+pub fn Dive.after(self, move: Move) -> Dive? {
+  var next = self
+  next.play(move) catch _ { return none }
+  next
+}
