@@ -1,0 +1,112 @@
+// A reef as a word puzzle, with the swimming left out, and a solver for it.
+import ./words { Letter, Word, longest, neighbors }
+
+pub type GateKind = gap | current | shell(Letter)
+
+// A gate is the one opening in the shelf of rock above a chamber.
+pub data Gate { kind: GateKind, width: Int }
+
+pub fn Gate.admits(self, word: [Letter]) -> Bool {
+  match @kind {
+    :gap => word.size <= @width
+    :current => word.size == @width
+    :shell(letter) => word.size <= @width and word.has(letter)
+  }
+}
+
+pub data Chamber {
+  letters: List<Letter>,
+  gate: Gate,
+
+  // This is the longest word that fits between the chamber's walls.
+  room: Int = longest,
+
+  // If the reef's oyster is here, this is its letter.
+  oyster: Letter? = none,
+}
+
+// The fish starts as `word` in the first chamber, and the last one's gate leads to the sea.
+pub data Plan { word: Word, chambers: List<Chamber> }
+
+pub type Step = become(Word) | fetch_pearl | climb
+
+// A way is a series of steps, with the word that they end at and the changes that they take.
+pub data Way { word: Word, has_pearl: Bool = false, changes: Int = 0, steps: List<Step> = [] }
+
+// Returns the way out that takes the fewest changes, among those that never swim back down.
+pub fn Plan.solve(self, needs_pearl: Bool) -> Way? {
+  var ways: List<Way> = [Way { word: @word }]
+  for chamber in @chambers { ways = climb(chamber.explore(ways), chamber.gate) }
+  ways.filter(way => way.has_pearl or not needs_pearl).min_by(way => way.changes)
+}
+
+// Returns the best way to each word that the fish can become here, given the ways into the chamber.
+pub fn Chamber.explore(self, arrivals: [Way]) -> List<Way> {
+  var best = Map<(Word, Bool), Way>()
+  for arrival in arrivals {
+    for way in @explore_from(arrival) {
+      outcome = (way.word, way.has_pearl)
+      if best.get(outcome) is some(rival) and rival.changes <= way.changes { continue }
+      best[outcome] = way
+    }
+  }
+
+  best.values()
+}
+
+// Dropped letters stay in the chamber, so whichever of its letters aren't in the word are loose.
+fn Chamber.explore_from(self, arrival: Way) -> List<Way> {
+  if arrival.word.size > @room { return [] }
+
+  all_letters = arrival.word + @letters
+  var ways: List<Way> = [@with_pearl_if_open(arrival)], next = 0
+  var seen = Set.of(ways.map(way => (way.word, way.has_pearl)))
+  while next < ways.size {
+    from = copy ways[next]
+    next += 1
+    for word in neighbors(from.word, without(all_letters, from.word)) {
+      if word.size > @room { continue }
+      way = @with_pearl_if_open(from.becoming(word))
+      if seen.has((word, way.has_pearl)) { continue }
+      seen.add((word, way.has_pearl))
+      ways.push(way)
+    }
+  }
+
+  ways
+}
+
+fn Way.becoming(self, word: Word) -> Way {
+  Way { word, has_pearl: @has_pearl, changes: @changes + 1, steps: @steps + [Step.become(word)] }
+}
+
+fn Chamber.with_pearl_if_open(self, take way: Way) -> Way {
+  if @oyster is some(letter) and way.word.has(letter) and not way.has_pearl {
+    way.has_pearl = true
+    way.steps.push(:fetch_pearl)
+  }
+
+  way
+}
+
+// Returns the ways that get through the gate.
+pub fn climb(ways: [Way], gate: Gate) -> List<Way> {
+  var through = ways.filter(way => gate.admits(way.word))
+  for edit way in through { way.steps.push(:climb) }
+  through
+}
+
+// Takes each of the `used` letters out of `letters` once.
+pub fn without(letters: [Letter], used: [Letter]) -> List<Letter> {
+  var rest = letters.list()
+  for letter in used {
+    if rest.find(letter) is some(at) { _ = rest.remove(at) }
+  }
+
+  rest
+}
+
+// These three make a plan short to write by hand.
+pub fn gap(width: Int) -> Gate { Gate { kind: :gap, width } }
+pub fn current(width: Int) -> Gate { Gate { kind: :current, width } }
+pub fn shell(letter: Letter, width: Int) -> Gate { Gate { kind: :shell(letter), width } }
