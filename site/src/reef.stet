@@ -6,7 +6,8 @@ pub const sea_row = 0
 
 pub data Cell { column: Int, row: Int }
 
-pub type Terrain = water | rock | current | shell(Letter)
+// A gap is still water too, but no letter settles in one.
+pub type Terrain = water | gap | rock | current | shell(Letter)
 
 pub data Reef { rows: List<List<Terrain>> }
 
@@ -20,6 +21,10 @@ pub data Fish { word: Word, left: Int, row: Int }
 
 // This is the first column past the fish.
 pub fn Fish.right(self) -> Int { @left + @word.size }
+
+pub fn Fish.covers(self, cell: Cell) -> Bool {
+  cell.row == @row and @left <= cell.column < @right()
+}
 
 // A fish reaches the cells that it covers, and the ring of cells around them.
 pub fn Fish.reaches(self, cell: Cell) -> Bool {

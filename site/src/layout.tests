@@ -1,0 +1,48 @@
+import random
+import ./plan { current, gap, shell }
+
+fn three_chambers() -> Plan {
+  Plan {
+    word: "PAN".bytes,
+    chambers: [
+      Chamber { letters: "LS".bytes, gate: current(4) },
+      Chamber { letters: "TEE".bytes, gate: gap(3), room: 4, oyster: 'E' },
+      Chamber { letters: "RIG".bytes, gate: shell('R', 5) },
+    ],
+  }
+}
+
+test "each shelf is solid but for its gate" (seed: u32) {
+  var rng = random.new(seed)
+  layout = lay_out(three_chambers(), edit rng) else panic("it fits")
+  openings = layout.caves.map(cave => layout.start.reef.rows[cave.shelf].filter(it => it != :rock))
+  expect openings == [
+    List.filled(4, Terrain.current),
+    List.filled(3, Terrain.gap),
+    List.filled(5, Terrain.shell('R')),
+  ]
+  expect layout.caves.map(cave => cave.room()) == [6, 4, 6]
+  expect layout.caves[2].shelf == sea_row + 1
+}
+
+test "each letter has a cell of its own in its chamber, and isn't under the fish" (seed: u32) {
+  var rng = random.new(seed)
+  layout = lay_out(three_chambers(), edit rng) else panic("it fits")
+  (fish, loose, oyster) = (layout.start.fish, layout.start.loose, layout.start.oyster)
+  for i, cave in layout.caves {
+    here = loose.filter(tile => cave.has_row(tile.cell.row))
+    expect here.map(tile => tile.letter) == three_chambers().chambers[i].letters
+  }
+
+  expect Set.of(loose.map(tile => tile.cell) + [oyster.cell]).size == 9
+  expect not loose.any(
+    tile => tile.cell.row == fish.row and fish.left <= tile.cell.column < fish.right()
+  )
+  expect layout.caves[0].has_row(fish.row) and layout.caves[1].has_row(oyster.cell.row)
+}
+
+test "a gate that's wider than its chamber doesn't fit" {
+  var rng = random.new(1), plan = three_chambers()
+  plan.chambers[1].gate = gap(5)
+  expect lay_out(plan, edit rng) is none
+}

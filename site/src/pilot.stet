@@ -1,0 +1,72 @@
+// Finds the moves that get a fish somewhere, by trying them on copies of its dive.
+import ./dive { Change, Dive, Move }
+import ./reef { Direction }
+import ./words { Letter, Word, inserted, is_listed, removed }
+
+// An offer is a change that makes a listed word. There may still be no room for it.
+pub data Offer { word: Word, letter: Letter, at: Int, change: Change }
+
+pub fn Offer.is_swell(self) -> Bool { @change is :swell(_, _) }
+
+// Returns an offer for each word that the fish could become with the letters in reach. The longer
+// words come first.
+pub fn offers(dive: Dive) -> List<Offer> {
+  word = dive.fish.word
+  var found = List<Offer>()
+  for tile in dive.loose.filter(tile => dive.fish.reaches(tile.cell)) {
+    for at in 0..=word.size {
+      longer = inserted(word, at, tile.letter)
+      keep_if_new(edit found, Offer {
+        word: longer,
+        letter: tile.letter,
+        at,
+        change: :swell(tile, at),
+      })
+    }
+  }
+
+  for at, letter in word {
+    keep_if_new(edit found, Offer { word: removed(word, at), letter, at, change: :shrink(at) })
+  }
+
+  found
+}
+
+fn keep_if_new(edit found: List<Offer>, take offer: Offer) {
+  if is_listed(offer.word) and not found.any(other => other.word == offer.word) {
+    found.push(offer)
+  }
+}
+
+// A course is some moves, and the dive as it is after them.
+pub data Course { moves: List<Move>, end: Dive }
+
+// Returns the shortest swim to a place where `is_there` holds.
+pub fn swim_until(dive: Dive, is_there: fn(Dive) -> Bool) -> Course? {
+  all_swims(dive).first_where(course => is_there(course.end))
+}
+
+// Returns the shortest swim to each place that the fish can get to as it is, nearest first.
+pub fn all_swims(dive: Dive) -> List<Course> {
+  var courses: List<Course> = [Course { moves: [], end: dive }], next = 0
+  var seen = Set.of([(dive.fish.left, dive.fish.row)])
+  while next < courses.size {
+    from = copy courses[next]
+    next += 1
+    for direction in Direction.all {
+      end = from.end.after(:swim(direction)) else continue
+      place = (end.fish.left, end.fish.row)
+      if seen.has(place) { continue }
+      seen.add(place)
+      courses.push(Course { moves: from.moves + [Move.swim(direction)], end })
+    }
+  }
+
+  courses
+}
+
+// Returns the change that would make this word where the fish is now.
+pub fn change_to(dive: Dive, word: [Letter]) -> Change? {
+  offer = try offers(dive).first_where(offer => offer.word == word)
+  if dive.after(:change(offer.change)) is none { none } else { offer.change }
+}
