@@ -35,9 +35,14 @@ pub data Way { word: Word, has_pearl: Bool = false, changes: Int = 0, steps: Lis
 
 // Returns the way out that takes the fewest changes, among those that never swim back down.
 pub fn Plan.solve(self, needs_pearl: Bool) -> Way? {
+  @ways_out().filter(way => way.has_pearl or not needs_pearl).min_by(way => way.changes)
+}
+
+// Returns the best way to each word that can pass the last gate.
+pub fn Plan.ways_out(self) -> List<Way> {
   var ways: List<Way> = [Way { word: @word }]
   for chamber in @chambers { ways = climb(chamber.explore(ways), chamber.gate) }
-  ways.filter(way => way.has_pearl or not needs_pearl).min_by(way => way.changes)
+  ways
 }
 
 // Returns the best way to each word that the fish can become here, given the ways into the chamber.
@@ -90,7 +95,7 @@ fn Chamber.with_pearl_if_open(self, take way: Way) -> Way {
 }
 
 // Returns the ways that get through the gate.
-pub fn climb(ways: [Way], gate: Gate) -> List<Way> {
+fn climb(ways: [Way], gate: Gate) -> List<Way> {
   var through = ways.filter(way => gate.admits(way.word))
   for edit way in through { way.steps.push(:climb) }
   through

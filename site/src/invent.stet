@@ -1,0 +1,175 @@
+// Invents reefs. Each chamber starts as a stroll from word to word, and gets the letters that the
+// stroll used, some decoys, and a gate that takes thought to pass.
+import random { Rng }
+import ./level { Level }
+import ./plan { Chamber, Gate, Plan, Way, current, gap, shell, without }
+import ./words { Letter, Word, longest, neighbors }
+
+// `efforts` has the number of changes that each chamber should take, from the deepest up.
+pub table Depth | title: Str | efforts: [Int]  | decoys: Int {
+  shallow       | "Shallow"  | [2, 2, 2]       | 1
+  deep          | "Deep"     | [2, 3, 2, 3]    | 2
+  abyssal       | "Abyssal"  | [3, 2, 3, 3, 3] | 2
+}
+
+const first_words = [
+  "BAIT", "BAY", "BOAT", "CAST", "CLAM", "COD", "COVE", "DIVE", "EEL", "FIN", "LINE", "MAST", "NET",
+  "OAR", "PEARL", "PIER", "PORT", "RAIN", "RAY", "ROPE", "SAIL", "SALT", "SAND", "SEA", "SEAL",
+  "SHIP", "SHORE", "STAR", "TIDE", "WADE", "WAVE", "WET", "WIND",
+]
+
+// S is left out, since it would let nearly any word swell by becoming a plural.
+const alphabet = "ABCDEFGHIJKLMNOPQRTUVWXYZ"
+
+const tries_per_chamber = 8
+const tries_per_plan = 20
+
+// The same depth and seed always give the same level. Most plans work out, and one that doesn't is
+// thrown away.
+pub fn invent_level(depth: Depth, seed: Int) -> Level {
+  var rng = random.new(seed)
+  loop {
+    plan = invent_plan(depth, edit rng) else continue
+    if Level.build(plan, rng.below(1_000_000)) is some(level) { return level }
+  }
+}
+
+pub fn invent_plan(depth: Depth, edit rng: Rng) -> Plan? {
+  word = first_words[rng.below(first_words.size)].bytes.list()
+  var plan = Plan { word, chambers: [] }
+  for _ in 0..tries_per_plan {
+    effort = depth.efforts[plan.chambers.size]
+    below = plan.chambers.last()?.gate
+    match invent_chamber(plan.ways_out(), below, effort, depth.decoys, edit rng) {
+      some(chamber) => plan.chambers.push(chamber)
+
+      // The last gate only lets through words that lead nowhere, so its chamber is made again.
+      none => _ = plan.chambers.pop()
+    }
+
+    if plan.chambers.size == depth.efforts.size { return with_oyster(plan, edit rng) }
+  }
+
+  none
+}
+
+// The chamber adds exactly `effort` changes to the best way up, and its gate is of another kind
+// than the one below.
+fn invent_chamber(
+  arrivals: [Way],
+  below: Gate?,
+  effort: Int,
+  decoys: Int,
+  edit rng: Rng,
+) -> Chamber? {
+  best = try arrivals.min_by(way => way.changes)
+  for _ in 0..tries_per_chamber {
+    room = if below is some(gate) and rng.chance(0.25) { max(gate.width, 4) } else { longest }
+    letters = letters_for_stroll(best.word, effort + 1, room, decoys, edit rng)
+
+    // The gate plays no part in exploring, so any will do until one is chosen.
+    chamber = Chamber { letters, gate: gap(room), room }
+    ways = chamber.explore(arrivals)
+    fitting = possible_gates(ways, room).filter(
+      gate => not is_same_kind(gate, below) and is_good_test(gate, ways, best.changes + effort)
+    )
+
+    weights = fitting.map(gate => appeal(gate))
+    if rng.weighted(weights) is some(i) { return Chamber { ..chamber, gate: fitting[i] } }
+  }
+
+  none
+}
+
+fn letters_for_stroll(
+  from: Word,
+  steps: Int,
+  room: Int,
+  decoys: Int,
+  edit rng: Rng,
+) -> List<Letter> {
+  var stroll: List<Word> = [from], letters = List<Letter>()
+  for _ in 0..steps {
+    here = stroll[stroll.size - 1]
+    onward = neighbors(here, alphabet).filter(word => word.size <= room and not stroll.has(word))
+    next = rng.choice(onward) else break
+    letters.extend(without(next, from + letters))
+    stroll.push(next)
+  }
+
+  // A decoy makes a word from one on the stroll, so it looks just as useful as the rest.
+  var tempting = stroll.flat_map(word => neighbors(word, alphabet))
+  rng.shuffle(edit tempting)
+  wanted = min(letters.size + decoys, room)
+  for word in tempting {
+    if letters.size >= wanted { break }
+    letters.extend(without(word, from + letters))
+  }
+
+  letters.sorted()
+}
+
+fn possible_gates(ways: [Way], room: Int) -> List<Gate> {
+  var gates = List<Gate>()
+  for width in 2..=room {
+    if width < room { gates.push(gap(width)) }
+    if width > 2 { gates.push(current(width)) }
+  }
+
+  for letter in letters_of(ways) {
+    for width in 3..=min(room, 5) { gates.push(shell(letter, width)) }
+  }
+
+  gates
+}
+
+fn letters_of(ways: [Way]) -> Set<Letter> { Set.of(ways.flat_map(way => way.word)) }
+
+fn is_same_kind(gate: Gate, other: Gate?) -> Bool {
+  match (gate.kind, other?.kind) {
+    (:gap, some(:gap)) | (:current, some(:current)) | (:shell(_), some(:shell(_))) => true
+    else => false
+  }
+}
+
+// The quickest way through a good gate takes just this many changes, and never retraces a step.
+fn is_good_test(gate: Gate, ways: [Way], changes: Int) -> Bool {
+  best = ways.filter(way => gate.admits(way.word)).min_by(way => way.changes) else return false
+  best.changes == changes and repeats(best) == 0
+}
+
+// Counts the times that a way comes back to a word that it has already made.
+fn repeats(way: Way) -> Int {
+  words = way.steps.filter_map(step => if step is :become(word) { some(word) } else { none })
+  words.size - Set.of(words).size
+}
+
+// There are many more shells than other gates, so each is made less likely. So is the tightest
+// gap, since only a few words fit it.
+table appeal(gate: Gate) -> F64 {
+  Gate { kind: :shell(_), .. }  => 0.15
+  Gate { kind: :gap, width: 2 } => 0.15
+  else                          => 1.0
+}
+
+// Adds an oyster that's a short detour from the quickest way out. A detour by new words is better
+// than one that goes there and back.
+fn with_oyster(plan: Plan, edit rng: Rng) -> Plan? {
+  direct = try plan.solve(needs_pearl: false)
+  var choices = List<(Int, Letter)>()
+  for i, chamber in plan.chambers {
+    for letter in chamber.letters { choices.push((i, letter)) }
+  }
+
+  var there_and_back: Plan? = none
+  for (i, letter) in rng.sample(choices, min(choices.size, 10)) {
+    var trial = plan
+    trial.chambers[i].oyster = letter
+    way = trial.solve(needs_pearl: true) else continue
+    if not 1 <= way.changes - direct.changes <= 3 { continue }
+    if repeats(way) == 0 { return trial }
+    there_and_back = trial
+  }
+
+  there_and_back
+}
