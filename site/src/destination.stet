@@ -1,0 +1,59 @@
+// Names each reef that can be played, with a short code for its address and its saved score.
+import time { Date }
+import ./invent { Depth, invent_level }
+import ./level { Level }
+import ./voyage { chapters }
+
+pub type ChapterNumber = Int where 1 <= it <= 12
+pub type Seed = Int where 0 <= it <= 99_999
+
+pub type Destination = chapter(ChapterNumber) | daily(Date) | uncharted(Depth, Seed)
+
+pub fn Destination.code(self) -> Text {
+  match self {
+    :chapter(number) => "{number}"
+    :daily(date) => "{date}"
+    :uncharted(depth, seed) => "{depth.name}-{seed}"
+  }
+}
+
+pub fn Destination.parse(code: Str) -> Destination? {
+  if code.parse_digits(10) is some(number) { return :chapter(try ChapterNumber.of(number)) }
+  if Date.parse(code) is some(date) { return :daily(date) }
+
+  (depth, seed) = code.cut('-')
+  :uncharted(try Depth.from_name(depth), try Seed.of(try (try seed).parse_digits(10)))
+}
+
+pub fn Destination.title(self) -> Text {
+  match self {
+    :chapter(number) => chapters[number - 1].title
+    :daily(date) => "Reef of {date}"
+    :uncharted(depth, seed) => "{depth.title} reef {seed}"
+  }
+}
+
+pub fn Destination.series(self) -> Text {
+  match self {
+    :chapter(number) => "Reef {number} of {chapters.size}"
+    :daily(_) => "Daily reef"
+    :uncharted(_, _) => "Uncharted waters"
+  }
+}
+
+pub fn Destination.advice(self) -> Text {
+  match self {
+    :chapter(number) => chapters[number - 1].advice
+    :daily(_) => "Everyone gets this same reef on this date."
+    :uncharted(_, _) => "This reef is newly grown, and its route has been checked."
+  }
+}
+
+pub fn Destination.level(self) -> Level {
+  match self {
+    :chapter(number) =>
+      Level.build(chapters[number - 1].plan, number) else panic("a chapter has no route")
+    :daily(date) => invent_level(:deep, date.year * 10_000 + date.month * 100 + date.day)
+    :uncharted(depth, seed) => invent_level(depth, seed)
+  }
+}
