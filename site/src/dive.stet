@@ -185,7 +185,7 @@ fn Dive.is_empty_water(self, cell: Cell) -> Bool {
 
 // Returns the dive as it would be after this move, or none if the move would be refused.
 pub fn Dive.after(self, move: Move) -> Dive? {
-  var next = self
+  var next = copy self
   next.play(move) catch _ { return none }
   next
 }

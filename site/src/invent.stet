@@ -88,25 +88,25 @@ fn letters_for_stroll(
   decoys: Int,
   edit rng: Rng,
 ) -> List<Letter> {
-  var stroll: List<Word> = [from], letters = List<Letter>()
+  var stroll: List<Word> = [from], letters = from
   for _ in 0..steps {
     here = stroll[stroll.size - 1]
     onward = neighbors(here, alphabet).filter(word => word.size <= room and not stroll.has(word))
     next = rng.choice(onward) else break
-    letters.extend(without(next, from + letters))
+    letters.extend(without(next, letters))
     stroll.push(next)
   }
 
   // A decoy makes a word from one on the stroll, so it looks just as useful as the rest.
   var tempting = stroll.flat_map(word => neighbors(word, alphabet))
   rng.shuffle(edit tempting)
-  wanted = min(letters.size + decoys, room)
+  wanted = min(letters.size + decoys, from.size + room)
   for word in tempting {
     if letters.size >= wanted { break }
-    letters.extend(without(word, from + letters))
+    letters.extend(without(word, letters))
   }
 
-  letters.sorted()
+  letters[from.size..].sorted()
 }
 
 fn possible_gates(ways: [Way], room: Int) -> List<Gate> {

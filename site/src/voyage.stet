@@ -5,20 +5,24 @@ import ./words { Letter, longest }
 pub data Chapter { title: Text, advice: Text, plan: Plan }
 
 pub const chapters: List<Chapter> = [
-  chapter("A Letter More", "Swim over to the L and swallow it. A wider fish can wedge in a current.", "PAN", [
-    chamber("L", current(4)),
-    chamber("T", current(5), oyster: 'T'),
-    chamber("", gap(3)),
-  ]),
-  chapter("Shell Game", "A shell opens for a word that has its letter. So does the oyster.", "OAR", [
-    chamber("BK", shell('B', 5)),
-    chamber("DN", shell('N', 4), oyster: 'D'),
-  ]),
-  chapter("Look Ahead", "Several words climb this current. Which one can use the L above it?", "EAR", [
-    chamber("BHP", current(4)),
-    chamber("L", current(5)),
-    chamber("DT", gap(3), oyster: 'T'),
-  ]),
+  chapter(
+    "A Letter More",
+    "Swim over to the L and swallow it. A wider fish can wedge in a current.",
+    "PAN",
+    [chamber("L", current(4)), chamber("T", current(5), oyster: 'T'), chamber("", gap(3))],
+  ),
+  chapter(
+    "Shell Game",
+    "A shell opens for a word that has its letter. So does the oyster.",
+    "OAR",
+    [chamber("BK", shell('B', 5)), chamber("DN", shell('N', 4), oyster: 'D')],
+  ),
+  chapter(
+    "Look Ahead",
+    "Several words climb this current. Which one can use the L above it?",
+    "EAR",
+    [chamber("BHP", current(4)), chamber("L", current(5)), chamber("DT", gap(3), oyster: 'T')],
+  ),
   chapter("Tight Quarters", "You can't swell into rock. In a narrow cave, shrink first.", "RAN", [
     chamber("IO", current(4)),
     chamber("T", shell('T', 4), room: 4),
@@ -51,12 +55,17 @@ pub const chapters: List<Chapter> = [
     chamber("ACE", gap(3)),
     chamber("ABEG", current(6)),
   ]),
-  chapter("The Sandbank", "The letters that you carry matter as much as the ones that you find.", "SAND", [
-    chamber("TY", gap(2)),
-    chamber("CELR", shell('E', 3), room: 4, oyster: 'C'),
-    chamber("EFNR", current(5)),
-    chamber("PRWY", shell('W', 4)),
-  ]),
+  chapter(
+    "The Sandbank",
+    "The letters that you carry matter as much as the ones that you find.",
+    "SAND",
+    [
+      chamber("TY", gap(2)),
+      chamber("CELR", shell('E', 3), room: 4, oyster: 'C'),
+      chamber("EFNR", current(5)),
+      chamber("PRWY", shell('W', 4)),
+    ],
+  ),
   chapter("Eel's Staircase", "It's a long way up. Undo costs nothing.", "EEL", [
     chamber("DFRT", shell('D', 4)),
     chamber("ILNU", current(5)),
