@@ -4,9 +4,12 @@ test "every first word is listed" {
   for word in first_words { expect is_listed(word) }
 }
 
+// A reef takes a good part of a second to invent in a test, so only a few seeds are tried.
+type SampleSeed = Int where 0 <= it < 16
+
 test "an invented reef has a route, and takes the effort that its depth asks for" (
   depth: Depth,
-  seed: u32,
+  seed: SampleSeed,
 ) {
   set_time_limit(120s)
   level = invent_level(depth, seed)

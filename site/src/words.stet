@@ -9,13 +9,21 @@ pub const longest = 6
 
 const vocabulary_text: [u8] = embed "vocabulary.txt"
 
-// These are in alphabetical order.
-pub const vocabulary: List<Word> = vocabulary_text.words().list().map(word => word.list())
+const listed_keys: Set<Int> = Set.of(vocabulary_text.words().list().map(word => key_of(word)))
 
 pub fn is_listed(word: [Letter]) -> Bool {
-  at = vocabulary.partition_point(listed => listed[..] < word)
-  at < vocabulary.size and vocabulary[at] == word
+  word.size <= longest and word.all(letter => letter is 'A'..='Z') and listed_keys.has(key_of(word))
 }
+
+// A word's key has five bits for each letter. Inventing a reef tries a great many spellings, and
+// keys let it do that without building them.
+fn key_of(word: [Letter]) -> Int {
+  var key = 0
+  for letter in word { key = with_letter(key, letter) }
+  key
+}
+
+fn with_letter(key: Int, letter: Letter) -> Int { key * 32 + Int(letter) % 32 }
 
 pub fn inserted(word: [Letter], at: Int, letter: Letter) -> Word {
   require 0 <= at <= word.size
@@ -38,15 +46,29 @@ pub fn removed(word: [Letter], at: Int) -> Word {
 pub fn neighbors(word: [Letter], spare: [Letter]) -> List<Word> {
   var found = List<Word>()
   for letter in spare {
-    for at in 0..=word.size { keep_if_new(edit found, inserted(word, at, letter)) }
+    for at in 0..=word.size {
+      if is_listed_with(word[..at], letter, word[at..]) {
+        keep_if_new(edit found, inserted(word, at, letter))
+      }
+    }
   }
 
-  for at in 0..word.size { keep_if_new(edit found, removed(word, at)) }
+  for at in 0..word.size {
+    shorter = removed(word, at)
+    if is_listed(shorter) { keep_if_new(edit found, shorter) }
+  }
+
   found
 }
 
+fn is_listed_with(before: [Letter], letter: Letter, after: [Letter]) -> Bool {
+  var key = with_letter(key_of(before), letter)
+  for later in after { key = with_letter(key, later) }
+  listed_keys.has(key)
+}
+
 fn keep_if_new(edit found: List<Word>, take word: Word) {
-  if is_listed(word) and not found.has(word) { found.push(word) }
+  if not found.has(word) { found.push(word) }
 }
 
 pub fn spell(word: [Letter]) -> Text { word.utf8_lossy() }

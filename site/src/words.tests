@@ -1,14 +1,22 @@
+fn vocabulary() -> List<Word> { vocabulary_text.words().list().map(word => word.list()) }
+
 test "the vocabulary is in order, and has only capitals, two to six at a time" {
-  for i, word in vocabulary {
+  words = vocabulary()
+  for i, word in words {
     expect shortest <= word.size <= longest
     expect word.all(letter => letter is 'A'..='Z')
-    expect i == 0 or vocabulary[i - 1] < word
+    expect i == 0 or words[i - 1] < word
     expect is_listed(word)
   }
 }
 
 test "other spellings aren't listed" {
   expect not is_listed(each("", "A", "PLN", "pan", "PLANETS", "ZZZ"))
+}
+
+test "a spelling is listed only if it's in the file" (letters: List<u8>) {
+  word = letters.first_items(7).map(letter => "AENPT!a".bytes[letter % 7])
+  expect is_listed(word) == vocabulary_text.words().list().any(listed => listed == word)
 }
 
 test "neighbors are one letter away, and each comes once" {
@@ -31,5 +39,5 @@ test "every word can be reached from PAN" {
     next += 1
   }
 
-  expect reached.size == vocabulary.size
+  expect reached.size == vocabulary().size
 }
