@@ -18,6 +18,11 @@ pub fn Cave.room(self) -> Int { min(@right - @left, longest) }
 // This row is kept clear from wall to wall, and all of the cave is within reach of it.
 fn Cave.lane(self) -> Int { @shelf + 2 }
 
+// This is true of the gate's columns, and the one on each side.
+fn Cave.is_near_gate(self, column: Int) -> Bool {
+  @gate_left - 1 <= column <= @gate_left + @gate.width
+}
+
 fn Cave.gate_covers(self, column: Int) -> Bool { @gate_left <= column < @gate_left + @gate.width }
 
 // The caves run from the deepest up.
@@ -31,7 +36,7 @@ pub fn lay_out(plan: Plan, edit rng: Rng) -> Layout? {
 
   // The fish starts at the end of its cave that's away from the gate.
   is_gate_on_left = 2 * deepest.gate_left + deepest.gate.width < deepest.left + deepest.right
-  left = if is_gate_on_left { deepest.right - plan.word.size } else { deepest.left }
+  left = if is_gate_on_left { deepest.right - 1 - plan.word.size } else { deepest.left + 1 }
   fish = Fish { word: plan.word, left, row: deepest.lane() }
 
   var loose = List<Tile>(), oyster: Oyster? = none
@@ -68,10 +73,13 @@ fn place_caves(chambers: [Chamber], edit rng: Rng) -> List<Cave>? {
   var floor = sea_row + 1 + chambers.sum(chamber => height_of(chamber) + 1)
   for chamber in chambers {
     width = if chamber.room < longest { chamber.room } else { 9 + rng.below(3) }
-    if chamber.gate.width > width { return none }
+    if chamber.gate.width > chamber.room { return none }
 
-    left = try place_walls(width, caves.last(), edit rng)
-    gate_left = place_gate(left, left + width - chamber.gate.width, caves.last(), edit rng)
+    // Where there's room, a gate has a lip of rock on each side, so that its width is easy to see.
+    lip = if chamber.room < longest { 0 } else { 1 }
+    left = try place_walls(width, lip, caves.last(), edit rng)
+    last_gate_left = left + width - lip - chamber.gate.width
+    gate_left = place_gate(left + lip, last_gate_left, caves.last(), edit rng)
     shelf = floor - height_of(chamber) - 1
     caves.push(Cave { left, right: left + width, shelf, floor, gate: chamber.gate, gate_left })
     floor = shelf
@@ -85,11 +93,11 @@ fn height_of(chamber: Chamber) -> Int {
 }
 
 // Returns a cave's first column. It lies over the whole of the gate that leads into it.
-fn place_walls(width: Int, below: read Cave?, edit rng: Rng) -> Int? {
+fn place_walls(width: Int, lip: Int, below: read Cave?, edit rng: Rng) -> Int? {
   var lowest = 1, highest = columns - 1 - width
   if below is some(cave) {
-    lowest = max(lowest, cave.gate_left + cave.gate.width - width)
-    highest = min(highest, cave.gate_left)
+    lowest = (cave.gate_left + cave.gate.width + lip - width).clamp(lowest, highest)
+    highest = (cave.gate_left - lip).clamp(1, highest)
   }
 
   if lowest > highest { none } else { lowest + rng.below(highest - lowest + 1) }
@@ -111,9 +119,9 @@ fn carve(caves: [Cave], edit rng: Rng) -> Reef {
       if cave.gate_covers(column) { rows[cave.shelf][column] = terrain_of(cave.gate) }
       for row in cave.shelf + 1..cave.floor {
         is_by_gate = if row < cave.lane() {
-          cave.gate_covers(column)
+          cave.is_near_gate(column)
         } else {
-          i > 0 and caves[i - 1].gate_covers(column)
+          i > 0 and caves[i - 1].is_near_gate(column)
         }
 
         is_outcrop = row != cave.lane()

@@ -8,5 +8,5 @@ test "each separate mass of rock has one loop" {
   loops = rock_loops(with_island)
   expect loops.size == 2
   island = loops.min_by(points => points.size) else panic("there are two")
-  expect island.all(point => 300.0 <= point.x <= 420.0 and 176.0 <= point.y <= 264.0)
+  expect island.all(point => 300.0 <= point.x <= 420.0 and 200.0 <= point.y <= 300.0)
 }

@@ -11,7 +11,7 @@ const coral_colors = ["#ff7f9c", "#ffa45c", "#b98cff", "#5fe0b7"]
 
 pub type Scenery {
   rock: Path2D,
-  boulders: Path2D,
+  strata: Path2D,
   pebbles: Path2D,
 
   // These two have a path for each of the coral colors.
@@ -25,7 +25,7 @@ pub type Scenery {
 pub fn Scenery.of(reef: Reef) -> Scenery {
   var scenery = Scenery {
     rock: Path2D(),
-    boulders: Path2D(),
+    strata: Path2D(),
     pebbles: Path2D(),
     corals: coral_colors.map(_ => Path2D()),
     encrusting: coral_colors.map(_ => Path2D()),
@@ -35,6 +35,7 @@ pub fn Scenery.of(reef: Reef) -> Scenery {
 
   for points in rock_loops(reef) { add_smooth_loop(scenery.rock, points) }
   for row in 0..reef.rows.size + 2 {
+    if row % 2 == 0 { add_stratum(scenery.strata, row) }
     for column in -side_margin / 2..columns + side_margin / 2 {
       if is_rock(reef, column, row) { scenery.decorate(reef, Cell { column, row }) }
     }
@@ -53,14 +54,8 @@ fn Scenery.decorate(edit self, reef: Reef, cell: Cell) {
 
   color = (noise(seed, 3) * 4.0).to_int_clamped(0, 3)
 
-  is_buried =
-    [(0, -1), (0, 1), (-1, 0), (1, 0)].all(((x, y)) => is_rock(reef, cell.column + x, cell.row + y))
   kind = noise(seed, 4)
-  if is_buried and kind < 0.4 {
-    add_oval(@boulders, spot, 26.0 + 60.0 * kind, 20.0 + 44.0 * kind)
-  }
-
-  if 0.3 < kind < 0.7 { add_cluster(@pebbles, spot, seed, 6.0) }
+  if kind < 0.25 { add_cluster(@pebbles, spot, seed, 6.0) }
   if 0.9 < kind < 0.96 { add_cluster(@encrusting[color], spot, seed, 4.5) }
   if kind > 0.96 { add_starfish(@encrusting[color], spot, seed) }
 
@@ -76,6 +71,18 @@ fn Scenery.decorate(edit self, reef: Reef, cell: Cell) {
   }
 
   if growth > 0.68 { @weed_roots.push(root) }
+}
+
+fn add_stratum(path: Path2D, row: Int) {
+  count = side_margin
+  edge = List.filled_by(2 * count, i => {
+    step = if i < count { i } else { 2 * count - 1 - i }
+    below = if i < count { 0.0 } else { 70.0 }
+    x = column_width * F64(3 * step - side_margin)
+    Point { x, y: row_y(row) + below + 44.0 * noise(step, row) + 30.0 * noise(i, row + 1) }
+  })
+
+  add_smooth_loop(path, edge)
 }
 
 fn add_oval(path: Path2D, at: Point, radius_x: F64, radius_y: F64) {
@@ -180,8 +187,8 @@ pub fn Scenery.paint_rock(self, pen: Pen) {
   pen.stroke_style = "rgb(190 150 255 / 0.16)"
   pen.stroke(@rock)
 
-  pen.fill_style = "rgb(20 10 60 / 0.16)"
-  pen.fill(@boulders, :nonzero)
+  pen.fill_style = "rgb(20 10 60 / 0.13)"
+  pen.fill(@strata, :nonzero)
   pen.fill_style = "rgb(220 190 255 / 0.11)"
   pen.fill(@pebbles, :nonzero)
   pen.global_alpha = 0.7
@@ -191,4 +198,7 @@ pub fn Scenery.paint_rock(self, pen: Pen) {
   }
 
   pen.restore()
+  pen.line_width = 2
+  pen.stroke_style = "rgb(35 25 74 / 0.7)"
+  pen.stroke(@rock)
 }

@@ -4,11 +4,11 @@ import ./reef { Cell, Fish }
 
 // Rows are taller than columns are wide, which gives a fish room for a face above its word.
 pub const column_width = 60.0
-pub const row_height = 88.0
+pub const row_height = 100.0
 
 pub const middle_x = column_width * F64(columns) / 2.0
 pub const surface_y = -0.5 * row_height
-const top_y = -1.7 * row_height
+const top_y = -1.6 * row_height
 
 pub data Point { x: F64, y: F64 }
 
@@ -54,7 +54,7 @@ pub data Camera { width: F64, height: F64, scale: F64, y: F64 }
 
 // Returns the view of the reef around depth `y`. It always shows the whole width of the caves.
 pub fn Camera.close_up(width: F64, height: F64, row_count: Int, y: F64) -> Camera {
-  scale = min(widest_scale(width), max(height / (9.5 * row_height), 0.5))
+  scale = min(widest_scale(width), max(height / (8.6 * row_height), 0.5))
   reach = height / scale / 2.0
   lowest = bottom_y(row_count) - reach
   Camera { width, height, scale, y: min(max(y, top_y + reach), lowest) }
