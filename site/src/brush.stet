@@ -7,7 +7,7 @@ pub type Pen = CanvasRenderingContext2D
 
 pub const ink = "#23194a"
 
-pub fn font(size: F64) -> Text {
+fn font(size: F64) -> Text {
   "800 {size}px ui-rounded, 'Arial Rounded MT Bold', Nunito, 'Trebuchet MS', system-ui, sans-serif"
 }
 
