@@ -25,6 +25,11 @@ fn Cave.is_near_gate(self, column: Int) -> Bool {
 
 fn Cave.gate_covers(self, column: Int) -> Bool { @gate_left <= column < @gate_left + @gate.width }
 
+// Returns the cave that a row is in. A fish in a gate counts as being in the cave above it.
+pub fn cave_index(caves: [Cave], row: Int) -> Int {
+  caves.find_where(cave => cave.shelf < row) else (caves.size - 1)
+}
+
 // The caves run from the deepest up.
 pub data Layout { caves: List<Cave>, start: Dive }
 

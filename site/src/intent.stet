@@ -1,0 +1,91 @@
+// Works out what a player means by a key or a tap.
+import ./dive { Dive, Move, Tile }
+import ./layout { Cave }
+import ./pilot { Offer, all_swims, offers, swim_until }
+import ./reef { Cell, Direction }
+import ./wording { misfit }
+import ./words { Letter, spell }
+
+// The moves are tried in turn, and the remark is shown after them.
+pub data Intent { moves: List<Move> = [], remark: Text? = none }
+
+// A fish that just misses an opening slides this many cells to line up with it.
+const longest_slide = 2
+
+pub fn for_arrow(dive: Dive, direction: Direction) -> Intent {
+  stroke = Move.swim(direction)
+  if direction.rows != 0 and dive.after(stroke) is none {
+    slide = swim_until(dive, there => there.fish.row == dive.fish.row + direction.rows)
+    if slide is some(course) and course.moves.size <= longest_slide + 1 {
+      return Intent { moves: course.moves }
+    }
+  }
+
+  Intent { moves: [stroke] }
+}
+
+// Typing a letter swallows or drops it. If neither works here, the fish goes to fetch one.
+pub fn for_typed(dive: Dive, cave: Cave, letter: Letter) -> Intent {
+  choices = offers(dive).filter(offer => offer.letter == letter)
+  if not choices.is_empty() { return choose(choices, []) }
+
+  if dive.loose.first_where(tile => tile.letter == letter and cave.has_row(tile.cell.row))
+      is some(tile) {
+    return for_tile(dive, tile)
+  }
+
+  at = dive.fish.word.find(letter)
+    else return Intent { remark: "There's no {Char(letter)} in this cave." }
+  Intent { moves: [:change(:shrink(at))] }
+}
+
+pub fn for_tile(dive: Dive, tile: Tile) -> Intent {
+  swims = all_swims(dive).filter(course => course.end.fish.reaches(tile.cell))
+
+  // A place where there's room to swell is better than a nearer one where there isn't.
+  course = swims.min_by(
+    course => not swells(course.end, tile)
+      .any(offer => course.end.after(:change(offer.change)) is not none)
+  ) else return for_cell(dive, tile.cell)
+
+  choices = swells(course.end, tile)
+  if choices.is_empty() {
+    return Intent { moves: course.moves, remark: misfit(tile.letter, dive.fish.word) }
+  }
+
+  choose(choices, course.moves)
+}
+
+// Returns the offers that would swallow this very tile.
+fn swells(dive: Dive, tile: Tile) -> List<Offer> {
+  same_letter = offers(dive).filter(offer => offer.is_swell() and offer.letter == tile.letter)
+  same_letter.map(offer => Offer { ..copy offer, change: :swell(tile, offer.at) })
+}
+
+fn choose(choices: [Offer], take swim: List<Move>) -> Intent {
+  if choices is [only] { return Intent { moves: swim + [Move.change(only.change)] } }
+  Intent {
+    moves: swim,
+    remark: "Pick a word: {choices.map(offer => spell(offer.word)).join(" or ")}.",
+  }
+}
+
+// The fish gets as near to the cell as it can. If it's stopped in another row, it then nudges
+// whatever is in its way, so that the player is told why.
+pub fn for_cell(dive: Dive, cell: Cell) -> Intent {
+  swims = all_swims(dive)
+  course = swims.min_by(course => distance(course.end, cell)) else panic("staying put is a swim")
+  is_water = dive.reef.value.at(cell.column, cell.row) != :rock
+  if not is_water or course.end.fish.row == cell.row { return Intent { moves: course.moves } }
+
+  nudge = Move.swim(if cell.row < course.end.fish.row { :up } else { :down })
+  Intent {
+    moves: course.moves + (if course.end.after(nudge) is none { [nudge].list() } else { [] }),
+  }
+}
+
+// This is in half columns from the fish's middle, with a row counted as several.
+fn distance(dive: Dive, cell: Cell) -> Int {
+  fish = dive.fish
+  (fish.left + fish.right() - 2 * cell.column - 1).abs() + 8 * (fish.row - cell.row).abs()
+}

@@ -1,0 +1,62 @@
+import ./plan { gap }
+import ./reef { Fish }
+import ./sketches { fish_at, sketch_dive, tile_at }
+
+const lagoon = """
+  ............
+  #......s...#
+  ########...#
+  #..........#
+  #l.t.....x.#
+  ############
+  """
+
+const lower_cave = Cave { left: 1, right: 11, shelf: 2, floor: 5, gate: gap(3), gate_left: 8 }
+
+fn dive_as(word: Str, left: Int, row: Int) -> Dive { sketch_dive(lagoon, fish_at(word, left, row)) }
+
+fn outcome(take dive: Dive, intent: Intent) -> Fish {
+  for move in intent.moves { dive.play(move) }
+  dive.fish
+}
+
+test "an arrow slides a fish into an opening that it just misses, and no farther" {
+  near = dive_as("PAN", 6, 3)
+  expect outcome(near, for_arrow(near, :up)) == fish_at("PAN", 8, 2)
+  expect for_arrow(dive_as("PAN", 5, 3), :up).moves == [:swim(:up)]
+  expect for_arrow(dive_as("PLAN", 7, 3), :up).moves == [:swim(:up)]
+}
+
+test "a typed letter is swallowed, dropped or fetched" {
+  dive = dive_as("PAN", 4, 3)
+  expect outcome(dive, for_typed(dive, lower_cave, 'T')) == fish_at("PANT", 4, 3)
+  expect outcome(dive, for_typed(dive, lower_cave, 'P')) == fish_at("AN", 5, 3)
+  expect outcome(dive, for_typed(dive, lower_cave, 'L')) == fish_at("PLAN", 1, 3)
+}
+
+test "a typed letter that can't be used gets a remark" {
+  dive = dive_as("PAN", 4, 3)
+  expect for_typed(dive, lower_cave, 'S') == Intent { remark: "There's no S in this cave." }
+  expect for_typed(dive, lower_cave, 'X').remark == "Adding X to PAN doesn't make a listed word."
+  expect for_typed(dive, lower_cave, 'A').moves == [:change(:shrink(1))]
+}
+
+test "a letter that makes two words is left for the player to choose" {
+  expect for_tile(dive_as("PAN", 6, 1), tile_at('S', 7, 1))
+    == Intent { remark: "Pick a word: SPAN or PANS." }
+}
+
+test "a fish leaves a gap to make room for a letter" {
+  dive = dive_as("AND", 8, 2)
+  expect outcome(dive, for_tile(dive, tile_at('S', 7, 1))) == fish_at("SAND", 7, 1)
+}
+
+test "a fish centers itself on the cell that it's sent to" {
+  dive = dive_as("AND", 1, 4)
+  expect outcome(dive, for_cell(dive, Cell { column: 4, row: 1 })) == fish_at("AND", 3, 1)
+}
+
+test "a fish that's too wide to get there nudges the shelf" {
+  moves = for_cell(dive_as("PLAN", 1, 4), Cell { column: 3, row: 1 }).moves
+  expect moves == [:swim(:up), :swim(:up)]
+}
