@@ -1,7 +1,38 @@
 @import "stet/look";
 
-@palette { color: #ffc94d }
+@palette { color: #ffc53d; gray: cool }
 
-body { margin: 0 }
-.game { height: 100dvh }
-canvas { display: block; width: 100%; height: 100% }
+:root {
+  --radius: 12px;
+  --font-sans: ui-rounded, "Arial Rounded MT Bold", Nunito, "Trebuchet MS", system-ui, sans-serif;
+  --night: #17113a;
+  --dusk: #231a52;
+  --haze: #372b74;
+  --mist: #b9b0e6;
+  --cream: #fff6dc;
+  --gold: #ffc53d;
+  --lagoon: #6fe3dc;
+  --mint: #8ff0b8;
+  --pearl: #e6d6ff;
+}
+
+body { margin: 0; background: var(--night) }
+
+.game {
+  --muted-foreground: var(--mist);
+  display: grid;
+  grid-template: "panel stage" minmax(0, 1fr) "panel tray" auto / 19.5rem minmax(0, 1fr);
+  height: 100dvh;
+  color: var(--cream);
+  background: var(--night);
+  outline: none;
+}
+
+button { border-color: transparent; background: var(--haze); color: var(--cream); font-weight: 700 }
+button:hover:enabled { background: #483a92 }
+button.primary, button.primary:hover:enabled { background: var(--gold); color: var(--night) }
+
+/* On a phone the panel becomes a bar above the reef. */
+@media (max-width: 760px) {
+  .game { grid-template: "panel" auto "stage" minmax(0, 1fr) "tray" auto / minmax(0, 1fr) }
+}

@@ -1,7 +1,12 @@
+import ./keys
+import ./panel { Panel }
 import ./stage { Stage }
+import ./tray { Tray }
 
 view Page() {
-  <main class="game dark">
+  <main class="game dark" on.keydown={keys.press(event)}>
+    <Panel/>
     <Stage/>
+    <Tray/>
   </main>
 }

@@ -1,8 +1,78 @@
-import test_tabs { css, open_tab, wait }
+import test_tabs { BrowserTab, css, open_tab, role, wait }
 
-test "the page paints a reef of water and rock" with test_tabs {
+with test_tabs
+
+fn open_reef() -> BrowserTab {
   tab = open_tab("/")
-  wait(100ms)
-  rock = tab.color_at(css("canvas"), 20.0, 500.0)
-  expect rock.a == 255 and rock.r > rock.g
+  tab.set_frame_rate(4)
+  tab
+}
+
+fn trail(tab: BrowserTab) -> Text { tab.texts(css(".panel .trail li")).join(" ") }
+fn status(tab: BrowserTab) -> Text { tab.texts(css(".tray [role=status]")).join("") }
+fn tally(tab: BrowserTab) -> List<Text> { tab.texts(css(".tally dd")) }
+fn offered(tab: BrowserTab) -> List<Text> { tab.texts(css(".offer .word")) }
+
+// Each key is given time for the swim that it may start.
+fn press_each(tab: BrowserTab, keys: Str) {
+  for key in keys.words() {
+    tab.press(key)
+    wait(1s)
+  }
+}
+
+test "the first screen has the reef's name, its par and its chart" {
+  tab = open_reef()
+  expect tab.is_visible("A Letter More") and tab.is_visible("Reef 1 of 12")
+  expect tally(tab) == ["0", "4", "Needs T"]
+  expect tab.texts(css(".chart .gate")) == ["Gap up to 3", "Current exactly 5", "Current exactly 4"]
+  expect tab.texts(css(".chart .letters")) == ["no letters", "T pearl", "L"]
+  expect tab.is_disabled("Undo") and tab.is_disabled("Restart")
+}
+
+test "a word can be picked by its button, its number or its letter" {
+  tab = open_reef()
+  expect offered(tab) == ["PLAN", "AN", "PA"]
+  tab.click("Swell to PLAN")
+  expect offered(tab) == ["PAN"]
+  press_each(tab, "1 n")
+  expect trail(tab) == "PAN PLAN PAN PA" and tally(tab)[0] == "3"
+  expect tab.texts(css(".chart [aria-current] .tile")) == ["L", "N"]
+}
+
+test "a change that isn't a word is refused, and the page says so" {
+  tab = open_reef()
+  press_each(tab, "a")
+  expect status(tab) == "PN isn't in the word list." and trail(tab) == "PAN"
+  press_each(tab, "9 ctrl+l t")
+  expect status(tab) == "There's no T in this cave." and trail(tab) == "PAN"
+}
+
+test "a current turns back a small fish, and lets a wedged one climb" {
+  tab = open_reef()
+  press_each(tab, "up right right right up")
+  expect status(tab) == "PAN is too small to wedge in the current, which takes 4 letters."
+  press_each(tab, "l")
+  expect status(tab) == "PLAN is just wide enough to wedge in the current."
+  press_each(tab, "up up")
+  expect tab.texts(css(".chart [aria-current] .gate")) == ["Current exactly 5"]
+}
+
+test "shrinking in a current sweeps the fish down, and Undo brings it back" {
+  tab = open_reef()
+  press_each(tab, "l up right right up l")
+  expect status(tab) == "Whoosh! The current swept you down."
+  expect tab.texts(css(".chart [aria-current] .gate")) == ["Current exactly 4"]
+  press_each(tab, "backspace")
+  expect trail(tab) == "PAN PLAN"
+  expect tab.texts(css(".chart [aria-current] .gate")) == ["Current exactly 5"]
+}
+
+test "Restart goes back to the start, and can be undone" {
+  tab = open_reef()
+  press_each(tab, "p")
+  tab.click("Restart")
+  expect trail(tab) == "PAN" and tab.is_disabled("Restart")
+  tab.click("Undo")
+  expect trail(tab) == "PAN AN"
 }

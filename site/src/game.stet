@@ -1,5 +1,71 @@
 // The game that's being played.
+import extra/undo { History }
 import ./destination { Destination }
+import ./dive { Dive, Move }
+import ./intent { Intent }
+import ./layout { cave_index }
+import ./pilot
+import ./wording { complaint }
 
-pub var level = Destination.chapter(1).level()
+const stroke_time = 85ms
+
+pub var destination = Destination.chapter(1)
+pub var level = @destination.level()
 pub var dive = @level.start
+var history = History<Dive>.new()
+
+// This is what the page last had to say about a move. The next move clears it.
+pub var remark: Text? = none
+
+// The fish flinches each time that this goes up.
+pub var refusal_count = 0
+
+pub live offers = if @dive.is_free() { [] } else { pilot.offers(@dive) }
+pub live cave_number = cave_index(@level.caves, @dive.fish.row)
+pub live cave = @level.caves[@cave_number]
+pub live can_undo = @history.can_undo()
+
+// A new intent takes over from one that's still being carried out.
+pub action follow(intent: Intent) {
+  restart if running
+
+  for i, move in intent.moves {
+    if i > 0 { await sleep(stroke_time) }
+    if not play(move) { return }
+  }
+
+  if intent.remark is not none { @remark = intent.remark }
+}
+
+pub fn make(offer: pilot.Offer) { follow(Intent { moves: [:change(offer.change)] }) }
+
+fn play(move: Move) -> Bool {
+  if @dive.is_free() { return false }
+
+  @remark = complaint(@dive, @level.caves, move)
+  next = @dive.after(move) else {
+    @refusal_count += 1
+    return false
+  }
+
+  // Undo is for what swimming can't take back: a change of word, or a ride down a current.
+  was_swept = next.fish.row > @dive.fish.row + (if move == :swim(:down) { 1 } else { 0 })
+  if was_swept { @remark = "Whoosh! The current swept you down." }
+  if was_swept or move is :change(_) { @history.record(@dive) }
+  @dive = next
+  true
+}
+
+pub fn take_back() {
+  follow.stop()
+  @remark = none
+  @history.undo(edit @dive)
+}
+
+// Starting over can be undone too, in case it was a slip.
+pub fn start_over() {
+  follow.stop()
+  @remark = none
+  if @dive != @level.start { @history.record(@dive) }
+  @dive = @level.start
+}

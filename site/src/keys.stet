@@ -1,0 +1,42 @@
+// The keyboard. Letters and digits pick words, so the other commands use other keys.
+import widgets/shortcuts { Command, Listener }
+import ./game
+import ./intent
+import ./reef { Direction }
+
+pub type Control = swim(Direction) | undo
+
+pub const commands: List<Command<Control>> = [
+  Command { id: :swim(:up), label: "Swim up", keys: "up" },
+  Command { id: :swim(:down), label: "Swim down", keys: "down" },
+  Command { id: :swim(:left), label: "Swim left", keys: "left" },
+  Command { id: :swim(:right), label: "Swim right", keys: "right" },
+  Command { id: :undo, label: "Undo", keys: "backspace" },
+]
+
+// A held arrow repeats faster than anyone can steer, so the fish takes only some of the repeats.
+const repeat_milliseconds = 90.0
+
+var listener = Listener()
+var last_stroke_time = 0.0
+
+pub fn press(event: KeyEvent) {
+  match @listener.press(event, commands) {
+    some(:swim(direction)) => swim(direction, event)
+    some(:undo) => game.take_back()
+    none => if not (event.repeat or event.ctrl or event.meta or event.alt) { pick(event.key) }
+  }
+}
+
+fn swim(direction: Direction, event: KeyEvent) {
+  if event.repeat and event.time_stamp - @last_stroke_time < repeat_milliseconds { return }
+  @last_stroke_time = event.time_stamp
+  game.follow(intent.for_arrow(game.dive, direction))
+}
+
+fn pick(key: Str) {
+  if key.size != 1 or game.dive.is_free() { return }
+  typed = key.upper_ascii()[0]
+  if typed is 'A'..='Z' { game.follow(intent.for_typed(game.dive, game.cave, typed)) }
+  if typed is '1'..='9' and game.offers.get(typed - '1') is some(offer) { game.make(offer) }
+}

@@ -1,0 +1,44 @@
+.panel { grid-area: panel; display: flex; flex-direction: column; gap: 0.85rem; padding: 1.1rem 1.25rem; overflow-y: auto }
+.panel > * { flex: none; margin: 0 }
+p { margin: 0 }
+
+h1 { font-size: 1.55rem; font-weight: 800; line-height: 1.1 }
+h1 span { display: block; color: var(--gold) }
+.reef-name p, dt { color: var(--mist); font-size: 0.8rem }
+.reef-name h2 { margin: 0; font-size: 1.2rem }
+
+.tally { display: flex; gap: 0.4rem }
+.tally div { display: block; flex: auto; padding: 0.35rem 0.6rem; border-radius: 10px; background: var(--dusk); text-align: center }
+dd { margin: 0; font-size: 1.1rem; font-weight: 800; white-space: nowrap }
+.found dd { color: var(--mint) }
+
+.chart { padding: 0; border-radius: 12px; overflow: hidden; list-style: none; font-size: 0.9rem }
+.chart li { margin: 0; background: #14477a }
+.chart li[aria-current] { background: #1a78ad; box-shadow: inset 4px 0 var(--gold) }
+.chart li.sea { padding: 0.3rem 0.8rem; background: var(--lagoon); color: var(--night); font-weight: 700 }
+.gate { padding: 0.1rem 0.8rem; background: var(--haze) }
+.gate.passable { background: var(--mint); color: var(--night) }
+.letters { display: flex; flex-wrap: wrap; align-items: center; gap: 0.25rem; min-height: 2.2rem; padding: 0.3rem 0.8rem }
+.tile { display: grid; place-items: center; width: 1.5rem; height: 1.5rem; border-radius: 50%; background: #d3f3ff; color: var(--night); font-weight: 800; line-height: 1 }
+.letters small { color: #d3f3ff }
+.tile + small { margin-left: auto }
+.letters .pearl { padding: 0 0.45rem; border-radius: 1rem; background: var(--pearl); color: #4a2f86; font-weight: 700 }
+
+.trail { display: flex; flex-wrap: wrap; gap: 0 0.35rem; margin: 0; padding: 0; list-style: none; color: var(--mist); font-size: 0.85rem; font-weight: 700 }
+.trail li { margin: 0 }
+.trail li:not(:last-child)::after { content: " →"; font-weight: 400 }
+.trail li:last-child { color: var(--gold) }
+
+.panel > .tools { display: grid; grid-template-columns: repeat(3, 1fr); gap: 0.4rem; margin-top: auto }
+.tools button { flex-direction: column; gap: 0.1rem; height: auto; padding: 0.45rem 0; font-size: 0.8rem }
+
+@media (max-width: 760px) {
+  .panel { display: grid; grid-template-columns: minmax(0, 1fr) auto; align-items: center; gap: 0.4rem; padding: 0.5rem 0.6rem }
+  h1, .chart, .panel > .trail { display: none }
+  .reef-name h2 { font-size: 1rem; line-height: 1.2 }
+  .tally div { padding: 0.1rem 0.45rem }
+  .reef-name p, dt { font-size: 0.7rem }
+  dd { font-size: 0.9rem }
+  .panel > .tools { grid-column: 1 / -1; grid-template-columns: none; grid-auto-flow: column; grid-auto-columns: 1fr; gap: 0.3rem }
+  .tools button { padding: 0.3rem 0; font-size: 0.7rem }
+}

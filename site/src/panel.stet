@@ -1,0 +1,76 @@
+// The panel beside the reef, with its name, the score so far and a chart of the way up.
+import icons { Icon }
+import ./game
+import ./layout { Cave }
+import ./wording { gate_name, gate_need }
+import ./words { Word, longest, spell }
+
+pub view Panel() {
+  <aside class="panel">
+    <h1>"The Pufferfish " <span>"Adds a Letter"</span></h1>
+    <hgroup class="reef-name">
+      <p>{game.destination.series()}</p>
+      <h2>{game.destination.title()}</h2>
+    </hgroup>
+    <Tally/>
+    <Chart/>
+    <Trail words={game.dive.earlier_words + [game.dive.fish.word]}/>
+    <div class="tools">
+      <button disabled={not game.can_undo} on.click={game.take_back()}>
+        <Icon name={icons.undo_2}/><span>"Undo"</span>
+      </button>
+      <button disabled={game.dive == game.level.start} on.click={game.start_over()}>
+        <Icon name={icons.rotate_ccw}/><span>"Restart"</span>
+      </button>
+    </div>
+  </aside>
+}
+
+view Tally() {
+  <dl class="tally">
+    <div><dt>"Changes"</dt><dd>"{game.dive.change_count()}"</dd></div>
+    <div><dt>"Par"</dt><dd>"{game.level.par()}"</dd></div>
+    <div class.found={game.dive.has_pearl}>
+      <dt>"Pearl"</dt>
+      <dd>
+        if game.dive.has_pearl { "Found" } else { "Needs {Char(game.dive.oyster.letter)}" }
+      </dd>
+    </div>
+  </dl>
+}
+
+// The chart lists the caves as the picture stacks them, with the deepest last.
+view Chart() {
+  <ol class="chart" aria-label="The way up">
+    <li class="sea" aria-current={if game.dive.is_free() { "location" }}>
+      "Open sea"
+    </li>
+    for i, cave in game.level.caves.reversed() key i {
+      <CaveRow cave={cave} is_here={cave == game.cave and not game.dive.is_free()}/>
+    }
+  </ol>
+}
+
+view CaveRow(cave: Cave, is_here: Bool) {
+  letters = game.dive.loose.filter(tile => cave.has_row(tile.cell.row)).map(tile => tile.letter)
+
+  <li aria-current={if is_here { "location" }}>
+    <p class="gate" class.passable={is_here and cave.gate.admits(game.dive.fish.word)}>
+      <b>{gate_name(cave.gate)}</b>" {gate_need(cave.gate)}"
+    </p>
+    <p class="letters">
+      for i, letter in letters.sorted() key i { <span class="tile">"{Char(letter)}"</span> }
+      if letters.is_empty() { <small>"no letters"</small> }
+      if cave.room() < longest { <small>"{cave.room()} wide"</small> }
+      if cave.has_row(game.dive.oyster.cell.row) and not game.dive.has_pearl {
+        <small class="pearl">"pearl"</small>
+      }
+    </p>
+  </li>
+}
+
+pub view Trail(words: [Word]) {
+  <ol class="trail" aria-label="Your words">
+    for i, word in words key i { <li>{spell(word)}</li> }
+  </ol>
+}
