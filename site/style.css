@@ -30,6 +30,7 @@ body { margin: 0; background: var(--night) }
 
 button { border-color: transparent; background: var(--haze); color: var(--cream); font-weight: 700 }
 button:hover:enabled { background: #483a92 }
+button[aria-pressed="true"], button[aria-pressed="true"]:hover:enabled { background: var(--lagoon); color: var(--night) }
 button.primary, button.primary:hover:enabled { background: var(--gold); color: var(--night) }
 
 /* On a phone the panel becomes a bar above the reef. */

@@ -1,25 +1,7 @@
-import test_tabs { BrowserTab, css, open_tab, role, wait }
+import test_tabs { css }
+import ./player { offered, open_reef, press_each, status, tally, trail }
 
 with test_tabs
-
-fn open_reef() -> BrowserTab {
-  tab = open_tab("/")
-  tab.set_frame_rate(4)
-  tab
-}
-
-fn trail(tab: BrowserTab) -> Text { tab.texts(css(".panel .trail li")).join(" ") }
-fn status(tab: BrowserTab) -> Text { tab.texts(css(".tray [role=status]")).join("") }
-fn tally(tab: BrowserTab) -> List<Text> { tab.texts(css(".tally dd")) }
-fn offered(tab: BrowserTab) -> List<Text> { tab.texts(css(".offer .word")) }
-
-// Each key is given time for the swim that it may start.
-fn press_each(tab: BrowserTab, keys: Str) {
-  for key in keys.words() {
-    tab.press(key)
-    wait(1s)
-  }
-}
 
 test "the first screen has the reef's name, its par and its chart" {
   tab = open_reef()

@@ -2,7 +2,9 @@
 import ./dive { Dive, Move, Tile }
 import ./layout { Cave }
 import ./pilot { Offer, all_swims, offers, swim_until }
-import ./reef { Cell, Direction }
+import ./reef { Cell, Direction, sea_row }
+import ./scene { berths }
+import ./space { Point, cell_at }
 import ./wording { misfit }
 import ./words { Letter, spell }
 
@@ -39,8 +41,9 @@ pub fn for_typed(dive: Dive, cave: Cave, letter: Letter) -> Intent {
   Intent { moves: [:change(:shrink(at))] }
 }
 
-pub fn for_tile(dive: Dive, tile: Tile) -> Intent {
-  swims = all_swims(dive).filter(course => course.end.fish.reaches(tile.cell))
+fn for_tile(dive: Dive, tile: Tile) -> Intent {
+  swims = all_swims(dive)
+    .filter(course => course.end.fish.reaches(tile.cell) and not course.end.is_free())
 
   // A place where there's room to swell is better than a nearer one where there isn't.
   course = swims.min_by(
@@ -72,11 +75,10 @@ fn choose(choices: [Offer], take swim: List<Move>) -> Intent {
 
 // The fish gets as near to the cell as it can. If it's stopped in another row, it then nudges
 // whatever is in its way, so that the player is told why.
-pub fn for_cell(dive: Dive, cell: Cell) -> Intent {
-  swims = all_swims(dive)
-  course = swims.min_by(course => distance(course.end, cell)) else panic("staying put is a swim")
-  is_water = dive.reef.value.at(cell.column, cell.row) != :rock
-  if not is_water or course.end.fish.row == cell.row { return Intent { moves: course.moves } }
+fn for_cell(dive: Dive, cell: Cell) -> Intent {
+  swims = all_swims(dive).filter(course => cell.row == sea_row or not course.end.is_free())
+  course = swims.min_by(course => distance(course.end, cell)) else return Intent {}
+  if course.end.fish.row == cell.row { return Intent { moves: course.moves } }
 
   nudge = Move.swim(if cell.row < course.end.fish.row { :up } else { :down })
   Intent {
@@ -84,8 +86,49 @@ pub fn for_cell(dive: Dive, cell: Cell) -> Intent {
   }
 }
 
-// This is in half columns from the fish's middle, with a row counted as several.
+// This is in half columns from the fish's middle. Being in the right row matters more than any of
+// them.
 fn distance(dive: Dive, cell: Cell) -> Int {
   fish = dive.fish
-  (fish.left + fish.right() - 2 * cell.column - 1).abs() + 8 * (fish.row - cell.row).abs()
+  (fish.left + fish.right() - 2 * cell.column - 1).abs() + 100 * (fish.row - cell.row).abs()
+}
+
+// A tap this near to a letter's center is on that letter.
+const tap_radius = 34.0
+
+pub fn for_tap(dive: Dive, point: Point) -> Intent {
+  near = berths(dive).filter(berth => berth.point.distance(point) <= tap_radius * berth.size)
+  if near.min_by(berth => berth.point.distance(point)) is some(berth) {
+    return match berth.holder {
+      :fish(at) => Intent { moves: [:change(:shrink(at))] }
+      :water(index) => for_tile(dive, dive.loose[index])
+    }
+  }
+
+  cell = cell_at(point)
+  if cell == dive.oyster.cell and not dive.has_pearl { return for_oyster(dive) }
+  if cell.row <= sea_row { return for_cell(dive, Cell { ..cell, row: sea_row }) }
+  if dive.fish.covers(cell) { return Intent {} }
+
+  match dive.reef.value.at(cell.column, cell.row) {
+    :rock => Intent {}
+    :water => for_cell(dive, cell)
+
+    // Nobody wants to stop in a gate, so a tap on one means the water beyond it.
+    else => for_cell(dive, Cell {
+      ..cell,
+      row: cell.row + (if cell.row < dive.fish.row { -1 } else { 1 }),
+    })
+  }
+}
+
+fn for_oyster(dive: Dive) -> Intent {
+  if not dive.fish.word.has(dive.oyster.letter) {
+    return Intent {
+      remark: "The oyster only opens for a word with {Char(dive.oyster.letter)} in it.",
+    }
+  }
+
+  course = swim_until(dive, there => there.has_pearl) else return for_cell(dive, dive.oyster.cell)
+  Intent { moves: course.moves }
 }

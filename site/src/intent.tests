@@ -1,11 +1,12 @@
 import ./plan { gap }
 import ./reef { Fish }
+import ./space { cell_center }
 import ./sketches { fish_at, sketch_dive, tile_at }
 
 const lagoon = """
   ............
   #......s...#
-  ########...#
+  ########___#
   #..........#
   #l.t.....x.#
   ############
@@ -59,4 +60,37 @@ test "a fish centers itself on the cell that it's sent to" {
 test "a fish that's too wide to get there nudges the shelf" {
   moves = for_cell(dive_as("PLAN", 1, 4), Cell { column: 3, row: 1 }).moves
   expect moves == [:swim(:up), :swim(:up)]
+}
+
+fn tap(dive: Dive, column: Int, row: Int) -> Intent {
+  for_tap(dive, cell_center(Cell { column, row }))
+}
+
+test "a tap on a letter swallows or drops it, and one on rock does nothing" {
+  dive = dive_as("PAN", 5, 3)
+  expect outcome(dive, tap(dive, 3, 4)) == fish_at("PANT", 4, 3)
+  expect outcome(dive, tap(dive, 5, 3)) == fish_at("AN", 6, 3)
+  expect outcome(dive, tap(dive, 7, 3)) == fish_at("PA", 5, 3)
+  expect tap(dive, 2, 2) == Intent {}
+}
+
+test "a tap on a gate goes through it, from either side" {
+  below = dive_as("PAN", 1, 3)
+  expect outcome(below, tap(below, 9, 2)) == fish_at("PAN", 8, 1)
+  above = dive_as("PAN", 1, 1)
+  expect outcome(above, tap(above, 9, 2)) == fish_at("PAN", 8, 3)
+}
+
+test "only a tap on the sea or the sky ends the dive" {
+  dive = sketch_dive("......\n#..###\n#..#.#\n######", fish_at("AN", 1, 2))
+  expect outcome(dive, tap(dive, 4, 2)).row == 2
+  expect outcome(dive, tap(dive, 30, -2)).row == sea_row
+}
+
+test "a tap on the oyster fetches the pearl, or says which letter it takes" {
+  sketch = "########\n#.....*#\n########"
+  expect tap(sketch_dive(sketch, fish_at("ANT", 1, 1)), 6, 1).moves
+    == [:swim(:right), :swim(:right)]
+  expect tap(sketch_dive(sketch, fish_at("PAN", 1, 1)), 6, 1)
+    == Intent { remark: "The oyster only opens for a word with T in it." }
 }

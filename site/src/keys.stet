@@ -2,9 +2,10 @@
 import widgets/shortcuts { Command, Listener }
 import ./game
 import ./intent
+import ./lookout
 import ./reef { Direction }
 
-pub type Control = swim(Direction) | undo
+pub type Control = swim(Direction) | undo | overview
 
 pub const commands: List<Command<Control>> = [
   Command { id: :swim(:up), label: "Swim up", keys: "up" },
@@ -12,6 +13,7 @@ pub const commands: List<Command<Control>> = [
   Command { id: :swim(:left), label: "Swim left", keys: "left" },
   Command { id: :swim(:right), label: "Swim right", keys: "right" },
   Command { id: :undo, label: "Undo", keys: "backspace" },
+  Command { id: :overview, label: "See the whole reef", keys: "/" },
 ]
 
 // A held arrow repeats faster than anyone can steer, so the fish takes only some of the repeats.
@@ -24,6 +26,7 @@ pub fn press(event: KeyEvent) {
   match @listener.press(event, commands) {
     some(:swim(direction)) => swim(direction, event)
     some(:undo) => game.take_back()
+    some(:overview) => lookout.toggle_overview()
     none => if not (event.repeat or event.ctrl or event.meta or event.alt) { pick(event.key) }
   }
 }

@@ -46,8 +46,9 @@ fn paint_tail(pen: Pen, body: Body, time: F64) {
   pen.quadratic_curve_to(20, -28, 38, -22)
   pen.quadratic_curve_to(30, 0, 38, 22)
   pen.quadratic_curve_to(20, 28, 0, 0)
-  pen.fill_style = "rgb(255 170 80 / 0.75)"
+  pen.fill_style = "#ffab4d"
   pen.fill()
+  stroke(pen, outline_color, 2.0)
   pen.restore()
 }
 

@@ -116,7 +116,7 @@ pub fn paint_sign(pen: Pen, cave: Cave, word: [Letter]) {
 
   pen.begin_path()
   pen.round_rect(x - 76.0, y - 29.0, 152, 58, 14)
-  pen.fill_style = if is_passable { "#8ff0b8" } else { "rgb(22 15 58 / 0.82)" }
+  pen.fill_style = if is_passable { "#8ff0b8" } else { "#1d1548" }
   pen.fill()
   color = if is_passable { ink } else { "#fff6dc" }
   write(

@@ -131,8 +131,11 @@ fn add_branch(path: Path2D, from: Point, angle: F64, length: F64, forks: Int, se
   }
 }
 
-// The plants go behind the fish and its letters, with their roots hidden by the rock.
+// The plants and the rock's shadow go behind the fish and its letters.
 pub fn Scenery.paint_plants(self, pen: Pen, camera: Camera, time: F64) {
+  pen.line_width = 16
+  pen.stroke_style = "rgb(10 30 80 / 0.14)"
+  pen.stroke(@rock)
   pen.line_width = 7
   for i, color in coral_colors {
     pen.stroke_style = color
@@ -169,10 +172,6 @@ fn add_weed(pen: Pen, root: Point, seed: Int, time: F64) {
 }
 
 pub fn Scenery.paint_rock(self, pen: Pen) {
-  pen.line_width = 16
-  pen.stroke_style = "rgb(10 30 80 / 0.14)"
-  pen.stroke(@rock)
-
   // The rock is painted in sand, and then again a little lower, which leaves sand on its tops.
   pen.fill_style = "#f3d9a4"
   pen.fill(@rock, :nonzero)
@@ -184,6 +183,7 @@ pub fn Scenery.paint_rock(self, pen: Pen) {
   stone.add_color_stop(1, "#2c2260")
   pen.fill_style = stone
   pen.fill(@rock, :nonzero)
+  pen.line_width = 16
   pen.stroke_style = "rgb(190 150 255 / 0.16)"
   pen.stroke(@rock)
 

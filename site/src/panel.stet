@@ -2,6 +2,7 @@
 import icons { Icon }
 import ./game
 import ./layout { Cave }
+import ./lookout
 import ./wording { gate_name, gate_need }
 import ./words { Word, longest, spell }
 
@@ -21,6 +22,9 @@ pub view Panel() {
       </button>
       <button disabled={game.dive == game.level.start} on.click={game.start_over()}>
         <Icon name={icons.rotate_ccw}/><span>"Restart"</span>
+      </button>
+      <button aria-pressed={lookout.is_overview} on.click={lookout.toggle_overview()}>
+        <Icon name={icons.zoom_out}/><span>"Zoom out"</span>
       </button>
     </div>
   </aside>

@@ -95,9 +95,11 @@ pub type Scene {
 
   fish: Fish,
   heading: F64 = 1.0,
+  is_calm: Bool,
 }
 
-pub fn Scene.new(dive: Dive) -> Scene {
+// In a calm scene the clock stands still, so nothing moves until the player moves it.
+pub fn Scene.new(dive: Dive, is_calm: Bool = false) -> Scene {
   Scene {
     body: body_for(dive.fish, dive.reef.value),
     sprites: berths(dive).map(berth => Sprite {
@@ -108,6 +110,7 @@ pub fn Scene.new(dive: Dive) -> Scene {
     }),
     shell_openings: List.filled(dive.reef.rows.size, 0.0),
     fish: dive.fish,
+    is_calm,
   }
 }
 
@@ -118,7 +121,7 @@ fn swallowed(berth: Berth) -> F64 {
 pub fn Scene.flinch(edit self) { @wince = 1.0 }
 
 pub fn Scene.advance(edit self, dive: Dive, seconds: F64) {
-  @time += seconds
+  if not @is_calm { @time += seconds }
   @wobble = max(@wobble - 1.8 * seconds, 0.0)
   @wince = max(@wince - 2.2 * seconds, 0.0)
   @pearl_taken = if dive.has_pearl { min(@pearl_taken + 0.8 * seconds, 1.0) } else { 0.0 }

@@ -2,13 +2,15 @@
 import ./dive { Dive, Oyster, Tile }
 import ./reef { Cell, Fish, Reef, Terrain }
 
-// In a sketch, # is rock, v is a current, a capital is a shell, and anything else is water.
+// In a sketch, # is rock, _ is a gap, v is a current, a capital is a shell, and anything else is
+// water.
 pub fn sketch_reef(sketch: Str) -> Reef {
   Reef { rows: sketch.lines().map(line => line.bytes.map(mark => terrain_of(mark))) }
 }
 
 table terrain_of(mark: u8) -> Terrain {
   '#'       => :rock
+  '_'       => :gap
   'v'       => :current
   'A'..='Z' => :shell(mark)
   else      => :water

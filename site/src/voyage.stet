@@ -7,7 +7,7 @@ pub data Chapter { title: Text, advice: Text, plan: Plan }
 pub const chapters: List<Chapter> = [
   chapter(
     "A Letter More",
-    "Swim over to the L and swallow it. A wider fish can wedge in a current.",
+    "Tap the L to swell to PLAN. Then tap the water to swim, or use the arrow keys.",
     "PAN",
     [chamber("L", current(4)), chamber("T", current(5), oyster: 'T'), chamber("", gap(3))],
   ),

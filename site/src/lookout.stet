@@ -1,0 +1,82 @@
+// Where the player is looking. The camera follows the fish unless they've dragged it or zoomed out.
+import ./game
+import ./intent
+import ./space { Camera, fish_center, row_height, surface_y }
+
+// A press that moves farther than this many pixels is a drag, and not a tap.
+const drag_threshold = 10.0
+
+data Press { pointer: Int, x: F64, y: F64, is_drag: Bool = false }
+
+pub var is_overview = false
+var camera: Camera? = none
+var press: Press? = none
+
+// This is the depth that the player has dragged the camera to.
+var chosen_y: F64? = none
+
+// Moves the camera on by one frame, and returns it.
+pub fn track(width: F64, height: F64, share: F64) -> Camera {
+  rows = game.dive.reef.rows.size
+
+  // The camera looks a little above the fish, since that's where it's going.
+  goal = if @is_overview {
+    Camera.overview(width, height, rows)
+  } else {
+    Camera.close_up(
+      width,
+      height,
+      rows,
+      @chosen_y else (fish_center(game.dive.fish).y - row_height),
+    )
+  }
+
+  // A new reef is first seen from the surface, so that the player sees what's ahead.
+  from = @camera else Camera.close_up(width, height, rows, surface_y)
+  moved = from.toward(goal, if @press?.is_drag == true { 1.0 } else { share })
+  @camera = moved
+  moved
+}
+
+pub fn begin_at_surface() {
+  @camera = none
+  @chosen_y = none
+  @press = none
+}
+
+pub fn return_to_fish() { @chosen_y = none }
+
+pub fn toggle_overview() {
+  @is_overview = not @is_overview
+  @chosen_y = none
+}
+
+pub fn scroll(pixels: F64) {
+  now = @camera else return
+  if @is_overview { return }
+  y = (@chosen_y else now.y) + pixels / now.scale
+  @chosen_y = Camera.close_up(now.width, now.height, game.dive.reef.rows.size, y).y
+}
+
+pub fn pointer_down(event: PointerEvent) {
+  if event.button == 0 { @press = Press { pointer: event.id, x: event.x, y: event.y } }
+}
+
+pub fn pointer_move(event: PointerEvent) {
+  held = @press else return
+  if held.pointer != event.id { return }
+  if not held.is_drag and (event.x - held.x).hypot(event.y - held.y) <= drag_threshold { return }
+  scroll(held.y - event.y)
+  @press = Press { ..held, x: event.x, y: event.y, is_drag: true }
+}
+
+pub fn pointer_up(event: PointerEvent) {
+  held = @press else return
+  if held.pointer != event.id { return }
+  @press = none
+  if not held.is_drag and @camera is some(now) {
+    game.follow(intent.for_tap(game.dive, now.to_world(held.x, held.y)))
+  }
+}
+
+pub fn pointer_cancel() { @press = none }

@@ -1,0 +1,134 @@
+import test_tabs { BrowserTab, TestColor, css, wait }
+import ./destination { Destination }
+import ./layout { Cave }
+import ./level { Level }
+import ./player { open_reef, press_each, status, tally, trail }
+import ./reef { Cell }
+import ./space { Camera, Point, cell_center, column_x, fish_center, row_height }
+
+with test_tabs
+
+fn first_level() -> Level { Destination.chapter(1).level() }
+
+// With the whole reef in view, each place in it stays at one place on the canvas.
+fn zoomed_out() -> BrowserTab {
+  tab = open_reef()
+  tab.click("Zoom out")
+  wait(4s)
+  tab
+}
+
+fn on_canvas(tab: BrowserTab, point: Point) -> Point {
+  box = tab.bounding_box(css("canvas"))
+  Camera.overview(box.width, box.height, first_level().start.reef.rows.size).to_screen(point)
+}
+
+fn tap(tab: BrowserTab, point: Point) {
+  at = on_canvas(tab, point)
+  tab.point_at(css("canvas"), at.x, at.y)
+  tab.pointer_down()
+  tab.pointer_up()
+  wait(2s)
+}
+
+fn color(tab: BrowserTab, point: Point) -> TestColor {
+  at = on_canvas(tab, point)
+  tab.color_at(css("canvas"), at.x, at.y)
+}
+
+fn is_cream(color: TestColor) -> Bool { color.r > 240 and color.g > 230 and 200 < color.b < 240 }
+fn is_stone(color: TestColor) -> Bool { color.r > color.g and color.b > color.r }
+
+fn gate_center(cave: Cave) -> Point {
+  cell_center(Cell { column: cave.gate_left + cave.gate.width / 2, row: cave.shelf })
+}
+
+test "the first reef can be played by tapping alone" {
+  tab = zoomed_out()
+  level = first_level()
+  tap(tab, gate_center(level.caves[0]))
+  expect status(tab) == "PAN is too small to wedge in the current, which takes 4 letters."
+  tap(tab, cell_center(level.start.oyster.cell))
+  expect status(tab) == "The oyster only opens for a word with T in it."
+
+  tap(tab, cell_center(Cell { column: 10, row: level.start.fish.row }))
+  tap(tab, cell_center(level.start.loose[0].cell))
+  tap(tab, cell_center(level.start.loose[1].cell))
+  expect trail(tab) == "PAN PLAN PLANT" and tally(tab)[2] != "Found"
+  tap(tab, cell_center(level.start.oyster.cell))
+  expect tally(tab) == ["2", "4", "Found"]
+
+  tap(tab, gate_center(level.caves[1]))
+  press_each(tab, "l p")
+  tap(tab, Point { x: 300.0, y: -80.0 })
+  expect status(tab) == "You've reached the open sea!"
+}
+
+test "the fish is painted as wide as its word, and no wider" {
+  tab = zoomed_out()
+  fish = first_level().start.fish
+  (left, y) = (fish.left, fish_center(fish).y + 8.0)
+  expect is_cream(color(tab, Point { x: column_x(left) + 12.0, y }))
+  expect is_cream(color(tab, Point { x: column_x(left + 3) - 12.0, y }))
+  expect not is_cream(color(tab, Point { x: column_x(left + 3) + 12.0, y }))
+
+  // Without its N, it keeps its left side and is a column narrower.
+  press_each(tab, "n")
+  expect is_cream(color(tab, Point { x: column_x(left + 2) - 10.0, y }))
+  expect not is_cream(color(tab, Point { x: column_x(left + 3) - 4.0, y: y - 40.0 }))
+  expect not is_cream(color(tab, Point { x: column_x(left + 2) + 3.0, y }))
+}
+
+test "each gate is painted just as wide as it is" {
+  tab = zoomed_out()
+  for cave in first_level().caves {
+    (left, right) = (column_x(cave.gate_left), column_x(cave.gate_left + cave.gate.width))
+    y = gate_center(cave).y
+    expect not is_stone(color(tab, Point { x: left + 4.0, y }))
+    expect not is_stone(color(tab, Point { x: right - 4.0, y }))
+    expect is_stone(color(tab, Point { x: left - 9.0, y }))
+    expect is_stone(color(tab, Point { x: right + 9.0, y }))
+  }
+}
+
+test "a press that's dragged or interrupted isn't a tap" {
+  tab = zoomed_out()
+  letter = on_canvas(tab, cell_center(first_level().start.loose[0].cell))
+  tab.point_at(css("canvas"), letter.x, letter.y)
+  tab.pointer_down()
+  tab.point_at(css("canvas"), letter.x, letter.y + 60.0)
+  tab.point_at(css("canvas"), letter.x, letter.y)
+  tab.pointer_up()
+  tab.finger_down(css("canvas"), letter.x, letter.y)
+  tab.cancel_touch()
+  wait(1s)
+  expect trail(tab) == "PAN"
+
+  tab.finger_down(css("canvas"), letter.x, letter.y)
+  tab.finger_up()
+  wait(1s)
+  expect trail(tab) == "PAN PLAN"
+}
+
+test "scrolling looks up at the sky, and a move brings the camera back" {
+  tab = open_reef()
+  wait(4s)
+  expect is_stone(tab.color_at(css("canvas"), 5.0, 5.0))
+  tab.scroll_by(css("canvas"), 0.0, -2000.0)
+  wait(2s)
+  expect tab.color_at(css("canvas"), 5.0, 5.0).g > 200
+  press_each(tab, "right left")
+  expect is_stone(tab.color_at(css("canvas"), 5.0, 5.0))
+}
+
+test "Undo stops a swim that's under way" {
+  tab = zoomed_out()
+  press_each(tab, "l")
+  far = on_canvas(tab, cell_center(first_level().start.loose[1].cell))
+  tab.point_at(css("canvas"), far.x, far.y)
+  tab.pointer_down()
+  tab.pointer_up()
+  tab.press("backspace")
+  wait(2s)
+  expect trail(tab) == "PAN" and tab.is_disabled("Restart")
+}
