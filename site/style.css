@@ -33,6 +33,8 @@ button:hover:enabled { background: #483a92 }
 button[aria-pressed="true"], button[aria-pressed="true"]:hover:enabled { background: var(--lagoon); color: var(--night) }
 button.primary, button.primary:hover:enabled { background: var(--gold); color: var(--night) }
 
+dialog { border-color: var(--haze); border-radius: 20px; background: var(--night); color: var(--cream) }
+
 /* On a phone the panel becomes a bar above the reef. */
 @media (max-width: 760px) {
   .game { grid-template: "panel" auto "stage" minmax(0, 1fr) "tray" auto / minmax(0, 1fr) }

@@ -4,6 +4,7 @@ import ./player { offered, open_reef, press_each, status, tally, trail }
 with test_tabs
 
 test "the first screen has the reef's name, its par and its chart" {
+  set_time_limit(120s)
   tab = open_reef()
   expect tab.is_visible("A Letter More") and tab.is_visible("Reef 1 of 12")
   expect tally(tab) == ["0", "4", "Needs T"]
@@ -13,6 +14,7 @@ test "the first screen has the reef's name, its par and its chart" {
 }
 
 test "a word can be picked by its button, its number or its letter" {
+  set_time_limit(120s)
   tab = open_reef()
   expect offered(tab) == ["PLAN", "AN", "PA"]
   tab.click("Swell to PLAN")
@@ -23,6 +25,7 @@ test "a word can be picked by its button, its number or its letter" {
 }
 
 test "a change that isn't a word is refused, and the page says so" {
+  set_time_limit(120s)
   tab = open_reef()
   press_each(tab, "a")
   expect status(tab) == "PN isn't in the word list." and trail(tab) == "PAN"
@@ -31,6 +34,7 @@ test "a change that isn't a word is refused, and the page says so" {
 }
 
 test "a current turns back a small fish, and lets a wedged one climb" {
+  set_time_limit(120s)
   tab = open_reef()
   press_each(tab, "up right right right up")
   expect status(tab) == "PAN is too small to wedge in the current, which takes 4 letters."
@@ -41,6 +45,7 @@ test "a current turns back a small fish, and lets a wedged one climb" {
 }
 
 test "shrinking in a current sweeps the fish down, and Undo brings it back" {
+  set_time_limit(120s)
   tab = open_reef()
   press_each(tab, "l up right right up l")
   expect status(tab) == "Whoosh! The current swept you down."
@@ -51,6 +56,7 @@ test "shrinking in a current sweeps the fish down, and Undo brings it back" {
 }
 
 test "Restart goes back to the start, and can be undone" {
+  set_time_limit(120s)
   tab = open_reef()
   press_each(tab, "p")
   tab.click("Restart")

@@ -1,15 +1,17 @@
 // The game that's being played.
+import router
 import extra/undo { History }
-import ./destination { Destination }
 import ./dive { Dive, Move }
 import ./intent { Intent }
 import ./layout { cave_index }
+import ./logbook { stars_for }
 import ./pilot
+import ./travel
 import ./wording { complaint }
 
 const stroke_time = 85ms
 
-pub var destination = Destination.chapter(1)
+pub var destination = travel.starting_point()
 pub var level = @destination.level()
 pub var dive = @level.start
 var history = History<Dive>.new()
@@ -24,6 +26,24 @@ pub live offers = if @dive.is_free() { [] } else { pilot.offers(@dive) }
 pub live cave_number = cave_index(@level.caves, @dive.fish.row)
 pub live cave = @level.caves[@cave_number]
 pub live can_undo = @history.can_undo()
+
+task follow_address {
+  restart on travel.addressed
+
+  // The address is always filled in, so that a reload or Back comes to this same reef.
+  wanted = travel.addressed else {
+    router.replace("?reef={@destination.code()}")
+    return
+  }
+
+  if wanted == @destination { return }
+  follow.stop()
+  @destination = wanted
+  @level = wanted.level()
+  @dive = @level.start
+  @history.clear()
+  @remark = none
+}
 
 // A new intent takes over from one that's still being carried out.
 pub action follow(intent: Intent) {
@@ -53,6 +73,10 @@ fn play(move: Move) -> Bool {
   if was_swept { @remark = "Whoosh! The current swept you down." }
   if was_swept or move is :change(_) { @history.record(@dive) }
   @dive = next
+  if @dive.is_free() {
+    travel.record(@destination, stars_for(@dive.has_pearl, @dive.change_count(), @level.par()))
+  }
+
   true
 }
 

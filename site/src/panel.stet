@@ -6,7 +6,7 @@ import ./lookout
 import ./wording { gate_name, gate_need }
 import ./words { Word, longest, spell }
 
-pub view Panel() {
+pub view Panel(on.choose_reef) {
   <aside class="panel">
     <h1>"The Pufferfish " <span>"Adds a Letter"</span></h1>
     <hgroup class="reef-name">
@@ -26,6 +26,7 @@ pub view Panel() {
       <button aria-pressed={lookout.is_overview} on.click={lookout.toggle_overview()}>
         <Icon name={icons.zoom_out}/><span>"Zoom out"</span>
       </button>
+      <button on.click={on.choose_reef()}><Icon name={icons.map}/><span>"Reefs"</span></button>
     </div>
   </aside>
 }

@@ -1,5 +1,7 @@
 // Helpers for the page tests, which read the page and press its keys.
 import test_tabs { BrowserTab, css, open_tab, wait }
+import ./level { Level }
+import ./words { spell }
 
 pub fn open_reef(address: Str = "/") -> BrowserTab {
   tab = open_tab(address)
@@ -17,5 +19,18 @@ pub fn press_each(tab: BrowserTab, keys: Str) {
   for key in keys.words() {
     tab.press(key)
     wait(1s)
+  }
+}
+
+// Plays the route that the reef was checked with, by the arrow keys and the tray's buttons.
+pub fn play_route(tab: BrowserTab, level: Level) {
+  var dive = copy level.start
+  for move in level.route {
+    dive.play(move)
+    match move {
+      :swim(direction) => tab.press(direction.name)
+      :change(:swell(_, _)) => tab.click("Swell to {spell(dive.fish.word)}")
+      :change(:shrink(_)) => tab.click("Shrink to {spell(dive.fish.word)}")
+    }
   }
 }

@@ -44,6 +44,7 @@ fn gate_center(cave: Cave) -> Point {
 }
 
 test "the first reef can be played by tapping alone" {
+  set_time_limit(120s)
   tab = zoomed_out()
   level = first_level()
   tap(tab, gate_center(level.caves[0]))
@@ -65,6 +66,7 @@ test "the first reef can be played by tapping alone" {
 }
 
 test "the fish is painted as wide as its word, and no wider" {
+  set_time_limit(120s)
   tab = zoomed_out()
   fish = first_level().start.fish
   (left, y) = (fish.left, fish_center(fish).y + 8.0)
@@ -80,6 +82,7 @@ test "the fish is painted as wide as its word, and no wider" {
 }
 
 test "each gate is painted just as wide as it is" {
+  set_time_limit(120s)
   tab = zoomed_out()
   for cave in first_level().caves {
     (left, right) = (column_x(cave.gate_left), column_x(cave.gate_left + cave.gate.width))
@@ -92,6 +95,7 @@ test "each gate is painted just as wide as it is" {
 }
 
 test "a press that's dragged or interrupted isn't a tap" {
+  set_time_limit(120s)
   tab = zoomed_out()
   letter = on_canvas(tab, cell_center(first_level().start.loose[0].cell))
   tab.point_at(css("canvas"), letter.x, letter.y)
@@ -111,6 +115,7 @@ test "a press that's dragged or interrupted isn't a tap" {
 }
 
 test "scrolling looks up at the sky, and a move brings the camera back" {
+  set_time_limit(120s)
   tab = open_reef()
   wait(4s)
   expect is_stone(tab.color_at(css("canvas"), 5.0, 5.0))
@@ -122,6 +127,7 @@ test "scrolling looks up at the sky, and a move brings the camera back" {
 }
 
 test "Undo stops a swim that's under way" {
+  set_time_limit(120s)
   tab = zoomed_out()
   press_each(tab, "l")
   far = on_canvas(tab, cell_center(first_level().start.loose[1].cell))

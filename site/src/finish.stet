@@ -1,0 +1,41 @@
+// The card that's shown once the fish reaches the open sea.
+import icons { Icon }
+import ./game
+import ./logbook { stars_for }
+import ./panel { Trail }
+import ./stars { StarRow }
+import ./travel
+
+pub view Finish() {
+  (changes, par, has_pearl) = (game.dive.change_count(), game.level.par(), game.dive.has_pearl)
+  stars = stars_for(has_pearl, changes, par)
+
+  <section class="finish" aria-label="Result">
+    <h2>
+      if game.destination == :chapter(12) { "The voyage is complete!" } else { "Open sea!" }
+    </h2>
+    <div class="score"><StarRow stars={stars}/></div>
+    <ul>
+      <Feat is_done={true} text="Out of the reef in {changes.with_noun("change", "changes")}"/>
+      <Feat is_done={has_pearl} text={if has_pearl { "Pearl found" } else { "Pearl left behind" }}/>
+      <Feat is_done={stars == 3} text="With the pearl, in {par} changes or fewer"/>
+    </ul>
+    <Trail words={game.dive.earlier_words + [game.dive.fish.word]}/>
+    <footer>
+      <button on.click={game.start_over()}>"Swim it again"</button>
+      <button class="primary" autofocus on.click={travel.go_to(travel.after(game.destination))}>
+        "Next reef"<Icon name={icons.arrow_right}/>
+      </button>
+    </footer>
+  </section>
+}
+
+view Feat(is_done: Bool, text: Str) {
+  <li class.done={is_done}>
+    <Icon name={if is_done { icons.check } else { icons.x }}/>
+    <span class="sr-only">
+      if is_done { "Done: " } else { "Missed: " }
+    </span>
+    {text}
+  </li>
+}

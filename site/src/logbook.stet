@@ -1,0 +1,46 @@
+// The stars that a player has won, which the browser keeps.
+import json { Json }
+import ./destination { ChapterNumber, Destination }
+import ./voyage { chapters }
+
+pub type Stars = Int where 0 <= it <= 3
+
+// There's a star for getting out, one for the pearl, and one for doing both within par.
+pub fn stars_for(has_pearl: Bool, changes: Int, par: Int) -> Stars {
+  claim result >= 1
+  claim (result >= 2) == has_pearl
+  claim (result == 3) == (has_pearl and changes <= par)
+
+  if not has_pearl { 1 } else if changes > par { 2 } else { 3 }
+}
+
+// `best` has the most stars that each reef has given, by its code.
+pub data Logbook { best: Map<Text, Stars> = Map() }
+Logbook is Json
+
+pub fn Logbook.stars(self, code: Str) -> Stars { @best.get(code) else 0 }
+
+pub fn Logbook.record(edit self, code: Str, stars: Stars) {
+  claim @stars(code) == max(old @stars(code), stars)
+
+  // A worse dive never costs a player a star, on this reef or another.
+  claim every other, won in old @best { @stars(other) >= won }
+
+  @best[code] = max(@stars(code), stars)
+}
+
+pub fn voyage_destinations() -> List<Destination> {
+  List.filled_by(
+    chapters.size,
+    i => Destination.chapter(ChapterNumber.of(i + 1) else panic("there are twelve")),
+  )
+}
+
+pub fn Logbook.voyage_stars(self) -> Int {
+  voyage_destinations().sum(reef => Int(@stars(reef.code())))
+}
+
+// This is where a returning player picks up.
+pub fn Logbook.first_unfinished(self) -> Destination? {
+  voyage_destinations().first_where(reef => @stars(reef.code()) == 0)
+}

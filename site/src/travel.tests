@@ -1,0 +1,103 @@
+import test_tabs { BrowserTab, css, open_blank_tab, wait }
+import ./player { open_reef, play_route, press_each, tally, trail }
+
+with test_tabs
+
+fn title(tab: BrowserTab) -> Text { tab.texts(css(".reef-name h2")).join("") }
+fn result_stars(tab: BrowserTab) -> Text? { tab.attribute(css(".finish .stars"), "aria-label") }
+
+fn atlas_button(label: Str) -> Text { css(".atlas .name", text: label) }
+
+fn finish_first_reef(tab: BrowserTab) { play_route(tab, Destination.chapter(1).level()) }
+
+test "par with the pearl wins three stars, and Next reef goes on" {
+  set_time_limit(120s)
+  tab = open_reef()
+  expect tab.address() == "/?reef=1"
+  finish_first_reef(tab)
+  wait(1s)
+  expect result_stars(tab) == "3 of 3 stars"
+  expect tab.texts(css(".finish ul li")) == [
+    "Done: Out of the reef in 4 changes",
+    "Done: Pearl found",
+    "Done: With the pearl, in 4 changes or fewer",
+  ]
+  expect tab.texts(css(".finish .trail li")) == ["PAN", "PLAN", "PLANT", "PANT", "ANT"]
+
+  tab.press("enter")
+  expect title(tab) == "Shell Game" and trail(tab) == "OAR" and tab.is_disabled("Undo")
+  tab.back()
+  expect title(tab) == "A Letter More" and trail(tab) == "PAN"
+}
+
+test "a slower dive wins fewer stars, and doesn't replace a better score" {
+  set_time_limit(120s)
+  tab = open_reef()
+  finish_first_reef(tab)
+  wait(1s)
+  tab.click("Swim it again")
+  press_each(tab, "l l")
+  tab.press("backspace")
+  tab.press("backspace")
+  press_each(tab, "n n")
+  finish_first_reef(tab)
+  wait(1s)
+  expect result_stars(tab) == "2 of 3 stars"
+  expect tab.texts(css(".finish ul li"))[2] == "Missed: With the pearl, in 4 changes or fewer"
+  tab.click("Reefs")
+  expect tab.texts(css(".atlas .total")) == ["3 of 36 stars"]
+}
+
+test "a returning player picks up at the first reef that they haven't finished" {
+  set_time_limit(120s)
+  tab = open_reef()
+  finish_first_reef(tab)
+  tab.reload()
+  expect title(tab) == "A Letter More"
+  tab.visit("/")
+  expect title(tab) == "Shell Game"
+}
+
+test "two tabs each keep what they win" {
+  set_time_limit(120s)
+  (one, other) = (open_reef("/?reef=1"), open_reef("/?reef=2"))
+  finish_first_reef(one)
+  play_route(other, Destination.chapter(2).level())
+  one.click("Reefs")
+  expect one.texts(css(".atlas .total")) == ["6 of 36 stars"]
+}
+
+test "a bad address, or a spoiled logbook, opens the first reef" {
+  set_time_limit(120s)
+  tab = open_blank_tab()
+  tab.store(:local, "logbook", `{"best": {"1": 99}}`)
+  tab.visit("/?reef=atlantis")
+  expect title(tab) == "A Letter More" and tab.address() == "/?reef=1"
+}
+
+test "the atlas opens any reef, and choosing this one again loses nothing" {
+  set_time_limit(120s)
+  tab = open_reef()
+  press_each(tab, "l")
+  tab.click("Reefs")
+  tab.press("p")
+  tab.click(atlas_button("1. A Letter More"))
+  expect trail(tab) == "PAN PLAN"
+  tab.click("Reefs")
+  tab.click(atlas_button("12. Blue Planet"))
+  expect title(tab) == "Blue Planet" and tally(tab) == ["0", "19", "Needs D"]
+  tab.click("Reefs")
+  tab.click(atlas_button("Today's reef"))
+  expect tab.address() == "/?reef=2027-03-01"
+  tab.click("Reefs")
+  tab.click("New shallow reef")
+  expect title(tab).starts_with("Shallow reef") and tab.count(css(".chart .gate")) == 3
+}
+
+test "the page grows the same reef from a link as the tests do, and its route can be played" {
+  set_time_limit(120s)
+  tab = open_reef("/?reef=deep-2027")
+  play_route(tab, Destination.uncharted(:deep, 2027).level())
+  wait(1s)
+  expect result_stars(tab) == "3 of 3 stars"
+}
