@@ -23,6 +23,7 @@ const alphabet = "ABCDEFGHIJKLMNOPQRTUVWXYZ"
 
 const tries_per_chamber = 8
 const tries_per_plan = 20
+const longest_detour = 3
 
 // The same depth and seed always give the same level. Most plans work out, and one that doesn't is
 // thrown away.
@@ -40,14 +41,17 @@ pub fn invent_plan(depth: Depth, edit rng: Rng) -> Plan? {
   for _ in 0..tries_per_plan {
     effort = depth.efforts[plan.chambers.size]
     below = plan.chambers.last()?.gate
-    match invent_chamber(plan.ways_out(), below, effort, depth.decoys, edit rng) {
+    arrivals = plan.ways_out(depth.efforts[..plan.chambers.size + 1].sum())
+    match invent_chamber(arrivals, below, effort, depth.decoys, edit rng) {
       some(chamber) => plan.chambers.push(chamber)
 
       // The last gate only lets through words that lead nowhere, so its chamber is made again.
       none => _ = plan.chambers.pop()
     }
 
-    if plan.chambers.size == depth.efforts.size { return with_oyster(plan, edit rng) }
+    if plan.chambers.size == depth.efforts.size {
+      return with_oyster(plan, depth.efforts.sum(), edit rng)
+    }
   }
 
   none
@@ -69,7 +73,7 @@ fn invent_chamber(
 
     // The gate plays no part in exploring, so any will do until one is chosen.
     chamber = Chamber { letters, gate: gap(room), room }
-    ways = chamber.explore(arrivals)
+    ways = chamber.explore(arrivals, best.changes + effort)
     fitting = possible_gates(ways, room).filter(
       gate => not is_same_kind(gate, below) and is_good_test(gate, ways, best.changes + effort)
     )
@@ -154,8 +158,7 @@ table appeal(gate: Gate) -> F64 {
 
 // Adds an oyster that's a short detour from the quickest way out. A detour by new words is better
 // than one that goes there and back.
-fn with_oyster(plan: Plan, edit rng: Rng) -> Plan? {
-  direct = try plan.solve(needs_pearl: false)
+fn with_oyster(plan: Plan, quickest: Int, edit rng: Rng) -> Plan? {
   var choices = List<(Int, Letter)>()
   for i, chamber in plan.chambers {
     for letter in chamber.letters { choices.push((i, letter)) }
@@ -165,8 +168,8 @@ fn with_oyster(plan: Plan, edit rng: Rng) -> Plan? {
   for (i, letter) in rng.sample(choices, min(choices.size, 10)) {
     var trial = plan
     trial.chambers[i].oyster = letter
-    way = trial.solve(needs_pearl: true) else continue
-    if not 1 <= way.changes - direct.changes <= 3 { continue }
+    way = trial.solve(needs_pearl: true, most_changes: quickest + longest_detour) else continue
+    if way.changes == quickest { continue }
     if repeats(way) == 0 { return trial }
     there_and_back = trial
   }

@@ -28,28 +28,34 @@ pub data Chamber {
 // The fish starts as `word` in the first chamber, and the last one's gate leads to the sea.
 pub data Plan { word: Word, chambers: List<Chamber> }
 
+const unlimited = Int.max_value()
+
 pub type Step = become(Word) | fetch_pearl | climb
 
 // A way is a series of steps, with the word that they end at and the changes that they take.
 pub data Way { word: Word, has_pearl: Bool = false, changes: Int = 0, steps: List<Step> = [] }
 
 // Returns the way out that takes the fewest changes, among those that never swim back down.
-pub fn Plan.solve(self, needs_pearl: Bool) -> Way? {
-  @ways_out().filter(way => way.has_pearl or not needs_pearl).min_by(way => way.changes)
+// With `most_changes`, it gives up on ways that take more, which is much quicker.
+pub fn Plan.solve(self, needs_pearl: Bool, most_changes: Int = unlimited) -> Way? {
+  @ways_out(most_changes).filter(way => way.has_pearl or not needs_pearl).min_by(way => way.changes)
 }
 
 // Returns the best way to each word that can pass the last gate.
-pub fn Plan.ways_out(self) -> List<Way> {
+pub fn Plan.ways_out(self, most_changes: Int) -> List<Way> {
   var ways: List<Way> = [Way { word: @word }]
-  for chamber in @chambers { ways = climb(chamber.explore(ways), chamber.gate) }
+  for chamber in @chambers {
+    ways = climb(chamber.explore(ways, most_changes), chamber.gate)
+  }
+
   ways
 }
 
 // Returns the best way to each word that the fish can become here, given the ways into the chamber.
-pub fn Chamber.explore(self, arrivals: [Way]) -> List<Way> {
+pub fn Chamber.explore(self, arrivals: [Way], most_changes: Int) -> List<Way> {
   var best = Map<(Word, Bool), Way>()
   for arrival in arrivals {
-    for way in @explore_from(arrival) {
+    for way in @explore_from(arrival, most_changes) {
       outcome = (way.word, way.has_pearl)
       if best.get(outcome) is some(rival) and rival.changes <= way.changes { continue }
       best[outcome] = way
@@ -60,13 +66,13 @@ pub fn Chamber.explore(self, arrivals: [Way]) -> List<Way> {
 }
 
 // Dropped letters stay in the chamber, so whichever of its letters aren't in the word are loose.
-fn Chamber.explore_from(self, arrival: Way) -> List<Way> {
+fn Chamber.explore_from(self, arrival: Way, most_changes: Int) -> List<Way> {
   if arrival.word.size > @room { return [] }
 
   all_letters = arrival.word + @letters
   var ways: List<Way> = [@with_pearl_if_open(arrival)], next = 0
   var seen = Set.of(ways.map(way => (way.word, way.has_pearl)))
-  while next < ways.size {
+  while next < ways.size and ways[next].changes < most_changes {
     from = copy ways[next]
     next += 1
     for word in neighbors(from.word, without(all_letters, from.word)) {

@@ -50,6 +50,12 @@ test "a tight chamber rules out long words" {
   expect solution("PLANT", [Chamber { ..roomy, room: 4 }]) is none
 }
 
+test "a limit on changes finds a way that just meets it, and no longer one" {
+  plan = Plan { word: "PAN".bytes, chambers: [chamber("LT", current(5)), chamber("", gap(4))] }
+  expect plan.solve(false, most_changes: 3)?.changes == 3
+  expect plan.solve(false, most_changes: 2) is none
+}
+
 test "the pearl is a detour" {
   with_oyster = Chamber { ..chamber("L", gap(3)), oyster: 'L' }
   expect solution("PAN", [with_oyster]) == "up"
