@@ -55,6 +55,22 @@ test "shrinking in a current sweeps the fish down, and Undo brings it back" {
   expect tab.texts(css(".chart [aria-current] .gate")) == ["Current exactly 5"]
 }
 
+test "a hint lasts while the fish swims, and goes once it's been followed" {
+  set_time_limit(120s)
+  tab = open_reef()
+  tab.click("Hint")
+  press_each(tab, "up")
+  expect status(tab) == "Hint: make PLAN." and tab.texts(css(".hinted .word")) == ["PLAN"]
+  press_each(tab, "l")
+  expect status(tab) == "PLAN is just wide enough to wedge in the current."
+  press_each(tab, "?")
+  expect status(tab) == "Hint: swim up through the current."
+  press_each(tab, "right right up up t")
+  expect status(tab) == "The oyster will open for PLANT. Swim up close to take its pearl."
+  press_each(tab, "? backspace")
+  expect status(tab) == "PLAN is too small to wedge in the current, which takes 5 letters."
+}
+
 test "Restart goes back to the start, and can be undone" {
   set_time_limit(120s)
   tab = open_reef()

@@ -2,6 +2,7 @@
 import router
 import extra/undo { History }
 import ./dive { Dive, Move }
+import ./hints { Hint, hint_for }
 import ./intent { Intent }
 import ./layout { cave_index }
 import ./logbook { stars_for }
@@ -18,6 +19,9 @@ var history = History<Dive>.new()
 
 // This is what the page last had to say about a move. The next move clears it.
 pub var remark: Text? = none
+
+// A hint stays up while the fish swims about, until its word, its cave or its pearl changes.
+pub var hint: Hint? = none
 
 // The fish flinches each time that this goes up.
 pub var refusal_count = 0
@@ -37,12 +41,11 @@ task follow_address {
   }
 
   if wanted == @destination { return }
-  follow.stop()
+  pause()
   @destination = wanted
   @level = wanted.level()
   @dive = @level.start
   @history.clear()
-  @remark = none
 }
 
 // A new intent takes over from one that's still being carried out.
@@ -72,6 +75,8 @@ fn play(move: Move) -> Bool {
   was_swept = next.fish.row > @dive.fish.row + (if move == :swim(:down) { 1 } else { 0 })
   if was_swept { @remark = "Whoosh! The current swept you down." }
   if was_swept or move is :change(_) { @history.record(@dive) }
+  is_same_cave = @level.caves.all(it => it.has_row(next.fish.row) == it.has_row(@dive.fish.row))
+  if move is :change(_) or not is_same_cave or next.has_pearl != @dive.has_pearl { @hint = none }
   @dive = next
   if @dive.is_free() {
     travel.record(@destination, stars_for(@dive.has_pearl, @dive.change_count(), @level.par()))
@@ -80,16 +85,27 @@ fn play(move: Move) -> Bool {
   true
 }
 
-pub fn take_back() {
+// Stops any swim that's under way, and clears what the page was saying.
+fn pause() {
   follow.stop()
   @remark = none
+  @hint = none
+}
+
+pub fn ask_for_hint() {
+  if @dive.is_free() { return }
+  pause()
+  @hint = hint_for(@dive, @level.caves)
+}
+
+pub fn take_back() {
+  pause()
   @history.undo(edit @dive)
 }
 
 // Starting over can be undone too, in case it was a slip.
 pub fn start_over() {
-  follow.stop()
-  @remark = none
+  pause()
   if @dive != @level.start { @history.record(@dive) }
   @dive = @level.start
 }

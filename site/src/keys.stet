@@ -5,7 +5,7 @@ import ./intent
 import ./lookout
 import ./reef { Direction }
 
-pub type Control = swim(Direction) | undo | overview
+pub type Control = swim(Direction) | undo | hint | overview
 
 pub const commands: List<Command<Control>> = [
   Command { id: :swim(:up), label: "Swim up", keys: "up" },
@@ -13,6 +13,7 @@ pub const commands: List<Command<Control>> = [
   Command { id: :swim(:left), label: "Swim left", keys: "left" },
   Command { id: :swim(:right), label: "Swim right", keys: "right" },
   Command { id: :undo, label: "Undo", keys: "backspace" },
+  Command { id: :hint, label: "Hint", keys: "?" },
   Command { id: :overview, label: "See the whole reef", keys: "/" },
 ]
 
@@ -26,6 +27,7 @@ pub fn press(event: KeyEvent) {
   match @listener.press(event, commands) {
     some(:swim(direction)) => swim(direction, event)
     some(:undo) => game.take_back()
+    some(:hint) => game.ask_for_hint()
     some(:overview) => lookout.toggle_overview()
     none => if not (event.repeat or event.ctrl or event.meta or event.alt) { pick(event.key) }
   }

@@ -3,7 +3,7 @@ import random { Rng }
 import ./dive { Dive, Oyster, Tile }
 import ./plan { Chamber, Gate, Plan }
 import ./reef { Cell, Fish, Reef, Terrain, sea_row }
-import ./words { longest }
+import ./words { Letter, longest }
 
 pub const columns = 13
 
@@ -12,6 +12,11 @@ pub const columns = 13
 pub data Cave { left: Int, right: Int, shelf: Int, floor: Int, gate: Gate, gate_left: Int }
 
 pub fn Cave.has_row(self, row: Int) -> Bool { @shelf < row < @floor }
+
+// Returns the letters that are lying in this cave.
+pub fn Cave.letters(self, dive: Dive) -> List<Letter> {
+  dive.loose.filter(tile => @has_row(tile.cell.row)).map(tile => tile.letter)
+}
 
 pub fn Cave.room(self) -> Int { min(@right - @left, longest) }
 

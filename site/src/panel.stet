@@ -23,6 +23,9 @@ pub view Panel(on.choose_reef) {
       <button disabled={game.dive == game.level.start} on.click={game.start_over()}>
         <Icon name={icons.rotate_ccw}/><span>"Restart"</span>
       </button>
+      <button disabled={game.dive.is_free()} on.click={game.ask_for_hint()}>
+        <Icon name={icons.lightbulb}/><span>"Hint"</span>
+      </button>
       <button aria-pressed={lookout.is_overview} on.click={lookout.toggle_overview()}>
         <Icon name={icons.zoom_out}/><span>"Zoom out"</span>
       </button>
@@ -57,7 +60,7 @@ view Chart() {
 }
 
 view CaveRow(cave: Cave, is_here: Bool) {
-  letters = game.dive.loose.filter(tile => cave.has_row(tile.cell.row)).map(tile => tile.letter)
+  letters = cave.letters(game.dive)
 
   <li aria-current={if is_here { "location" }}>
     <p class="gate" class.passable={is_here and cave.gate.admits(game.dive.fish.word)}>

@@ -42,7 +42,7 @@ pub fn Plan.solve(self, needs_pearl: Bool, most_changes: Int = unlimited) -> Way
 }
 
 // Returns the best way to each word that can pass the last gate.
-pub fn Plan.ways_out(self, most_changes: Int) -> List<Way> {
+pub fn Plan.ways_out(self, most_changes: Int = unlimited) -> List<Way> {
   var ways: List<Way> = [Way { word: @word }]
   for chamber in @chambers {
     ways = climb(chamber.explore(ways, most_changes), chamber.gate)

@@ -16,6 +16,8 @@ h2, ins, small { color: var(--tone) }
 .word { font-size: 1.25rem; font-weight: 800; letter-spacing: 0.06em }
 ins { background: none; text-decoration: none }
 kbd { padding: 0; border: 0; background: none; box-shadow: none; min-width: 0; color: var(--mist); font: inherit; font-size: 0.75rem }
+.hinted { border-color: var(--cream); box-shadow: 0 0 10px var(--tone) }
+.over { visibility: hidden }
 .refused { border-style: dashed; opacity: 0.6 }
 
 @keyframes pop { from { opacity: 0 } }

@@ -1,23 +1,23 @@
 // The tray under the reef, with a line of advice and the words that the fish can become.
 import ./game
 import ./pilot { Offer }
-import ./wording { verdict }
+import ./wording { hint_text, outlook }
 import ./words { spell }
 
 live message = if game.remark is some(remark) {
   remark
-} else if game.dive.is_free() {
-  "You've reached the open sea!"
+} else if game.hint is some(hint) {
+  hint_text(hint, game.cave.gate)
 } else if game.dive == game.level.start {
   game.destination.advice()
 } else {
-  verdict(game.cave.gate, game.dive.fish.word)
+  outlook(game.dive, game.level.caves)
 }
 
 pub view Tray() {
   <section class="tray" aria-label="Words">
-    <p role="status" class.remark={game.remark is not none}>{@message}</p>
-    <div class="offers" tabindex="-1">
+    <p role="status" class.remark={game.remark is not none or game.hint is not none}>{@message}</p>
+    <div class="offers" class.over={game.dive.is_free()} tabindex="-1">
       <Offers title="Swell" is_swell={true} if_empty="No letter in reach fits"/>
       <Offers title="Shrink" is_swell={false} if_empty="No letter can be dropped"/>
     </div>
@@ -43,6 +43,7 @@ view OfferButton(offer: Offer, number: Int) {
 
   <button
     class="offer"
+    class.hinted={game.hint is some(:step(:become(wanted), _)) and wanted == offer.word}
     class.refused={game.dive.after(:change(offer.change)) is none}
     aria-label="{if offer.is_swell() { "Swell" } else { "Shrink" }} to {word}"
     on.click={game.make(offer)}

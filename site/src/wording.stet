@@ -1,6 +1,7 @@
 // What the page says about gates and moves.
 import ./dive { Dive, Move }
-import ./layout { Cave }
+import ./hints { Hint }
+import ./layout { Cave, cave_index }
 import ./plan { Gate }
 import ./words { Letter, inserted, is_listed, longest, removed, shortest, spell }
 
@@ -21,7 +22,7 @@ pub fn gate_need(gate: Gate) -> Text {
 }
 
 // Says whether this word can pass a gate, and if not, why.
-pub fn verdict(gate: Gate, word: [Letter]) -> Text {
+fn verdict(gate: Gate, word: [Letter]) -> Text {
   name = spell(word)
   if gate.admits(word) {
     return match gate.kind {
@@ -40,6 +41,37 @@ pub fn verdict(gate: Gate, word: [Letter]) -> Text {
   }
 
   "{name} is too wide for the {gate_name(gate).lower_ascii()}, which has room for {gate.width} letters."
+}
+
+// Says what there is to do next in the cave that the fish is in.
+pub fn outlook(dive: Dive, caves: [Cave]) -> Text {
+  word = dive.fish.word
+  if dive.is_free() { return "You've reached the open sea!" }
+  if caves.first_where(cave => cave.shelf == dive.fish.row) is some(cave) { return verdict(cave.gate, word) }
+
+  cave = caves[cave_index(caves, dive.fish.row)]
+  if not dive.has_pearl and cave.has_row(dive.oyster.cell.row) and word.has(dive.oyster.letter) {
+    return "The oyster will open for {spell(word)}. Swim up close to take its pearl."
+  }
+
+  verdict(cave.gate, word)
+}
+
+pub fn hint_text(hint: Hint, gate: Gate) -> Text {
+  match hint {
+    :swim_on => "Hint: swim on up."
+    :swim_back => "Hint: there's no way straight up from here. Swim back down a cave."
+    :undo => "Hint: there's no way straight up from here. Undo, and ask again."
+    :step(step, keeps_pearl) => {
+      advice = match step {
+        :become(word) => "make {spell(word)}"
+        :fetch_pearl => "swim to the oyster"
+        :climb => "swim up through the {gate_name(gate).lower_ascii()}"
+      }
+
+      "Hint: {advice}.{if keeps_pearl { "" } else { " This way leaves the pearl behind." }}"
+    }
+  }
 }
 
 // Says why a move would be refused. It's none for a move that's allowed, and for swimming into a

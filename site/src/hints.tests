@@ -1,0 +1,88 @@
+import ./destination { ChapterNumber, Destination }
+import ./level { Level, course_for }
+import ./pilot { all_swims, offers }
+
+// Returns the dive after doing as the hints say, until it's over or they say to undo.
+fn obeyed(level: Level, take dive: Dive) -> Dive {
+  for _ in 0..100 {
+    if dive.is_free() { return dive }
+    here = cave_index(level.caves, dive.fish.row)
+    course = match hint_for(dive, level.caves) {
+      :step(step, _) => course_for(step, level.caves[here], dive)
+      :swim_on => swim_until(dive, there => there.fish.row == dive.fish.row - 1)
+      :swim_back => swim_until(dive, there => level.caves[here - 1].has_row(there.fish.row))
+      :undo => return dive
+    }
+
+    dive = course?.end else panic("the hint can't be followed")
+  }
+
+  panic("the hints go round in circles")
+}
+
+fn chapter(number: ChapterNumber) -> Level { Destination.chapter(number).level() }
+
+fn after_steps(level: Level, steps: [Step]) -> Dive {
+  var dive = copy level.start
+  for step in steps {
+    cave = level.caves[cave_index(level.caves, dive.fish.row)]
+    dive = course_for(step, cave, dive)?.end else panic("that step can't be taken")
+  }
+
+  dive
+}
+
+test "from the start, the hints win the pearl in par" (number: ChapterNumber) {
+  level = chapter(number)
+  end = obeyed(level, level.start)
+  expect end.is_free() and end.has_pearl and end.change_count() == level.par()
+}
+
+test "a word that leads nowhere is sent back down" {
+  level = chapter(3)
+  expect hint_for(after_steps(level, [:become("HEAR".bytes), :climb]), level.caves) == :swim_back
+}
+
+test "a fish that's swept away from its letters is told to undo" {
+  level = chapter(1)
+  var dive = after_steps(level, [:become("PLAN".bytes), :climb, :become("PAN".bytes)])
+  dive =
+    swim_until(dive, there => level.caves[0].has_row(there.fish.row))?.end else panic("it's swept")
+  expect hint_for(dive, level.caves) == :undo
+}
+
+test "a fish in a current is told to leave it, and not to shrink there" {
+  level = chapter(1)
+  dive = after_steps(level, [:become("PLAN".bytes), :climb, :become("PLANT".bytes)])
+  wedged =
+    swim_until(dive, there => there.fish.row == level.caves[1].shelf)?.end else panic("it fits")
+  expect hint_for(wedged, level.caves) == :swim_on
+}
+
+test "a hint says when it leaves the pearl behind" {
+  level = chapter(6)
+  dive = after_steps(level, [:become("SORE".bytes), :become("ORE".bytes), :climb])
+  expect hint_for(dive, level.caves) is :step(_, false)
+  expect hint_for(level.start, level.caves) is :step(_, true)
+}
+
+type EarlyChapter = Int where 1 <= it <= 8
+
+test "after any wandering, hints that start out for the sea get there" (
+  number: EarlyChapter,
+  choices: List<(u8, u8)>,
+) {
+  set_time_limit(120s)
+  level = chapter(number)
+  var dive = copy level.start
+  for (place, word) in choices.first_items(12) {
+    swims = all_swims(dive).filter(course => not course.end.is_free())
+    dive = swims[swims.size - 1 - Int(place) % swims.size].end
+    words = offers(dive)
+    if not words.is_empty() {
+      dive = dive.after(:change(words[Int(word) % words.size].change)) else dive
+    }
+  }
+
+  expect obeyed(level, dive).is_free() == (hint_for(dive, level.caves) != :undo)
+}
