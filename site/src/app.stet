@@ -1,19 +1,24 @@
 import ./atlas { Atlas }
 import ./finish { Finish }
 import ./game
+import ./help { Help }
 import ./keys
 import ./panel { Panel }
+import ./sound { MuteButton }
 import ./stage { Stage }
 import ./tray { Tray }
 
 view Page() {
   var is_choosing_reef = false
+  var is_reading_help = false
 
   <main class="game dark" on.keydown={keys.press(event)}>
-    <Panel on.choose_reef={@is_choosing_reef = true}/>
+    <Panel on.choose_reef={@is_choosing_reef = true} on.help={@is_reading_help = true}/>
     <Stage/>
+    <MuteButton/>
     <Tray/>
     if game.dive.is_free() { <Finish/> }
     if @is_choosing_reef { <Atlas on.close={@is_choosing_reef = false}/> }
+    if @is_reading_help { <Help on.close={@is_reading_help = false}/> }
   </main>
 }

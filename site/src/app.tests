@@ -80,3 +80,22 @@ test "Restart goes back to the start, and can be undone" {
   tab.click("Undo")
   expect trail(tab) == "PAN AN"
 }
+
+test "the help lists the keys, which do nothing to the fish while it's open" {
+  set_time_limit(120s)
+  tab = open_reef()
+  tab.click("Help")
+  expect tab.has_text(css(".help"), "See the whole reef")
+  press_each(tab, "l escape")
+  expect trail(tab) == "PAN" and tab.count(css(".help")) == 0
+  press_each(tab, "l")
+  expect trail(tab) == "PAN PLAN"
+}
+
+test "the sound stays off after a reload" {
+  set_time_limit(120s)
+  tab = open_reef()
+  tab.click("Turn sound off")
+  tab.reload()
+  expect tab.is_visible("Turn sound on")
+}

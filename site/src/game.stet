@@ -7,6 +7,7 @@ import ./intent { Intent }
 import ./layout { cave_index }
 import ./logbook { stars_for }
 import ./pilot
+import ./sound
 import ./travel
 import ./wording { complaint }
 
@@ -62,27 +63,45 @@ pub action follow(intent: Intent) {
 
 pub fn make(offer: pilot.Offer) { follow(Intent { moves: [:change(offer.change)] }) }
 
+// Returns false if the move is refused.
 fn play(move: Move) -> Bool {
   if @dive.is_free() { return false }
 
   @remark = complaint(@dive, @level.caves, move)
   next = @dive.after(move) else {
     @refusal_count += 1
+    if @remark is not none { sound.make(:bump) }
     return false
   }
 
+  before = replace(edit @dive, next)
+  react(before, move)
+  true
+}
+
+fn react(before: Dive, move: Move) {
+  was_swept = @dive.fish.row > before.fish.row + (if move == :swim(:down) { 1 } else { 0 })
+  is_change = move is :change(_)
+  found_pearl = @dive.has_pearl and not before.has_pearl
+  is_same_cave = @level.caves.all(it => it.has_row(@dive.fish.row) == it.has_row(before.fish.row))
+
   // Undo is for what swimming can't take back: a change of word, or a ride down a current.
-  was_swept = next.fish.row > @dive.fish.row + (if move == :swim(:down) { 1 } else { 0 })
-  if was_swept { @remark = "Whoosh! The current swept you down." }
-  if was_swept or move is :change(_) { @history.record(@dive) }
-  is_same_cave = @level.caves.all(it => it.has_row(next.fish.row) == it.has_row(@dive.fish.row))
-  if move is :change(_) or not is_same_cave or next.has_pearl != @dive.has_pearl { @hint = none }
-  @dive = next
+  if is_change or was_swept { @history.record(before) }
+  if is_change or found_pearl or not is_same_cave { @hint = none }
+
+  size = @dive.fish.word.size
+  if is_change { sound.make(if size > before.fish.word.size { :swell(size) } else { :shrink(size) }) }
+  if found_pearl { announce("You've found the pearl!", :pearl) }
+  if was_swept { announce("Whoosh! The current swept you down.", :whoosh) }
   if @dive.is_free() {
+    sound.make(:fanfare)
     travel.record(@destination, stars_for(@dive.has_pearl, @dive.change_count(), @level.par()))
   }
+}
 
-  true
+fn announce(news: Str, noise: sound.Sound) {
+  @remark = news
+  sound.make(noise)
 }
 
 // Stops any swim that's under way, and clears what the page was saying.

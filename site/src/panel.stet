@@ -6,7 +6,7 @@ import ./lookout
 import ./wording { gate_name, gate_need }
 import ./words { Word, longest, spell }
 
-pub view Panel(on.choose_reef) {
+pub view Panel(on.choose_reef, on.help) {
   <aside class="panel">
     <h1>"The Pufferfish " <span>"Adds a Letter"</span></h1>
     <hgroup class="reef-name">
@@ -30,6 +30,7 @@ pub view Panel(on.choose_reef) {
         <Icon name={icons.zoom_out}/><span>"Zoom out"</span>
       </button>
       <button on.click={on.choose_reef()}><Icon name={icons.map}/><span>"Reefs"</span></button>
+      <button on.click={on.help()}><Icon name={icons.life_buoy}/><span>"Help"</span></button>
     </div>
   </aside>
 }
