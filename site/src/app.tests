@@ -1,4 +1,4 @@
-import test_tabs { css }
+import test_tabs { css, wait }
 import ./player { offered, open_reef, press_each, status, tally, trail }
 
 with test_tabs
@@ -98,4 +98,36 @@ test "the sound stays off after a reload" {
   tab.click("Turn sound off")
   tab.reload()
   expect tab.is_visible("Turn sound on")
+}
+
+test "the keys still work after a button that was clicked has gone or been disabled" {
+  set_time_limit(120s)
+  tab = open_reef()
+  tab.click("Swell to PLAN")
+  press_each(tab, "l")
+  tab.click("Undo")
+  tab.click("Undo")
+  press_each(tab, "p")
+  expect trail(tab) == "PAN AN"
+}
+
+test "the tools and the words on offer stay on a small screen" {
+  set_time_limit(120s)
+  (width, height) = each((360, 640), (800, 380), (1024, 700))
+  tab = open_reef("/?reef=12")
+  tab.resize(width, height)
+  press_each(tab, "r")
+  wait(1s)
+  expect not tab.overflows_horizontally(css("html"))
+  expect offered(tab) == ["SMEAR", "SWEAR", "EAR", "SEA"]
+  for box in tab.bounding_boxes(css(".tools button, .offer")) {
+    expect box.x + box.width <= F64(width) and box.y + box.height <= F64(height)
+  }
+
+  expect tab.bounding_box(css("canvas")).height > 0.55 * F64(height)
+}
+
+test "nothing that a person might do at random breaks the page" {
+  set_time_limit(300s)
+  open_reef().run_random_steps(60)
 }

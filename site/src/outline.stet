@@ -4,7 +4,7 @@ import ./reef { Cell, Reef, sea_row }
 import ./space { Point, column_x, noise, row_y }
 
 // The rock is drawn this many cells past the grid, which is enough to fill a wide window.
-pub const side_margin = 48
+pub const side_margin = 80
 const bottom_margin = 10
 
 pub fn is_rock(reef: Reef, column: Int, row: Int) -> Bool {

@@ -177,12 +177,13 @@ pub fn Scenery.paint_rock(self, pen: Pen) {
   pen.fill(@rock, :nonzero)
   pen.save()
   pen.clip(@rock, :nonzero)
-  pen.translate(0, 9)
+  pen.translate(0, 11)
   stone = pen.create_linear_gradient(0, 0, 0, @depth)
   stone.add_color_stop(0, "#6a4796")
   stone.add_color_stop(1, "#2c2260")
   pen.fill_style = stone
   pen.fill(@rock, :nonzero)
+  pen.clip(@rock, :nonzero)
   pen.line_width = 16
   pen.stroke_style = "rgb(190 150 255 / 0.16)"
   pen.stroke(@rock)

@@ -27,7 +27,7 @@ pub view Panel(on.choose_reef, on.help) {
         <Icon name={icons.lightbulb}/><span>"Hint"</span>
       </button>
       <button aria-pressed={lookout.is_overview} on.click={lookout.toggle_overview()}>
-        <Icon name={icons.zoom_out}/><span>"Zoom out"</span>
+        <Icon name={icons.zoom_out}/><span>"Zoom"</span>
       </button>
       <button on.click={on.choose_reef()}><Icon name={icons.map}/><span>"Reefs"</span></button>
       <button on.click={on.help()}><Icon name={icons.life_buoy}/><span>"Help"</span></button>

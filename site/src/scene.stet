@@ -1,6 +1,6 @@
 // The moving parts of the picture. The dive jumps from cell to cell, and the scene glides after it.
 import ./dive { Dive }
-import ./reef { Cell, Fish, Reef }
+import ./reef { Cell, Fish, Reef, sea_row }
 import ./space { Point, cell_center, column_width, easing, fish_center, mix, noise, row_height }
 import ./words { Letter }
 
@@ -83,7 +83,7 @@ pub type Scene {
   pub readonly sprites: List<Sprite>,
   pub readonly bubbles: List<Bubble> = [],
 
-  // These run down from 1 to 0, after a change of word and after a refusal.
+  // These run down from 1 to 0, after a change of word or an escape, and after a refusal.
   pub readonly wobble: F64 = 0.0,
   pub readonly wince: F64 = 0.0,
 
@@ -142,6 +142,9 @@ fn Scene.react_to(edit self, fish: Fish) {
   if fish.word != @fish.word {
     @wobble = 1.0
     @blow_bubbles(14)
+  } else if fish.row == sea_row {
+    @wobble = 1.0
+    @blow_bubbles(50)
   } else {
     if fish.left != @fish.left { @heading = F64(fish.left - @fish.left).sign() }
     @blow_bubbles(2)

@@ -13,7 +13,7 @@ fn first_level() -> Level { Destination.chapter(1).level() }
 // With the whole reef in view, each place in it stays at one place on the canvas.
 fn zoomed_out() -> BrowserTab {
   tab = open_reef()
-  tab.click("Zoom out")
+  tab.click("Zoom")
   wait(4s)
   tab
 }

@@ -4,8 +4,7 @@
 [role="status"] { display: grid; place-items: center; min-height: 1.9rem; margin: 0; font-size: 1.05rem; line-height: 1.25; text-align: center }
 .remark { color: var(--gold) }
 
-.offers { display: grid; grid-template-columns: 1fr 1fr; gap: 0 1.5rem; outline: none }
-.offers:has(.swell .offer:nth-of-type(3)) { grid-template-columns: minmax(0, auto) auto }
+.offers { display: grid; grid-template-columns: minmax(35%, 1fr) minmax(0, auto); gap: 0 1rem; outline: none }
 [role="group"] { display: flex; align-items: center; gap: 0.5rem; height: 4rem; min-width: 0; overflow: auto hidden; padding-inline: 0.25rem; white-space: nowrap; scrollbar-width: thin }
 h2 { margin: 0 0.25rem 0 0; font-size: 0.8rem; letter-spacing: 0.08em; text-transform: uppercase }
 .swell { --tone: var(--gold) }
@@ -24,12 +23,23 @@ kbd { padding: 0; border: 0; background: none; box-shadow: none; min-width: 0; c
 
 @media (pointer: coarse) { kbd { display: none } }
 
-@media (max-width: 760px) {
+@media (max-width: 1100px) {
   .tray { padding: 0.4rem 0.6rem }
-  [role="status"] { min-height: 2.5rem; font-size: 0.95rem }
-  .offers, .offers:has(.swell .offer:nth-of-type(3)) { grid-template-columns: minmax(0, 1fr) }
-  [role="group"] { height: 3.1rem }
+  .offers { grid-template-columns: minmax(0, 1fr) }
+  [role="group"] { gap: 0.35rem; height: 3.1rem }
   h2 { flex: none; width: 3.9rem; margin: 0 }
   .offer { height: 2.6rem; padding: 0 0.7rem }
   .word { font-size: 1.1rem }
+}
+
+@media (max-width: 760px) {
+  [role="status"] { min-height: 2.5rem; font-size: 0.95rem }
+  kbd, small { display: none }
+}
+
+@media (max-height: 480px) {
+  .tray { padding-block: 0.2rem }
+  [role="status"] { min-height: 1.5rem; font-size: 0.85rem }
+  [role="group"] { height: 2.4rem }
+  .offer { height: 2.1rem }
 }

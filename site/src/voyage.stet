@@ -49,7 +49,7 @@ pub const chapters: List<Chapter> = [
     chamber("FKN", shell('P', 3), room: 5, oyster: 'K'),
     chamber("KLRY", current(6)),
   ]),
-  chapter("Under the Bridge", "Read the reef from the top down, and work backward.", "WIND", [
+  chapter("Bridgework", "Read the reef from the top down, and work backward.", "WIND", [
     chamber("Y", gap(2), oyster: 'Y'),
     chamber("DGKNR", current(5)),
     chamber("ACE", gap(3)),
