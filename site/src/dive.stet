@@ -88,6 +88,19 @@ pub fn Dive.play(edit self, move: Move) {
       and @fish.reaches(@loose[old @loose.size].cell)
   }
 
+  // A change can't be used to slip past rock. The longer word covers the shorter one's columns, and
+  // the fish never rises.
+  claim if succeeds and move is :change(_) {
+    old @fish.row <= @fish.row <= old @fish.row + 1
+      and ((@fish.left <= old @fish.left and old @fish.right() <= @fish.right())
+        or (old @fish.left <= @fish.left and @fish.right() <= old @fish.right()))
+  }
+
+  // Each change is counted once.
+  claim if succeeds and move is :change(_) {
+    @earlier_words == old @earlier_words + [old @fish.word]
+  }
+
   // The pearl is won only by reaching the oyster with its letter, and is never lost.
   claim if succeeds {
     @has_pearl
@@ -143,6 +156,13 @@ fn Dive.swell(edit self, tile: Tile, at: Int) {
 }
 
 fn Dive.shrink(edit self, at: Int) {
+  // A shrink to a listed word is only ever refused where a shell or a current wouldn't have it.
+  claim if 0 <= at < old @fish.word.size and is_listed(removed(old @fish.word, at)) {
+    succeeds or any left in old @fish.left..=old @fish.left + 1 {
+      not @reef.value.holds(Fish { word: removed(old @fish.word, at), left, row: old @fish.row })
+    }
+  }
+
   if not 0 <= at < @fish.word.size { fail Refusal.no_such_letter }
   word = removed(@fish.word, at)
   if not is_listed(word) { fail Refusal.unlisted }

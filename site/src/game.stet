@@ -90,7 +90,10 @@ fn react(before: Dive, move: Move) {
   if is_change or found_pearl or not is_same_cave { @hint = none }
 
   size = @dive.fish.word.size
-  if is_change { sound.make(if size > before.fish.word.size { :swell(size) } else { :shrink(size) }) }
+  if is_change {
+    sound.make(if size > before.fish.word.size { :swell(size) } else { :shrink(size) })
+  }
+
   if found_pearl { announce("You've found the pearl!", :pearl) }
   if was_swept { announce("Whoosh! The current swept you down.", :whoosh) }
   if @dive.is_free() {

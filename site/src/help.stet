@@ -26,7 +26,9 @@ pub view Help(on.close) {
           <li><b>"A current"</b>" sweeps you down, unless you fill it from wall to wall."</li>
           <li><b>"A shell"</b>" opens for a word that has its letter, if you fit."</li>
           <li><b>"The oyster"</b>" gives up its pearl if you bring its letter close."</li>
-          <li><b>"Three stars"</b>" are for getting out with the pearl, in no more changes than par."</li>
+          <li>
+            <b>"Three stars"</b>" are for getting out with the pearl, in no more changes than par."
+          </li>
         </ul>
       </section>
       <section>

@@ -1,4 +1,5 @@
 import random
+import ./pilot { swim_until }
 import ./plan { current, gap, shell }
 
 fn three_chambers() -> Plan {
@@ -39,6 +40,21 @@ test "each letter has a cell of its own in its chamber, and isn't under the fish
     tile => tile.cell.row == fish.row and fish.left <= tile.cell.column < fish.right()
   )
   expect layout.caves[0].has_row(fish.row) and layout.caves[1].has_row(oyster.cell.row)
+}
+
+type Width = Int where 2 <= it <= 6
+
+// The solver, the signs and the advice all go by Gate.admits, and the fish goes by the grid.
+test "a fish can swim through a gate just when the gate says that it admits it" (
+  width: Width,
+  seed: u8,
+) {
+  word = each("AT", "PAN", "ANT", "PLAN", "PANT", "PLANE", "PLANT", "PLANET")
+  gate = each(gap(width), current(width), shell('T', width))
+  var rng = random.new(seed)
+  plan = Plan { word: word.bytes, chambers: [Chamber { letters: [], gate, oyster: 'A' }] }
+  layout = lay_out(plan, edit rng) else panic("it fits")
+  expect (swim_until(layout.start, there => there.is_free()) is not none) == gate.admits(word)
 }
 
 test "a gate that's wider than its chamber doesn't fit" {

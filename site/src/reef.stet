@@ -113,7 +113,16 @@ pub fn Reef.stroke(self, fish: Fish, direction: Direction) -> Fish {
   claim if succeeds { @holds(result) and result.word == fish.word }
   claim if succeeds { result.left == fish.left + direction.columns }
 
-  // No stroke climbs more than a row, and none climbs past a place where the fish couldn't rest.
+  // A stroke into a place that holds the fish is never refused.
+  spec next_place = Fish {
+    ..fish,
+    left: fish.left + direction.columns,
+    row: fish.row + direction.rows,
+  }
+
+  claim if @holds(next_place) { succeeds and result == next_place }
+
+  // No stroke climbs more than a row, so there's no jumping a gate.
   claim if succeeds and result.row < fish.row { direction == :up and result.row == fish.row - 1 }
 
   ahead = Fish { ..copy fish, left: fish.left + direction.columns, row: fish.row + direction.rows }

@@ -29,7 +29,12 @@ table pitch(size: Int) -> F64 {
 }
 
 fn arpeggio(pitches: [F64], gap: F64) -> List<Note> {
-  List.filled_by(pitches.size, i => Note { from: pitches[i], to: pitches[i], length: 0.5, delay: gap * F64(i) })
+  List.filled_by(pitches.size, i => Note {
+    from: pitches[i],
+    to: pitches[i],
+    length: 0.5,
+    delay: gap * F64(i),
+  })
 }
 
 live muted = storage.slot("muted", false)

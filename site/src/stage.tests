@@ -4,7 +4,7 @@ import ./layout { Cave }
 import ./level { Level }
 import ./player { open_reef, press_each, status, tally, trail }
 import ./reef { Cell }
-import ./space { Camera, Point, cell_center, column_x, fish_center, row_height }
+import ./space { Camera, Point, cell_center, column_x, fish_center }
 
 with test_tabs
 
@@ -92,6 +92,25 @@ test "each gate is painted just as wide as it is" {
     expect is_stone(color(tab, Point { x: left - 9.0, y }))
     expect is_stone(color(tab, Point { x: right + 9.0, y }))
   }
+}
+
+test "a sign is green just while the word would pass, and a letter is painted where it was dropped" {
+  set_time_limit(120s)
+  tab = zoomed_out()
+  cave = first_level().caves[0]
+  sign = Point { x: column_x(cave.gate_left) - 22.0, y: gate_center(cave).y - 14.0 }
+  tile = cell_center(first_level().start.loose[0].cell)
+  tile_edge = Point { x: tile.x + 17.0, y: tile.y - 6.0 }
+  expect color(tab, sign).g < 60 and color(tab, tile_edge).r > 200
+  press_each(tab, "l")
+  expect color(tab, sign).g > 200 and color(tab, tile_edge).r < 100
+
+  var dive = copy first_level().start
+  dive.play(:change(:swell(dive.loose[0], 1)))
+  dive.play(:change(:shrink(1)))
+  dropped = cell_center(dive.loose[1].cell)
+  press_each(tab, "l up up")
+  expect color(tab, Point { x: dropped.x + 17.0, y: dropped.y + 4.0 }).r > 200
 }
 
 test "a press that's dragged or interrupted isn't a tap" {

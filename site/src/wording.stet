@@ -47,7 +47,9 @@ fn verdict(gate: Gate, word: [Letter]) -> Text {
 pub fn outlook(dive: Dive, caves: [Cave]) -> Text {
   word = dive.fish.word
   if dive.is_free() { return "You've reached the open sea!" }
-  if caves.first_where(cave => cave.shelf == dive.fish.row) is some(cave) { return verdict(cave.gate, word) }
+  if caves.first_where(cave => cave.shelf == dive.fish.row) is some(cave) {
+    return verdict(cave.gate, word)
+  }
 
   cave = caves[cave_index(caves, dive.fish.row)]
   if not dive.has_pearl and cave.has_row(dive.oyster.cell.row) and word.has(dive.oyster.letter) {

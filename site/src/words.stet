@@ -12,7 +12,9 @@ const vocabulary_text: [u8] = embed "vocabulary.txt"
 const listed_keys: Set<Int> = Set.of(vocabulary_text.words().list().map(word => key_of(word)))
 
 pub fn is_listed(word: [Letter]) -> Bool {
-  word.size <= longest and word.all(letter => letter is 'A'..='Z') and listed_keys.has(key_of(word))
+  shortest <= word.size <= longest
+    and word.all(letter => letter is 'A'..='Z')
+    and listed_keys.has(key_of(word))
 }
 
 // A word's key has five bits for each letter. Inventing a reef tries a great many spellings, and
