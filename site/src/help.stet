@@ -14,9 +14,9 @@ pub view Help(on.close) {
       for word in ["PAN", "PLAN", "PLANT", "PANT", "ANT"] { <span>{word}</span> }
     </p>
     <p>
-      "You're exactly as wide as your word. Swallow a letter that's beside you, or drop one of your own, "
-      "and swim up to the open sea. Each change has to leave a listed word of two to six letters, "
-      "and you can't swell into rock. A dropped letter stays where it falls."
+      "You're exactly as wide as your word. Swallow a letter that's beside you, or drop one of "
+      "your own, and swim up to the open sea. Each change has to leave a listed word of two to six "
+      "letters, and you can't swell into rock. A dropped letter stays where it falls."
     </p>
     <div class="sides">
       <section>

@@ -31,10 +31,8 @@ pub fn for_typed(dive: Dive, cave: Cave, letter: Letter) -> Intent {
   choices = offers(dive).filter(offer => offer.letter == letter)
   if not choices.is_empty() { return choose(choices, []) }
 
-  if dive.loose.first_where(tile => tile.letter == letter and cave.has_row(tile.cell.row))
-      is some(tile) {
-    return for_tile(dive, tile)
-  }
+  lying = dive.loose.first_where(tile => tile.letter == letter and cave.has_row(tile.cell.row))
+  if lying is some(tile) { return for_tile(dive, tile) }
 
   at = dive.fish.word.find(letter)
     else return Intent { remark: "There's no {Char(letter)} in this cave." }
@@ -46,10 +44,8 @@ fn for_tile(dive: Dive, tile: Tile) -> Intent {
     .filter(course => course.end.fish.reaches(tile.cell) and not course.end.is_free())
 
   // A place where there's room to swell is better than a nearer one where there isn't.
-  course = swims.min_by(
-    course => not swells(course.end, tile)
-      .any(offer => course.end.after(:change(offer.change)) is not none)
-  ) else return for_cell(dive, tile.cell)
+  course =
+    swims.min_by(course => not can_swallow(course.end, tile)) else return for_cell(dive, tile.cell)
 
   choices = swells(course.end, tile)
   if choices.is_empty() {
@@ -57,6 +53,10 @@ fn for_tile(dive: Dive, tile: Tile) -> Intent {
   }
 
   choose(choices, course.moves)
+}
+
+fn can_swallow(dive: Dive, tile: Tile) -> Bool {
+  swells(dive, tile).any(offer => dive.after(:change(offer.change)) is not none)
 }
 
 // Returns the offers that would swallow this very tile.
@@ -81,9 +81,8 @@ fn for_cell(dive: Dive, cell: Cell) -> Intent {
   if course.end.fish.row == cell.row { return Intent { moves: course.moves } }
 
   nudge = Move.swim(if cell.row < course.end.fish.row { :up } else { :down })
-  Intent {
-    moves: course.moves + (if course.end.after(nudge) is none { [nudge].list() } else { [] }),
-  }
+  is_stopped = course.end.after(nudge) is none
+  Intent { moves: if is_stopped { course.moves + [nudge] } else { course.moves } }
 }
 
 // This is in half columns from the fish's middle. Being in the right row matters more than any of
@@ -115,10 +114,10 @@ pub fn for_tap(dive: Dive, point: Point) -> Intent {
     :water => for_cell(dive, cell)
 
     // Nobody wants to stop in a gate, so a tap on one means the water beyond it.
-    else => for_cell(dive, Cell {
-      ..cell,
-      row: cell.row + (if cell.row < dive.fish.row { -1 } else { 1 }),
-    })
+    else => {
+      beyond = if cell.row < dive.fish.row { cell.row - 1 } else { cell.row + 1 }
+      for_cell(dive, Cell { ..cell, row: beyond })
+    }
   }
 }
 

@@ -3,7 +3,7 @@ import random { Rng }
 import ./dive { Dive, Oyster, Tile }
 import ./plan { Chamber, Gate, Plan }
 import ./reef { Cell, Fish, Reef, Terrain, sea_row }
-import ./words { Letter, longest }
+import ./words { Letter, Word, longest }
 
 pub const columns = 13
 
@@ -41,13 +41,8 @@ pub data Layout { caves: List<Cave>, start: Dive }
 // Returns none if the plan doesn't fit, or has no oyster.
 pub fn lay_out(plan: Plan, edit rng: Rng) -> Layout? {
   caves = try place_caves(plan.chambers, edit rng)
-  deepest = try caves.first()
+  fish = starting_fish(plan.word, try caves.first())
   reef = carve(caves, edit rng)
-
-  // The fish starts at the end of its cave that's away from the gate.
-  is_gate_on_left = 2 * deepest.gate_left + deepest.gate.width < deepest.left + deepest.right
-  left = if is_gate_on_left { deepest.right - 1 - plan.word.size } else { deepest.left + 1 }
-  fish = Fish { word: plan.word, left, row: deepest.lane() }
 
   var loose = List<Tile>(), oyster: Oyster? = none
   for i, chamber in plan.chambers {
@@ -69,6 +64,13 @@ pub fn lay_out(plan: Plan, edit rng: Rng) -> Layout? {
   }
 
   Layout { caves, start: try Dive.start(reef, fish, loose, try oyster) }
+}
+
+// The fish starts at the end of its cave that's away from the gate.
+fn starting_fish(word: Word, cave: Cave) -> Fish {
+  is_gate_on_left = 2 * cave.gate_left + cave.gate.width < cave.left + cave.right
+  left = if is_gate_on_left { cave.right - 1 - word.size } else { cave.left + 1 }
+  Fish { word, left, row: cave.lane() }
 }
 
 // An oyster is best on the floor. If the floor is all gate, it clings to a wall.
@@ -128,15 +130,7 @@ fn carve(caves: [Cave], edit rng: Rng) -> Reef {
     for column in cave.left..cave.right {
       if cave.gate_covers(column) { rows[cave.shelf][column] = terrain_of(cave.gate) }
       for row in cave.shelf + 1..cave.floor {
-        is_by_gate = if row < cave.lane() {
-          cave.is_near_gate(column)
-        } else {
-          i > 0 and caves[i - 1].is_near_gate(column)
-        }
-
-        is_outcrop = row != cave.lane()
-          and not is_by_gate
-          and cave.room() == longest
+        is_outcrop = may_be_rock(caves, i, Cell { column, row })
           and rng.chance(if column == cave.left or column == cave.right - 1 { 0.6 } else { 0.06 })
         if not is_outcrop { rows[row][column] = :water }
       }
@@ -144,6 +138,14 @@ fn carve(caves: [Cave], edit rng: Rng) -> Reef {
   }
 
   Reef { rows }
+}
+
+// An outcrop mustn't be in the lane, in the way of a gate, or in a cave that's tight already.
+fn may_be_rock(caves: [Cave], index: Int, cell: Cell) -> Bool {
+  cave = caves[index]
+  if cell.row == cave.lane() or cave.room() < longest { return false }
+  if cell.row < cave.lane() { return not cave.is_near_gate(cell.column) }
+  index == 0 or not caves[index - 1].is_near_gate(cell.column)
 }
 
 fn terrain_of(gate: Gate) -> Terrain {

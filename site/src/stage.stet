@@ -10,9 +10,15 @@ import ./space { easing }
 import ./words { spell }
 
 pub view Stage() {
+  place = if game.dive.is_free() {
+    "the open sea"
+  } else {
+    "cave {game.cave_number + 1} of {game.level.caves.size}"
+  }
+
   <canvas
     role="img"
-    aria-label="A pufferfish that spells {spell(game.dive.fish.word)}, in cave {game.cave_number + 1} of {game.level.caves.size}"
+    aria-label="A pufferfish that spells {spell(game.dive.fish.word)}, in {place}"
     on.mount={await animate(element)}
     on.pointerdown={lookout.pointer_down(event)}
     on.pointermove={lookout.pointer_move(event)}

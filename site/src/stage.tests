@@ -94,7 +94,7 @@ test "each gate is painted just as wide as it is" {
   }
 }
 
-test "a sign is green just while the word would pass, and a letter is painted where it was dropped" {
+test "a sign turns green for a word that passes, and a dropped letter is painted where it fell" {
   set_time_limit(120s)
   tab = zoomed_out()
   cave = first_level().caves[0]

@@ -40,7 +40,8 @@ fn verdict(gate: Gate, word: [Letter]) -> Text {
     return "{name} is too small to wedge in the current, which takes {gate.width} letters."
   }
 
-  "{name} is too wide for the {gate_name(gate).lower_ascii()}, which has room for {gate.width} letters."
+  kind = gate_name(gate).lower_ascii()
+  "{name} is too wide for the {kind}, which has room for {gate.width} letters."
 }
 
 // Says what there is to do next in the cave that the fish is in.
