@@ -1,16 +1,12 @@
 // Where the player is looking. The camera follows the fish unless they've dragged it or zoomed out.
+import extra/gestures { Pointers }
 import ./game
 import ./intent
 import ./space { Camera, fish_center, row_height, surface_y }
 
-// A press that moves farther than this many pixels is a drag, and not a tap.
-const drag_threshold = 10.0
-
-data Press { pointer: Int, x: F64, y: F64, is_drag: Bool = false }
-
 pub var is_overview = false
 var camera: Camera? = none
-var press: Press? = none
+var pointers = Pointers()
 
 // This is the depth that the player has dragged the camera to.
 var chosen_y: F64? = none
@@ -33,7 +29,8 @@ pub fn track(width: F64, height: F64, share: F64) -> Camera {
 
   // A new reef is first seen from the surface, so that the player sees what's ahead.
   from = @camera else Camera.close_up(width, height, rows, surface_y)
-  moved = from.toward(goal, if @press?.is_drag == true { 1.0 } else { share })
+  is_dragged = @pointers.count() > 0 and @chosen_y is not none
+  moved = from.toward(goal, if is_dragged { 1.0 } else { share })
   @camera = moved
   moved
 }
@@ -41,7 +38,6 @@ pub fn track(width: F64, height: F64, share: F64) -> Camera {
 pub fn begin_at_surface() {
   @camera = none
   @chosen_y = none
-  @press = none
 }
 
 pub fn return_to_fish() { @chosen_y = none }
@@ -59,24 +55,17 @@ pub fn scroll(pixels: F64) {
 }
 
 pub fn pointer_down(event: PointerEvent) {
-  if event.button == 0 { @press = Press { pointer: event.id, x: event.x, y: event.y } }
+  if event.button == 0 { @pointers.press(event) }
 }
 
 pub fn pointer_move(event: PointerEvent) {
-  held = @press else return
-  if held.pointer != event.id { return }
-  if not held.is_drag and (event.x - held.x).hypot(event.y - held.y) <= drag_threshold { return }
-  scroll(held.y - event.y)
-  @press = Press { ..held, x: event.x, y: event.y, is_drag: true }
+  if @pointers.move(event) is some(motion) { scroll(-motion.dy) }
 }
 
 pub fn pointer_up(event: PointerEvent) {
-  held = @press else return
-  if held.pointer != event.id { return }
-  @press = none
-  if not held.is_drag and @camera is some(now) {
-    game.follow(intent.for_tap(game.dive, now.to_world(held.x, held.y)))
+  if @pointers.lift(event) and @camera is some(now) {
+    game.follow(intent.for_tap(game.dive, now.to_world(event.x, event.y)))
   }
 }
 
-pub fn pointer_cancel() { @press = none }
+pub fn pointer_cancel(event: PointerEvent) { @pointers.cancel(event) }

@@ -23,7 +23,7 @@ pub view Stage() {
     on.pointerdown={lookout.pointer_down(event)}
     on.pointermove={lookout.pointer_move(event)}
     on.pointerup={lookout.pointer_up(event)}
-    on.pointercancel={lookout.pointer_cancel()}
+    on.pointercancel={lookout.pointer_cancel(event)}
     on.wheel={lookout.scroll(event.dy)}
   ></canvas>
 }

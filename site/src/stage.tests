@@ -145,6 +145,17 @@ test "scrolling looks up at the sky, and a move brings the camera back" {
   expect is_stone(tab.color_at(css("canvas"), 5.0, 5.0))
 }
 
+test "dragging down looks up at the sky" {
+  set_time_limit(120s)
+  tab = open_reef()
+  wait(4s)
+  tab.finger_down(css("canvas"), 60.0, 100.0)
+  tab.finger_move(css("canvas"), 60.0, 600.0)
+  tab.finger_up()
+  wait(2s)
+  expect tab.color_at(css("canvas"), 5.0, 5.0).g > 200
+}
+
 test "Undo stops a swim that's under way" {
   set_time_limit(120s)
   tab = zoomed_out()
