@@ -17,11 +17,22 @@ test "a word can be picked by its button, its number or its letter" {
   set_time_limit(120s)
   tab = open_reef()
   expect offered(tab) == ["PLAN", "AN", "PA"]
+  expect tab.texts(css(".offer kbd")) == ["1", "2", "3"]
+  expect tab.texts(css(".offer ins, .offer small")) == ["L", "−P", "−N"]
   tab.click("Swell to PLAN")
   expect offered(tab) == ["PAN"]
   press_each(tab, "1 n")
   expect trail(tab) == "PAN PLAN PAN PA" and tally(tab)[0] == "3"
   expect tab.texts(css(".chart [aria-current] .tile")) == ["L", "N"]
+}
+
+test "the chart marks a tight cave, and the gate that the word would pass" {
+  set_time_limit(120s)
+  tab = open_reef("/?reef=4")
+  expect tab.texts(css(".chart .letters")) == ["G M pearl", "T 4 wide", "I O"]
+  expect tab.count(css(".passable")) == 0
+  press_each(tab, "i")
+  expect tab.texts(css(".passable")) == ["Current exactly 4"]
 }
 
 test "a change that isn't a word is refused, and the page says so" {

@@ -1,5 +1,6 @@
 // Helpers for the page tests, which read the page and press its keys.
 import test_tabs { BrowserTab, css, open_tab, wait }
+import ./dive { Dive, Move }
 import ./level { Level }
 import ./words { spell }
 
@@ -22,10 +23,12 @@ pub fn press_each(tab: BrowserTab, keys: Str) {
   }
 }
 
-// Plays the route that the reef was checked with, by the arrow keys and the tray's buttons.
-pub fn play_route(tab: BrowserTab, level: Level) {
-  var dive = copy level.start
-  for move in level.route {
+pub fn play_route(tab: BrowserTab, level: Level) { play_moves(tab, level.start, level.route) }
+
+// Plays moves by the arrow keys and the tray's buttons.
+pub fn play_moves(tab: BrowserTab, from: Dive, moves: [Move]) {
+  var dive = copy from
+  for move in moves {
     dive.play(move)
     match move {
       :swim(direction) => tab.press(direction.name)

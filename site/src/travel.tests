@@ -1,5 +1,8 @@
 import test_tabs { BrowserTab, css, open_blank_tab, wait }
-import ./player { open_reef, play_route, press_each, tally, trail }
+import ./layout { cave_index }
+import ./level { course_for }
+import ./player { open_reef, play_moves, play_route, press_each, tally, trail }
+import ./voyage { chapters }
 
 with test_tabs
 
@@ -46,6 +49,29 @@ test "a slower dive wins fewer stars, and doesn't replace a better score" {
   expect tab.texts(css(".finish ul li"))[2] == "Missed: With the pearl, in 4 changes or fewer"
   tab.click("Reefs")
   expect tab.texts(css(".atlas .total")) == ["3 of 36 stars"]
+}
+
+test "leaving the pearl behind wins one star, which the atlas shows on that reef alone" {
+  set_time_limit(120s)
+  tab = open_reef("/?reef=2")
+  plan = chapters[1].plan
+  way = plan.solve(needs_pearl: false) else panic("it has a way out")
+  level = Destination.chapter(2).level()
+  var dive = copy level.start
+  for step in way.steps {
+    course = course_for(step, level.caves[cave_index(level.caves, dive.fish.row)], dive)
+      else panic("it can be swum")
+    play_moves(tab, dive, course.moves)
+    dive = course.end
+  }
+
+  wait(1s)
+  expect result_stars(tab) == "1 of 3 stars"
+  expect tab.texts(css(".finish ul li"))[..2]
+    == ["Done: Out of the reef in 3 changes", "Missed: Pearl left behind"]
+  tab.click("Reefs")
+  expect tab.texts(css(".atlas .total")) == ["1 of 36 stars"]
+  expect tab.count(css(".atlas .won")) == 1 and tab.count(css(".atlas [aria-current] .won")) == 1
 }
 
 test "a returning player picks up at the first reef that they haven't finished" {
