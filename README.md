@@ -23,8 +23,8 @@ pick a word from the tray. Backspace undoes, `?` gives a hint and `/` shows the 
 - The **oyster** gives its pearl to a word that has its letter and comes close.
 
 There's a star for getting out, one for the pearl, and one for doing both within par. Par is the
-number of changes in the reef's checked route, which never swims back down, so it can sometimes be
-beaten.
+number of changes in the reef's checked route, which never goes back to a lower cave, so it may
+sometimes be beaten.
 
 A few smaller rules:
 
@@ -45,11 +45,14 @@ Every move goes through `Dive.play`, in site/src/dive.stet. For any reef and any
   within reach and not in rock, and no letter moves until it's swallowed.
 - The fish covers one cell for each letter. It's never in rock, in a shell without its letter, or
   loose in a current. A change of word never lifts it or moves it past its own ends.
-- A refused move changes nothing. Swelling to a listed word is allowed whenever the letter is in
-  reach and there's room. So are shrinking to one and swimming, unless the reef wouldn't hold the
-  fish afterward.
+- A refused move changes nothing. Until the fish is out, swelling to a listed word is allowed
+  whenever the letter is in reach and there's room. So are shrinking to one and swimming, unless
+  rock, a shell or a current is in the way.
 - The pearl is won just by reaching the oyster with its letter.
-- Stars are given as above, and recording a worse dive never takes one away.
+
+It's also proved that `stars_for` gives stars as above, and that recording a worse dive never takes
+one away. That the page passes them the right figures is only tested, and so is how far "within
+reach" extends.
 
 **Every reef has a route to the open sea.** Each time that a reef is built, its route is replayed
 through `Dive.play`. It's proved that no `Level` exists unless that replay wins the pearl and gets

@@ -61,7 +61,30 @@ pub fn Dive.is_free(self) -> Bool { @fish.row == sea_row }
 
 pub fn Dive.change_count(self) -> Int { @earlier_words.size }
 
+// These are the moves that a player can count on. A shrink may take either end off the fish, and a
+// swell may add to either.
+spec fn is_fair(dive: Dive, move: Move) -> Bool {
+  (reef, fish) = (dive.reef.value, dive.fish)
+  match move {
+    :swim(way) =>
+      reef.holds(Fish { ..fish, left: fish.left + way.columns, row: fish.row + way.rows })
+    :change(:swell(tile, at)) => dive.loose.has(tile)
+      and fish.reaches(tile.cell)
+      and 0 <= at <= fish.word.size
+      and is_listed(inserted(fish.word, at, tile.letter))
+      and any left in fish.left - 1..=fish.left {
+        reef.holds(Fish { word: inserted(fish.word, at, tile.letter), left, row: fish.row })
+      }
+    :change(:shrink(at)) => 0 <= at < fish.word.size
+      and is_listed(removed(fish.word, at))
+      and every left in fish.left..=fish.left + 1 {
+        reef.holds(Fish { word: removed(fish.word, at), left, row: fish.row })
+      }
+  }
+}
+
 pub fn Dive.play(edit self, move: Move) {
+  claim if not old @is_free() and is_fair(old self, move) { succeeds }
   claim if fails { identical(self, old self) }
   claim identical(@reef, old @reef) and @stock == old @stock and @oyster == old @oyster
 
@@ -118,20 +141,6 @@ pub fn Dive.play(edit self, move: Move) {
 }
 
 fn Dive.swell(edit self, tile: Tile, at: Int) {
-  // A swell that the rules allow is never refused.
-  claim succeeds
-    == (old @loose.has(tile)
-      and 0 <= at <= old @fish.word.size
-      and old @fish.reaches(tile.cell)
-      and is_listed(inserted(old @fish.word, at, tile.letter))
-      and any left in old @fish.left - 1..=old @fish.left {
-        @reef.value.holds(Fish {
-          word: inserted(old @fish.word, at, tile.letter),
-          left,
-          row: old @fish.row,
-        })
-      })
-
   index = @loose.find(tile) else fail Refusal.no_such_letter
   if not 0 <= at <= @fish.word.size { fail Refusal.no_such_letter }
   if not @fish.reaches(tile.cell) { fail Refusal.out_of_reach }
@@ -156,13 +165,6 @@ fn Dive.swell(edit self, tile: Tile, at: Int) {
 }
 
 fn Dive.shrink(edit self, at: Int) {
-  // A shrink to a listed word is only ever refused where a shell or a current wouldn't have it.
-  claim if 0 <= at < old @fish.word.size and is_listed(removed(old @fish.word, at)) {
-    succeeds or any left in old @fish.left..=old @fish.left + 1 {
-      not @reef.value.holds(Fish { word: removed(old @fish.word, at), left, row: old @fish.row })
-    }
-  }
-
   if not 0 <= at < @fish.word.size { fail Refusal.no_such_letter }
   word = removed(@fish.word, at)
   if not is_listed(word) { fail Refusal.unlisted }
