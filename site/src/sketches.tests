@@ -37,3 +37,20 @@ pub fn sketch_dive(sketch: Str, fish: Fish) -> Dive {
 pub fn tile_at(letter: u8, column: Int, row: Int) -> Tile {
   Tile { letter, cell: Cell { column, row } }
 }
+
+// Draws a dive in the same marks. The fish is drawn with =, and every tile with a small letter.
+pub fn sketch_of(dive: Dive) -> Text {
+  var rows = dive.reef.rows.map(cells => cells.map(terrain => mark_of(terrain)))
+  for tile in dive.loose { rows[tile.cell.row][tile.cell.column] = tile.letter + 32 }
+  rows[dive.oyster.cell.row][dive.oyster.cell.column] = '*'
+  rows[dive.fish.row][dive.fish.left..dive.fish.right()].fill('=')
+  rows.map(marks => marks.utf8_lossy()).join("\n")
+}
+
+table mark_of(terrain: Terrain) -> u8 {
+  :rock          => '#'
+  :gap           => '_'
+  :current       => 'v'
+  :shell(letter) => letter
+  :water         => '.'
+}

@@ -127,3 +127,20 @@ test "the page grows the same reef from a link as the tests do, and its route ca
   wait(1s)
   expect result_stars(tab) == "3 of 3 stars"
 }
+
+test "today's reef goes by the player's own calendar, and shows the stars saved under its date" {
+  set_time_limit(120s)
+  tab = open_blank_tab()
+
+  // It's 09:00 on March 1st in UTC, so it's still February in Honolulu.
+  tab.set_time_zone("Pacific/Honolulu")
+  tab.store(:local, "logbook", `{"best": {"1": 3, "2027-02-28": 2, "2027-03-01": 1}}`)
+  tab.visit("/")
+  tab.set_frame_rate(4)
+  expect title(tab) == "Shell Game"
+  tab.click("Reefs")
+  tab.click(atlas_button("Today's reef"))
+  expect tab.address() == "/?reef=2027-02-28" and title(tab) == "Reef of 2027-02-28"
+  tab.click("Reefs")
+  expect tab.count(css(".atlas [aria-current] .won")) == 2
+}

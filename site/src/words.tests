@@ -1,3 +1,6 @@
+import codec
+import sha256 { sha256 }
+
 fn vocabulary() -> List<Word> { vocabulary_text.words().list().map(word => word.list()) }
 
 test "the vocabulary is in order, and has only capitals, two to six at a time" {
@@ -8,6 +11,13 @@ test "the vocabulary is in order, and has only capitals, two to six at a time" {
     expect i == 0 or words[i - 1] < word
     expect is_listed(word)
   }
+}
+
+// One word more or less would change some daily and uncharted reefs, though maybe none of those
+// that destination.tests looks at.
+test "the vocabulary is the one that shared reefs were grown from" {
+  words = vocabulary().map(word => spell(word))
+  expect words.size == 4834 and codec.hex(sha256(words.join(" "))[..8]) == "925a27332e7cb0d0"
 }
 
 test "other spellings aren't listed" {
