@@ -37,7 +37,10 @@ pub type Dive {
     @fish.word.count(own => own == letter) + @loose.count(tile => tile.letter == letter)
       == @stock.count(stocked => stocked == letter)
   }
+
+  // No letter lies in rock, on the oyster, or out in the open sea.
   claim every tile in @loose { @reef.value.at(tile.cell.column, tile.cell.row) != :rock }
+  claim every tile in @loose { tile.cell != @oyster.cell and tile.cell.row != sea_row }
 
 // Returns none if the fish or a tile starts where it can't be, or the word isn't listed.
 pub fn Dive.start(
@@ -52,6 +55,7 @@ pub fn Dive.start(
 
   if not is_listed(fish.word) or not reef.holds(fish) { return none }
   if loose.any(tile => reef.at(tile.cell.column, tile.cell.row) == :rock) { return none }
+  if loose.any(tile => tile.cell == oyster.cell or tile.cell.row == sea_row) { return none }
 
   stock = fish.word + loose.map(tile => tile.letter)
   Dive { reef: Frozen.of(reef), fish, loose, oyster, has_pearl: false, earlier_words: [], stock }
@@ -83,6 +87,16 @@ spec fn is_fair(dive: Dive, move: Move) -> Bool {
   }
 }
 
+// A vacancy is plain water beside the fish, with nothing in it yet.
+spec fn is_vacancy(before: Dive, fish: Fish, cell: Cell) -> Bool {
+  fish.reaches(cell)
+    and not fish.covers(cell)
+    and before.reef.value.at(cell.column, cell.row) == :water
+    and cell.row > sea_row
+    and cell != before.oyster.cell
+    and every tile in before.loose { tile.cell != cell }
+}
+
 pub fn Dive.play(edit self, move: Move) {
   claim if not old @is_free() and is_fair(old self, move) { succeeds }
   claim if fails { identical(self, old self) }
@@ -109,6 +123,12 @@ pub fn Dive.play(edit self, move: Move) {
       and @loose[..old @loose.size] == old @loose
       and @loose[old @loose.size].letter == old @fish.word[at]
       and @fish.reaches(@loose[old @loose.size].cell)
+  }
+
+  // The dropped letter has a cell of water to itself, if there's one in reach.
+  claim if succeeds and move is :change(:shrink(_)) and @loose.last() is some(dropped) {
+    is_vacancy(old self, @fish, dropped.cell)
+      or (@fish.covers(dropped.cell) and every cell: Cell { not is_vacancy(old self, @fish, cell) })
   }
 
   // A change can't be used to slip past rock. The longer word covers the shorter one's columns, and
@@ -165,6 +185,8 @@ fn Dive.swell(edit self, tile: Tile, at: Int) {
 }
 
 fn Dive.shrink(edit self, at: Int) {
+  proved require @fish.row > sea_row
+
   if not 0 <= at < @fish.word.size { fail Refusal.no_such_letter }
   word = removed(@fish.word, at)
   if not is_listed(word) { fail Refusal.unlisted }
@@ -179,23 +201,22 @@ fn Dive.shrink(edit self, at: Int) {
 }
 
 // A dropped letter falls into the nearest empty water beside or below the fish, and only goes above
-// it if that's all taken. With no empty water in reach, it stays behind the fish.
+// it if that's all taken. With no empty water in reach, it stays behind the fish, where the
+// oyster may be too.
 fn Dive.landing_place(self, fish: Fish, from_column: Int) -> Cell {
-  proved require @reef.value.holds(fish) and fish.word.size > 0
+  proved require @reef.value.holds(fish) and fish.word.size > 1 and fish.row > sea_row
   claim fish.reaches(result) and @reef.value.at(result.column, result.row) != :rock
+  claim result != @oyster.cell and result.row != sea_row
+  claim is_vacancy(self, fish, result)
+    or (fish.covers(result) and every cell: Cell { not is_vacancy(self, fish, cell) })
 
-  var places = List<Cell>()
-  for row in fish.row - 1..=fish.row + 1 {
-    for column in fish.left - 1..=fish.right() {
-      is_behind_fish = row == fish.row and fish.left <= column < fish.right()
-      if not is_behind_fish { places.push(Cell { column, row }) }
-    }
-  }
-
-  empty = places.filter(cell => fish.reaches(cell) and @is_empty_water(cell))
+  empty = fish.cells_in_reach().filter(cell => not fish.covers(cell) and @is_empty_water(cell))
   nearest =
     empty.min_by(cell => (cell.row < fish.row, (cell.column - from_column).abs(), -cell.row))
-  nearest else Cell { column: fish.left, row: fish.row }
+  if nearest is some(cell) { return cell }
+
+  behind = Cell { column: fish.left, row: fish.row }
+  if behind == @oyster.cell { Cell { ..behind, column: fish.left + 1 } } else { behind }
 }
 
 fn Dive.is_empty_water(self, cell: Cell) -> Bool {

@@ -95,3 +95,25 @@ test "a letter that has no empty water to fall into stays behind the fish" {
   dive.play(:change(:shrink(0)))
   expect dive.loose == [tile_at('S', 1, 1), tile_at('P', 2, 1)]
 }
+
+// Returns where the P of PAN lands.
+fn landing(sketch: Str, left: Int, row: Int) -> Cell {
+  var dive = sketch_dive(sketch, fish_at("PAN", left, row))
+  dive.play(:change(:shrink(0)))
+  dive.loose[dive.loose.size - 1].cell
+}
+
+test "a dropped letter passes over the oyster, a gate and another letter for empty water" {
+  below = each("*", "_", "v", "T", "s")
+  expect landing("#####\n#...#\n#.###\n#####", 1, 1) == Cell { column: 1, row: 2 }
+  expect landing("#####\n#...#\n#{below}###\n#####", 1, 1) == Cell { column: 1, row: 1 }
+}
+
+test "a dropped letter goes above the fish as a last resort, but never into the sea" {
+  expect landing("#####\n#...#\n#___#\n#####", 1, 2) == Cell { column: 1, row: 1 }
+  expect landing(".....\n#___#\n#####", 1, 1) == Cell { column: 2, row: 1 }
+}
+
+test "a letter that stays behind the fish keeps off an oyster that's there too" {
+  expect landing("#####\n#s*.#\n#####", 1, 1) == Cell { column: 3, row: 1 }
+}

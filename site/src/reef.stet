@@ -31,6 +31,26 @@ pub fn Fish.reaches(self, cell: Cell) -> Bool {
   @left - 1 <= cell.column <= @right() and @row - 1 <= cell.row <= @row + 1
 }
 
+pub fn Fish.cells_in_reach(self) -> List<Cell> {
+  claim every cell: Cell { result.has(cell) == @reaches(cell) }
+
+  var cells = List<Cell>()
+  for row in @row - 1..=@row + 1 {
+    invariant every cell: Cell { cells.has(cell) == (@reaches(cell) and cell.row < row) }
+
+    for column in @left - 1..=@right() {
+      invariant every cell: Cell {
+        cells.has(cell)
+          == (@reaches(cell) and (cell.row < row or (cell.row == row and cell.column < column)))
+      }
+
+      cells.push(Cell { column, row })
+    }
+  }
+
+  cells
+}
+
 pub fn Reef.is_clear_of_rock(self, fish: Fish) -> Bool {
   claim result
     == every column in fish.left..fish.left + fish.word.size { @at(column, fish.row) != :rock }
