@@ -49,9 +49,18 @@ pub fn Dive.start(
   take loose: List<Tile>,
   oyster: Oyster,
 ) -> Dive? {
+  claim (result is not none)
+    == (is_listed(fish.word) and reef.holds(fish) and every tile in loose {
+      reef.at(tile.cell.column, tile.cell.row) != :rock
+        and tile.cell != oyster.cell
+        and tile.cell.row != sea_row
+    })
+
   claim if result is some(dive) {
-    dive.fish == fish and dive.loose == loose and not dive.has_pearl
+    dive.reef.value == reef and dive.fish == fish and dive.loose == loose and dive.oyster == oyster
   }
+
+  claim if result is some(dive) { not dive.has_pearl and dive.change_count() == 0 }
 
   if not is_listed(fish.word) or not reef.holds(fish) { return none }
   if loose.any(tile => reef.at(tile.cell.column, tile.cell.row) == :rock) { return none }
@@ -61,7 +70,12 @@ pub fn Dive.start(
   Dive { reef: Frozen.of(reef), fish, loose, oyster, has_pearl: false, earlier_words: [], stock }
 }
 
-pub fn Dive.is_free(self) -> Bool { @fish.row == sea_row }
+pub fn Dive.is_free(self) -> Bool {
+  // The open sea is the top row, with the whole reef below it.
+  claim result == (@fish.row == 0)
+
+  @fish.row == sea_row
+}
 
 pub fn Dive.change_count(self) -> Int { @earlier_words.size }
 
@@ -70,8 +84,10 @@ pub fn Dive.change_count(self) -> Int { @earlier_words.size }
 spec fn is_fair(dive: Dive, move: Move) -> Bool {
   (reef, fish) = (dive.reef.value, dive.fish)
   match move {
-    :swim(way) =>
-      reef.holds(Fish { ..fish, left: fish.left + way.columns, row: fish.row + way.rows })
+    :swim(:up) => reef.holds(Fish { ..fish, row: fish.row - 1 })
+    :swim(:down) => can_rest(reef, Fish { ..fish, row: fish.row + 1 })
+    :swim(:left) => can_rest(reef, Fish { ..fish, left: fish.left - 1 })
+    :swim(:right) => can_rest(reef, Fish { ..fish, left: fish.left + 1 })
     :change(:swell(tile, at)) => dive.loose.has(tile)
       and fish.reaches(tile.cell)
       and 0 <= at <= fish.word.size
@@ -82,9 +98,31 @@ spec fn is_fair(dive: Dive, move: Move) -> Bool {
     :change(:shrink(at)) => 0 <= at < fish.word.size
       and is_listed(removed(fish.word, at))
       and every left in fish.left..=fish.left + 1 {
-        reef.holds(Fish { word: removed(fish.word, at), left, row: fish.row })
+        can_rest(reef, Fish { word: removed(fish.word, at), left, row: fish.row })
       }
   }
+}
+
+// A fish can go to a place that holds it, or from which a current sweeps it to one that does.
+spec fn can_rest(reef: Reef, fish: Fish) -> Bool {
+  below = Fish { ..fish, row: fish.row + 1 }
+  reef.holds(fish) or (reef.holds(below) and was_swept_to(reef, below))
+}
+
+// The directions are written out, so that this doesn't rest on their table.
+spec fn is_next_to(ahead: Fish, fish: Fish, way: Direction) -> Bool {
+  ahead.word == fish.word and match way {
+    :up => ahead.left == fish.left and ahead.row == fish.row - 1
+    :down => ahead.left == fish.left and ahead.row == fish.row + 1
+    :left => ahead.left == fish.left - 1 and ahead.row == fish.row
+    :right => ahead.left == fish.left + 1 and ahead.row == fish.row
+  }
+}
+
+// This is true if a current in the row above has carried the fish here, past no rock or shut shell.
+spec fn was_swept_to(reef: Reef, fish: Fish) -> Bool {
+  above = Fish { ..fish, row: fish.row - 1 }
+  reef.sweeps_away(above) and reef.is_clear_of_rock(above) and reef.shut_shell(above) is none
 }
 
 // A vacancy is plain water beside the fish, with nothing in it yet.
@@ -101,6 +139,16 @@ pub fn Dive.play(edit self, move: Move) {
   claim if not old @is_free() and is_fair(old self, move) { succeeds }
   claim if fails { identical(self, old self) }
   claim identical(@reef, old @reef) and @stock == old @stock and @oyster == old @oyster
+
+  claim if old @is_free() { fails }
+
+  // A swim goes one cell, and then a row down if a current catches it. So it never jumps a shelf.
+  claim if succeeds and move is :swim(way) {
+    is_next_to(@fish, old @fish, way)
+      or (way != :up
+        and is_next_to(Fish { ..@fish, row: @fish.row - 1 }, old @fish, way)
+        and was_swept_to(@reef.value, @fish))
+  }
 
   // Swimming moves no letter, so a dropped one stays where it fell.
   claim if succeeds and move is :swim(_) {
@@ -137,6 +185,11 @@ pub fn Dive.play(edit self, move: Move) {
     old @fish.row <= @fish.row <= old @fish.row + 1
       and ((@fish.left <= old @fish.left and old @fish.right() <= @fish.right())
         or (old @fish.left <= @fish.left and @fish.right() <= old @fish.right()))
+  }
+
+  // It only sinks by shrinking in a current.
+  claim if succeeds and move is :change(change) and @fish.row != old @fish.row {
+    change is :shrink(_) and was_swept_to(@reef.value, @fish)
   }
 
   // Each change is counted once.
@@ -228,6 +281,9 @@ fn Dive.is_empty_water(self, cell: Cell) -> Bool {
 
 // Returns the dive as it would be after this move, or none if the move would be refused.
 pub fn Dive.after(self, move: Move) -> Dive? {
+  claim if not @is_free() and is_fair(self, move) { result is not none }
+  claim if result is some(next) { next.fish != @fish }
+
   var next = copy self
   next.play(move) catch _ { return none }
   next

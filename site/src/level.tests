@@ -35,3 +35,15 @@ test "a route that stops short or breaks a rule is turned down" {
   only_swims = level.route.filter(move => move is :swim(_))
   expect Level.checked(level.caves, level.start, only_swims) is none
 }
+
+test "a reef can't start part of the way through a dive" {
+  level = Level.build(pan_to_ant('T'), 1) else panic("it has a route")
+  var dive = copy level.start
+  for i, move in level.route {
+    is_fresh = dive.earlier_words.is_empty()
+    expect (Level.checked(level.caves, dive, level.route[i..]) is not none) == is_fresh
+    dive.play(move)
+  }
+
+  expect Level.checked(level.caves, dive, []) is none
+}

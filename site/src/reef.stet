@@ -23,11 +23,19 @@ pub data Fish { word: Word, left: Int, row: Int }
 pub fn Fish.right(self) -> Int { @left + @word.size }
 
 pub fn Fish.covers(self, cell: Cell) -> Bool {
+  claim result == any at in 0..@word.size { cell.column == @left + at and cell.row == @row }
+
   cell.row == @row and @left <= cell.column < @right()
 }
 
 // A fish reaches the cells that it covers, and the ring of cells around them.
 pub fn Fish.reaches(self, cell: Cell) -> Bool {
+  // That's any cell that's at most a step each way from the nearest of its letters.
+  spec nearest_column = max(@left, min(cell.column, @left + @word.size - 1))
+  claim if @word.size > 0 {
+    result == ((cell.column - nearest_column).abs() <= 1 and (cell.row - @row).abs() <= 1)
+  }
+
   @left - 1 <= cell.column <= @right() and @row - 1 <= cell.row <= @row + 1
 }
 
@@ -95,6 +103,16 @@ pub fn Reef.sweeps_away(self, fish: Fish) -> Bool {
 }
 
 pub fn Reef.holds(self, fish: Fish) -> Bool {
+  claim result == every column in fish.left..fish.left + fish.word.size {
+    match @at(column, fish.row) {
+      :water | :gap => true
+      :rock => false
+      :shell(letter) => fish.word.has(letter)
+      :current =>
+        @at(fish.left - 1, fish.row) == :rock and @at(fish.left + fish.word.size, fish.row) == :rock
+    }
+  }
+
   @is_clear_of_rock(fish) and @shut_shell(fish) is none and not @sweeps_away(fish)
 }
 
