@@ -1,6 +1,6 @@
 // Names each reef that can be played, with a short code for its address and its saved score.
 import time { Date }
-import ./invent { Depth, invent_level }
+import ./invent { Depth, invent_level, tries_per_level }
 import ./level { Level }
 import ./voyage { chapters }
 
@@ -49,11 +49,29 @@ pub fn Destination.advice(self) -> Text {
   }
 }
 
-pub fn Destination.level(self) -> Level {
+// If `tries` plans all come to nothing, a reef from the voyage stands in for an invented one.
+pub fn Destination.level(self, tries: Int = tries_per_level) -> Level {
+  // No address can leave the page searching for ever.
+  claim terminates
+
+  @own_level(tries) else chapter_level(stand_in(self))
+}
+
+pub fn Destination.own_level(self, tries: Int) -> Level? {
   match self {
-    :chapter(number) =>
-      Level.build(chapters[number - 1].plan, number) else panic("a chapter has no route")
-    :daily(date) => invent_level(:deep, date.year * 10_000 + date.month * 100 + date.day)
-    :uncharted(depth, seed) => invent_level(depth, seed)
+    :chapter(number) => chapter_level(number)
+    :daily(date) => invent_level(:deep, date.year * 10_000 + date.month * 100 + date.day, tries)
+    :uncharted(depth, seed) => invent_level(depth, seed, tries)
   }
+}
+
+fn chapter_level(number: ChapterNumber) -> Level {
+  Level.build(chapters[number - 1].plan, number) else panic("a chapter has no route")
+}
+
+// Each of these has as many caves as the reef that it stands in for.
+table stand_in(destination: Destination) -> ChapterNumber {
+  :uncharted(:shallow, _) => 7
+  :uncharted(:abyssal, _) => 12
+  else                    => 10
 }

@@ -109,3 +109,10 @@ test "each kind of code opens the reef that it always has" {
 test "any reef's code leads back to it" (destination: Destination) {
   expect Destination.parse(destination.code()) == destination
 }
+
+test "a reef that runs out of tries has a stand-in of the same depth" {
+  (code, caves) = each(("shallow-1", 3), ("deep-1", 4), ("abyssal-1", 5), ("2027-01-08", 4))
+  destination = Destination.parse(code) else panic("no such reef")
+  expect destination.own_level(0) is none
+  expect destination.level(tries: 0).caves.size == caves and destination.level().caves.size == caves
+}

@@ -23,16 +23,19 @@ const alphabet = "ABCDEFGHIJKLMNOPQRTUVWXYZ"
 
 const tries_per_chamber = 8
 const tries_per_plan = 20
+pub const tries_per_level = 64
 const longest_detour = 3
 
 // The same depth and seed always give the same level. Most plans work out, and one that doesn't is
-// thrown away.
-pub fn invent_level(depth: Depth, seed: Int) -> Level {
+// thrown away. This returns none if all of its tries are.
+pub fn invent_level(depth: Depth, seed: Int, tries: Int = tries_per_level) -> Level? {
   var rng = random.new(seed)
-  loop {
+  for _ in 0..tries {
     plan = invent_plan(depth, edit rng) else continue
     if Level.build(plan, rng.below(1_000_000)) is some(level) { return level }
   }
+
+  none
 }
 
 pub fn invent_plan(depth: Depth, edit rng: Rng) -> Plan? {

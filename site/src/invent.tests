@@ -1,18 +1,17 @@
+import ./destination { Seed }
 import ./words { is_listed }
 
 test "every first word is listed" {
   for word in first_words { expect is_listed(word) }
 }
 
-// A reef takes a good part of a second to invent in a test, so only a few seeds are tried.
-type SampleSeed = Int where 0 <= it < 16
-
+// This tries a sample of the seeds. slow/every_reef.stet grows them all.
 test "an invented reef has a route, and takes the effort that its depth asks for" (
   depth: Depth,
-  seed: SampleSeed,
+  seed: Seed,
 ) {
   set_time_limit(120s)
-  level = invent_level(depth, seed)
+  level = invent_level(depth, seed) else panic("it has a reef")
   var dive = copy level.start
   for move in level.route { dive.play(move) }
   expect dive.is_free() and dive.has_pearl

@@ -1,6 +1,6 @@
 // Finds the moves that get a fish somewhere, by trying them on copies of its dive.
 import ./dive { Change, Dive, Move }
-import ./reef { Direction }
+import ./reef { Direction, Reef }
 import ./words { Letter, Word, inserted, is_listed, removed }
 
 // An offer is a change that makes a listed word. There may still be no room for it.
@@ -48,12 +48,20 @@ pub fn swim_until(dive: Dive, is_there: fn(Dive) -> Bool) -> Course? {
 
 // Returns the shortest swim to each place that the fish can get to as it is, nearest first.
 pub fn all_swims(dive: Dive) -> List<Course> {
+  claim terminates
+
   var courses: List<Course> = [Course { moves: [], end: dive }], next = 0
   var seen = Set.of([(dive.fish.left, dive.fish.row)])
   while next < courses.size {
+    invariant 0 <= next and are_distinct_places(courses, seen, dive)
+    decreases places(dive.reef.value).size - next
+
+    proof pigeonhole(courses, place_of, places(dive.reef.value))
     from = copy courses[next]
     next += 1
     for direction in Direction.all {
+      invariant are_distinct_places(courses, seen, dive)
+
       end = from.end.after(:swim(direction)) else continue
       place = (end.fish.left, end.fish.row)
       if seen.has(place) { continue }
@@ -63,6 +71,26 @@ pub fn all_swims(dive: Dive) -> List<Course> {
   }
 
   courses
+}
+
+// The search ends because no place is listed twice, and the reef has only so many.
+spec fn are_distinct_places(courses: [Course], seen: Set<(Int, Int)>, dive: Dive) -> Bool {
+  courses.all_distinct(place_of) and every course in courses {
+    seen.has(place_of(course))
+      and identical(course.end.reef, dive.reef)
+      and places(dive.reef.value).has(place_of(course))
+  }
+}
+
+spec fn place_of(course: Course) -> (Int, Int) { (course.end.fish.left, course.end.fish.row) }
+
+spec fn places(reef: Reef) -> [(Int, Int)] {
+  claim every row, cells in reef.rows {
+    every column in 0..cells.size { result.has((column, row)) }
+  }
+
+  range_list(0, reef.rows.size)
+    .flat_map(row => range_list(0, reef.rows[row].size).map(column => (column, row)))
 }
 
 // Returns the change that would make this word where the fish is now.

@@ -67,15 +67,23 @@ pub fn Chamber.explore(self, arrivals: [Way], most_changes: Int) -> List<Way> {
 
 // Dropped letters stay in the chamber, so whichever of its letters aren't in the word are loose.
 fn Chamber.explore_from(self, arrival: Way, most_changes: Int) -> List<Way> {
+  claim terminates
+
   if arrival.word.size > @room { return [] }
 
   all_letters = arrival.word + @letters
   var ways: List<Way> = [@with_pearl_if_open(arrival)], next = 0
   var seen = Set.of(ways.map(way => (way.word, way.has_pearl)))
   while next < ways.size and ways[next].changes < most_changes {
+    invariant 0 <= next and are_distinct_outcomes(ways, seen, @room)
+    decreases spellings(@room + 1).size - next
+
+    proof outcomes_run_out(ways, @room)
     from = copy ways[next]
     next += 1
     for word in neighbors(from.word, without(all_letters, from.word)) {
+      invariant are_distinct_outcomes(ways, seen, @room)
+
       if word.size > @room { continue }
       way = @with_pearl_if_open(from.becoming(word))
       if seen.has((word, way.has_pearl)) { continue }
@@ -85,6 +93,48 @@ fn Chamber.explore_from(self, arrival: Way, most_changes: Int) -> List<Way> {
   }
 
   ways
+}
+
+// The search ends because no outcome is listed twice, and only so many spellings fit the chamber.
+spec fn are_distinct_outcomes(ways: [Way], seen: Set<(Word, Bool)>, room: Int) -> Bool {
+  ways.all_distinct(way => (way.word, way.has_pearl)) and every way in ways {
+    seen.has((way.word, way.has_pearl)) and way.word.size <= room
+  }
+}
+
+proof fn outcomes_run_out(ways: [Way], room: Int) {
+  require ways.all_distinct(way => (way.word, way.has_pearl))
+  require every way in ways { way.word.size <= room }
+  claim ways.size <= spellings(room + 1).size
+
+  prove every way in ways { spellings(room + 1).has(marked(way)) } by {
+    is_a_spelling(marked(way), room + 1)
+  }
+
+  pigeonhole(ways, marked, spellings(room + 1))
+}
+
+// This is a way's word, after a byte that says whether it has the pearl.
+spec fn marked(way: Way) -> [u8] {
+  [if way.has_pearl { 1 } else { 0 }] + way.word
+}
+
+// These are all the strings of up to `size` bytes.
+spec fn spellings(size: Int) -> [[u8]] {
+  if size <= 0 { return [[]] }
+  [[]] + spellings(size - 1).flat_map(with_each_byte)
+}
+
+spec fn with_each_byte(rest: [u8]) -> [[u8]] { range_list(0, 256).map(first => [u8(first)] + rest) }
+
+proof fn is_a_spelling(bytes: [u8], size: Int) {
+  require bytes.size <= size
+  claim spellings(size).has(bytes)
+
+  if bytes.size > 0 {
+    is_a_spelling(bytes[1..], size - 1)
+    prove with_each_byte(bytes[1..])[bytes[0]] == bytes
+  }
 }
 
 fn Way.becoming(self, word: Word) -> Way {
