@@ -1,4 +1,5 @@
 import ./destination { ChapterNumber, Destination }
+import ./explorer { Escape, best_escape, escape_of }
 import ./level { Level, course_for }
 import ./pilot { all_swims, offers }
 
@@ -66,14 +67,8 @@ test "a hint says when it leaves the pearl behind" {
   expect hint_for(level.start, level.caves) is :step(_, true)
 }
 
-type EarlyChapter = Int where 1 <= it <= 8
-
-test "after any wandering, hints that start out for the sea get there" (
-  number: EarlyChapter,
-  choices: List<(u8, u8)>,
-) {
-  set_time_limit(120s)
-  level = chapter(number)
+// Each choice picks a place to swim to, and a word to try there.
+fn wandered(level: Level, choices: [(u8, u8)]) -> Dive {
   var dive = copy level.start
   for (place, word) in choices.first_items(12) {
     swims = all_swims(dive).filter(course => not course.end.is_free())
@@ -84,5 +79,62 @@ test "after any wandering, hints that start out for the sea get there" (
     }
   }
 
+  dive
+}
+
+type EarlyChapter = Int where 1 <= it <= 8
+
+test "after any wandering, hints that start out for the sea get there" (
+  number: EarlyChapter,
+  choices: List<(u8, u8)>,
+) {
+  set_time_limit(120s)
+  level = chapter(number)
+  dive = wandered(level, choices)
   expect obeyed(level, dive).is_free() == (hint_for(dive, level.caves) != :undo)
+}
+
+test "after any wandering, hints do as well as a search on the grid, and give up only if it does" (
+  number: EarlyChapter,
+  choices: List<(u8, u8)>,
+) {
+  set_time_limit(300s)
+  level = chapter(number)
+  dive = wandered(level, choices)
+  hint = hint_for(dive, level.caves)
+  if best_escape(dive, :in_caves) is some(best) {
+    expect hint is :step(_, _) | :swim_on
+    expect escape_of(obeyed(level, dive)) == best
+    if hint is :step(_, keeps_pearl) { expect keeps_pearl == best.has_pearl }
+  } else {
+    // One place in each row stands for the rest, since swimming loses nothing.
+    rows = Map.of(all_swims(dive), course => (course.end.fish.row, course.end))
+    can_go_back = rows.any((_, there) => best_escape(there, :in_caves) is not none)
+    expect hint == if can_go_back { :swim_back } else { :undo }
+  }
+}
+
+// The hints don't look for a way that ferries letters through a gate. Here there's one, of 14 more
+// changes, so "no way straight up" mustn't be taken to mean that the fish is stranded.
+test "a hint says to undo where the only way out is by changing in a gate" {
+  set_time_limit(300s)
+  level = chapter(6)
+  dive = wandered(level, [(0, 93), (0, 61), (0, 255), (92, 215)])
+  expect dive.fish.word == "HER".bytes and level.caves[0].letters(dive).sorted() == "COT".bytes
+  expect hint_for(dive, level.caves) == :undo and best_escape(dive, :in_caves) is none
+  expect best_escape(dive, :anywhere)
+    == Escape { has_pearl: false, changes: dive.change_count() + 14 }
+}
+
+test "a fish in any gate of a route is told to swim on, and still gets out in par" {
+  set_time_limit(120s)
+  level = chapter(each(1, 2, 3, 4, 5, 6, 7, 8))
+  var dive = copy level.start
+  for move in level.route {
+    dive.play(move)
+    if level.caves.any(cave => cave.shelf == dive.fish.row) {
+      expect hint_for(dive, level.caves) is :swim_on
+      expect escape_of(obeyed(level, dive)) == Escape { has_pearl: true, changes: level.par() }
+    }
+  }
 }

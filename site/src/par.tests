@@ -1,0 +1,47 @@
+// Par comes from a plan, which leaves the swimming out. These compare it with the real grid.
+import ./destination { Destination, Seed }
+import ./explorer { Escape, best_escape }
+import ./level { Level }
+import ./sketches { fish_at, sketch_dive }
+
+fn level_at(code: Str) -> Level { (Destination.parse(code) else panic("no such reef")).level() }
+
+fn at_par(level: Level) -> Escape { Escape { has_pearl: true, changes: level.par() } }
+
+test "on the grid, par is the least for a fish that changes in caves and never turns back" {
+  set_time_limit(120s)
+  level = level_at(
+    each("1", "2", "3", "4", "5", "6", "7", "8", "9", "10", "11", "12", "2027-01-08", "abyssal-0")
+  )
+  expect best_escape(level.start, :in_caves) == at_par(level)
+}
+
+test "so it is on an invented reef" (seed: Seed) {
+  set_time_limit(120s)
+  level = Destination.uncharted(:shallow, seed).level()
+  expect best_escape(level.start, :in_caves) == at_par(level)
+}
+
+// The last two reefs have too many situations for a test.
+test "changing in a gate doesn't beat par on the voyage's first ten reefs" {
+  set_time_limit(300s)
+  level = level_at("{each(1..=10)}")
+  expect best_escape(level.start, :anywhere) == at_par(level)
+}
+
+test "the search sees a word that can only be made in a gate, from letters on both sides" {
+  // OAR has to take the B before the D, and only BOARD fills the current.
+  dive = sketch_dive(
+    """
+      .......
+      #vvvvv#
+      #..b..#
+      #_____#
+      #..d..#
+      #######
+      """,
+    fish_at("OAR", 1, 4),
+  )
+  expect best_escape(dive, :anywhere) == Escape { has_pearl: false, changes: 2 }
+  expect best_escape(dive, :in_caves) is none
+}
