@@ -1,0 +1,105 @@
+import test_tabs { BrowserTab, css, wait }
+import ./player { open_reef, status, trail }
+
+with test_tabs
+
+fn whereabouts(tab: BrowserTab) -> Text? { tab.attribute(css("canvas"), "aria-label") }
+
+// No time passes, so this suits keys that each make one move.
+fn press_at_once(tab: BrowserTab, keys: Str) {
+  for key in keys.words() { tab.press(key) }
+}
+
+// These take PLAN up the first reef's current, and leave it just above.
+const climb = "l up right right right right up up"
+
+test "swimming down into a current can be undone, back to its very edge" {
+  set_time_limit(120s)
+  tab = open_reef()
+  press_at_once(tab, "{climb} l down")
+  expect status(tab) == "Whoosh! The current swept you down."
+  expect whereabouts(tab) == "A pufferfish that spells PAN, in cave 1 of 3"
+  press_at_once(tab, "left left backspace")
+  expect whereabouts(tab) == "A pufferfish that spells PAN, in cave 2 of 3"
+  expect trail(tab) == "PAN PLAN PAN"
+  press_at_once(tab, "down")
+  expect status(tab) == "Whoosh! The current swept you down."
+  press_at_once(tab, "backspace backspace")
+  expect whereabouts(tab) == "A pufferfish that spells PLAN, in cave 2 of 3"
+}
+
+test "a wedged fish that swims down a current isn't swept, so Undo goes back to its last change" {
+  set_time_limit(120s)
+  tab = open_reef()
+  press_at_once(tab, "{climb} down down")
+  expect status(tab) == "PLAN is just wide enough to wedge in the current."
+  expect whereabouts(tab) == "A pufferfish that spells PLAN, in cave 1 of 3"
+  press_at_once(tab, "backspace")
+  expect trail(tab) == "PAN" and tab.is_disabled("Undo") and tab.is_disabled("Restart")
+}
+
+// The page may be in the middle of one of these when the player does something else.
+type Leftover = swim | hint | remark
+
+// This is on the first reef, with one change to undo.
+fn leave(tab: BrowserTab, leftover: Leftover) {
+  press_at_once(tab, "n up right right right right")
+  match leftover {
+    // The L is out of reach, so the fish sets off to fetch it.
+    :swim => tab.press("l")
+    :hint => tab.press("?")
+    :remark => tab.press("z")
+  }
+
+  if leftover == :hint { expect status(tab).starts_with("Hint: make ") }
+  if leftover == :remark { expect status(tab) == "There's no Z in this cave." }
+  expect trail(tab) == "PAN PA"
+}
+
+test "a swim that's left alone goes on to its letter" {
+  set_time_limit(120s)
+  tab = open_reef()
+  leave(tab, :swim)
+  wait(1s)
+  expect trail(tab) == "PAN PA PAL"
+}
+
+test "a swim, a hint or a remark ends when the player goes to another reef" {
+  set_time_limit(120s)
+  tab = open_reef("/?reef=2")
+  tab.click("Reefs")
+  tab.click(css(".atlas .name", text: "1. A Letter More"))
+  leave(tab, each(Leftover.all))
+  tab.back()
+  wait(1s)
+  expect status(tab) == "A shell opens for a word that has its letter. So does the oyster."
+  expect trail(tab) == "OAR" and tab.is_disabled("Restart") and tab.is_disabled("Undo")
+}
+
+test "a swim, a hint or a remark ends with Undo or Restart" {
+  set_time_limit(120s)
+  tab = open_reef()
+  leave(tab, each(Leftover.all))
+  tab.click(each("Undo", "Restart"))
+  wait(1s)
+  expect status(tab).starts_with("Tap the L to swell to PLAN.")
+  expect trail(tab) == "PAN" and tab.is_disabled("Restart")
+}
+
+test "asking for a hint ends a swim or a remark" {
+  set_time_limit(120s)
+  tab = open_reef()
+  leave(tab, each(Leftover.swim, Leftover.remark))
+  tab.press("?")
+  wait(1s)
+  expect status(tab).starts_with("Hint: make ") and trail(tab) == "PAN PA"
+}
+
+test "a new move takes over from a swim that's under way" {
+  set_time_limit(120s)
+  tab = open_reef()
+  leave(tab, :swim)
+  tab.click("Swell to PAN")
+  wait(1s)
+  expect trail(tab) == "PAN PA PAN"
+}
