@@ -28,6 +28,7 @@ pub type Dive {
   pub readonly stock: List<Letter>,
 }
   claim is_listed(@fish.word)
+  claim 2 <= @fish.word.size <= 6
 
   // The fish is never in rock, in a shut shell, or loose in a current.
   claim @reef.value.holds(@fish)

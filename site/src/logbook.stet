@@ -26,6 +26,9 @@ pub fn Logbook.record(edit self, code: Str, stars: Stars) {
   // A worse dive never costs a player a star, on this reef or another.
   claim every other, won in old @best { @stars(other) >= won }
 
+  // Nor does a dive win stars for any reef but its own.
+  claim every other, won in @best { other == code or (old @best).get(other) == won }
+
   @best[code] = max(@stars(code), stars)
 }
 

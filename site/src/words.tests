@@ -51,3 +51,21 @@ test "every word can be reached from PAN" {
 
   expect reached.size == vocabulary().size
 }
+
+// The fish is always a listed word, so these are all the spellings that a player can ask about.
+test "each spelling that's a letter away from a word is listed just if it's in the file" {
+  set_time_limit(120s)
+  alphabet = "ABCDEFGHIJKLMNOPQRSTUVWXYZ"
+  in_file = Set.of(vocabulary())
+  for word in in_file {
+    var spellings = List<Word>()
+    for at in 0..=word.size {
+      for letter in alphabet.bytes { spellings.push(word[..at] + [letter] + word[at..]) }
+      if at < word.size { spellings.push(word[..at] + word[at + 1..]) }
+    }
+
+    listed = spellings.filter(spelling => in_file.has(spelling))
+    expect spellings.filter(spelling => is_listed(spelling)) == listed
+    expect neighbors(word, alphabet).sorted() == Set.of(listed).keys().sorted()
+  }
+}
