@@ -1,5 +1,5 @@
 import test_tabs { BrowserTab, css, wait }
-import ./player { open_reef, status, trail }
+import ./player { open_reef, status, tally, trail }
 
 with test_tabs
 
@@ -102,4 +102,26 @@ test "a new move takes over from a swim that's under way" {
   tab.click("Swell to PAN")
   wait(1s)
   expect trail(tab) == "PAN PA PAN"
+}
+
+test "a hint to climb goes once the fish is in the gate" {
+  set_time_limit(120s)
+  tab = open_reef()
+  press_at_once(tab, "l ? up right right right right")
+  expect status(tab) == "Hint: swim up through the current."
+  tab.press("up")
+  expect status(tab) == "PLAN is just wide enough to wedge in the current."
+}
+
+test "a hint to fetch the pearl goes once it's won, and Undo gives the pearl back" {
+  set_time_limit(120s)
+  tab = open_reef()
+  press_at_once(tab, "{climb} t ?")
+  expect status(tab) == "Hint: swim to the oyster."
+  tab.press("right")
+  expect status(tab) == "You've found the pearl!" and tally(tab) == ["2", "4", "Found"]
+  tab.press("left")
+  expect status(tab) == "PLANT is just wide enough to wedge in the current."
+  tab.press("backspace")
+  expect tally(tab) == ["1", "4", "Needs T"]
 }

@@ -144,3 +144,34 @@ test "today's reef goes by the player's own calendar, and shows the stars saved 
   tab.click("Reefs")
   expect tab.count(css(".atlas [aria-current] .won")) == 2
 }
+
+test "a dive that's over par is saved as two stars, which Undo doesn't take away" {
+  set_time_limit(120s)
+  tab = open_reef()
+  press_each(tab, "n n")
+  finish_first_reef(tab)
+  expect tally(tab) == ["6", "4", "Found"]
+  tab.press("backspace")
+  expect tally(tab) == ["5", "4", "Found"] and tab.count(css(".finish")) == 0
+  tab.reload()
+  tab.click("Reefs")
+  expect tab.texts(css(".atlas .total")) == ["2 of 36 stars"]
+}
+
+test "a player who has finished the voyage starts at today's reef" {
+  set_time_limit(120s)
+  tab = open_blank_tab()
+  best = List.filled_by(12, i => "\"{i + 1}\": 1").join(", ")
+  tab.store(:local, "logbook", "\{\"best\": \{{best}}}")
+  tab.visit("/")
+  expect tab.address() == "/?reef=2027-03-01"
+}
+
+test "an uncharted reef's stars are saved under its code, and the next reef is as deep" {
+  set_time_limit(120s)
+  tab = open_reef("/?reef=shallow-0")
+  play_route(tab, Destination.uncharted(:shallow, 0).level())
+  expect tab.stored(:local, "logbook") == `{"best":{"shallow-0":3}}`
+  tab.click("Next reef")
+  expect title(tab).starts_with("Shallow reef") and title(tab) != "Shallow reef 0"
+}
