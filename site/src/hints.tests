@@ -2,6 +2,7 @@ import ./destination { ChapterNumber, Destination }
 import ./explorer { Escape, best_escape, escape_of }
 import ./level { Level, course_for }
 import ./pilot { all_swims, offers }
+import ./plan { current, gap, shell }
 
 // Returns the dive after doing as the hints say, until it's over or they say to undo.
 fn obeyed(level: Level, take dive: Dive) -> Dive {
@@ -137,4 +138,31 @@ test "a fish in any gate of a route is told to swim on, and still gets out in pa
       expect escape_of(obeyed(level, dive)) == Escape { has_pearl: true, changes: level.par() }
     }
   }
+}
+
+fn level_of(word: Str, take chambers: List<Chamber>) -> Level {
+  Level.build(Plan { word: word.bytes, chambers }, 1) else panic("it has a route")
+}
+
+test "a hint never asks for a word that's too wide for the cave" {
+  level = level_of("PLAN", [
+    Chamber { letters: [], gate: current(4), oyster: 'A' },
+    Chamber { letters: "T".bytes, gate: shell('T', 4), room: 4 },
+  ])
+
+  // By way of PLANT would be just as quick, if there were room.
+  dive = after_steps(level, [:fetch_pearl, :climb])
+  expect hint_for(dive, level.caves) == :step(:become("PAN".bytes), true)
+}
+
+test "a fish is sent back for a letter that it left two caves down" {
+  level = level_of("PAN", [
+    Chamber { letters: "T".bytes, gate: gap(4), oyster: 'A' },
+    Chamber { letters: [], gate: gap(4) },
+    Chamber { letters: [], gate: shell('T', 4) },
+  ])
+
+  dive = after_steps(level, [:fetch_pearl, :climb, :climb])
+  expect hint_for(dive, level.caves) == :swim_back
+  expect escape_of(obeyed(level, dive)) == Escape { has_pearl: true, changes: 1 }
 }

@@ -45,3 +45,11 @@ test "the search sees a word that can only be made in a gate, from letters on bo
   expect best_escape(dive, :anywhere) == Escape { has_pearl: false, changes: 2 }
   expect best_escape(dive, :in_caves) is none
 }
+
+// This was the only one of the first 2,500 shallow reefs. It ends WE, WED, OWED, TOWED.
+test "changing in a gate can beat par on an invented reef" {
+  set_time_limit(120s)
+  level = level_at("shallow-2021")
+  expect level.par() == 8 and best_escape(level.start, :in_caves) == at_par(level)
+  expect best_escape(level.start, :anywhere) == Escape { has_pearl: true, changes: 6 }
+}
