@@ -102,6 +102,7 @@ test "a new move takes over from a swim that's under way" {
   tab.click("Swell to PAN")
   wait(1s)
   expect trail(tab) == "PAN PA PAN"
+  expect status(tab) == "PAN is too small to wedge in the current, which takes 4 letters."
 }
 
 test "a hint to climb goes once the fish is in the gate" {
