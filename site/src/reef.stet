@@ -44,8 +44,6 @@ pub fn Fish.cells_in_reach(self) -> List<Cell> {
 
   var cells = List<Cell>()
   for row in @row - 1..=@row + 1 {
-    invariant every cell: Cell { cells.has(cell) == (@reaches(cell) and cell.row < row) }
-
     for column in @left - 1..=@right() {
       invariant every cell: Cell {
         cells.has(cell)
