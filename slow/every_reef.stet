@@ -26,6 +26,7 @@ fn grow(series: Str, reefs: [Destination]) -> Bool {
   counts = parallel.map(reefs, reef => (tries_for(reef), reef.code()))
   (tries, code) = counts.max() else panic("there are reefs")
   Console.print("{series}: of {reefs.size} reefs, {code} takes the most tries, which is {tries}.")
+  _ = Stdout.flush()
   tries <= tries_per_level
 }
 

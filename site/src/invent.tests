@@ -23,3 +23,13 @@ test "a seed always gives the same reef, and another seed gives another" {
   expect invent_level(:shallow, 7) == invent_level(:shallow, 7)
   expect invent_level(:shallow, 7) != invent_level(:shallow, 8)
 }
+
+// slow/every_reef.stet found these.
+test "the seed that takes the most tries at each depth is well within the limit" {
+  set_time_limit(120s)
+  (depth, seed, tries) =
+    each((Depth.shallow, 12_905, 9), (Depth.deep, 87_604, 11), (Depth.abyssal, 49_827, 25))
+  expect invent_level(depth, seed, tries: tries - 1) is none
+  expect invent_level(depth, seed) is some(level) and invent_level(depth, seed, tries) == level
+  expect 2 * tries < tries_per_level
+}
