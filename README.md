@@ -12,6 +12,8 @@ experimental, and it has only been tried in Chromium.
     stet test           # runs the tests, which need Chromium
     stet release        # writes the site to site/dist
 
+    stet build slow/every_reef.stet && tmp/every_reef    # grows every uncharted reef, in about an hour
+
 ## How to play
 
 Tap the water to swim there, or use the arrow keys. Tap or type a letter to swallow or drop it, or
@@ -23,50 +25,81 @@ pick a word from the tray. Backspace undoes, `?` gives a hint and `/` shows the 
 - The **oyster** gives its pearl to a word that has its letter and comes close.
 
 There's a star for getting out, one for the pearl, and one for doing both within par. Par is the
-number of changes in the reef's checked route, which never goes back to a lower cave, so it may
-sometimes be beaten.
+number of changes in the reef's checked route, which never goes back to a lower cave or changes its
+word in a gate. So par can sometimes be beaten, as it can on shallow-2021.
 
 A few smaller rules:
 
 - Words have two to six letters. The vocabulary has about 4,800, and leaves out any that can't be
-  reached from PAN. Changing it changes the daily and uncharted reefs.
-- The fish reaches the ring of cells around it. Loose letters don't block it.
+  reached from PAN.
+- An address always opens the same reef, since links and saved stars go by it. Changing the
+  vocabulary, or how reefs are invented or carved, would break that.
+- If 64 plans in a row come to nothing, a voyage reef with as many caves stands in for a daily or
+  uncharted one.
+- The fish reaches the ring of cells around it, so in a gate it reaches letters in two caves. Loose
+  letters don't block it.
+- A dropped letter falls into empty water beside the fish, or stays behind it if there's none.
 - You can strand yourself, by being swept away from letters that you need. Undo goes back to just
   before the last change, sweep or restart. Undo and hints cost nothing.
+- Hints don't look for a way that ferries letters between caves. So one may say to undo when the
+  fish isn't quite stranded.
+- A swim that's under way, a hint and a remark all end with Undo, Restart or going to another reef.
 - The browser keeps your stars and whether the sound is off. A reload starts the current reef over.
 
 ## What's proved
 
 Every move goes through `Dive.play`, in site/src/dive.stet. For any reef and any moves:
 
-- Each change inserts or removes exactly one letter, and leaves a word that `is_listed` accepts.
-  That `is_listed` agrees with vocabulary.txt is only tested.
-- No letter is duplicated or lost. A swallowed one was lying within reach. A dropped one lands
-  within reach and not in rock, and no letter moves until it's swallowed.
+- Each change inserts or removes exactly one letter, and leaves a word of two to six letters that
+  `is_listed` accepts. That `is_listed` agrees with vocabulary.txt is only tested.
+- No letter is duplicated or lost. A swallowed one was lying within reach, which is at most a step
+  each way from the fish. No letter moves until it's swallowed.
+- A dropped letter lands in empty water within reach if there is any, and otherwise behind the
+  fish. No letter is ever in rock, on the oyster or in the open sea. Which empty cell it picks is
+  only tested.
 - The fish covers one cell for each letter. It's never in rock, in a shell without its letter, or
-  loose in a current. A change of word never lifts it or moves it past its own ends.
-- A refused move changes nothing. Until the fish is out, swelling to a listed word is allowed
-  whenever the letter is in reach and there's room. So are shrinking to one and swimming, unless
-  rock, a shell or a current is in the way.
+  loose in a current.
+- A swim goes one cell in its direction, and then one row down if a current catches it, so it never
+  jumps a shelf. A change of word never lifts the fish or moves it past its own ends, and only
+  sinks it by shrinking in a current.
+- A refused move changes nothing, and every move is refused once the fish is out. Until then,
+  swelling to a listed word is allowed whenever the letter is in reach and there's room. So are
+  shrinking to one and swimming, unless rock or a shut shell is in the way, or the fish would go up
+  a current that it doesn't fill, or be swept to a place that can't hold it.
 - The pearl is won just by reaching the oyster with its letter.
 
-It's also proved that `stars_for` gives stars as above, and that recording a worse dive never takes
-one away. That the page passes them the right figures is only tested, and so is how far "within
-reach" extends.
+It's also proved that `stars_for` gives stars as above, and that recording a dive never takes one
+away or gives one to another reef. That the page passes them the right figures is only tested.
 
-**Every reef has a route to the open sea.** Each time that a reef is built, its route is replayed
-through `Dive.play`. It's proved that no `Level` exists unless that replay wins the pearl and gets
-out. That a reef can be found for a given seed is only tested.
+**Every reef has a route to the open sea.** That's checked each time that a reef is built, by
+replaying its route through `Dive.play`. It's proved that no `Level` exists unless that replay wins
+the pearl and gets out, that the route passes through every row on the way with the fish fitting
+there, and that following it counts as exactly par.
+
+**Opening a reef always comes to an end,** whatever the address. The proof doesn't say how soon, or
+that it ends without a panic. That a seed gets a reef of its own, and that the voyage's reefs can be
+built, are only tested.
+
+The proofs are about calls that return, and none covers the page's handlers or what it draws.
 
 ## What's only tested
 
-- The solver, and so that par is as low as it can be without turning back.
-- Hints, which lead out in par from the start of each voyage reef, and lead out after random
-  wandering unless they say to undo.
+- The vocabulary. Every spelling that's one letter away from a listed word is compared with the file.
+- That an address opens the reef that it always has, for the voyage, three dates and six uncharted
+  reefs. A digest pins the vocabulary.
+- That seeds get reefs of their own. The tests draw a sample, and slow/every_reef.stet grows all
+  300,000 uncharted reefs and the daily ones from 2025 to 2124. None needed a stand-in, and the
+  most plans that any took was 25. That reef, abyssal-49827, holds up the page for several seconds.
+- That par is the least for a fish that changes in caves and never turns back. A separate search on
+  the real grid agrees on the voyage and a sample of invented reefs. Changing in gates does no
+  better on the first ten of the voyage. That search doesn't try every way to scatter dropped
+  letters.
+- Hints, on the voyage. They lead out in par from the start. After random wandering on the first
+  eight reefs they do as well as that search, and say to swim back or undo only if it finds no way.
 - That each gate's sign and advice agree with what can really swim through.
 - What keys and taps mean, undo, travel between reefs, and saving.
 - What the page shows. Tests read back the figures, the chart and the messages, and check pixels for
-  the widths of the fish and the gates. Nothing checks how the sounds sound.
+  the widths of the fish and the gates. Nothing checks the sounds, or that muting silences them.
 
 ## The code
 
