@@ -12,7 +12,7 @@ experimental, and it has only been tried in Chromium.
     stet test           # runs the tests, which need Chromium
     stet release        # writes the site to site/dist
 
-    stet build slow/every_reef.stet && tmp/every_reef    # grows every uncharted reef, in about an hour
+    stet build slow/every_reef.stet && tmp/every_reef    # grows the reefs, in about an hour
 
 ## How to play
 
@@ -84,7 +84,7 @@ The proofs are about calls that return, and none covers the page's handlers or w
 
 ## What's only tested
 
-- The vocabulary. Every spelling that's one letter away from a listed word is compared with the file.
+- The vocabulary. Every spelling that's a letter away from a listed word is compared with the file.
 - That an address opens the reef that it always has, for the voyage, three dates and six uncharted
   reefs. A digest pins the vocabulary.
 - That seeds get reefs of their own. The tests draw a sample, and slow/every_reef.stet grows all
