@@ -3,6 +3,7 @@ import ./explorer { Escape, best_escape, escape_of }
 import ./level { Level, course_for }
 import ./pilot { all_swims, offers }
 import ./plan { current, gap, shell }
+import ./wording { hint_text }
 
 // Returns the dive after doing as the hints say, until it's over or they say to undo.
 fn obeyed(level: Level, take dive: Dive) -> Dive {
@@ -66,6 +67,25 @@ test "a hint says when it leaves the pearl behind" {
   dive = after_steps(level, [:become("SORE".bytes), :become("ORE".bytes), :climb])
   expect hint_for(dive, level.caves) is :step(_, false)
   expect hint_for(level.start, level.caves) is :step(_, true)
+}
+
+fn advice(level: Level, dive: Dive) -> Text {
+  hint_text(hint_for(dive, level.caves), level.caves[cave_index(level.caves, dive.fish.row)].gate)
+}
+
+test "a hint in the last gate says that swimming on leaves the pearl behind" {
+  level = chapter(3)
+  dive = after_steps(level, [
+    :become("PEAR".bytes),
+    :climb,
+    :become("PEARL".bytes),
+    :climb,
+    :become("EARL".bytes),
+    :become("EAR".bytes),
+  ])
+
+  in_gate = swim_until(dive, there => there.fish.row == 1)?.end else panic("it fits")
+  expect advice(level, in_gate) == "Hint: swim on up. This way leaves the pearl behind."
 }
 
 // Each choice picks a place to swim to, and a word to try there.
