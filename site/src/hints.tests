@@ -1,6 +1,7 @@
 import ./destination { ChapterNumber, Destination }
 import ./explorer { Escape, best_escape, escape_of }
 import ./level { Level, course_for }
+import ./outings { situations }
 import ./pilot { all_swims, offers }
 import ./plan { current, gap, shell }
 import ./wording { hint_text }
@@ -86,6 +87,24 @@ test "a hint in the last gate says that swimming on leaves the pearl behind" {
 
   in_gate = swim_until(dive, there => there.fish.row == 1)?.end else panic("it fits")
   expect advice(level, in_gate) == "Hint: swim on up. This way leaves the pearl behind."
+}
+
+test "every hint warns a player who'd get out without the pearl by following it" (
+  destination: Destination,
+  seed: u32,
+) {
+  set_time_limit(300s)
+  level = destination.level()
+  for dive in situations(level, seed) {
+    end = obeyed(level, dive)
+    is_warned = advice(level, dive).ends_with("This way leaves the pearl behind.")
+    if end.is_free() and not end.has_pearl {
+      expect is_warned
+    } else if is_warned {
+      // A fish that's sent back down may happen to brush past the oyster.
+      expect advice(level, dive).contains("Swim back") and dive.fish.word.has(dive.oyster.letter)
+    }
+  }
 }
 
 // Each choice picks a place to swim to, and a word to try there.
