@@ -2,30 +2,43 @@
 import ./dive { Dive }
 import ./layout { Cave, cave_index }
 import ./pilot { swim_until }
-import ./plan { Chamber, Plan, Step }
+import ./plan { Chamber, Plan, Step, Way }
+import ./reef { sea_row }
 
-pub type Hint = step(step: Step, keeps_pearl: Bool) | swim_on | swim_back | undo
+// `keeps_pearl` is true if the hints will lead out with the pearl.
+pub type Hint =
+  | step(step: Step, keeps_pearl: Bool)
+  | swim_on(keeps_pearl: Bool)
+  | swim_back(keeps_pearl: Bool)
+  | undo
 
 // A way from this cave is best, and then one from a cave that the fish can swim back down to.
 pub fn hint_for(dive: Dive, caves: [Cave]) -> Hint {
+  // The last gate has no cave ahead of it, so the pearl can't be won from there.
+  if dive.fish.row == sea_row + 1 { return :swim_on(dive.has_pearl) }
+
   here = cave_index(caves, dive.fish.row)
-  if next_step(dive, caves[here..]) is some(hint) {
+  if best_way(dive, caves[here..]) is some(way) {
+    keeps_pearl = dive.has_pearl or way.has_pearl
+
     // In a gate there may be no room to change, and shrinking there could undo the climb.
-    return if caves[here].has_row(dive.fish.row) { hint } else { :swim_on }
+    if not caves[here].has_row(dive.fish.row) { return :swim_on(keeps_pearl) }
+    return :step(way.steps[0], keeps_pearl)
   }
 
   for lower in reverse 0..here {
-    back = swim_until(dive, there => caves[lower].has_row(there.fish.row)) else break
-    if next_step(back.end, caves[lower..]) is not none { return :swim_back }
+    if swim_until(dive, there => caves[lower].has_row(there.fish.row)) is none { break }
+    if best_way(dive, caves[lower..]) is some(way) {
+      return :swim_back(dive.has_pearl or way.has_pearl)
+    }
   }
 
   :undo
 }
 
-fn next_step(dive: Dive, caves_ahead: [Cave]) -> Hint? {
+fn best_way(dive: Dive, caves_ahead: [Cave]) -> Way? {
   plan = Plan { word: dive.fish.word, chambers: caves_ahead.map(cave => as_it_stands(cave, dive)) }
-  way = try plan.ways_out().min_by(way => (not way.has_pearl, way.changes))
-  :step(try way.steps.first(), dive.has_pearl or way.has_pearl)
+  plan.ways_out().min_by(way => (not way.has_pearl, way.changes))
 }
 
 fn as_it_stands(cave: Cave, dive: Dive) -> Chamber {

@@ -13,8 +13,8 @@ fn obeyed(level: Level, take dive: Dive) -> Dive {
     here = cave_index(level.caves, dive.fish.row)
     course = match hint_for(dive, level.caves) {
       :step(step, _) => course_for(step, level.caves[here], dive)
-      :swim_on => swim_until(dive, there => there.fish.row == dive.fish.row - 1)
-      :swim_back => swim_until(dive, there => level.caves[here - 1].has_row(there.fish.row))
+      :swim_on(_) => swim_until(dive, there => there.fish.row == dive.fish.row - 1)
+      :swim_back(_) => swim_until(dive, there => level.caves[here - 1].has_row(there.fish.row))
       :undo => return dive
     }
 
@@ -44,7 +44,8 @@ test "from the start, the hints win the pearl in par" (number: ChapterNumber) {
 
 test "a word that leads nowhere is sent back down" {
   level = chapter(3)
-  expect hint_for(after_steps(level, [:become("HEAR".bytes), :climb]), level.caves) == :swim_back
+  expect hint_for(after_steps(level, [:become("HEAR".bytes), :climb]), level.caves)
+    == :swim_back(true)
 }
 
 test "a fish that's swept away from its letters is told to undo" {
@@ -60,7 +61,7 @@ test "a fish in a current is told to leave it, and not to shrink there" {
   dive = after_steps(level, [:become("PLAN".bytes), :climb, :become("PLANT".bytes)])
   wedged =
     swim_until(dive, there => there.fish.row == level.caves[1].shelf)?.end else panic("it fits")
-  expect hint_for(wedged, level.caves) == :swim_on
+  expect hint_for(wedged, level.caves) == :swim_on(false)
 }
 
 test "a hint says when it leaves the pearl behind" {
@@ -98,12 +99,13 @@ test "every hint warns a player who'd get out without the pearl by following it"
   for dive in situations(level, seed) {
     end = obeyed(level, dive)
     is_warned = advice(level, dive).ends_with("This way leaves the pearl behind.")
-    if end.is_free() and not end.has_pearl {
-      expect is_warned
-    } else if is_warned {
-      // A fish that's sent back down may happen to brush past the oyster.
-      expect advice(level, dive).contains("Swim back") and dive.fish.word.has(dive.oyster.letter)
-    }
+
+    // A fish that's sent back down may happen to brush past the oyster.
+    is_lucky = end.has_pearl
+      and advice(level, dive).contains("Swim back")
+      and not dive.has_pearl
+      and dive.fish.word.has(dive.oyster.letter)
+    expect is_warned == (end.is_free() and not end.has_pearl) or is_lucky
   }
 }
 
@@ -143,14 +145,16 @@ test "after any wandering, hints do as well as a search on the grid, and give up
   dive = wandered(level, choices)
   hint = hint_for(dive, level.caves)
   if best_escape(dive, :in_caves) is some(best) {
-    expect hint is :step(_, _) | :swim_on
+    expect hint is :step(_, _) | :swim_on(_)
     expect escape_of(obeyed(level, dive)) == best
-    if hint is :step(_, keeps_pearl) { expect keeps_pearl == best.has_pearl }
+    if hint is :step(_, keeps_pearl) | :swim_on(keeps_pearl) {
+      expect keeps_pearl == best.has_pearl
+    }
   } else {
     // One place in each row stands for the rest, since swimming loses nothing.
     rows = Map.of(all_swims(dive), course => (course.end.fish.row, course.end))
     can_go_back = rows.any((_, there) => best_escape(there, :in_caves) is not none)
-    expect hint == if can_go_back { :swim_back } else { :undo }
+    if can_go_back { expect hint is :swim_back(_) } else { expect hint == :undo }
   }
 }
 
@@ -173,7 +177,7 @@ test "a fish in any gate of a route is told to swim on, and still gets out in pa
   for move in level.route {
     dive.play(move)
     if level.caves.any(cave => cave.shelf == dive.fish.row) {
-      expect hint_for(dive, level.caves) is :swim_on
+      expect hint_for(dive, level.caves) == :swim_on(true)
       expect escape_of(obeyed(level, dive)) == Escape { has_pearl: true, changes: level.par() }
     }
   }
@@ -202,6 +206,6 @@ test "a fish is sent back for a letter that it left two caves down" {
   ])
 
   dive = after_steps(level, [:fetch_pearl, :climb, :climb])
-  expect hint_for(dive, level.caves) == :swim_back
+  expect hint_for(dive, level.caves) == :swim_back(true)
   expect escape_of(obeyed(level, dive)) == Escape { has_pearl: true, changes: 1 }
 }

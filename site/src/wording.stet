@@ -61,20 +61,20 @@ pub fn outlook(dive: Dive, caves: [Cave]) -> Text {
 }
 
 pub fn hint_text(hint: Hint, gate: Gate) -> Text {
+  dead_end = "there's no way straight up from here"
   match hint {
-    :swim_on => "Hint: swim on up."
-    :swim_back => "Hint: there's no way straight up from here. Swim back down a cave."
-    :undo => "Hint: there's no way straight up from here. Undo, and ask again."
-    :step(step, keeps_pearl) => {
-      advice = match step {
-        :become(word) => "make {spell(word)}"
-        :fetch_pearl => "swim to the oyster"
-        :climb => "swim up through the {gate_name(gate).lower_ascii()}"
-      }
-
-      "Hint: {advice}.{if keeps_pearl { "" } else { " This way leaves the pearl behind." }}"
-    }
+    :step(:become(word), keeps_pearl) => advise("make {spell(word)}", keeps_pearl)
+    :step(:fetch_pearl, keeps_pearl) => advise("swim to the oyster", keeps_pearl)
+    :step(:climb, keeps_pearl) =>
+      advise("swim up through the {gate_name(gate).lower_ascii()}", keeps_pearl)
+    :swim_on(keeps_pearl) => advise("swim on up", keeps_pearl)
+    :swim_back(keeps_pearl) => advise("{dead_end}. Swim back down a cave", keeps_pearl)
+    :undo => "Hint: {dead_end}. Undo, and ask again."
   }
+}
+
+fn advise(advice: Str, keeps_pearl: Bool) -> Text {
+  "Hint: {advice}.{if keeps_pearl { "" } else { " This way leaves the pearl behind." }}"
 }
 
 // Says why a move would be refused. It's none for a move that's allowed, and for swimming into a
