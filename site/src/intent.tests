@@ -52,6 +52,12 @@ test "a fish leaves a gap to make room for a letter" {
   expect outcome(dive, for_tile(dive, tile_at('S', 7, 1))) == fish_at("SAND", 7, 1)
 }
 
+test "so it does for a letter that's typed" {
+  dive = dive_as("AND", 8, 2)
+  upper_cave = Cave { ..lower_cave, shelf: 0, floor: 2 }
+  expect outcome(dive, for_typed(dive, upper_cave, 'S')) == fish_at("SAND", 7, 1)
+}
+
 test "a fish centers itself on the cell that it's sent to" {
   dive = dive_as("AND", 1, 4)
   expect outcome(dive, for_cell(dive, Cell { column: 4, row: 1 })) == fish_at("AND", 3, 1)
