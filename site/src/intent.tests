@@ -1,3 +1,7 @@
+import ./destination { Destination }
+import ./layout { cave_index }
+import ./outings { situations }
+import ./pilot { change_to }
 import ./plan { gap }
 import ./reef { Fish }
 import ./space { cell_center }
@@ -99,4 +103,32 @@ test "a tap on the oyster fetches the pearl, or says which letter it takes" {
     == [:swim(:right), :swim(:right)]
   expect tap(sketch_dive(sketch, fish_at("PAN", 1, 1)), 6, 1)
     == Intent { remark: "The oyster only opens for a word with T in it." }
+}
+
+// This is true if the intent changes the word, or asks the player to pick one that can be made.
+fn uses_letter(take dive: Dive, intent: Intent) -> Bool {
+  for move in intent.moves {
+    dive = dive.after(move) else return false
+    if move is :change(_) { return true }
+  }
+
+  listed = intent.remark?.strip_prefix("Pick a word: ")?.strip_suffix(".") else return false
+  listed.split_text(" or ").any(word => change_to(dive, word) is not none)
+}
+
+test "a letter in reach or in this cave can be used by typing it, if it can by tapping it" (
+  destination: Destination,
+  seed: u32,
+) {
+  set_time_limit(300s)
+  level = destination.level()
+  for dive in situations(level, seed) {
+    cave = level.caves[cave_index(level.caves, dive.fish.row)]
+    for i, tile in dive.loose {
+      if not dive.fish.reaches(tile.cell) and not cave.has_row(tile.cell.row) { continue }
+      if uses_letter(dive, for_tap(dive, berths(dive)[i].point)) {
+        expect uses_letter(dive, for_typed(dive, cave, tile.letter))
+      }
+    }
+  }
 }
