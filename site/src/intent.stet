@@ -29,10 +29,18 @@ pub fn for_arrow(dive: Dive, direction: Direction) -> Intent {
 // Typing a letter swallows or drops it. If neither works here, the fish goes to fetch one.
 pub fn for_typed(dive: Dive, cave: Cave, letter: Letter) -> Intent {
   choices = offers(dive).filter(offer => offer.letter == letter)
-  if not choices.is_empty() { return choose(choices, []) }
+  if choices.any(offer => is_allowed(dive, offer)) { return choose(choices, []) }
 
-  lying = dive.loose.first_where(tile => tile.letter == letter and cave.has_row(tile.cell.row))
-  if lying is some(tile) { return for_tile(dive, tile) }
+  lying = dive.loose.filter(
+    tile => tile.letter == letter and (dive.fish.reaches(tile.cell) or cave.has_row(tile.cell.row))
+  )
+  swims = all_swims(dive)
+  usable = lying.first_where(tile => swims.any(course => can_swallow(course.end, tile)))
+  if usable is some(tile) { return for_tile(dive, tile) }
+
+  // The letter can't be used. The fish tries anyway, so that the player is told why.
+  if not choices.is_empty() { return choose(choices, []) }
+  if lying.first() is some(tile) { return for_tile(dive, tile) }
 
   at = dive.fish.word.find(letter)
     else return Intent { remark: "There's no {Char(letter)} in this cave." }
@@ -56,8 +64,10 @@ fn for_tile(dive: Dive, tile: Tile) -> Intent {
 }
 
 fn can_swallow(dive: Dive, tile: Tile) -> Bool {
-  swells(dive, tile).any(offer => dive.after(:change(offer.change)) is not none)
+  swells(dive, tile).any(offer => is_allowed(dive, offer))
 }
+
+fn is_allowed(dive: Dive, offer: Offer) -> Bool { dive.after(:change(offer.change)) is not none }
 
 // Returns the offers that would swallow this very tile.
 fn swells(dive: Dive, tile: Tile) -> List<Offer> {
