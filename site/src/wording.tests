@@ -33,3 +33,9 @@ test "each refusal has its own complaint" {
   expect complaint_of("PANT", 1, 1, :change(:swell(tile_at('L', 2, 2), 1)))
     == "There's no room to swell to PLANT here. The rock is in the way."
 }
+
+test "a small fish that misses a current from above is told to line up, and not to grow" {
+  dive = sketch_dive("........\n#......#\n#vvvv###\n#......#\n########", fish_at("PAN", 3, 1))
+  cave = Cave { left: 1, right: 7, shelf: 2, floor: 4, gate: current(4), gate_left: 1 }
+  expect complaint(dive, [cave], :swim(:down)) == "Line up with the current first."
+}
