@@ -1,4 +1,8 @@
+import ./destination { Destination }
+import ./outings { situations }
+import ./pilot { swim_until }
 import ./plan { current, gap, shell }
+import ./reef { Direction }
 import ./sketches { fish_at, sketch_dive, tile_at }
 
 test "a verdict names what's wrong" {
@@ -38,4 +42,21 @@ test "a small fish that misses a current from above is told to line up, and not 
   dive = sketch_dive("........\n#......#\n#vvvv###\n#......#\n########", fish_at("PAN", 3, 1))
   cave = Cave { left: 1, right: 7, shelf: 2, floor: 4, gate: current(4), gate_left: 1 }
   expect complaint(dive, [cave], :swim(:down)) == "Line up with the current first."
+}
+
+test "a fish that bumps a shelf is told to line up just when it could swim past as it is" (
+  destination: Destination,
+  seed: u32,
+) {
+  set_time_limit(300s)
+  level = destination.level()
+  for dive in situations(level, seed) {
+    for direction in [Direction.up, :down] {
+      shelf = dive.fish.row + direction.rows
+      if level.caves.any(cave => cave.shelf == shelf) and dive.after(:swim(direction)) is none {
+        can_pass = swim_until(dive, there => there.fish.row == shelf + direction.rows) is not none
+        expect complaint(dive, level.caves, :swim(direction))?.starts_with("Line up") == can_pass
+      }
+    }
+  }
 }
