@@ -87,7 +87,10 @@ pub fn complaint(dive: Dive, caves: [Cave], move: Move) -> Text? {
     :swim(direction) => {
       if direction.rows == 0 { return none }
       cave = try caves.first_where(cave => cave.shelf == dive.fish.row + direction.rows)
-      if not cave.gate.admits(word) { return verdict(cave.gate, word) }
+
+      // A current carries down any word that fits between its walls.
+      can_ride = direction == :down and cave.gate.kind == :current and word.size < cave.gate.width
+      if not can_ride and not cave.gate.admits(word) { return verdict(cave.gate, word) }
       "Line up with the {gate_name(cave.gate).lower_ascii()} first."
     }
     :change(:swell(tile, at)) => {
