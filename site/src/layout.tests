@@ -1,5 +1,6 @@
 import random
-import ./pilot { swim_until }
+import ./destination { Destination }
+import ./pilot { change_to, swim_until }
 import ./plan { current, gap, shell }
 
 fn three_chambers() -> Plan {
@@ -61,4 +62,26 @@ test "a gate that's wider than its chamber doesn't fit" {
   var rng = random.new(1), plan = three_chambers()
   plan.chambers[1].gate = gap(5)
   expect lay_out(plan, edit rng) is none
+}
+
+test "a letter that's left in the last gate, for want of empty water, is one of that cave's" {
+  level = Destination.uncharted(:shallow, 154).level()
+  cave = level.caves[2]
+  var dive = copy level.start
+  for move in level.route {
+    if not cave.has_row(dive.fish.row) { dive.play(move) }
+  }
+
+  all_letters = (dive.fish.word + cave.letters(dive)).sorted()
+  changes = [
+    ("BED", 5, 1), ("BE", 6, 1), ("BED", 6, 1), ("BEND", 5, 3), ("BED", 5, 1), ("BE", 5, 1),
+  ]
+  for (word, left, row) in changes {
+    dive = swim_until(dive, there => there.fish.left == left and there.fish.row == row)?.end
+      else panic("it can swim there")
+    dive.play(:change(change_to(dive, word) else panic("it can make that")))
+  }
+
+  expect dive.loose.last() == Tile { letter: 'D', cell: Cell { column: 5, row: cave.shelf } }
+  expect (dive.fish.word + cave.letters(dive)).sorted() == all_letters
 }
