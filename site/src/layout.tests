@@ -1,5 +1,6 @@
 import random
 import ./destination { Destination }
+import ./intent { for_typed }
 import ./pilot { change_to, swim_until }
 import ./plan { current, gap, shell }
 
@@ -84,4 +85,21 @@ test "a letter that's left in the last gate, for want of empty water, is one of 
 
   expect dive.loose.last() == Tile { letter: 'D', cell: Cell { column: 5, row: cave.shelf } }
   expect (dive.fish.word + cave.letters(dive)).sorted() == all_letters
+}
+
+test "wherever the rules let a letter lie, just one cave has it, to chart and to type" (
+  destination: Destination,
+) {
+  set_time_limit(300s)
+  level = destination.level()
+  start = level.start
+  for row, cells in start.reef.rows {
+    for column in 0..cells.size {
+      tile = Tile { letter: 'Q', cell: Cell { column, row } }
+      dive = Dive.start(start.reef.value, start.fish, [tile], start.oyster) else continue
+      homes = level.caves.filter(cave => cave.letters(dive).has('Q'))
+      expect homes.size == 1
+      expect for_typed(dive, homes[0], 'Q').remark != "There's no Q in this cave."
+    }
+  }
 }
