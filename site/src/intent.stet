@@ -32,7 +32,7 @@ pub fn for_typed(dive: Dive, cave: Cave, letter: Letter) -> Intent {
   if choices.any(offer => is_allowed(dive, offer)) { return choose(choices, []) }
 
   lying = dive.loose.filter(
-    tile => tile.letter == letter and (dive.fish.reaches(tile.cell) or cave.has_row(tile.cell.row))
+    tile => tile.letter == letter and (dive.fish.reaches(tile.cell) or cave.has_tile(tile))
   )
   swims = all_swims(dive)
   usable = lying.first_where(tile => swims.any(course => can_swallow(course.end, tile)))

@@ -13,9 +13,12 @@ pub data Cave { left: Int, right: Int, shelf: Int, floor: Int, gate: Gate, gate_
 
 pub fn Cave.has_row(self, row: Int) -> Bool { @shelf < row < @floor }
 
+// A letter that's been left in a gate counts as being in the cave below it.
+pub fn Cave.has_tile(self, tile: Tile) -> Bool { @shelf <= tile.cell.row < @floor }
+
 // Returns the letters that are lying in this cave.
 pub fn Cave.letters(self, dive: Dive) -> List<Letter> {
-  dive.loose.filter(tile => @has_row(tile.cell.row)).map(tile => tile.letter)
+  dive.loose.filter(tile => @has_tile(tile)).map(tile => tile.letter)
 }
 
 pub fn Cave.room(self) -> Int { min(@right - @left, longest) }

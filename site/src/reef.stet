@@ -6,7 +6,7 @@ pub const sea_row = 0
 
 pub data Cell { column: Int, row: Int }
 
-// A gap is still water too, but no letter settles in one.
+// A gap is still water too, but a dropped letter only stays in one as a last resort.
 pub type Terrain = water | gap | rock | current | shell(Letter)
 
 pub data Reef { rows: List<List<Terrain>> }
