@@ -145,6 +145,19 @@ test "scrolling looks up at the sky, and a move brings the camera back" {
   expect is_stone(tab.color_at(css("canvas"), 5.0, 5.0))
 }
 
+test "on a small phone that's held sideways, the canvas doesn't cut off the fish's belly" {
+  set_time_limit(120s)
+  tab = open_reef("/?reef=3")
+  tab.resize(667, 320)
+  wait(4s)
+  box = tab.bounding_box(css("canvas"))
+  start = Destination.chapter(3).level().start
+  camera = Camera.close_up(box.width, box.height, start.reef.rows.size, 0.0)
+  x = camera.to_screen(Point { x: column_x(start.fish.left) + 20.0, y: 0.0 }).x
+  colors = List.filled_by(20, i => tab.color_at(css("canvas"), x, box.height - 1.0 - 4.0 * F64(i)))
+  expect colors.any(it => is_cream(it)) and not is_cream(colors[0])
+}
+
 test "dragging down looks up at the sky" {
   set_time_limit(120s)
   tab = open_reef()
