@@ -2,7 +2,7 @@
 import extra/gestures { Pointers }
 import ./game
 import ./intent
-import ./space { Camera, fish_center, row_height, surface_y }
+import ./space { Camera, surface_y }
 
 pub var is_overview = false
 var camera: Camera? = none
@@ -14,17 +14,12 @@ var chosen_y: F64? = none
 // Moves the camera on by one frame, and returns it.
 pub fn track(width: F64, height: F64, share: F64) -> Camera {
   rows = game.dive.reef.rows.size
-
-  // The camera looks a little above the fish, since that's where it's going.
   goal = if @is_overview {
     Camera.overview(width, height, rows)
+  } else if @chosen_y is some(y) {
+    Camera.close_up(width, height, rows, y)
   } else {
-    Camera.close_up(
-      width,
-      height,
-      rows,
-      @chosen_y else (fish_center(game.dive.fish).y - row_height),
-    )
+    Camera.following(width, height, rows, game.dive.fish)
   }
 
   // A new reef is first seen from the surface, so that the player sees what's ahead.

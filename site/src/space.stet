@@ -60,6 +60,11 @@ pub fn Camera.close_up(width: F64, height: F64, row_count: Int, y: F64) -> Camer
   Camera { width, height, scale, y: min(max(y, top_y + reach), lowest) }
 }
 
+// This looks a little above the fish, since that's where it's going.
+pub fn Camera.following(width: F64, height: F64, row_count: Int, fish: Fish) -> Camera {
+  Camera.close_up(width, height, row_count, fish_center(fish).y - row_height)
+}
+
 pub fn Camera.overview(width: F64, height: F64, row_count: Int) -> Camera {
   scale = min(widest_scale(width), height / (bottom_y(row_count) - top_y))
   Camera { width, height, scale, y: (top_y + bottom_y(row_count)) / 2.0 }

@@ -17,3 +17,21 @@ test "the overview shows everything from the surface to the deepest floor" {
   camera = Camera.overview(each(390.0, 980.0), each(300.0, 900.0), 21)
   expect camera.top_left().y < surface_y and camera.bottom_right().y > row_y(20)
 }
+
+// A row is never drawn less than 50 pixels tall to make it fit, so a canvas needs more than that.
+type Width = Int where 200 <= it <= 4000
+type Height = Int where 51 <= it <= 2400
+type RowCount = Int where 5 <= it <= 22
+
+test "the camera that follows the fish shows all of its row, on any canvas" (
+  width: Width,
+  height: Height,
+  row_count: RowCount,
+) {
+  for row in 0..row_count - 1 {
+    fish = Fish { word: "PAN".bytes, left: 1, row }
+    camera = Camera.following(F64(width), F64(height), row_count, fish)
+    expect camera.top_left().x < column_x(1) and camera.bottom_right().x > column_x(columns - 1)
+    expect camera.top_left().y < row_y(row) and camera.bottom_right().y > row_y(row + 1)
+  }
+}
