@@ -54,20 +54,26 @@ pub data Camera { width: F64, height: F64, scale: F64, y: F64 }
 
 // Returns the view of the reef around depth `y`. It always shows the whole width of the caves.
 pub fn Camera.close_up(width: F64, height: F64, row_count: Int, y: F64) -> Camera {
-  scale = min(widest_scale(width), max(height / (8.6 * row_height), 0.5))
+  scale = close_scale(width, height)
   reach = height / scale / 2.0
   lowest = bottom_y(row_count) - reach
   Camera { width, height, scale, y: min(max(y, top_y + reach), lowest) }
 }
 
-// This looks a little above the fish, since that's where it's going.
+// This looks up to a row above the fish, since that's where it's going, if the canvas has room.
 pub fn Camera.following(width: F64, height: F64, row_count: Int, fish: Fish) -> Camera {
-  Camera.close_up(width, height, row_count, fish_center(fish).y - row_height)
+  reach = height / close_scale(width, height) / 2.0
+  lead = (reach - row_height).clamp(0.0, row_height)
+  Camera.close_up(width, height, row_count, fish_center(fish).y - lead)
 }
 
 pub fn Camera.overview(width: F64, height: F64, row_count: Int) -> Camera {
   scale = min(widest_scale(width), height / (bottom_y(row_count) - top_y))
   Camera { width, height, scale, y: (top_y + bottom_y(row_count)) / 2.0 }
+}
+
+fn close_scale(width: F64, height: F64) -> F64 {
+  min(widest_scale(width), max(height / (8.6 * row_height), 0.5))
 }
 
 fn widest_scale(width: F64) -> F64 { width / (column_x(columns) - 1.2 * column_width) }
