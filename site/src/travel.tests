@@ -175,3 +175,13 @@ test "an uncharted reef's stars are saved under its code, and the next reef is a
   tab.click("Next reef")
   expect title(tab).starts_with("Shallow reef") and title(tab) != "Shallow reef 0"
 }
+
+fn headline(tab: BrowserTab) -> Text { tab.texts(css(".finish h2")).join("") }
+
+test "finishing the last reef alone doesn't complete the voyage" {
+  set_time_limit(120s)
+  tab = open_reef("/?reef=12")
+  play_route(tab, Destination.chapter(12).level())
+  wait(1s)
+  expect headline(tab) == "Open sea!"
+}
