@@ -185,3 +185,18 @@ test "finishing the last reef alone doesn't complete the voyage" {
   wait(1s)
   expect headline(tab) == "Open sea!"
 }
+
+test "the voyage is called complete only when every one of its reefs has a star" {
+  set_time_limit(120s)
+  tab = open_reef("/?reef=12")
+  play_route(tab, Destination.chapter(12).level())
+
+  // There's no reef 0, so that leaves none out.
+  for skipped in 0..12 {
+    codes = List.filled_by(12, i => if i + 1 == skipped { "deep-7" } else { "{i + 1}" })
+    best = codes.map(code => "\"{code}\": 1").join(", ")
+    tab.store(:local, "logbook", "\{\"best\": \{{best}}}")
+    wait(1s)
+    expect headline(tab) == if skipped == 0 { "The voyage is complete!" } else { "Open sea!" }
+  }
+}
