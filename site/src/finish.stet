@@ -9,10 +9,11 @@ import ./travel
 pub view Finish() {
   (changes, par, has_pearl) = (game.dive.change_count(), game.level.par(), game.dive.has_pearl)
   stars = stars_for(has_pearl, changes, par)
+  is_voyage_over = game.destination == :chapter(12) and travel.logbook.first_unfinished() is none
 
   <section class="finish" aria-label="Result">
     <h2>
-      if game.destination == :chapter(12) { "The voyage is complete!" } else { "Open sea!" }
+      if is_voyage_over { "The voyage is complete!" } else { "Open sea!" }
     </h2>
     <div class="score"><StarRow stars={stars}/></div>
     <ul>
