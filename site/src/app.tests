@@ -103,6 +103,15 @@ test "the help lists the keys, which do nothing to the fish while it's open" {
   expect trail(tab) == "PAN PLAN"
 }
 
+test "holding the key for the whole reef doesn't zoom back in" {
+  set_time_limit(120s)
+  tab = open_reef()
+  tab.key_down("/")
+  tab.key_repeat("/")
+  tab.key_up("/")
+  expect tab.attribute("Zoom", "aria-pressed") == "true"
+}
+
 test "the sound stays off after a reload" {
   set_time_limit(120s)
   tab = open_reef()
