@@ -1,4 +1,5 @@
 import test_tabs { css, wait }
+import ./keys { commands }
 import ./player { offered, open_reef, press_each, status, tally, trail }
 
 with test_tabs
@@ -110,6 +111,34 @@ test "holding the key for the whole reef doesn't zoom back in" {
   tab.key_repeat("/")
   tab.key_up("/")
   expect tab.attribute("Zoom", "aria-pressed") == "true"
+}
+
+test "a held key acts once, unless it swims or undoes" {
+  set_time_limit(120s)
+  once = commands.filter(command => command.id is not (:swim(_) | :undo))
+  held = each(once.map(command => "{command.keys}") + ["l", "1"])
+  tab = open_reef()
+  tab.key_down(held)
+  shown = (tab.screen(), tab.attribute("Zoom", "aria-pressed"))
+  for _ in 0..3 {
+    wait(100ms)
+    tab.key_repeat(held)
+    expect (tab.screen(), tab.attribute("Zoom", "aria-pressed")) == shown
+  }
+}
+
+test "a held arrow goes on swimming, and a held Backspace goes on undoing" {
+  set_time_limit(120s)
+  tab = open_reef()
+  press_each(tab, "n n l up right right")
+  tab.key_down("up")
+  wait(1s)
+  tab.key_repeat("up")
+  tab.key_up("up")
+  expect status(tab) == "PLAN is too small to wedge in the current, which takes 5 letters."
+  tab.key_down("backspace")
+  tab.key_repeat("backspace")
+  expect trail(tab) == "PAN PA"
 }
 
 test "the sound stays off after a reload" {
