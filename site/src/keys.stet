@@ -27,8 +27,8 @@ pub fn press(event: KeyEvent) {
   match @listener.press(event, commands) {
     some(:swim(direction)) => swim(direction, event)
     some(:undo) => game.take_back()
-    some(:hint) => game.ask_for_hint()
-    some(:overview) => lookout.toggle_overview()
+    some(:hint) => if not event.repeat { game.ask_for_hint() }
+    some(:overview) => if not event.repeat { lookout.toggle_overview() }
     none => if not (event.repeat or event.ctrl or event.meta or event.alt) { pick(event.key) }
   }
 }
