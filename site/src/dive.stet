@@ -280,8 +280,16 @@ fn Dive.is_empty_water(self, cell: Cell) -> Bool {
     and not @loose.any(tile => tile.cell == cell)
 }
 
+spec fn by_play(dive: Dive, move: Move) -> Dive? {
+  var played = dive
+  played.play(move) catch _ { return none }
+  played
+}
+
 // Returns the dive as it would be after this move, or none if the move would be refused.
 pub fn Dive.after(self, move: Move) -> Dive? {
+  // The page makes its moves with this, so all that's claimed of `play` has to hold for it too.
+  claim result == by_play(self, move)
   claim if not @is_free() and is_fair(self, move) { result is not none }
   claim if result is some(next) { next.fish != @fish }
 
