@@ -18,7 +18,12 @@ pub fn stars_for(has_pearl: Bool, changes: Int, par: Int) -> Stars {
 pub data Logbook { best: Map<Text, Stars> = Map() }
 Logbook is Json
 
-pub fn Logbook.stars(self, code: Str) -> Stars { @best.get(code) else 0 }
+pub fn Logbook.stars(self, code: Str) -> Stars {
+  // A reef has just the stars that were recorded for it.
+  claim if @best.has(code) { @best.get(code) == result } else { result == 0 }
+
+  @best.get(code) else 0
+}
 
 pub fn Logbook.record(edit self, code: Str, stars: Stars) {
   claim @stars(code) == max(old @stars(code), stars)

@@ -1,4 +1,4 @@
-// Draws situations that a player could get into, for the tests of what the page does and says there.
+// Draws situations that a player could get into, to test what the page does and says there.
 import random
 import ./dive { Dive }
 import ./level { Level }

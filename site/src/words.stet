@@ -29,6 +29,7 @@ fn with_letter(key: Int, letter: Letter) -> Int { key * 32 + Int(letter) % 32 }
 
 pub fn inserted(word: [Letter], at: Int, letter: Letter) -> Word {
   require 0 <= at <= word.size
+  claim result == word[..at] + [letter] + word[at..]
 
   var longer: Word = word
   longer.insert(at, letter)
@@ -37,6 +38,7 @@ pub fn inserted(word: [Letter], at: Int, letter: Letter) -> Word {
 
 pub fn removed(word: [Letter], at: Int) -> Word {
   require 0 <= at < word.size
+  claim result == word[..at] + word[at + 1..]
 
   var shorter: Word = word
   _ = shorter.remove(at)
