@@ -43,6 +43,8 @@ live muted = storage.slot("muted", false)
 var audio: AudioContext? = none
 
 pub fn make(sound: Sound) {
+  claim if old @muted.value { sound_note never called }
+
   if @muted.value { return }
   if @audio is none and window.supports("AudioContext") { @audio = AudioContext() }
   context = @audio else return
