@@ -14,6 +14,18 @@ experimental, and it has only been tried in Chromium.
 
     stet build slow/every_reef.stet && tmp/every_reef    # grows the reefs, in about an hour
 
+## Questions for the owner
+
+The spec doesn't settle these.
+
+- **Should an unfinished dive be kept?** A reload, Back or going to another reef loses it with no
+  warning, and Undo has no Redo. The browser could save the moves and replay them.
+- **Should a fish in a gate reach the letters of both caves?** It does, which is how par can be
+  beaten, and why a hint can say to undo when there's a long way out. Forbidding it would take away
+  moves that players have today.
+- **Should the keyboard be able to scroll the reef?** It has only `/`, whose letters are tiny in a
+  small window, where the chart is hidden too.
+
 ## How to play
 
 Tap the water to swim there, or use the arrow keys. Tap or type a letter to swallow or drop it, or
@@ -38,17 +50,21 @@ A few smaller rules:
   uncharted one.
 - The fish reaches the ring of cells around it, so in a gate it reaches letters in two caves. Loose
   letters don't block it.
-- A dropped letter falls into empty water beside the fish, or stays behind it if there's none.
+- A dropped letter falls into empty water beside the fish, or stays behind it if there's none. One
+  that's left in a gate counts as being in the cave below.
+- To swallow a letter that's tapped or typed, the fish first swims to where there's room.
 - You can strand yourself, by being swept away from letters that you need. Undo goes back to just
   before the last change, sweep or restart. Undo and hints cost nothing.
 - Hints don't look for a way that ferries letters between caves. So one may say to undo when the
-  fish isn't quite stranded.
+  fish isn't quite stranded. They don't turn back just for the pearl, but say if they leave it.
 - A swim that's under way, a hint and a remark all end with Undo, Restart or going to another reef.
-- The browser keeps your stars and whether the sound is off. A reload starts the current reef over.
+- Reef 12's card calls the voyage complete only if all twelve reefs have a star.
+- The browser keeps your stars and whether the sound is off.
 
 ## What's proved
 
-Every move goes through `Dive.play`, in site/src/dive.stet. For any reef and any moves:
+Every move goes through `Dive.play`, in site/src/dive.stet. The page calls it by `Dive.after`, which
+is proved to give the same result. For any reef and any moves:
 
 - Each change inserts or removes exactly one letter, and leaves a word of two to six letters that
   `is_listed` accepts. That `is_listed` agrees with vocabulary.txt is only tested.
@@ -70,6 +86,7 @@ Every move goes through `Dive.play`, in site/src/dive.stet. For any reef and any
 
 It's also proved that `stars_for` gives stars as above, and that recording a dive never takes one
 away or gives one to another reef. That the page passes them the right figures is only tested.
+`sound.make` is proved to play no note while the sound is off.
 
 **Every reef has a route to the open sea.** That's checked each time that a reef is built, by
 replaying its route through `Dive.play`. It's proved that no `Level` exists unless that replay wins
@@ -89,17 +106,20 @@ The proofs are about calls that return, and none covers the page's handlers or w
   reefs. A digest pins the vocabulary.
 - That seeds get reefs of their own. The tests draw a sample, and slow/every_reef.stet grows all
   300,000 uncharted reefs and the daily ones from 2025 to 2124. None needed a stand-in, and the
-  most plans that any took was 25. That reef, abyssal-49827, holds up the page for several seconds.
+  most plans that any took was 25. That reef, abyssal-49827, holds up the built page for about a second.
 - That par is the least for a fish that changes in caves and never turns back. A separate search on
   the real grid agrees on the voyage and a sample of invented reefs. Changing in gates does no
   better on the first ten of the voyage. That search doesn't try every way to scatter dropped
   letters.
 - Hints, on the voyage. They lead out in par from the start. After random wandering on the first
   eight reefs they do as well as that search, and say to swim back or undo only if it finds no way.
-- That each gate's sign and advice agree with what can really swim through.
+  On a sample of all reefs, a hint that leads out without the pearl says so.
+- That each gate's sign and advice agree with what can really swim through, and so does the reason
+  that's given for a bump, going up or down.
 - What keys and taps mean, undo, travel between reefs, and saving.
 - What the page shows. Tests read back the figures, the chart and the messages, and check pixels for
-  the widths of the fish and the gates. Nothing checks the sounds, or that muting silences them.
+  the widths of the fish and the gates, and that the camera keeps the fish in view. Nothing checks
+  that the right sound plays, or that any does.
 
 ## The code
 
