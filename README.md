@@ -106,7 +106,7 @@ The proofs are about calls that return, and none covers the page's handlers or w
   reefs. A digest pins the vocabulary.
 - That seeds get reefs of their own. The tests draw a sample, and slow/every_reef.stet grows all
   300,000 uncharted reefs and the daily ones from 2025 to 2124. None needed a stand-in, and the
-  most plans that any took was 25. That reef, abyssal-49827, holds up the built page for about a second.
+  most plans that any took was 25. That reef, abyssal-49827, holds up the page for about a second.
 - That par is the least for a fish that changes in caves and never turns back. A separate search on
   the real grid agrees on the voyage and a sample of invented reefs. Changing in gates does no
   better on the first ten of the voyage. That search doesn't try every way to scatter dropped
