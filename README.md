@@ -14,22 +14,11 @@ experimental, and it has only been tried in Chromium.
 
     stet build slow/every_reef.stet && tmp/every_reef    # grows the reefs, in about an hour
 
-## Questions for the owner
-
-The spec doesn't settle these.
-
-- **Should an unfinished dive be kept?** A reload, Back or going to another reef loses it with no
-  warning, and Undo has no Redo. The browser could save the moves and replay them.
-- **Should a fish in a gate reach the letters of both caves?** It does, which is how par can be
-  beaten, and why a hint can say to undo when there's a long way out. Forbidding it would take away
-  moves that players have today.
-- **Should the keyboard be able to scroll the reef?** It has only `/`, whose letters are tiny in a
-  small window, where the chart is hidden too.
-
 ## How to play
 
 Tap the water to swim there, or use the arrow keys. Tap or type a letter to swallow or drop it, or
-pick a word from the tray. Backspace undoes, `?` gives a hint and `/` shows the whole reef.
+pick a word from the tray. Backspace undoes, `?` gives a hint and `/` shows the whole reef. Page Up
+and Page Down look ahead and back, and so do Shift with the up and down arrows.
 
 - A **gap** lets through any word that's no wider than it.
 - A **current** sweeps you down unless you're wedged, filling it from wall to wall.
@@ -48,8 +37,8 @@ A few smaller rules:
   vocabulary, or how reefs are invented or carved, would break that.
 - If 64 plans in a row come to nothing, a voyage reef with as many caves stands in for a daily or
   uncharted one.
-- The fish reaches the ring of cells around it, so in a gate it reaches letters in two caves. Loose
-  letters don't block it.
+- The fish reaches the ring of cells around it, so in a gate it reaches letters in two caves. That's
+  meant, though it can beat par. Loose letters don't block the fish.
 - A dropped letter falls into empty water beside the fish, or stays behind it if there's none. One
   that's left in a gate counts as being in the cave below.
 - To swallow a letter that's tapped or typed, the fish first swims to where there's room.
@@ -59,7 +48,30 @@ A few smaller rules:
   fish isn't quite stranded. They don't turn back just for the pearl, but say if they leave it.
 - A swim that's under way, a hint and a remark all end with Undo, Restart or going to another reef.
 - Reef 12's card calls the voyage complete only if all twelve reefs have a star.
-- The browser keeps your stars and whether the sound is off.
+- A key that looks up or down moves the view by half the canvas's height, and repeats when held. As
+  with dragging, the view stops at the surface and the floor, doesn't move while zoomed out, and
+  returns to the fish at its next move. Looking around never changes the dive.
+- With the sound on, a swell, a shrink, an explained bump, a sweep, the pearl and getting out each
+  play their own sound.
+- The browser keeps your stars, your unfinished dives and whether the sound is off.
+
+### Kept dives
+
+- Each reef keeps its own dive, and opens as it was left: the fish, the loose letters, the pearl,
+  the changes, the words, and every step that Undo could take back, a Restart included. A hint, a
+  remark and the rest of a swim aren't kept. There's no Redo.
+- A dive that reaches the open sea isn't kept. If Undo takes the fish back in, it's kept again.
+- The voyage's dives are never dropped. Of the daily and uncharted reefs, the 20 most recently
+  played are kept. Opening a reef without a move isn't playing it.
+- Reefs marks a reef "Under way" if its kept dive isn't at its start, and lists the daily and
+  uncharted ones that are, latest played first.
+- Tabs don't disturb each other's play. If two are on one reef, the dive last played is kept.
+- A saved dive that's damaged, or that the rules couldn't have led to, is ignored. If the browser
+  won't save, the game plays on.
+- A kept dive comes back exactly as it was left, or not at all. Nothing saved can give you a word, a
+  letter, a pearl or a count of changes that playing that reef couldn't.
+- Keeping, dropping or failing to save a dive never changes your stars.
+- A long dive makes neither moving nor opening noticeably slower.
 
 ## What's proved
 
