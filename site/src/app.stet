@@ -4,9 +4,11 @@ import ./game
 import ./help { Help }
 import ./keys
 import ./panel { Panel }
-import ./sound { MuteButton }
+import ./sound { MuteButton, Speaker, WebAudio }
 import ./stage { Stage }
 import ./tray { Tray }
+
+with Speaker = WebAudio {}
 
 view Page() {
   var is_choosing_reef = false

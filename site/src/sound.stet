@@ -6,7 +6,7 @@ import storage
 pub type Sound = swell(size: Int) | shrink(size: Int) | bump | whoosh | pearl | fanfare
 
 // The pitch glides from one frequency to another, and the times are in seconds.
-data Note { from: F64, to: F64, length: F64, delay: F64 = 0.0 }
+pub data Note { from: F64, to: F64, length: F64, delay: F64 = 0.0 }
 
 fn notes(sound: Sound) -> List<Note> {
   match sound {
@@ -39,19 +39,30 @@ fn arpeggio(pitches: [F64], gap: F64) -> List<Note> {
 
 live muted = storage.slot("muted", false)
 
+// Every note goes through this, so that a test can listen.
+pub port Speaker {
+  play(note: Note)
+}
+
+pub fn make(sound: Sound) {
+  claim if old @muted.value { Speaker.play never called }
+
+  if @muted.value { return }
+  for note in notes(sound) { Speaker.play(note) }
+}
+
 // A browser allows sound only after a click or a key press, so this is made for the first one.
 var audio: AudioContext? = none
 
-pub fn make(sound: Sound) {
-  claim if old @muted.value { sound_note never called }
+pub data WebAudio {}
 
-  if @muted.value { return }
-  if @audio is none and window.supports("AudioContext") { @audio = AudioContext() }
-  context = @audio else return
-  for note in notes(sound) { sound_note(context, note) }
+pub WebAudio is Speaker {
+  fn play(self, note: Note) { play_aloud(note) }
 }
 
-fn sound_note(context: AudioContext, note: Note) {
+fn play_aloud(note: Note) {
+  if @audio is none and window.supports("AudioContext") { @audio = AudioContext() }
+  context = @audio else return
   start = context.current_time + note.delay
   end = start + note.length
   tone = OscillatorNode(context, type: :sine)
