@@ -113,9 +113,9 @@ test "holding the key for the whole reef doesn't zoom back in" {
   expect tab.attribute("Zoom", "aria-pressed") == "true"
 }
 
-test "a held key acts once, unless it swims or undoes" {
+test "a held key acts once, unless it swims, looks or undoes" {
   set_time_limit(120s)
-  once = commands.filter(command => command.id is not (:swim(_) | :undo))
+  once = commands.filter(command => command.id is not (:swim(_) | :look_up | :look_down | :undo))
   held = each(once.map(command => "{command.keys}") + ["l", "1"])
   tab = open_reef()
   tab.key_down(held)

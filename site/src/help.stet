@@ -35,7 +35,8 @@ pub view Help(on.close) {
         <h3>"Controls"</h3>
         <p>
           "Tap the water to swim there, and tap or type a letter to swallow or drop it. "
-          "A word's number picks it too. Drag to look ahead."
+          "A word's number picks it too. To look ahead, drag, press Page Up or Page Down, or hold "
+          "Shift with the up and down arrows."
         </p>
         <shortcuts.Sheet class="wide-only" commands={keys.commands}/>
       </section>

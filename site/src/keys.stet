@@ -5,13 +5,17 @@ import ./intent
 import ./lookout
 import ./reef { Direction }
 
-pub type Control = swim(Direction) | undo | hint | overview
+pub type Control = swim(Direction) | look_up | look_down | undo | hint | overview
 
 pub const commands: List<Command<Control>> = [
   Command { id: :swim(:up), label: "Swim up", keys: "up" },
   Command { id: :swim(:down), label: "Swim down", keys: "down" },
   Command { id: :swim(:left), label: "Swim left", keys: "left" },
   Command { id: :swim(:right), label: "Swim right", keys: "right" },
+  Command { id: :look_up, label: "Look up", keys: "pageup" },
+  Command { id: :look_up, label: "Look up", keys: "shift+up" },
+  Command { id: :look_down, label: "Look down", keys: "pagedown" },
+  Command { id: :look_down, label: "Look down", keys: "shift+down" },
   Command { id: :undo, label: "Undo", keys: "backspace" },
   Command { id: :hint, label: "Hint", keys: "?" },
   Command { id: :overview, label: "See the whole reef", keys: "/" },
@@ -26,6 +30,8 @@ var last_stroke_time = 0.0
 pub fn press(event: KeyEvent) {
   match @listener.press(event, commands) {
     some(:swim(direction)) => swim(direction, event)
+    some(:look_up) => lookout.scroll_by_canvases(-0.5)
+    some(:look_down) => lookout.scroll_by_canvases(0.5)
     some(:undo) => game.take_back()
     some(:hint) => if not event.repeat { game.ask_for_hint() }
     some(:overview) => if not event.repeat { lookout.toggle_overview() }

@@ -1,4 +1,4 @@
-// Where the player is looking. The camera follows the fish unless they've dragged it or zoomed out.
+// Where the player is looking. The camera follows the fish unless they've moved it or zoomed out.
 import extra/gestures { Pointers }
 import ./game
 import ./intent
@@ -8,7 +8,7 @@ pub var is_overview = false
 var camera: Camera? = none
 var pointers = Pointers()
 
-// This is the depth that the player has dragged the camera to.
+// This is the depth that the player has dragged or scrolled the camera to.
 var chosen_y: F64? = none
 
 // Moves the camera on by one frame, and returns it.
@@ -47,6 +47,13 @@ pub fn scroll(pixels: F64) {
   if @is_overview { return }
   y = (@chosen_y else now.y) + pixels / now.scale
   @chosen_y = Camera.close_up(now.width, now.height, game.dive.reef.rows.size, y).y
+}
+
+// This goes by the close-up's scale, since the camera may still be on its way in from the overview.
+pub fn scroll_by_canvases(count: F64) {
+  now = @camera else return
+  close_up = Camera.close_up(now.width, now.height, game.dive.reef.rows.size, now.y)
+  scroll(count * now.height * now.scale / close_up.scale)
 }
 
 pub fn pointer_down(event: PointerEvent) {
