@@ -1,9 +1,9 @@
 // The game that's being played.
 import router
-import extra/undo { History }
 import ./dive { Dive, Move }
 import ./hints { Hint, hint_for }
 import ./intent { Intent }
+import ./journey { Journey, was_swept }
 import ./layout { cave_index }
 import ./logbook { stars_for }
 import ./pilot
@@ -15,8 +15,8 @@ const stroke_time = 85ms
 
 pub var destination = travel.starting_point()
 pub var level = @destination.level()
-pub var dive = @level.start
-var history = History<Dive>.new()
+var journey = Journey(@level.start)
+pub live dive = @journey.dive
 
 // This is what the page last had to say about a move. The next move clears it.
 pub var remark: Text? = none
@@ -30,7 +30,7 @@ pub var refusal_count = 0
 pub live offers = if @dive.is_free() { [] } else { pilot.offers(@dive) }
 pub live cave_number = cave_index(@level.caves, @dive.fish.row)
 pub live cave = @level.caves[@cave_number]
-pub live can_undo = @history.can_undo()
+pub live can_undo = @journey.undo_count() > 0
 
 task follow_address {
   restart on travel.addressed
@@ -45,8 +45,7 @@ task follow_address {
   pause()
   @destination = wanted
   @level = wanted.level()
-  @dive = @level.start
-  @history.clear()
+  @journey = Journey(@level.start)
 }
 
 // A new intent takes over from one that's still being carried out.
@@ -68,25 +67,22 @@ fn play(move: Move) -> Bool {
   if @dive.is_free() { return false }
 
   @remark = complaint(@dive, @level.caves, move)
-  next = @dive.after(move) else {
+  before = @dive
+  if not @journey.advance(:move(move)) {
     @refusal_count += 1
     if @remark is not none { sound.make(:bump) }
     return false
   }
 
-  before = replace(edit @dive, next)
   react(before, move)
   true
 }
 
 fn react(before: Dive, move: Move) {
-  was_swept = @dive.fish.row > before.fish.row + (if move == :swim(:down) { 1 } else { 0 })
   is_change = move is :change(_)
   found_pearl = @dive.has_pearl and not before.has_pearl
   is_same_cave = @level.caves.all(it => it.has_row(@dive.fish.row) == it.has_row(before.fish.row))
 
-  // Undo is for what swimming can't take back: a change of word, or a ride down a current.
-  if is_change or was_swept { @history.record(before) }
   if is_change or found_pearl or not is_same_cave { @hint = none }
 
   size = @dive.fish.word.size
@@ -95,7 +91,7 @@ fn react(before: Dive, move: Move) {
   }
 
   if found_pearl { announce("You've found the pearl!", :pearl) }
-  if was_swept { announce("Whoosh! The current swept you down.", :whoosh) }
+  if was_swept(before, move, @dive) { announce("Whoosh! The current swept you down.", :whoosh) }
   if @dive.is_free() {
     sound.make(:fanfare)
     travel.record(@destination, stars_for(@dive.has_pearl, @dive.change_count(), @level.par()))
@@ -122,12 +118,10 @@ pub fn ask_for_hint() {
 
 pub fn take_back() {
   pause()
-  @history.undo(edit @dive)
+  _ = @journey.undo()
 }
 
-// Starting over can be undone too, in case it was a slip.
 pub fn start_over() {
   pause()
-  if @dive != @level.start { @history.record(@dive) }
-  @dive = @level.start
+  _ = @journey.advance(:restart)
 }
