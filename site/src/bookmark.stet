@@ -1,0 +1,89 @@
+// A journey as it's saved. It holds only the steps, so a dive can only come back by being played.
+import crc
+import json { Json }
+import ./dive { Change, Dive, Tile }
+import ./journey { Journey, Step }
+import ./reef { Cell }
+
+pub type Bookmark {
+  // This is higher for a dive that was played later.
+  pub readonly turn: Int,
+
+  // This is false at the reef's start. The Reefs dialog goes by it, since growing a reef is slow.
+  pub readonly is_under_way: Bool,
+  steps: Text,
+  undo_count: Int,
+
+  // Damage can leave steps that are legal but aren't the player's, which only a checksum shows.
+  checksum: u32 = 0,
+}
+
+Bookmark is Json { is_saved = true }
+
+// The reef's code is summed too, so that a bookmark is no good on another reef.
+fn Bookmark.sum(self, code: Str) -> u32 {
+  crc.crc32(crc.crc32(0, "{code} {@turn} {@is_under_way} {@undo_count} "), @steps)
+}
+
+pub fn Bookmark.of(journey: Journey, turn: Int) -> Bookmark {
+  Bookmark {
+    turn,
+    is_under_way: journey.dive != journey.start,
+    steps: journey.steps.map(step => step_text(step)).join(" "),
+    undo_count: journey.undo_count(),
+  }
+}
+
+pub fn Bookmark.write(self, code: Str) -> Text {
+  json.encode(Bookmark { ..self, checksum: @sum(code) })
+}
+
+// Returns none if the text is damaged.
+pub fn Bookmark.read(text: Str, code: Str) -> Bookmark? {
+  bookmark = try json.try_decode<Bookmark>(text)
+  if bookmark.checksum == bookmark.sum(code) { bookmark } else { none }
+}
+
+// Returns none if playing from this start couldn't have left the bookmark.
+pub fn Bookmark.resume(self, start: Dive) -> Journey? {
+  var steps = List<Step>()
+  for word in @steps.words() { steps.push(try parse_step(word)) }
+
+  journey = try Journey.replay(start, steps, @undo_count)
+  if journey.dive.is_free() or @is_under_way != (journey.dive != start) { return none }
+  journey
+}
+
+// A browser has only a few megabytes for all of the dives and the stars, so steps are kept short.
+fn step_text(step: Step) -> Text {
+  match step {
+    :move(:swim(:up)) => "u"
+    :move(:swim(:down)) => "d"
+    :move(:swim(:left)) => "l"
+    :move(:swim(:right)) => "r"
+    :move(:change(:shrink(at))) => "-{at}"
+    :move(:change(:swell(tile, at))) =>
+      "{Char(tile.letter)},{tile.cell.column},{tile.cell.row},{at}"
+    :restart => "!"
+  }
+}
+
+fn parse_step(word: Str) -> Step? {
+  match word {
+    "u" => :move(:swim(:up))
+    "d" => :move(:swim(:down))
+    "l" => :move(:swim(:left))
+    "r" => :move(:swim(:right))
+    "!" => :restart
+    else => :move(:change(try parse_change(word)))
+  }
+}
+
+fn parse_change(word: Str) -> Change? {
+  if word.strip_prefix("-") is some(at) { return :shrink(try at.to_int()) }
+
+  [letter, column, row, at] = word.split(',').list() else return none
+  if letter.size != 1 { return none }
+  cell = Cell { column: try column.to_int(), row: try row.to_int() }
+  :swell(Tile { letter: letter[0], cell }, try at.to_int())
+}

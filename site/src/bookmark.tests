@@ -1,0 +1,92 @@
+import ./destination { Destination }
+import ./journey { lagoon_start, perform, some_deeds, undo_all }
+import ./words { spell }
+
+fn reopened(text: Str, code: Str, start: Dive) -> Journey? {
+  (try Bookmark.read(text, code)).resume(start)
+}
+
+// This has a good checksum, as someone who has read the code could give it.
+pub fn forged(
+  code: Str,
+  steps: Str,
+  undo_count: Int = 0,
+  is_under_way: Bool = true,
+  turn: Int = 1,
+) -> Text {
+  Bookmark { turn, is_under_way, steps, undo_count }.write(code)
+}
+
+test "a journey comes back as it was, unless it's in the open sea" (seed: Int) {
+  start = lagoon_start()
+  var journey = Journey(start)
+  for deed in some_deeds(seed) {
+    perform(edit journey, deed)
+    back = reopened(Bookmark.of(journey, 7).write("1"), "1", start)
+    expect back.map(it => undo_all(it))
+      == if journey.dive.is_free() { none } else { some(undo_all(journey)) }
+  }
+}
+
+test "a reef of the voyage comes back from a step before its end" {
+  level = Destination.chapter(each(1, 5, 8, 12)).level()
+  var journey = Journey(level.start)
+  for move in level.route[..level.route.size - 1] { expect journey.advance(:move(move)) }
+  back = reopened(Bookmark.of(journey, 1).write("x"), "x", level.start) else panic("it was played")
+  expect undo_all(back) == undo_all(journey) and back.dive.has_pearl
+}
+
+// Players have dives that are saved like this, with each kind of step.
+const sample = `{"turn":3,"is_under_way":true,"steps":"u u T,2,2,3 -3 d d r ! l L,1,4,1","undo_count":4,"checksum":2297926797}`
+
+test "a dive that this version saved still opens" {
+  back = reopened(sample, "1", lagoon_start()) else panic("it's sound")
+  expect undo_all(back).map(dive => spell(dive.fish.word)) == ["PLAN", "PAN", "PAN", "PANT", "PAN"]
+  expect Bookmark.of(back, 3).write("1") == sample
+}
+
+test "a text with any one character changed, added or lost is refused, or means the same" {
+  start = lagoon_start()
+  sound = Bookmark.read(sample, "1")
+  for at in 0..sample.size {
+    expect Bookmark.read(sample[..at], "1") is none
+    for mark in ["", " ", "0", "1", "2", "u", "l", "r", "-", "!", "\"", ","] {
+      for rest in [sample[at..], sample[at + 1..]] {
+        damaged = Bookmark.read("{sample[..at]}{mark}{rest}", "1")
+        expect damaged is none or damaged == sound
+      }
+    }
+  }
+
+  expect sound is not none and reopened(sample, "2", start) is none
+}
+
+test "a good checksum doesn't excuse steps that can't be read or played" {
+  start = lagoon_start()
+  expect reopened(forged("1", "L,1,4,1"), "1", start) is not none
+  huge = "{Int.max_value()}"
+  for steps in [
+    "x",
+    "é",
+    "-",
+    "-9",
+    "--1",
+    "-{huge}",
+    "L,1,4",
+    "LL,1,4,1",
+    ",1,4,1",
+    "T,1,4,3",
+    "T,2,2,3",
+    "L,1,4,{huge}",
+    "L,{huge},-{huge},1",
+    "d",
+    "u u u u",
+    "! r",
+  ] {
+    expect reopened(forged("1", steps), "1", start) is none
+  }
+
+  expect reopened(forged("1", "L,1,4,1", undo_count: 2), "1", start) is none
+  expect reopened(forged("1", "L,1,4,1", is_under_way: false), "1", start) is none
+  expect reopened(forged("1", ""), "1", start) is none
+}
