@@ -3,8 +3,9 @@ import router
 import ./dive { Dive, Move }
 import ./hints { Hint, hint_for }
 import ./intent { Intent }
-import ./journey { Journey, was_swept }
+import ./journey { was_swept }
 import ./layout { cave_index }
+import ./locker
 import ./logbook { stars_for }
 import ./pilot
 import ./sound
@@ -15,7 +16,7 @@ const stroke_time = 85ms
 
 pub var destination = travel.starting_point()
 pub var level = @destination.level()
-var journey = Journey(@level.start)
+var journey = locker.open(@destination, @level.start)
 pub live dive = @journey.dive
 
 // This is what the page last had to say about a move. The next move clears it.
@@ -45,7 +46,7 @@ task follow_address {
   pause()
   @destination = wanted
   @level = wanted.level()
-  @journey = Journey(@level.start)
+  @journey = locker.open(wanted, @level.start)
 }
 
 // A new intent takes over from one that's still being carried out.
@@ -74,9 +75,13 @@ fn play(move: Move) -> Bool {
     return false
   }
 
+  // A finished dive gives up its room in the browser before its stars are saved.
+  keep()
   react(before, move)
   true
 }
+
+fn keep() { locker.keep(@destination, @journey) }
 
 fn react(before: Dive, move: Move) {
   is_change = move is :change(_)
@@ -118,10 +123,10 @@ pub fn ask_for_hint() {
 
 pub fn take_back() {
   pause()
-  _ = @journey.undo()
+  if @journey.undo() { keep() }
 }
 
 pub fn start_over() {
   pause()
-  _ = @journey.advance(:restart)
+  if @journey.advance(:restart) { keep() }
 }

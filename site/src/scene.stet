@@ -91,7 +91,7 @@ pub type Scene {
   pub readonly shell_openings: List<F64>,
 
   // This goes from 0 to 1 as the oyster gives up its pearl.
-  pub readonly pearl_taken: F64 = 0.0,
+  pub readonly pearl_taken: F64,
 
   fish: Fish,
   heading: F64 = 1.0,
@@ -109,6 +109,7 @@ pub fn Scene.new(dive: Dive, is_calm: Bool = false) -> Scene {
       swallowed: swallowed(berth),
     }),
     shell_openings: List.filled(dive.reef.rows.size, 0.0),
+    pearl_taken: if dive.has_pearl { 1.0 } else { 0.0 },
     fish: dive.fish,
     is_calm,
   }

@@ -39,3 +39,10 @@ test "a shell is drawn open only for a word with its letter" {
   with_letter = sketch_dive(pool, fish_at("PAT", 2, 3))
   expect settled(Scene(with_letter), with_letter).shell_openings[1] > 0.99
 }
+
+test "a dive that opens with its pearl doesn't show it being won again" {
+  var dive = sketch_dive("......\n#...*#\n######", fish_at("AT", 1, 1))
+  expect Scene(dive).pearl_taken == 0.0
+  dive.play(:swim(:right))
+  expect dive.has_pearl and Scene(dive).pearl_taken == 1.0
+}

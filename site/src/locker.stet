@@ -1,0 +1,59 @@
+// The unfinished dives that the browser keeps. Each has a key of its own, so that tabs on different
+// reefs never write over each other.
+import ./bookmark { Bookmark }
+import ./destination { Destination }
+import ./dive { Dive }
+import ./journey { Journey }
+
+pub const key_prefix = "dive/"
+
+// This many dives are kept besides the voyage's.
+const far_limit = 20
+
+fn key_for(reef: Destination) -> Text { "{key_prefix}{reef.code()}" }
+
+fn bookmark_at(reef: Destination) -> Bookmark? {
+  Bookmark.read(try Storage.get(:local, key_for(reef)), reef.code())
+}
+
+fn forget(reef: Destination) { _ = Storage.set(:local, key_for(reef), none) }
+
+// Returns the reef's dive as it was left, or else a new one.
+pub fn open(reef: Destination, start: Dive) -> Journey {
+  bookmark = bookmark_at(reef) else return Journey(start)
+  if bookmark.resume(start) is some(journey) { return journey }
+
+  // Only a replay shows that this one is no good, so the Reefs dialog would go on marking it.
+  forget(reef)
+  Journey(start)
+}
+
+// Saves the dive as the latest that was played.
+pub fn keep(reef: Destination, journey: Journey) {
+  if journey.dive.is_free() { return forget(reef) }
+
+  others = if reef is :chapter(_) { [] } else { far_dives(besides: reef) }
+  turn = (others.first()?.bookmark.turn else 0).saturating_add(1)
+  if not Storage.set(:local, key_for(reef), Bookmark.of(journey, turn).write(reef.code())) {
+    // What was saved before isn't the dive as it will be left.
+    return forget(reef)
+  }
+
+  for place, other in others {
+    if place >= far_limit - 1 { forget(other.reef) }
+  }
+}
+
+data Kept { reef: Destination, bookmark: Bookmark }
+
+// Returns the sound dives of daily and uncharted reefs, latest played first.
+fn far_dives(besides: Destination? = none) -> List<Kept> {
+  var found = List<Kept>()
+  for key in Storage.keys(:local) {
+    reef = Destination.parse(key.strip_prefix(key_prefix) else continue) else continue
+    if reef is :chapter(_) or reef == besides or key != key_for(reef) { continue }
+    found.push(Kept { reef, bookmark: bookmark_at(reef) else continue })
+  }
+
+  found.sorted_by(kept => kept.bookmark.turn).reversed()
+}

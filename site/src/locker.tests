@@ -1,0 +1,231 @@
+import json
+import test_tabs { BrowserTab, css, role, wait }
+import ./bookmark { forged }
+import ./destination { Seed }
+import ./player { open_reef, play_moves, play_route, press_each, status, tally, trail }
+
+with test_tabs
+
+fn go(tab: BrowserTab, code: Str) {
+  tab.visit("/?reef={code}")
+  tab.set_frame_rate(4)
+}
+
+fn choose(tab: BrowserTab, name: Str) {
+  tab.click("Reefs")
+  tab.click(css(".atlas .name", text: name))
+}
+
+fn is_untouched(tab: BrowserTab) -> Bool { tab.is_disabled("Restart") and tab.is_disabled("Undo") }
+
+fn voyage_stars(tab: BrowserTab) -> Text {
+  tab.click("Reefs")
+  total = tab.texts(css(".atlas .total")).join("")
+  tab.click("Close")
+  total
+}
+
+test "a reload brings back the dive, and Undo puts the letter where it began" {
+  set_time_limit(120s)
+  tab = open_reef()
+  at_start = tab.screen()
+  press_each(tab, "l")
+  tab.reload()
+  expect trail(tab) == "PAN PLAN" and tally(tab)[0] == "1"
+  expect tab.texts(css(".chart .letters"))[2] == "no letters"
+  tab.click("Undo")
+  expect tab.screen() == at_start and is_untouched(tab)
+  tab.reload()
+  expect tab.screen() == at_start
+}
+
+test "Back, Forward and a new tab each find a reef's own dive" {
+  set_time_limit(120s)
+  tab = open_reef()
+  press_each(tab, "l")
+  choose(tab, "2. Shell Game")
+  press_each(tab, "b")
+  tab.back()
+  expect trail(tab) == "PAN PLAN"
+  tab.forward()
+  expect trail(tab) == "OAR BOAR"
+  tab.close()
+  expect trail(open_reef("/")) == "PAN PLAN"
+}
+
+test "a Restart is kept, and can still be undone" {
+  set_time_limit(120s)
+  tab = open_reef()
+  press_each(tab, "l")
+  tab.click("Restart")
+  tab.reload()
+  expect trail(tab) == "PAN" and tally(tab)[0] == "0"
+  tab.click("Undo")
+  expect trail(tab) == "PAN PLAN" and tally(tab)[0] == "1"
+}
+
+test "the pearl and the changes are kept, until the fish gets out" {
+  set_time_limit(120s)
+  tab = open_reef()
+  press_each(tab, "n n")
+  level = Destination.chapter(1).level()
+  var dive = copy level.start, played = 0
+  while not dive.has_pearl {
+    dive.play(level.route[played])
+    played += 1
+  }
+
+  play_moves(tab, level.start, level.route[..played])
+  tab.reload()
+  expect tally(tab) == ["4", "4", "Found"] and trail(tab) == "PAN PA PAN PLAN PLANT"
+  play_moves(tab, dive, level.route[played..])
+  expect tab.attribute(css(".finish .stars"), "aria-label") == "2 of 3 stars"
+  tab.reload()
+  expect trail(tab) == "PAN" and is_untouched(tab) and voyage_stars(tab) == "2 of 36 stars"
+}
+
+test "a finished dive is kept again after Undo, or behind a new start" {
+  set_time_limit(120s)
+  tab = open_reef()
+  play_route(tab, Destination.chapter(1).level())
+  wait(1s)
+  tab.click("Swim it again")
+  tab.reload()
+  expect trail(tab) == "PAN" and tab.is_disabled("Restart")
+  tab.click("Undo")
+  expect tab.count(css(".finish")) == 1 and is_untouched(open_reef("/?reef=1"))
+  tab.press("backspace")
+  tab.reload()
+  expect trail(tab) == "PAN PLAN PLANT PANT" and voyage_stars(tab) == "3 of 36 stars"
+}
+
+test "a hint, a remark and the rest of a swim aren't kept" {
+  set_time_limit(120s)
+  tab = open_reef()
+  press_each(tab, "n up right right right right")
+  outlook = status(tab)
+  tab.press(each("?", "z", "l"))
+  tab.reload()
+  wait(1s)
+  expect trail(tab) == "PAN PA" and status(tab) == outlook
+}
+
+test "tabs on different reefs each keep their dive" {
+  set_time_limit(120s)
+  (one, other) = (open_reef("/?reef=1"), open_reef("/?reef=2"))
+  one.press("l")
+  other.press("b")
+  one.press("l")
+  one.reload()
+  other.reload()
+  expect trail(one) == "PAN PLAN PAN" and trail(other) == "OAR BOAR"
+}
+
+test "two tabs on one reef play apart, and the one that moved last is kept" {
+  set_time_limit(120s)
+  (one, other, idle) = (open_reef(), open_reef(), open_reef())
+  one.press("l")
+  other.press("n")
+  expect trail(one) == "PAN PLAN" and trail(open_reef()) == "PAN PA"
+  one.press("l")
+  expect trail(other) == "PAN PA"
+
+  // None of these is a move.
+  for key in ["backspace", "a", "down", "?", "pageup", "/"] { idle.press(key) }
+  idle.close()
+  other.reload()
+  expect trail(other) == "PAN PLAN PAN"
+}
+
+test "a dive that the rules couldn't have led to is ignored, and the stars stay" {
+  set_time_limit(120s)
+  tab = open_reef()
+  play_route(tab, Destination.chapter(1).level())
+  go(tab, "2")
+  press_each(tab, "b")
+  saved = tab.stored(:local, "dive/2") else panic("it was kept")
+  steps = json.parse(saved).at("steps").text()
+  d = Destination.chapter(2).level().start.loose.first_where(tile => tile.letter == 'D')
+    else panic("it has one")
+  cheat = "{steps} D,{d.cell.column},{d.cell.row},4"
+  tab.store(:local, "dive/2", forged("2", steps))
+  tab.reload()
+  expect trail(tab) == "OAR BOAR"
+
+  tab.store(:local, "dive/2", each(saved.replace(steps, cheat), forged("2", cheat), saved[..20]))
+  tab.reload()
+  expect trail(tab) == "OAR" and is_untouched(tab) and voyage_stars(tab) == "3 of 36 stars"
+}
+
+test "with the storage full the game plays on, and an older dive doesn't come back" {
+  set_time_limit(120s)
+  tab = open_reef()
+  play_route(tab, Destination.chapter(1).level())
+  go(tab, "2")
+  press_each(tab, "b")
+  tab.set_storage_full(true)
+  press_each(tab, "b")
+  expect trail(tab) == "OAR BOAR OAR" and tab.count(role(:alert)) == 0
+  tab.reload()
+  expect is_untouched(tab)
+  play_route(tab, Destination.chapter(2).level())
+  expect status(tab) == "You've reached the open sea!"
+  expect tab.stored(:local, "logbook") == `{"best":{"1":3}}`
+}
+
+// The fish makes the first change of the reef's route. This returns its words.
+fn play_a_little(tab: BrowserTab, reef: Destination) -> Text {
+  go(tab, reef.code())
+  level = reef.level()
+  first_change = level.route.find_where(move => move is :change(_)) else panic("par isn't 0")
+  play_moves(tab, level.start, level.route[..first_change + 1])
+  expect tally(tab)[0] == "1"
+  trail(tab)
+}
+
+fn shallow(seed: Int) -> Destination {
+  :uncharted(:shallow, Seed.of(seed) else panic("it's small"))
+}
+
+test "the voyage's dives are kept, and those of the twenty other reefs that were played last" {
+  set_time_limit(300s)
+  tab = open_reef()
+  press_each(tab, "l")
+  var trails = List<Text>()
+  for seed in 1..=21 { trails.push(play_a_little(tab, shallow(seed))) }
+  go(tab, "shallow-22")
+
+  for seed in 2..=21 {
+    go(tab, "shallow-{seed}")
+    expect trail(tab) == trails[seed - 1]
+  }
+
+  go(tab, "1")
+  expect trail(tab) == "PAN PLAN"
+  go(tab, "shallow-1")
+  expect is_untouched(tab)
+}
+
+fn kept_codes(tab: BrowserTab) -> List<Text> {
+  tab.stored_keys(:local).filter_map(key => key.strip_prefix("dive/").map(code => "{code}"))
+}
+
+test "playing an old dive saves it from being dropped, and a damaged one pushes none out" {
+  set_time_limit(120s)
+  tab = open_reef()
+  _ = play_a_little(tab, shallow(1))
+  tab.store(:local, "dive/deep-0", "damaged")
+  tab.store(:local, "dive/deep-02", forged("deep-2", "u", turn: 99))
+  for seed in 2..=20 {
+    tab.store(:local, "dive/deep-{seed}", forged("deep-{seed}", "u", turn: seed))
+  }
+
+  before = kept_codes(tab)
+  tab.click("Restart")
+  go(tab, "3")
+  press_each(tab, "up")
+  expect kept_codes(tab) == (before + ["3"]).sorted()
+
+  _ = play_a_little(tab, Destination.parse("2027-03-01") else panic("it's a date"))
+  expect kept_codes(tab) == (before + ["3", "2027-03-01"]).filter(code => code != "deep-2").sorted()
+}
