@@ -7,3 +7,4 @@ h2, p { margin: 0 }
 .reefs button { flex-direction: column; gap: 0.35rem; height: auto; min-height: 4.4rem; padding: 0.5rem; white-space: normal; font-size: 0.9rem }
 .reefs button[aria-current] { border: 2px solid var(--gold) }
 small { color: var(--mist); font-weight: 400 }
+.under-way { color: var(--lagoon); font-weight: 700; line-height: 1 }

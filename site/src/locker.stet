@@ -4,6 +4,7 @@ import ./bookmark { Bookmark }
 import ./destination { Destination }
 import ./dive { Dive }
 import ./journey { Journey }
+import ./logbook { voyage_destinations }
 
 pub const key_prefix = "dive/"
 
@@ -42,6 +43,13 @@ pub fn keep(reef: Destination, journey: Journey) {
   for place, other in others {
     if place >= far_limit - 1 { forget(other.reef) }
   }
+}
+
+// Returns the reefs whose kept dives aren't at their start. The voyage's come first, and then the
+// others, latest played first.
+pub fn under_way() -> List<Destination> {
+  voyage_destinations().filter(reef => bookmark_at(reef) is some(kept) and kept.is_under_way)
+    + far_dives().filter(kept => kept.bookmark.is_under_way).map(kept => kept.reef)
 }
 
 data Kept { reef: Destination, bookmark: Bookmark }

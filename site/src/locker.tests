@@ -25,6 +25,17 @@ fn voyage_stars(tab: BrowserTab) -> Text {
   total
 }
 
+// Returns the names on the Reefs dialog's buttons that match this selector.
+fn reef_names(tab: BrowserTab, buttons: Str) -> List<Text> {
+  tab.click("Reefs")
+  names = tab.texts(css(".atlas {buttons} .name"))
+  tab.click("Close")
+  names
+}
+
+fn marked(tab: BrowserTab) -> List<Text> { reef_names(tab, "button:has(.under-way)") }
+fn listed(tab: BrowserTab) -> List<Text> { reef_names(tab, ".unfinished") }
+
 test "a reload brings back the dive, and Undo puts the letter where it began" {
   set_time_limit(120s)
   tab = open_reef()
@@ -49,6 +60,7 @@ test "Back, Forward and a new tab each find a reef's own dive" {
   expect trail(tab) == "PAN PLAN"
   tab.forward()
   expect trail(tab) == "OAR BOAR"
+  expect marked(tab) == ["1. A Letter More", "2. Shell Game"] and listed(tab) == []
   tab.close()
   expect trail(open_reef("/")) == "PAN PLAN"
 }
@@ -59,9 +71,10 @@ test "a Restart is kept, and can still be undone" {
   press_each(tab, "l")
   tab.click("Restart")
   tab.reload()
-  expect trail(tab) == "PAN" and tally(tab)[0] == "0"
+  expect trail(tab) == "PAN" and tally(tab)[0] == "0" and marked(tab) == []
   tab.click("Undo")
   expect trail(tab) == "PAN PLAN" and tally(tab)[0] == "1"
+  expect marked(tab) == ["1. A Letter More"]
 }
 
 test "the pearl and the changes are kept, until the fish gets out" {
@@ -82,6 +95,7 @@ test "the pearl and the changes are kept, until the fish gets out" {
   expect tab.attribute(css(".finish .stars"), "aria-label") == "2 of 3 stars"
   tab.reload()
   expect trail(tab) == "PAN" and is_untouched(tab) and voyage_stars(tab) == "2 of 36 stars"
+  expect marked(tab) == []
 }
 
 test "a finished dive is kept again after Undo, or behind a new start" {
@@ -155,6 +169,7 @@ test "a dive that the rules couldn't have led to is ignored, and the stars stay"
   tab.store(:local, "dive/2", each(saved.replace(steps, cheat), forged("2", cheat), saved[..20]))
   tab.reload()
   expect trail(tab) == "OAR" and is_untouched(tab) and voyage_stars(tab) == "3 of 36 stars"
+  expect marked(tab) == []
 }
 
 test "with the storage full the game plays on, and an older dive doesn't come back" {
@@ -194,6 +209,8 @@ test "the voyage's dives are kept, and those of the twenty other reefs that were
   var trails = List<Text>()
   for seed in 1..=21 { trails.push(play_a_little(tab, shallow(seed))) }
   go(tab, "shallow-22")
+  latest_first = List.filled_by(20, i => "Shallow reef {21 - i}")
+  expect listed(tab) == latest_first
 
   for seed in 2..=21 {
     go(tab, "shallow-{seed}")
@@ -203,7 +220,7 @@ test "the voyage's dives are kept, and those of the twenty other reefs that were
   go(tab, "1")
   expect trail(tab) == "PAN PLAN"
   go(tab, "shallow-1")
-  expect is_untouched(tab)
+  expect is_untouched(tab) and listed(tab) == latest_first
 }
 
 fn kept_codes(tab: BrowserTab) -> List<Text> {
@@ -228,4 +245,29 @@ test "playing an old dive saves it from being dropped, and a damaged one pushes 
 
   _ = play_a_little(tab, Destination.parse("2027-03-01") else panic("it's a date"))
   expect kept_codes(tab) == (before + ["3", "2027-03-01"]).filter(code => code != "deep-2").sorted()
+}
+
+test "Reefs lists the far reefs that are under way by when they were played, and opens them" {
+  set_time_limit(120s)
+  tab = open_reef()
+  words = play_a_little(tab, shallow(1))
+  _ = play_a_little(tab, Destination.parse("2027-03-01") else panic("it's a date"))
+  _ = play_a_little(tab, shallow(2))
+  expect listed(tab) == ["Shallow reef 2", "Reef of 2027-03-01", "Shallow reef 1"]
+  choose(tab, "Shallow reef 1")
+  expect trail(tab) == words and listed(tab)[0] == "Shallow reef 2"
+  tab.click("Restart")
+  expect marked(tab) == ["Today's reef", "Shallow reef 2", "Reef of 2027-03-01"]
+  tab.click("Undo")
+  expect listed(tab) == ["Shallow reef 1", "Shallow reef 2", "Reef of 2027-03-01"]
+}
+
+test "an open Reefs dialog follows another tab's play, and a swim alone is under way" {
+  set_time_limit(120s)
+  (tab, other) = (open_reef(), open_reef("/?reef=2"))
+  tab.click("Reefs")
+  other.press("up")
+  expect tab.texts(css(".atlas .under-way")) == ["Under way"]
+  other.press("down")
+  expect tab.texts(css(".atlas .under-way")) == []
 }
