@@ -11,7 +11,7 @@ fn route_words(destination: Destination) -> Text {
   level = destination.level()
   var dive = copy level.start
   for move in level.route { dive.play(move) }
-  (dive.earlier_words + [dive.fish.word]).map(word => spell(word)).join(" ")
+  (dive.earlier_words.list() + [dive.fish.word]).map(word => spell(word)).join(" ")
 }
 
 test "every chapter has a route" {

@@ -1,6 +1,7 @@
 // One attempt at a reef. Every move in the game goes through Dive.play.
 import ./reef { Blocked, Cell, Direction, Fish, Reef, sea_row }
-import ./words { Letter, Word, inserted, is_listed, removed }
+import ./word_log { WordLog }
+import ./words { Letter, inserted, is_listed, removed }
 
 // A tile is a loose letter, which a fish may swallow.
 pub data Tile { letter: Letter, cell: Cell }
@@ -22,7 +23,7 @@ pub type Dive {
   pub readonly has_pearl: Bool,
 
   // These are the words that the fish has been before, oldest first.
-  pub readonly earlier_words: List<Word>,
+  pub readonly earlier_words: WordLog,
 
   // These are all the letters that the dive began with, in the fish or loose.
   pub readonly stock: List<Letter>,
@@ -68,7 +69,15 @@ pub fn Dive.start(
   if loose.any(tile => tile.cell == oyster.cell or tile.cell.row == sea_row) { return none }
 
   stock = fish.word + loose.map(tile => tile.letter)
-  Dive { reef: Frozen.of(reef), fish, loose, oyster, has_pearl: false, earlier_words: [], stock }
+  Dive {
+    reef: Frozen.of(reef),
+    fish,
+    loose,
+    oyster,
+    has_pearl: false,
+    earlier_words: WordLog(),
+    stock,
+  }
 }
 
 pub fn Dive.is_free(self) -> Bool {
@@ -78,7 +87,7 @@ pub fn Dive.is_free(self) -> Bool {
   @fish.row == sea_row
 }
 
-pub fn Dive.change_count(self) -> Int { @earlier_words.size }
+pub fn Dive.change_count(self) -> Int { @earlier_words.size() }
 
 // These are the moves that a player can count on. A shrink may take either end off the fish, and a
 // swell may add to either.
@@ -195,7 +204,8 @@ pub fn Dive.play(edit self, move: Move) {
 
   // Each change is counted once.
   claim if succeeds and move is :change(_) {
-    @earlier_words == old @earlier_words + [old @fish.word]
+    @earlier_words.list() == old @earlier_words.list() + [old @fish.word]
+      and @change_count() == old @change_count() + 1
   }
 
   // The pearl is won only by reaching the oyster with its letter, and is never lost.

@@ -28,7 +28,7 @@ test "the fish swells from PAN to PLANT, and deflates by a different route" {
   dive.play(:change(:shrink(1)))
   dive.play(:change(:shrink(0)))
   expect dive.fish == fish_at("ANT", 3, 3)
-  expect dive.earlier_words.map(word => spell(word)) == ["PAN", "PLAN", "PLANT", "PANT"]
+  expect dive.earlier_words.list().map(word => spell(word)) == ["PAN", "PLAN", "PLANT", "PANT"]
   expect dive.loose == [tile_at('S', 1, 4), tile_at('L', 2, 4), tile_at('P', 2, 3)]
 }
 

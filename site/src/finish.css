@@ -5,7 +5,8 @@ h2 { margin: 0; font-size: 1.6rem; text-align: center }
 ul { margin: 0; padding: 0; list-style: none }
 li { display: flex; align-items: center; gap: 0.5rem; margin: 0.1rem 0; color: var(--mist) }
 .done { color: var(--mint) }
-.finish :global(.trail) { justify-content: center }
+.finish :global(.trail) { justify-self: stretch }
+.finish :global(.trail ol) { justify-content: center }
 footer { display: flex; gap: 0.6rem; margin-top: 0.3rem }
 
 @keyframes rise { from { opacity: 0; translate: 0 2rem } }

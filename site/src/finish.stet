@@ -21,7 +21,7 @@ pub view Finish() {
       <Feat is_done={has_pearl} text={if has_pearl { "Pearl found" } else { "Pearl left behind" }}/>
       <Feat is_done={stars == 3} text="With the pearl, in {par} changes or fewer"/>
     </ul>
-    <Trail words={game.dive.earlier_words + [game.dive.fish.word]}/>
+    <Trail/>
     <footer>
       <button on.click={game.start_over()}>"Swim it again"</button>
       <button class="primary" autofocus on.click={travel.go_to(travel.after(game.destination))}>

@@ -17,7 +17,7 @@ test "however the reef is carved, its route leads out with the pearl" (seed: u32
   var dive = copy level.start
   for move in level.route { dive.play(move) }
   expect dive.is_free() and dive.has_pearl
-  expect dive.earlier_words.map(word => spell(word)) == ["PAN", "PLAN", "PLANT", "PANT"]
+  expect dive.earlier_words.list().map(word => spell(word)) == ["PAN", "PLAN", "PLANT", "PANT"]
   expect level.par() == 4
 }
 
@@ -40,7 +40,7 @@ test "a reef can't start part of the way through a dive" {
   level = Level.build(pan_to_ant('T'), 1) else panic("it has a route")
   var dive = copy level.start
   for i, move in level.route {
-    is_fresh = dive.earlier_words.is_empty()
+    is_fresh = dive.earlier_words.list().is_empty()
     expect (Level.checked(level.caves, dive, level.route[i..]) is not none) == is_fresh
     dive.play(move)
   }

@@ -271,3 +271,43 @@ test "an open Reefs dialog follows another tab's play, and a swim alone is under
   other.press("down")
   expect tab.texts(css(".atlas .under-way")) == []
 }
+
+// The fish drops its N and swallows it again, over and over.
+fn open_long_dive(changes: Int, undo_count: Int) -> BrowserTab {
+  tab = open_reef()
+  tab.store(:local, "dive/1", none)
+  tab.reload()
+  for key in ["n", "n"] { tab.press(key) }
+  saved = tab.stored(:local, "dive/1") else panic("it was kept")
+  steps = "{json.parse(saved).at("steps").text()} ".repeat(changes / 2)
+  tab.store(:local, "dive/1", forged("1", steps, undo_count))
+  tab.reload()
+  tab
+}
+
+test "a dive's words are all listed, on either side of the end of a page" {
+  set_time_limit(120s)
+  tab = open_long_dive(98, 98)
+  for changes in 99..=101 {
+    tab.press("n")
+    words = List.filled_by(changes + 1, i => if i % 2 == 0 { "PAN" } else { "PA" })
+    expect trail(tab) == words.join(" ") and tally(tab)[0] == "{changes}"
+  }
+
+  for _ in 0..3 { tab.press("backspace") }
+  expect trail(tab) == "PAN{" PA PAN".repeat(49)}"
+}
+
+// If each of Undo's dives had its own list of words, they'd take over 50 MB, and seconds to make.
+test "a dive of ten thousand changes opens and plays on, without copying its words" {
+  set_time_limit(120s)
+  without_undo = open_long_dive(10_000, 0).memory()
+  tab = open_long_dive(10_000, 1000)
+  expect tally(tab)[0] == "10000" and tab.count(css(".trail li")) == 10_001
+  expect tab.memory() - without_undo < 3_000_000
+  tab.press("l")
+  tab.reload()
+  expect tally(tab)[0] == "10001"
+  for _ in 0..3 { tab.press("backspace") }
+  expect tally(tab)[0] == "9998"
+}

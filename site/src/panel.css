@@ -24,10 +24,11 @@ dd { margin: 0; font-size: 1.1rem; font-weight: 800; white-space: nowrap }
 .tile + small { margin-left: auto }
 .letters .pearl { padding: 0 0.45rem; border-radius: 1rem; background: var(--pearl); color: #4a2f86; font-weight: 700 }
 
-.trail { display: flex; flex-wrap: wrap; gap: 0 0.35rem; margin: 0; padding: 0; list-style: none; color: var(--mist); font-size: 0.85rem; font-weight: 700 }
+.trail ol { display: flex; flex-wrap: wrap; gap: 0 0.35rem; margin: 0; padding: 0; list-style: none; color: var(--mist); font-size: 0.85rem; font-weight: 700 }
+.trail ol:not(:last-child) { content-visibility: auto; contain-intrinsic-height: auto 24rem }
 .trail li { margin: 0 }
-.trail li:not(:last-child)::after { content: " →"; font-weight: 400 }
-.trail li:last-child { color: var(--gold) }
+.trail li:not(ol:last-child > :last-child)::after { content: " →"; font-weight: 400 }
+.trail ol:last-child > :last-child { color: var(--gold) }
 
 .panel > .tools { display: grid; grid-template-columns: repeat(3, 1fr); gap: 0.4rem; margin-top: auto; position: sticky; bottom: 0; background: var(--night); box-shadow: 0 0.5rem 0 0.7rem var(--night) }
 .tools button { flex-direction: column; gap: 0.1rem; height: auto; padding: 0.45rem 0; font-size: 0.8rem }
@@ -40,7 +41,7 @@ dd { margin: 0; font-size: 1.1rem; font-weight: 800; white-space: nowrap }
 
 @media (max-width: 760px) {
   .panel { display: grid; grid-template-columns: minmax(0, 1fr) auto; align-items: center; gap: 0.4rem; padding: 0.5rem 0.6rem }
-  h1, .chart, .panel > .trail { display: none }
+  h1, .chart, .panel > .trail ol { display: none }
   .reef-name h2 { font-size: 1rem; line-height: 1.2 }
   .tally div { padding: 0.1rem 0.45rem }
   .reef-name p, dt { font-size: 0.7rem }

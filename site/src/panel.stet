@@ -15,7 +15,7 @@ pub view Panel(on.choose_reef, on.help) {
     </hgroup>
     <Tally/>
     <Chart/>
-    <Trail words={game.dive.earlier_words + [game.dive.fish.word]}/>
+    <Trail/>
     <div class="tools">
       <button disabled={not game.can_undo} on.click={game.take_back()}>
         <Icon name={icons.undo_2}/><span>"Undo"</span>
@@ -78,8 +78,18 @@ view CaveRow(cave: Cave, is_here: Bool) {
   </li>
 }
 
-pub view Trail(words: [Word]) {
-  <ol class="trail" aria-label="Your words">
+// Each page of a long dive's words is a list of its own, which is only laid out while it's in view.
+pub view Trail() {
+  live pages = game.dive.earlier_words.pages
+
+  <div class="trail" role="group" aria-label="Your words">
+    for i, page in @pages.value key i { <Words words={page}/> }
+    <Words words={game.dive.earlier_words.rest + [game.dive.fish.word]}/>
+  </div>
+}
+
+view Words(words: [Word]) {
+  <ol>
     for i, word in words key i { <li>{spell(word)}</li> }
   </ol>
 }
