@@ -46,6 +46,8 @@ pub fn Bookmark.read(text: Str, code: Str) -> Bookmark? {
 
 // Returns none if playing from this start couldn't have left the bookmark.
 pub fn Bookmark.resume(self, start: Dive) -> Journey? {
+  claim if result is some(journey) { journey.start == start and not journey.dive.is_free() }
+
   var steps = List<Step>()
   for word in @steps.words() { steps.push(try parse_step(word)) }
 

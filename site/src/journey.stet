@@ -19,6 +19,59 @@ pub type Journey {
   // This has the dive before each of the last few steps, which were all plain swims.
   wake: List<Dive> = [],
 }
+  // However a journey was made, playing its steps by the game's own rules leads to its dive.
+  claim reached(@start, @steps) == some(@dive)
+
+  // The same goes for each dive that Undo can go back to, and none is skipped on the way back.
+  claim @stops.size <= min(undo_limit, stops_on(@start, @steps).size)
+  claim @stops == latest(stops_on(@start, @steps), @stops.size)
+
+  // Cutting out a swim in a circle changes neither the dive nor what Undo goes back to.
+  claim @wake.size <= @steps.size and every at, earlier in @wake {
+    reached(@start, @steps[..@steps.size - @wake.size + at]) == some(earlier)
+      and stops_on(@start, @steps[..@steps.size - @wake.size + at]) == stops_on(@start, @steps)
+  }
+
+// Returns the dive after these steps, or none if one of them is refused.
+pub spec fn reached(start: Dive, steps: [Step]) -> Dive? {
+  last = steps.last() else return start
+  before = try reached(start, steps[..steps.size - 1])
+  match last {
+    :move(move) => before.after(move)
+    :restart => if before == start { none } else { start }
+  }
+}
+
+// Returns a stop for each of these steps that Undo is for, oldest first.
+spec fn stops_on(start: Dive, steps: [Step]) -> [Stop] {
+  last = steps.last() else return []
+  earlier = steps[..steps.size - 1]
+  if reached(start, earlier) is some(before)
+      and reached(start, steps) is some(after)
+      and is_undoable(before, last, after) {
+    stops_on(start, earlier) + [Stop { step_count: earlier.size, dive: before }]
+  } else {
+    stops_on(start, earlier)
+  }
+}
+
+spec fn dives_of(stops: [Stop]) -> [Dive] { stops.map(stop => stop.dive) }
+
+spec fn latest(stops: [Stop], count: Int) -> [Stop] { stops[stops.size - count..] }
+
+// Cutting the steps off at a stop leaves its dive, and the stops before it.
+proof fn stop_is_on_the_way(start: Dive, steps: [Step], at: Int) {
+  require 0 <= at < stops_on(start, steps).size
+
+  spec stop = stops_on(start, steps)[at]
+  claim 0 <= stop.step_count < steps.size
+  claim reached(start, steps[..stop.step_count]) == some(stop.dive)
+  claim stops_on(start, steps[..stop.step_count]) == stops_on(start, steps)[..at]
+
+  if at < stops_on(start, steps[..steps.size - 1]).size {
+    stop_is_on_the_way(start, steps[..steps.size - 1], at)
+  }
+}
 
 pub fn Journey.new(start: Dive) -> Journey { Journey { start, dive: start } }
 
@@ -44,6 +97,26 @@ fn after_step(start: Dive, dive: Dive, step: Step) -> Dive? {
 
 // Returns false if the step is refused.
 pub fn Journey.advance(edit self, step: Step) -> Bool {
+  claim result == (reached(@start, old @steps + [step]) is not none)
+  claim if result {
+    reached(@start, old @steps + [step]) == some(@dive)
+  } else {
+    identical(self, old self)
+  }
+
+  claim @start == old @start
+
+  // Undo gains the dive from before the step if it's for that step, and has the same ones if not.
+  claim if result {
+    dives_of(stops_on(@start, @steps))
+        == dives_of(stops_on(@start, old @steps))
+          + (if is_undoable(old @dive, step, @dive) { [old @dive] } else { [] })
+      and @undo_count() == min(
+        undo_limit,
+        old @undo_count() + (if is_undoable(old @dive, step, @dive) { 1 } else { 0 }),
+      )
+  }
+
   next = after_step(@start, @dive, step) else return false
   if is_undoable(@dive, step, next) {
     if @stops.size == undo_limit { _ = @stops.remove(0) }
@@ -65,7 +138,17 @@ pub fn Journey.advance(edit self, step: Step) -> Bool {
 
 // Returns false if there's nothing to take back.
 pub fn Journey.undo(edit self) -> Bool {
+  claim result == (old @undo_count() > 0)
+  claim if result {
+    @dive == old @stops[@stops.size - 1].dive and @stops == old @stops[..@stops.size - 1]
+  } else {
+    identical(self, old self)
+  }
+
+  claim @start == old @start
+
   stop = @stops.pop() else return false
+  proof stop_is_on_the_way(@start, @steps, stops_on(@start, @steps).size - 1)
   @steps.truncate(stop.step_count)
   @dive = stop.dive
   @wake.clear()
@@ -75,12 +158,42 @@ pub fn Journey.undo(edit self) -> Bool {
 // Plays the steps again, and lets Undo take back the last `undo_count` of those that it could.
 // Returns none if the rules couldn't have led to that.
 pub fn Journey.replay(start: Dive, steps: [Step], undo_count: Int) -> Journey? {
+  claim if result is some(journey) {
+    journey.start == start
+      and reached(start, steps) == some(journey.dive)
+      and journey.undo_count() == undo_count
+      and dives_of(stops_on(start, journey.steps)) == dives_of(stops_on(start, steps))
+  }
+
+  claim (result is not none)
+    == (reached(start, steps) is not none
+      and 0 <= undo_count <= min(undo_limit, stops_on(start, steps).size))
+
   var journey = Journey(start)
-  for step in steps {
+  for at, step in steps {
+    invariant journey.start == start and reached(start, steps[..at]) == some(journey.dive)
+    invariant dives_of(stops_on(start, journey.steps)) == dives_of(stops_on(start, steps[..at]))
+    invariant journey.undo_count() == min(undo_limit, stops_on(start, steps[..at]).size)
+
+    proof refusal_is_final(start, steps, at + 1)
     if not journey.advance(step) { return none }
   }
 
   if not 0 <= undo_count <= journey.stops.size { return none }
   journey.stops.remove_range(0, journey.stops.size - undo_count)
   journey
+}
+
+proof fn refusal_is_final(start: Dive, steps: [Step], count: Int) {
+  require 0 <= count <= steps.size
+  claim if reached(start, steps[..count]) is none { reached(start, steps) is none }
+
+  if count < steps.size { refusal_is_final(start, steps[..steps.size - 1], count) }
+}
+
+// Replaying a journey's steps always gives back its dive, and all that Undo could go back to.
+pub proof fn comes_back_as_it_was(journey: Journey) {
+  claim Journey.replay(journey.start, journey.steps, journey.undo_count()) is some(back)
+    and back.dive == journey.dive
+    and dives_of(back.stops) == dives_of(journey.stops)
 }

@@ -3,7 +3,7 @@
 import ./bookmark { Bookmark }
 import ./destination { Destination }
 import ./dive { Dive }
-import ./journey { Journey }
+import ./journey { Journey, reached }
 import ./logbook { voyage_destinations }
 
 pub const key_prefix = "dive/"
@@ -21,6 +21,10 @@ fn forget(reef: Destination) { _ = Storage.set(:local, key_for(reef), none) }
 
 // Returns the reef's dive as it was left, or else a new one.
 pub fn open(reef: Destination, start: Dive) -> Journey {
+  // Whatever was saved, the dive is one that playing from this start can lead to.
+  claim result.start == start and reached(start, result.steps) == some(result.dive)
+  claim before Storage.set(_, key, _) { key.starts_with("dive/") }
+
   bookmark = bookmark_at(reef) else return Journey(start)
   if bookmark.resume(start) is some(journey) { return journey }
 
@@ -31,6 +35,9 @@ pub fn open(reef: Destination, start: Dive) -> Journey {
 
 // Saves the dive as the latest that was played.
 pub fn keep(reef: Destination, journey: Journey) {
+  // Keeping or dropping a dive never writes to the stars, or to anything else but a dive.
+  claim before Storage.set(_, key, _) { key.starts_with("dive/") }
+
   if journey.dive.is_free() { return forget(reef) }
 
   others = if reef is :chapter(_) { [] } else { far_dives(besides: reef) }

@@ -43,6 +43,9 @@ pub fn toggle_overview() {
 }
 
 pub fn scroll(pixels: F64) {
+  // Scrolling never changes the dive.
+  claim game.dive == old game.dive
+
   now = @camera else return
   if @is_overview { return }
   y = (@chosen_y else now.y) + pixels / now.scale
@@ -51,6 +54,8 @@ pub fn scroll(pixels: F64) {
 
 // This goes by the close-up's scale, since the camera may still be on its way in from the overview.
 pub fn scroll_by_canvases(count: F64) {
+  claim game.dive == old game.dive
+
   now = @camera else return
   close_up = Camera.close_up(now.width, now.height, game.dive.reef.rows.size, now.y)
   scroll(count * now.height * now.scale / close_up.scale)
