@@ -11,6 +11,9 @@ pub const key_prefix = "dive/"
 // This many dives are kept besides the voyage's.
 const far_limit = 20
 
+// A dive is only saved if this many characters are left over, which holds some 500 reefs' stars.
+const room_for_stars = 10_000
+
 fn key_for(reef: Destination) -> Text { "{key_prefix}{reef.code()}" }
 
 fn bookmark_at(reef: Destination) -> Bookmark? {
@@ -42,7 +45,7 @@ pub fn keep(reef: Destination, journey: Journey) {
 
   others = if reef is :chapter(_) { [] } else { far_dives(besides: reef) }
   turn = (others.first()?.bookmark.turn else 0).saturating_add(1)
-  if not Storage.set(:local, key_for(reef), Bookmark.of(journey, turn).write(reef.code())) {
+  if not save(key_for(reef), Bookmark.of(journey, turn).write(reef.code())) {
     // What was saved before isn't the dive as it will be left.
     return forget(reef)
   }
@@ -50,6 +53,11 @@ pub fn keep(reef: Destination, journey: Journey) {
   for place, other in others {
     if place >= far_limit - 1 { forget(other.reef) }
   }
+}
+
+// Returns false if the browser won't. The only way to learn that there's room is to fill it.
+fn save(key: Str, text: Str) -> Bool {
+  Storage.set(:local, key, text + " ".repeat(room_for_stars)) and Storage.set(:local, key, text)
 }
 
 // Returns the reefs whose kept dives aren't at their start. The voyage's come first, and then the

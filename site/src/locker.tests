@@ -311,3 +311,22 @@ test "a dive of ten thousand changes opens and plays on, without copying its wor
   for _ in 0..3 { tab.press("backspace") }
   expect tally(tab)[0] == "9998"
 }
+
+// This is how many characters Chromium lets a site keep, in its keys and values together.
+const quota = 5 * 1024 * 1024
+
+test "a dive doesn't take the room that a star needs" {
+  set_time_limit(120s)
+  tab = open_reef("/?reef=2")
+  tab.press("b")
+  used = tab.stored_keys(:local).sum(key => key.size + (tab.stored(:local, key) else "").size)
+  tab.store(:local, "dive/2", none)
+  tab.reload()
+
+  // That leaves room for the dive and three characters more.
+  tab.store(:local, "x", "x".repeat(quota - used - 4))
+  tab.press("b")
+  go(tab, "1")
+  play_route(tab, Destination.chapter(1).level())
+  expect tab.stored(:local, "logbook") == `{"best":{"1":3}}`
+}
