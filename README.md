@@ -43,7 +43,7 @@ A few smaller rules:
   that's left in a gate counts as being in the cave below.
 - To swallow a letter that's tapped or typed, the fish first swims to where there's room.
 - You can strand yourself, by being swept away from letters that you need. Undo goes back to just
-  before the last change, sweep or restart. Undo and hints cost nothing.
+  before the last change, sweep or restart, up to 1,000 times. Undo and hints cost nothing.
 - Hints don't look for a way that ferries letters between caves. So one may say to undo when the
   fish isn't quite stranded. They don't turn back just for the pearl, but say if they leave it.
 - A swim that's under way, a hint and a remark all end with Undo, Restart or going to another reef.
@@ -61,17 +61,24 @@ A few smaller rules:
   the changes, the words, and every step that Undo could take back, a Restart included. A hint, a
   remark and the rest of a swim aren't kept. There's no Redo.
 - A dive that reaches the open sea isn't kept. If Undo takes the fish back in, it's kept again.
+  "Swim it again" is a Restart, so it's kept, and can still be undone after a reload.
 - The voyage's dives are never dropped. Of the daily and uncharted reefs, the 20 most recently
-  played are kept. Opening a reef without a move isn't playing it.
+  played are kept. Undo and Restart count as playing. Opening a reef, a refused move and a hint
+  don't. A finished reef gives up its place among the 20.
 - Reefs marks a reef "Under way" if its kept dive isn't at its start, and lists the daily and
-  uncharted ones that are, latest played first.
+  uncharted ones that are, latest played first. It goes by a checksum and doesn't replay them, since
+  growing 32 reefs takes seconds. So a dive that's forged with a good checksum is marked until its
+  reef is opened, which discards it.
 - Tabs don't disturb each other's play. If two are on one reef, the dive last played is kept.
 - A saved dive that's damaged, or that the rules couldn't have led to, is ignored. If the browser
-  won't save, the game plays on.
+  won't save, the game plays on without a word, and that reef's older save is dropped. A browser
+  that crashes may lose its last minute of saves, and the dive is then as it was before those.
 - A kept dive comes back exactly as it was left, or not at all. Nothing saved can give you a word, a
   letter, a pearl or a count of changes that playing that reef couldn't.
-- Keeping, dropping or failing to save a dive never changes your stars.
-- A long dive makes neither moving nor opening noticeably slower.
+- Keeping, dropping or failing to save a dive never changes your stars. A dive is only saved if it
+  leaves room in the browser for some 500 more reefs' stars.
+- A long dive makes neither moving nor opening noticeably slower. Its list of words starts a new
+  line after every hundred.
 
 ## What's proved
 
@@ -98,7 +105,16 @@ is proved to give the same result. For any reef and any moves:
 
 It's also proved that `stars_for` gives stars as above, and that recording a dive never takes one
 away or gives one to another reef. That the page passes them the right figures is only tested.
-`sound.make` is proved to play no note while the sound is off.
+`sound.make` is proved to play no note while the sound is off, and scrolling to leave the dive as it
+was.
+
+**Nothing saved can give you what play couldn't.** Only a dive's steps are saved, and opening a reef
+plays them again. It's proved that whatever the browser holds, the dive that opens, and each one
+that Undo goes back to, is one that moves and Restarts lead to from the reef's start. It's also
+proved that replaying a dive's own steps always gives back that dive and all that Undo could reach,
+and that keeping or opening a dive writes nothing but dives. Turning the steps into text and back,
+which steps Undo is for, and that the page saves after each move and passes the right reef are only
+tested.
 
 **Every reef has a route to the open sea.** That's checked each time that a reef is built, by
 replaying its route through `Dive.play`. It's proved that no `Level` exists unless that replay wins
@@ -128,10 +144,16 @@ The proofs are about calls that return, and none covers the page's handlers or w
   On a sample of all reefs, a hint that leads out without the pearl says so.
 - That each gate's sign and advice agree with what can really swim through, and so does the reason
   that's given for a bump, going up or down.
-- What keys and taps mean, undo, travel between reefs, and saving.
+- What keys and taps mean, how far a key scrolls, travel between reefs, and saving stars.
+- Which dives are kept, dropped, marked and listed, with several tabs, damaged saves and full
+  storage. Undo is compared with a plain stack of dives.
+- That each event sends its own notes to the speaker. That the browser then starts a tone for each
+  was only checked by hand.
+- That a dive of 10,000 changes opens, plays on and shares its words with Undo. Its speed was
+  measured by hand: 1,000 changes add under 0.05 s to opening a reef and 10,000 add about 0.2 s,
+  and a move takes under 10 ms with either.
 - What the page shows. Tests read back the figures, the chart and the messages, and check pixels for
-  the widths of the fish and the gates, and that the camera keeps the fish in view. Nothing checks
-  that the right sound plays, or that any does.
+  the widths of the fish and the gates, and that the camera keeps the fish in view.
 
 ## The code
 
@@ -139,13 +161,15 @@ It's all in site/src.
 
 | Part | Files |
 |-|-|
-| The rules | words, reef, dive, level, logbook |
+| The rules | words, word_log, reef, dive, journey, level, logbook |
 | Making and solving reefs | plan, layout, pilot, invent, voyage, destination, hints |
 | Reading the player, and answering | intent, wording, keys, lookout |
 | The page's state | game, travel |
+| Keeping dives | bookmark, locker |
 | The canvas | stage, scene, space, outline, picture, brush and paint_* |
 | Around the canvas | app, panel, tray, finish, atlas, help, stars, sound |
 
-The page uses Stet's look, icons, dialog, shortcuts, extra/gestures and extra/undo. It leaves out
-toasts, since a message belongs in the one line under the reef where the player is already looking.
+The page uses Stet's look, icons, dialog, shortcuts and extra/gestures. It leaves out toasts, since
+a message belongs in the one line under the reef where the player is already looking. It leaves out
+extra/undo, whose history can't be counted, as a kept dive's has to be.
 It leaves out extra/zoomable, since the camera follows the fish and the arrow keys are for swimming.

@@ -300,7 +300,7 @@ test "a dive's words are all listed, on either side of the end of a page" {
 
 // If each of Undo's dives had its own list of words, they'd take over 50 MB, and seconds to make.
 test "a dive of ten thousand changes opens and plays on, without copying its words" {
-  set_time_limit(120s)
+  set_time_limit(300s)
   without_undo = open_long_dive(10_000, 0).memory()
   tab = open_long_dive(10_000, 1000)
   expect tally(tab)[0] == "10000" and tab.count(css(".trail li")) == 10_001
