@@ -14,11 +14,25 @@ experimental, and it has only been tried in Chromium.
 
     stet build slow/every_reef.stet && tmp/every_reef    # grows the reefs, in about an hour
 
+## An open question
+
+**What should Sonar show when the hints do better than the best way?** A best way turns back only
+at its beginning, but each hint follows the best way from where the fish is by then. So a change
+along the way can make it worth turning back after all. That happened from about 1 in 250 places
+that random play reached. On reef 5, make FINK, INK and IN, climb, make PIN, PINK and PINKY, climb,
+and make PINK. The best way wins one star in 3 changes, but its first word is PINKY, whose own best
+way goes back for the pearl.
+
+The ticket can't be met both ways there, and its promise is what must hold. So Sonar and Turn back
+go by what following the hints really wins, which is two stars in 9 changes. That's never worse than
+the best way, and "No way straight up" is shown in just the same places.
+
 ## How to play
 
 Tap the water to swim there, or use the arrow keys. Tap or type a letter to swallow or drop it, or
 pick a word from the tray. Backspace undoes, `?` gives a hint and `/` shows the whole reef. Page Up
-and Page Down look ahead and back, and so do Shift with the up and down arrows.
+and Page Down look ahead and back, and so do Shift with the up and down arrows. The full stop
+switches Sonar on and off, and Shift with Backspace takes its offer to turn back.
 
 - A **gap** lets through any word that's no wider than it.
 - A **current** sweeps you down unless you're wedged, filling it from wall to wall.
@@ -43,9 +57,7 @@ A few smaller rules:
   that's left in a gate counts as being in the cave below.
 - To swallow a letter that's tapped or typed, the fish first swims to where there's room.
 - You can strand yourself, by being swept away from letters that you need. Undo goes back to just
-  before the last change, sweep or restart, up to 1,000 times. Undo and hints cost nothing.
-- Hints don't look for a way that ferries letters between caves. So one may say to undo when the
-  fish isn't quite stranded. They don't turn back just for the pearl, but say if they leave it.
+  before the last change, sweep or restart, up to 1,000 times. Undo and help cost no stars.
 - A swim that's under way, a hint and a remark all end with Undo, Restart or going to another reef.
 - Reef 12's card calls the voyage complete only if all twelve reefs have a star.
 - A key that looks up or down moves the view by half the canvas's height, and repeats when held. As
@@ -53,22 +65,54 @@ A few smaller rules:
   returns to the fish at its next move. Looking around never changes the dive.
 - With the sound on, a swell, a shrink, an explained bump, a sweep, the pearl and getting out each
   play their own sound.
-- The browser keeps your stars, your unfinished dives and whether the sound is off.
+- The browser keeps your stars, your badges, your unfinished dives and whether the sound is off.
+- A small window has a button that opens the chart, which isn't help. With Sonar and its offer
+  showing, the canvas keeps at least half the height of a window of 360 by 640, or 667 by 320.
+
+### Hints and Sonar
+
+- A way out changes words only in caves and never turns back, but it may begin by swimming down any
+  number of caves with the word unchanged, fetching the pearl if it can. A fish in a gate counts as
+  being in the cave above. The best way wins the most stars, counting the changes and the pearl that
+  you have. Ties go to the fewest changes, and then the fewest caves back.
+- Hints follow the best way, and say if they'll leave the pearl. They don't look for a way that
+  ferries letters between caves, so one may say to undo when the fish isn't quite stranded.
+- Sonar shows the stars and the changes still to make, or "No way straight up". Following the hints
+  from any reading gets you out with just those stars, in just those changes. It names no word or
+  letter ahead, and a screen reader hears it when it changes.
+- It's off whenever a reef opens, and after Restart. In the open sea it shows nothing and can't be
+  switched, and if it was on, Undo brings it back.
+- With fewer than three stars or no way, it offers to turn back to the latest point that Undo can
+  reach that has more stars, if there is one. Turn back gives exactly what that many Undos would.
+  Holding its keys takes it once, even if Shift is let go first.
+- Sonar never holds up a swim, and its offer comes within a second, even with 1,000 steps to undo.
+- Sonar and hints never change the fish, the letters, the changes or your stars.
+
+### Unaided
+
+- A dive is helped once you ask for a hint or switch Sonar on. Restart begins one that isn't, so it
+  works on a helped dive even at its start. Undo never clears help, and undoing a Restart brings
+  back any help from before it.
+- Three stars from a dive that isn't helped earn that reef an "Unaided" badge. A helped dive never
+  does, whatever Undos and reloads come between. A badge is never lost, and nor is a star.
+- The finishing card shows the badge if that dive earned it, as it does the stars. Reefs shows each
+  reef's badge, and counts the voyage's.
+- Dives that were kept before there were badges count as helped, and stars from then earn none.
 
 ### Kept dives
 
 - Each reef keeps its own dive, and opens as it was left: the fish, the loose letters, the pearl,
-  the changes, the words, and every step that Undo could take back, a Restart included. A hint, a
-  remark and the rest of a swim aren't kept. There's no Redo.
+  the changes, the words, any help, and every step that Undo could take back, a Restart included. A
+  hint's words, a remark and the rest of a swim aren't kept. There's no Redo.
 - A dive that reaches the open sea isn't kept. If Undo takes the fish back in, it's kept again.
   "Swim it again" is a Restart, so it's kept, and can still be undone after a reload.
 - The voyage's dives are never dropped. Of the daily and uncharted reefs, the 20 most recently
-  played are kept. Undo and Restart count as playing. Opening a reef, a refused move and a hint
-  don't. A finished reef gives up its place among the 20.
+  played are kept. Undo, Restart and asking for help count as playing. Opening a reef and a refused
+  move don't. A finished reef gives up its place among the 20.
 - Reefs marks a reef "Under way" if its kept dive isn't at its start, and lists the daily and
   uncharted ones that are, latest played first. It goes by a checksum and doesn't replay them, since
   growing 32 reefs takes seconds. So a dive that's forged with a good checksum is marked until its
-  reef is opened, which discards it.
+  reef is opened, which discards it. Help alone doesn't mark a reef.
 - Tabs don't disturb each other's play. If two are on one reef, the dive last played is kept.
 - A saved dive that's damaged, or that the rules couldn't have led to, is ignored. If the browser
   won't save, the game plays on without a word, and that reef's older save is dropped. A browser
@@ -76,7 +120,7 @@ A few smaller rules:
 - A kept dive comes back exactly as it was left, or not at all. Nothing saved can give you a word, a
   letter, a pearl or a count of changes that playing that reef couldn't.
 - Keeping, dropping or failing to save a dive never changes your stars. A dive is only saved if it
-  leaves room in the browser for some 500 more reefs' stars.
+  leaves room in the browser for some 500 more reefs' stars and badges.
 - A long dive makes neither moving nor opening noticeably slower. Its list of words starts a new
   line after every hundred.
 
