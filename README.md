@@ -19,7 +19,7 @@ experimental, and it has only been tried in Chromium.
 **What should Sonar show when the hints do better than the best way?** A best way turns back only
 at its beginning, but each hint follows the best way from where the fish is by then. So a change
 along the way can make it worth turning back after all. That happened from about 1 in 250 places
-that random play reached. On reef 5, make FINK, INK and IN, climb, make PIN, PINK and PINKY, climb,
+that random play reached. On reef 5, make FINK and INK, climb, make IN, PIN, PINK and PINKY, climb,
 and make PINK. The best way wins one star in 3 changes, but its first word is PINKY, whose own best
 way goes back for the pearl.
 

@@ -1,27 +1,37 @@
 import ./destination { ChapterNumber, Destination }
 import ./explorer { Escape, best_escape, escape_of }
+import ./layout { cave_index }
 import ./level { Level, course_for }
 import ./outings { situations }
-import ./pilot { all_swims, offers }
-import ./plan { current, gap, shell }
+import ./pilot { Course, all_swims, offers, swim_until }
+import ./plan { Chamber, Plan, current, gap, shell }
+import ./sounder { slow_best }
 import ./wording { hint_text }
 
 // Returns the dive after doing as the hints say, until it's over or they say to undo.
 fn obeyed(level: Level, take dive: Dive) -> Dive {
   for _ in 0..100 {
     if dive.is_free() { return dive }
-    here = cave_index(level.caves, dive.fish.row)
-    course = match hint_for(dive, level.caves) {
-      :step(step, _) => course_for(step, level.caves[here], dive)
-      :swim_on(_) => swim_until(dive, there => there.fish.row == dive.fish.row - 1)
-      :swim_back(_) => swim_until(dive, there => level.caves[here - 1].has_row(there.fish.row))
-      :undo => return dive
-    }
-
-    dive = course?.end else panic("the hint can't be followed")
+    dive = hinted_course(level, dive)?.end else return dive
   }
 
   panic("the hints go round in circles")
+}
+
+// Returns the moves that carry out the next hint, or none if it says to undo.
+fn hinted_course(level: Level, dive: Dive) -> Course? {
+  row = dive.fish.row
+  course = match hint_for(dive, level.caves) {
+    :step(step, _) => course_for(step, level.caves[cave_index(level.caves, row)], dive)
+    :swim_on(_) => swim_until(dive, there => there.fish.row == row - 1)
+    :swim_back(_) => {
+      below = level.caves.last_where(cave => cave.shelf >= row) else panic("there's none below")
+      swim_until(dive, there => below.has_row(there.fish.row))
+    }
+    :undo => return none
+  }
+
+  some(course else panic("the hint can't be followed"))
 }
 
 fn chapter(number: ChapterNumber) -> Level { Destination.chapter(number).level() }
@@ -35,6 +45,17 @@ fn after_steps(level: Level, steps: [Step]) -> Dive {
 
   dive
 }
+
+// The fish makes each word in turn. "up" climbs to the next cave, and "pearl" fetches the pearl.
+fn steps_in(words: Str) -> List<Step> {
+  words.words().list().map(word => match word {
+    "up" => Step.climb
+    "pearl" => Step.fetch_pearl
+    else => Step.become(word.bytes)
+  })
+}
+
+fn after_words(level: Level, words: Str) -> Dive { after_steps(level, steps_in(words)) }
 
 test "from the start, the hints win the pearl in par" (number: ChapterNumber) {
   level = chapter(number)
@@ -58,17 +79,33 @@ test "a fish that's swept away from its letters is told to undo" {
 
 test "a fish in a current is told to leave it, and not to shrink there" {
   level = chapter(1)
-  dive = after_steps(level, [:become("PLAN".bytes), :climb, :become("PLANT".bytes)])
+  (words, hint) =
+    each(("PLAN up PLANT pearl", Hint.swim_on(true)), ("PLAN up PLANT", :swim_back(true)))
+  dive = after_words(level, words)
   wedged =
     swim_until(dive, there => there.fish.row == level.caves[1].shelf)?.end else panic("it fits")
-  expect hint_for(wedged, level.caves) == :swim_on(false)
+  expect hint_for(wedged, level.caves) == hint
 }
 
-test "a hint says when it leaves the pearl behind" {
-  level = chapter(6)
-  dive = after_steps(level, [:become("SORE".bytes), :become("ORE".bytes), :climb])
-  expect hint_for(dive, level.caves) is :step(_, false)
+test "a hint turns back for the pearl, and says when it leaves it behind" {
+  level = chapter(1)
+  passed_by = after_words(level, "PLAN up PLANT up")
+  expect advice(level, passed_by) == "Hint: swim back down a cave."
+  expect escape_of(obeyed(level, passed_by)) == Escape { has_pearl: true, changes: 4 }
+  expect hint_for(after_words(level, "PLAN up PLANT up PANT"), level.caves) is :step(_, false)
   expect hint_for(level.start, level.caves) is :step(_, true)
+}
+
+test "a fish fetches the pearl before it turns back" {
+  level = level_of("PAN", [
+    Chamber { letters: "LT".bytes, gate: current(4) },
+    Chamber { letters: [], gate: shell('T', 4), oyster: 'A' },
+  ])
+
+  var dive = after_words(level, "PLAN up")
+  expect hint_for(dive, level.caves) == :step(:fetch_pearl, true)
+  dive = hinted_course(level, dive)?.end else panic("there's a way")
+  expect hint_for(dive, level.caves) == :swim_back(true)
 }
 
 fn advice(level: Level, dive: Dive) -> Text {
@@ -76,21 +113,28 @@ fn advice(level: Level, dive: Dive) -> Text {
 }
 
 test "a hint in the last gate says that swimming on leaves the pearl behind" {
-  level = chapter(3)
-  dive = after_steps(level, [
-    :become("PEAR".bytes),
-    :climb,
-    :become("PEARL".bytes),
-    :climb,
-    :become("EARL".bytes),
-    :become("EAR".bytes),
-  ])
-
+  level = chapter(1)
+  dive = after_words(level, "PLAN up PLANT up PANT ANT")
   in_gate = swim_until(dive, there => there.fish.row == 1)?.end else panic("it fits")
   expect advice(level, in_gate) == "Hint: swim on up. This way leaves the pearl behind."
 }
 
-test "every hint warns a player who'd get out without the pearl by following it" (
+test "a hint in the last gate turns back for a pearl that can still be won" {
+  level = chapter(3)
+  dive = after_words(level, "PEAR up PEARL up EARL EAR")
+  in_gate = swim_until(dive, there => there.fish.row == 1)?.end else panic("it fits")
+  expect hint_for(in_gate, level.caves) == :swim_back(true)
+  expect escape_of(obeyed(level, in_gate)) == Escape { has_pearl: true, changes: level.par() }
+}
+
+// This is how the dive will end, according to the sounder.
+fn promise(level: Level, dive: Dive) -> Escape? {
+  var sounder = Sounder()
+  way = try sounder.hinted_way(Position.of(dive, level.caves))
+  Escape { has_pearl: way.has_pearl, changes: dive.change_count() + way.changes }
+}
+
+test "the hints end as promised, and warn a player who'd get out without the pearl" (
   destination: Destination,
   seed: u32,
 ) {
@@ -99,14 +143,20 @@ test "every hint warns a player who'd get out without the pearl by following it"
   for dive in situations(level, seed) {
     end = obeyed(level, dive)
     is_warned = advice(level, dive).ends_with("This way leaves the pearl behind.")
-
-    // A fish that's sent back down may happen to brush past the oyster.
-    is_lucky = end.has_pearl
-      and advice(level, dive).contains("Swim back")
-      and not dive.has_pearl
-      and dive.fish.word.has(dive.oyster.letter)
-    expect is_warned == (end.is_free() and not end.has_pearl) or is_lucky
+    expect is_warned == (end.is_free() and not end.has_pearl)
+    expect escape_of(end) == promise(level, dive)
   }
+}
+
+// The README's open question is about this. The best way takes 3 changes and leaves the pearl.
+test "the promise allows for hints that turn back later, and do better than the best way" {
+  level = chapter(5)
+  dive = after_words(level, "FINK INK up IN PIN PINK PINKY up PINK")
+  expect slow_best(dive, level.caves, there => best_escape(there, :in_caves))
+    == Escape { has_pearl: false, changes: 7 + 3 }
+  expect promise(level, dive) == Escape { has_pearl: true, changes: 7 + 9 }
+  expect escape_of(obeyed(level, dive)) == promise(level, dive)
+  expect advice(level, dive) == "Hint: make PINKY."
 }
 
 // Each choice picks a place to swim to, and a word to try there.
@@ -144,18 +194,30 @@ test "after any wandering, hints do as well as a search on the grid, and give up
   level = chapter(number)
   dive = wandered(level, choices)
   hint = hint_for(dive, level.caves)
-  if best_escape(dive, :in_caves) is some(best) {
-    expect hint is :step(_, _) | :swim_on(_)
-    expect escape_of(obeyed(level, dive)) == best
-    if hint is :step(_, keeps_pearl) | :swim_on(keeps_pearl) {
-      expect keeps_pearl == best.has_pearl
-    }
-  } else {
-    // One place in each row stands for the rest, since swimming loses nothing.
-    rows = Map.of(all_swims(dive), course => (course.end.fish.row, course.end))
-    can_go_back = rows.any((_, there) => best_escape(there, :in_caves) is not none)
-    if can_go_back { expect hint is :swim_back(_) } else { expect hint == :undo }
+  best = slow_best(dive, level.caves, there => best_escape(there, :in_caves)) else {
+    expect hint == :undo
+    return
   }
+
+  // They do better than that only by turning back along the way.
+  end = escape_of(obeyed(level, dive)) else panic("there's a way")
+  expect end == promise(level, dive)
+  expect (not end.has_pearl, end.changes) <= (not best.has_pearl, best.changes)
+  expect end == best or turns_back_later(level, dive)
+  expect hint is :step(_, keeps_pearl) | :swim_on(keeps_pearl) | :swim_back(keeps_pearl)
+    and keeps_pearl == end.has_pearl
+}
+
+fn turns_back_later(level: Level, take dive: Dive) -> Bool {
+  var has_set_out = false
+  while not dive.is_free() {
+    hint = hint_for(dive, level.caves)
+    if hint is :swim_back(_) and has_set_out { return true }
+    if hint is :step(:become(_) | :climb, _) { has_set_out = true }
+    dive = hinted_course(level, dive)?.end else panic("there's a way")
+  }
+
+  false
 }
 
 // The hints don't look for a way that ferries letters through a gate. Here there's one, of 14 more

@@ -20,13 +20,33 @@ pub type Sounder {
   // by the word's.
   stacks: Map<(Chamber, Int?), Int> = Map(),
   ways_up: Map<(Int, Int), Way?> = Map(),
+  hinted_ways: Map<Position, Way?> = Map(),
 }
 
 pub fn Sounder.new() -> Sounder { Sounder {} }
 
+// Returns the way that the hints take, which is nearly always just the best way. But each hint is
+// the first leg of a new best way, which may turn back where the old one couldn't, and do better.
+pub fn Sounder.hinted_way(edit self, from: Position) -> Way? {
+  if @hinted_ways.get(from) is some(known) { return known }
+
+  var way = @best_way(from)
+  if way?.first is some(leg) {
+    // The rest of the best way is still open, so each leg leaves one that's better or shorter.
+    var next = copy from
+    next.go(leg)
+    rest = @hinted_way(next) else panic("the rest of the way is still open")
+    changes = rest.changes + (if leg is :step(:become(_)) { 1 } else { 0 })
+    way = Way { has_pearl: rest.has_pearl, changes, first: leg }
+  }
+
+  @hinted_ways[from] = way
+  way
+}
+
 // A way may begin by sinking any number of caves. Of two that are as good, it's the one that sinks
 // less.
-pub fn Sounder.best_way(edit self, from: Position) -> Way? {
+fn Sounder.best_way(edit self, from: Position) -> Way? {
   word = @lexicon.number_of(from.word)
   var ways = List<Way>(), there = copy from, first: Leg? = none
   loop {

@@ -25,7 +25,7 @@ fn descent(dive: Dive, caves: [Cave]) -> List<Dive> {
 }
 
 // This is the ticket's best way, given something that finds the best one that never turns back.
-fn slow_best(dive: Dive, caves: [Cave], straight_up: fn(Dive) -> Escape?) -> Escape? {
+pub fn slow_best(dive: Dive, caves: [Cave], straight_up: fn(Dive) -> Escape?) -> Escape? {
   descent(dive, caves)
     .filter_map(there => straight_up(there))
     .min_by(escape => (not escape.has_pearl, escape.changes))
