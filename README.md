@@ -76,7 +76,8 @@ A few smaller rules:
   being in the cave above. The best way wins the most stars, counting the changes and the pearl that
   you have. Ties go to the fewest changes, and then the fewest caves back.
 - Hints follow the best way, and say if they'll leave the pearl. They don't look for a way that
-  ferries letters between caves, so one may say to undo when the fish isn't quite stranded.
+  ferries letters between caves, so one may say to undo when the fish isn't quite stranded. Nor
+  do they count on a letter that's left in a gate, if outcrops leave a long word no room below it.
 - Sonar shows the stars and the changes still to make, or "No way straight up". Following the hints
   from any reading gets you out with just those stars, in just those changes. It names no word or
   letter ahead, and a screen reader hears it when it changes.

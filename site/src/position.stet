@@ -1,8 +1,8 @@
 // A dive with the swimming left out, which is all that its best way depends on.
-import ./dive { Dive }
+import ./dive { Dive, Tile }
 import ./layout { Cave, cave_index }
 import ./plan { Chamber, Step, without }
-import ./reef { sea_row }
+import ./reef { Reef, sea_row }
 import ./words { Word }
 
 // The chambers run from the deepest up, and none has an oyster once the pearl is won. A fish in a
@@ -22,12 +22,25 @@ pub fn Position.of(dive: Dive, caves: [Cave]) -> Position {
 // The letters are sorted, so that it doesn't matter in which order they were dropped.
 fn as_it_stands(cave: Cave, dive: Dive) -> Chamber {
   has_oyster = not dive.has_pearl and cave.has_row(dive.oyster.cell.row)
+  usable =
+    dive.loose.filter(tile => cave.has_tile(tile) and has_room_by(tile, cave, dive.reef.value))
   Chamber {
-    letters: cave.letters(dive).sorted(),
+    letters: usable.map(tile => tile.letter).sorted(),
     gate: cave.gate,
     room: cave.room(),
     oyster: if has_oyster { dive.oyster.letter } else { none },
   }
+}
+
+// The cave's lane reaches all of its letters, except one that was left in the gate. Outcrops below
+// that may leave a long word no room to swallow it, and then no way can count on it.
+fn has_room_by(tile: Tile, cave: Cave, reef: Reef) -> Bool {
+  if tile.cell.row != cave.shelf { return true }
+
+  var left = tile.cell.column, right = tile.cell.column
+  while reef.at(left - 1, cave.shelf + 1) != :rock { left -= 1 }
+  while reef.at(right, cave.shelf + 1) != :rock { right += 1 }
+  right - left >= cave.room()
 }
 
 pub fn Position.can_fetch_pearl(self) -> Bool {
