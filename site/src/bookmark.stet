@@ -14,6 +14,9 @@ pub type Bookmark {
   steps: Text,
   undo_count: Int,
 
+  // This is none in a dive that was kept before there were badges, which counts as helped.
+  is_helped: Bool? = none,
+
   // Damage can leave steps that are legal but aren't the player's, which only a checksum shows.
   checksum: u32 = 0,
 }
@@ -22,7 +25,8 @@ Bookmark is Json { is_saved = true }
 
 // The reef's code is summed too, so that a bookmark is no good on another reef.
 fn Bookmark.sum(self, code: Str) -> u32 {
-  crc.crc32(crc.crc32(0, "{code} {@turn} {@is_under_way} {@undo_count} "), @steps)
+  help = if @is_helped is some(is_helped) { "{is_helped} " } else { "" }
+  crc.crc32(crc.crc32(0, "{code} {@turn} {@is_under_way} {@undo_count} {help}"), @steps)
 }
 
 pub fn Bookmark.of(journey: Journey, turn: Int) -> Bookmark {
@@ -31,6 +35,7 @@ pub fn Bookmark.of(journey: Journey, turn: Int) -> Bookmark {
     is_under_way: journey.dive != journey.start,
     steps: journey.steps.map(step => step_text(step)).join(" "),
     undo_count: journey.undo_count(),
+    is_helped: journey.is_helped,
   }
 }
 
@@ -48,10 +53,13 @@ pub fn Bookmark.read(text: Str, code: Str) -> Bookmark? {
 pub fn Bookmark.resume(self, start: Dive) -> Journey? {
   claim if result is some(journey) { journey.start == start and not journey.dive.is_free() }
 
+  // Only a dive that's known to have had no help comes back without it.
+  claim if result is some(journey) { journey.is_helped == (@is_helped != some(false)) }
+
   var steps = List<Step>()
   for word in @steps.words() { steps.push(try parse_step(word)) }
 
-  journey = try Journey.replay(start, steps, @undo_count)
+  journey = try Journey.replay(start, steps, @undo_count, @is_helped else true)
   if journey.dive.is_free() or @is_under_way != (journey.dive != start) { return none }
   journey
 }
@@ -66,7 +74,8 @@ fn step_text(step: Step) -> Text {
     :move(:change(:shrink(at))) => "-{at}"
     :move(:change(:swell(tile, at))) =>
       "{Char(tile.letter)},{tile.cell.column},{tile.cell.row},{at}"
-    :restart => "!"
+    :restart(false) => "!"
+    :restart(true) => "?!"
   }
 }
 
@@ -76,7 +85,8 @@ fn parse_step(word: Str) -> Step? {
     "d" => :move(:swim(:down))
     "l" => :move(:swim(:left))
     "r" => :move(:swim(:right))
-    "!" => :restart
+    "!" => :restart(false)
+    "?!" => :restart(true)
     else => :move(:change(try parse_change(word)))
   }
 }

@@ -1,5 +1,5 @@
 import ./destination { Destination }
-import ./journey { lagoon_start, perform, some_deeds, undo_all }
+import ./journey { help_going_back, lagoon_start, perform, some_deeds, undo_all }
 import ./words { spell }
 
 fn reopened(text: Str, code: Str, start: Dive) -> Journey? {
@@ -14,7 +14,7 @@ pub fn forged(
   is_under_way: Bool = true,
   turn: Int = 1,
 ) -> Text {
-  Bookmark { turn, is_under_way, steps, undo_count }.write(code)
+  Bookmark { turn, is_under_way, steps, undo_count, is_helped: false }.write(code)
 }
 
 test "a journey comes back as it was, unless it's in the open sea" (seed: Int) {
@@ -25,6 +25,7 @@ test "a journey comes back as it was, unless it's in the open sea" (seed: Int) {
     back = reopened(Bookmark.of(journey, 7).write("1"), "1", start)
     expect back.map(it => undo_all(it))
       == if journey.dive.is_free() { none } else { some(undo_all(journey)) }
+    if back is some(it) { expect help_going_back(it) == help_going_back(journey) }
   }
 }
 
@@ -36,29 +37,48 @@ test "a reef of the voyage comes back from a step before its end" {
   expect undo_all(back) == undo_all(journey) and back.dive.has_pearl
 }
 
-// Players have dives that are saved like this, with each kind of step.
-const sample = `{"turn":3,"is_under_way":true,"steps":"u u T,2,2,3 -3 d d r ! l L,1,4,1","undo_count":4,"checksum":2297926797}`
+// Players have dives that are saved like these, with each kind of step. The first is from before
+// there were badges.
+const old_sample = `{"turn":3,"is_under_way":true,"steps":"u u T,2,2,3 -3 d d r ! l L,1,4,1","undo_count":4,"checksum":2297926797}`
+
+const sample = `{"turn":3,"is_under_way":true,"steps":"u u T,2,2,3 -3 d d r ! ?! l L,1,4,1","undo_count":5,"is_helped":false,"checksum":1947624715}`
+
+test "a dive that was saved before there were badges still opens, and counts as helped" {
+  back = reopened(old_sample, "1", lagoon_start()) else panic("it's sound")
+  expect undo_all(back).map(dive => spell(dive.fish.word)) == ["PLAN", "PAN", "PAN", "PANT", "PAN"]
+  expect help_going_back(back) == [true, true, true, true, true]
+  expect reopened(Bookmark.of(back, 3).write("1"), "1", lagoon_start()) == back
+}
 
 test "a dive that this version saved still opens" {
   back = reopened(sample, "1", lagoon_start()) else panic("it's sound")
-  expect undo_all(back).map(dive => spell(dive.fish.word)) == ["PLAN", "PAN", "PAN", "PANT", "PAN"]
+  expect undo_all(back).map(dive => spell(dive.fish.word))
+    == ["PLAN", "PAN", "PAN", "PAN", "PANT", "PAN"]
+  expect help_going_back(back) == [false, false, true, true, true, true]
   expect Bookmark.of(back, 3).write("1") == sample
 }
 
 test "a text with any one character changed, added or lost is refused, or means the same" {
   start = lagoon_start()
-  sound = Bookmark.read(sample, "1")
-  for at in 0..sample.size {
-    expect Bookmark.read(sample[..at], "1") is none
+  text = each(old_sample, sample)
+  sound = Bookmark.read(text, "1")
+  for at in 0..text.size {
+    expect Bookmark.read(text[..at], "1") is none
     for mark in ["", " ", "0", "1", "2", "u", "l", "r", "-", "!", "\"", ","] {
-      for rest in [sample[at..], sample[at + 1..]] {
-        damaged = Bookmark.read("{sample[..at]}{mark}{rest}", "1")
+      for rest in [text[at..], text[at + 1..]] {
+        damaged = Bookmark.read("{text[..at]}{mark}{rest}", "1")
         expect damaged is none or damaged == sound
       }
     }
   }
 
-  expect sound is not none and reopened(sample, "2", start) is none
+  expect sound is not none and reopened(text, "2", start) is none
+}
+
+test "help can't be edited out of a saved dive" {
+  expect Bookmark.read(sample.replace("?!", "!"), "1") is none
+  expect Bookmark.read(old_sample.replace(`"checksum"`, `"is_helped":false,"checksum"`), "1")
+    is none
 }
 
 test "a good checksum doesn't excuse steps that can't be read or played" {

@@ -32,6 +32,7 @@ pub live offers = if @dive.is_free() { [] } else { pilot.offers(@dive) }
 pub live cave_number = cave_index(@level.caves, @dive.fish.row)
 pub live cave = @level.caves[@cave_number]
 pub live can_undo = @journey.undo_count() > 0
+pub live is_helped = @journey.is_helped
 
 task follow_address {
   restart on travel.addressed
@@ -118,7 +119,14 @@ fn pause() {
 pub fn ask_for_hint() {
   if @dive.is_free() { return }
   pause()
+  take_help()
   @hint = hint_for(@dive, @level.caves)
+}
+
+// Asking for help counts as playing the reef, even if the dive has had some already.
+fn take_help() {
+  @journey.take_help()
+  keep()
 }
 
 pub fn take_back() {
@@ -128,5 +136,5 @@ pub fn take_back() {
 
 pub fn start_over() {
   pause()
-  if @journey.advance(:restart) { keep() }
+  if @journey.restart() { keep() }
 }

@@ -1,5 +1,5 @@
 import test_tabs { BrowserTab, css, wait }
-import ./player { open_reef, status, tally, trail }
+import ./player { is_helped, open_reef, status, tally, trail }
 
 with test_tabs
 
@@ -79,11 +79,13 @@ test "a swim, a hint or a remark ends when the player goes to another reef" {
 test "a swim, a hint or a remark ends with Undo or Restart" {
   set_time_limit(120s)
   tab = open_reef()
-  leave(tab, each(Leftover.all))
-  tab.click(each("Undo", "Restart"))
+  (leftover, button) = (each(Leftover.all), each("Undo", "Restart"))
+  leave(tab, leftover)
+  tab.click(button)
   wait(1s)
   expect status(tab).starts_with("Tap the L to swell to PLAN.")
-  expect trail(tab) == "PAN" and tab.is_disabled("Restart")
+  expect is_helped(tab) == (leftover == :hint and button == "Undo")
+  expect trail(tab) == "PAN" and tab.is_disabled("Restart") == not is_helped(tab)
 }
 
 test "asking for a hint ends a swim or a remark" {

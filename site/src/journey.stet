@@ -1,16 +1,19 @@
 // A dive, with the steps that led to it and the places that Undo can go back to.
 import ./dive { Dive, Move }
 
-pub type Step = move(Move) | restart
+// A Restart records whether the dive that it gave up was helped.
+pub type Step = move(Move) | restart(was_helped: Bool)
 
 pub const undo_limit = 1000
 
-// Undo goes back to a stop, which is the dive as it was after this many steps.
-data Stop { step_count: Int, dive: Dive }
+// Undo goes back to a stop, which is the dive as it was after this many steps. It
+// `brings_help` if the next step was the Restart of a helped dive.
+data Stop { step_count: Int, dive: Dive, brings_help: Bool }
 
 pub type Journey {
   pub readonly start: Dive,
   pub readonly dive: Dive,
+  pub readonly is_helped: Bool = false,
 
   // These lead from the start to the dive. What was undone isn't here, nor a swim in a circle.
   pub readonly steps: List<Step> = [],
@@ -38,7 +41,7 @@ pub spec fn reached(start: Dive, steps: [Step]) -> Dive? {
   before = try reached(start, steps[..steps.size - 1])
   match last {
     :move(move) => before.after(move)
-    :restart => if before == start { none } else { start }
+    :restart(was_helped) => if before == start and not was_helped { none } else { start }
   }
 }
 
@@ -49,13 +52,16 @@ spec fn stops_on(start: Dive, steps: [Step]) -> [Stop] {
   if reached(start, earlier) is some(before)
       and reached(start, steps) is some(after)
       and is_undoable(before, last, after) {
-    stops_on(start, earlier) + [Stop { step_count: earlier.size, dive: before }]
+    stops_on(start, earlier)
+      + [Stop { step_count: earlier.size, dive: before, brings_help: last == :restart(true) }]
   } else {
     stops_on(start, earlier)
   }
 }
 
-spec fn dives_of(stops: [Stop]) -> [Dive] { stops.map(stop => stop.dive) }
+spec fn dives_of(stops: [Stop]) -> [(Dive, Bool)] {
+  stops.map(stop => (stop.dive, stop.brings_help))
+}
 
 spec fn latest(stops: [Stop], count: Int) -> [Stop] { stops[stops.size - count..] }
 
@@ -91,12 +97,15 @@ fn is_undoable(before: Dive, step: Step, after: Dive) -> Bool {
 fn after_step(start: Dive, dive: Dive, step: Step) -> Dive? {
   match step {
     :move(move) => dive.after(move)
-    :restart => if dive == start { none } else { start }
+    :restart(was_helped) => if dive == start and not was_helped { none } else { start }
   }
 }
 
 // Returns false if the step is refused.
 pub fn Journey.advance(edit self, step: Step) -> Bool {
+  // No Restart can hide that there was help before it.
+  proved require not (@is_helped and step == :restart(false))
+
   claim result == (reached(@start, old @steps + [step]) is not none)
   claim if result {
     reached(@start, old @steps + [step]) == some(@dive)
@@ -105,12 +114,17 @@ pub fn Journey.advance(edit self, step: Step) -> Bool {
   }
 
   claim @start == old @start
+  claim if result { @is_helped == (old @is_helped and step is :move(_)) }
 
   // Undo gains the dive from before the step if it's for that step, and has the same ones if not.
   claim if result {
     dives_of(stops_on(@start, @steps))
         == dives_of(stops_on(@start, old @steps))
-          + (if is_undoable(old @dive, step, @dive) { [old @dive] } else { [] })
+          + (if is_undoable(old @dive, step, @dive) {
+            [(old @dive, step == :restart(true))]
+          } else {
+            []
+          })
       and @undo_count() == min(
         undo_limit,
         old @undo_count() + (if is_undoable(old @dive, step, @dive) { 1 } else { 0 }),
@@ -120,7 +134,7 @@ pub fn Journey.advance(edit self, step: Step) -> Bool {
   next = after_step(@start, @dive, step) else return false
   if is_undoable(@dive, step, next) {
     if @stops.size == undo_limit { _ = @stops.remove(0) }
-    @stops.push(Stop { step_count: @steps.size, dive: @dive })
+    @stops.push(Stop { step_count: @steps.size, dive: @dive, brings_help: step == :restart(true) })
     @steps.push(step)
     @wake.clear()
   } else if @wake.find(next) is some(at) {
@@ -133,7 +147,17 @@ pub fn Journey.advance(edit self, step: Step) -> Bool {
   }
 
   @dive = next
+  if step is :restart(_) { @is_helped = false }
   true
+}
+
+// Returns false if the dive is at its start and isn't helped.
+pub fn Journey.restart(edit self) -> Bool { @advance(:restart(@is_helped)) }
+
+pub fn Journey.take_help(edit self) {
+  claim identical(self, Journey { ..old self, is_helped: true })
+
+  @is_helped = true
 }
 
 // Returns false if there's nothing to take back.
@@ -147,21 +171,28 @@ pub fn Journey.undo(edit self) -> Bool {
 
   claim @start == old @start
 
+  // Undo never clears help, and undoing a Restart brings back any from before it.
+  claim if result {
+    @is_helped == (old @is_helped or old @stops[@stops.size - 1].brings_help)
+  }
+
   stop = @stops.pop() else return false
   proof stop_is_on_the_way(@start, @steps, stops_on(@start, @steps).size - 1)
   @steps.truncate(stop.step_count)
   @dive = stop.dive
+  if stop.brings_help { @is_helped = true }
   @wake.clear()
   true
 }
 
 // Plays the steps again, and lets Undo take back the last `undo_count` of those that it could.
 // Returns none if the rules couldn't have led to that.
-pub fn Journey.replay(start: Dive, steps: [Step], undo_count: Int) -> Journey? {
+pub fn Journey.replay(start: Dive, steps: [Step], undo_count: Int, is_helped: Bool) -> Journey? {
   claim if result is some(journey) {
     journey.start == start
       and reached(start, steps) == some(journey.dive)
       and journey.undo_count() == undo_count
+      and journey.is_helped == is_helped
       and dives_of(stops_on(start, journey.steps)) == dives_of(stops_on(start, steps))
   }
 
@@ -173,6 +204,7 @@ pub fn Journey.replay(start: Dive, steps: [Step], undo_count: Int) -> Journey? {
   for at, step in steps {
     invariant journey.start == start and reached(start, steps[..at]) == some(journey.dive)
     invariant dives_of(stops_on(start, journey.steps)) == dives_of(stops_on(start, steps[..at]))
+    invariant not journey.is_helped
     invariant journey.undo_count() == min(undo_limit, stops_on(start, steps[..at]).size)
 
     proof refusal_is_final(start, steps, at + 1)
@@ -181,6 +213,7 @@ pub fn Journey.replay(start: Dive, steps: [Step], undo_count: Int) -> Journey? {
 
   if not 0 <= undo_count <= journey.stops.size { return none }
   journey.stops.remove_range(0, journey.stops.size - undo_count)
+  journey.is_helped = is_helped
   journey
 }
 
@@ -191,9 +224,12 @@ proof fn refusal_is_final(start: Dive, steps: [Step], count: Int) {
   if count < steps.size { refusal_is_final(start, steps[..steps.size - 1], count) }
 }
 
-// Replaying a journey's steps always gives back its dive, and all that Undo could go back to.
+// Replaying a journey's steps always gives back its dive, its help, and all that Undo could go back
+// to.
 pub proof fn comes_back_as_it_was(journey: Journey) {
-  claim Journey.replay(journey.start, journey.steps, journey.undo_count()) is some(back)
+  claim Journey.replay(journey.start, journey.steps, journey.undo_count(), journey.is_helped)
+      is some(back)
     and back.dive == journey.dive
+    and back.is_helped == journey.is_helped
     and dives_of(back.stops) == dives_of(journey.stops)
 }

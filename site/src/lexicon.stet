@@ -40,8 +40,7 @@ fn Lexicon.link(edit self, number: Int) {
   word = copy @words[number]
   var links = List<Link>()
   for next in neighbors(word, alphabet) {
-    (shorter, longer) = if next.size < word.size { (next, word) } else { (word, next) }
-    letter = without(longer, shorter)[0]
+    letter = (if next.size > word.size { without(next, word) } else { without(word, next) })[0]
     links.push(Link { to: @number_of(next), letter, count: next.count(own => own == letter) })
   }
 

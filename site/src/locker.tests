@@ -2,7 +2,7 @@ import json
 import test_tabs { BrowserTab, css, role, wait }
 import ./bookmark { forged }
 import ./destination { Seed }
-import ./player { open_reef, play_moves, play_route, press_each, status, tally, trail }
+import ./player { is_helped, open_reef, play_moves, play_route, press_each, status, tally, trail }
 
 with test_tabs
 
@@ -124,6 +124,24 @@ test "a hint, a remark and the rest of a swim aren't kept" {
   expect trail(tab) == "PAN PA" and status(tab) == outlook
 }
 
+test "help is kept with the dive, and only Restart begins one without it" {
+  set_time_limit(120s)
+  tab = open_reef()
+  press_each(tab, "l")
+  expect not is_helped(tab)
+  press_each(tab, "? backspace")
+  tab.reload()
+  expect is_helped(tab) and tab.is_disabled("Undo") and marked(tab) == []
+  tab.click("Restart")
+  tab.reload()
+  expect not is_helped(tab) and tab.is_disabled("Restart")
+  tab.click("Undo")
+  tab.reload()
+  expect is_helped(tab) and trail(tab) == "PAN"
+  choose(tab, "2. Shell Game")
+  expect not is_helped(tab)
+}
+
 test "tabs on different reefs each keep their dive" {
   set_time_limit(120s)
   (one, other) = (open_reef("/?reef=1"), open_reef("/?reef=2"))
@@ -144,8 +162,8 @@ test "two tabs on one reef play apart, and the one that moved last is kept" {
   one.press("l")
   expect trail(other) == "PAN PA"
 
-  // None of these is a move.
-  for key in ["backspace", "a", "down", "?", "pageup", "/"] { idle.press(key) }
+  // None of these counts as playing.
+  for key in ["backspace", "a", "down", "pageup", "/"] { idle.press(key) }
   idle.close()
   other.reload()
   expect trail(other) == "PAN PLAN PAN"
@@ -262,6 +280,19 @@ test "Reefs lists the far reefs that are under way by when they were played, and
   expect listed(tab) == ["Shallow reef 1", "Shallow reef 2", "Reef of 2027-03-01"]
 }
 
+test "each hint counts as playing its reef" {
+  set_time_limit(120s)
+  tab = open_reef()
+  for seed in 1..=2 {
+    _ = play_a_little(tab, shallow(seed))
+    tab.press("?")
+  }
+
+  choose(tab, "Shallow reef 1")
+  tab.press("?")
+  expect listed(tab) == ["Shallow reef 1", "Shallow reef 2"]
+}
+
 test "an open Reefs dialog follows another tab's play, and a swim alone is under way" {
   set_time_limit(120s)
   (tab, other) = (open_reef(), open_reef("/?reef=2"))
@@ -315,17 +346,18 @@ test "a dive of ten thousand changes opens and plays on, without copying its wor
 // This is how many characters Chromium lets a site keep, in its keys and values together.
 const quota = 5 * 1024 * 1024
 
+// The dive is longer than all that finishing saves, which includes a note of Stet's own.
 test "a dive doesn't take the room that a star needs" {
   set_time_limit(120s)
   tab = open_reef("/?reef=2")
-  tab.press("b")
+  for _ in 0..21 { tab.press("b") }
   used = tab.stored_keys(:local).sum(key => key.size + (tab.stored(:local, key) else "").size)
   tab.store(:local, "dive/2", none)
   tab.reload()
 
   // That leaves room for the dive and three characters more.
   tab.store(:local, "x", "x".repeat(quota - used - 4))
-  tab.press("b")
+  for _ in 0..21 { tab.press("b") }
   go(tab, "1")
   play_route(tab, Destination.chapter(1).level())
   expect tab.stored(:local, "logbook") == `{"best":{"1":3}}`

@@ -5,6 +5,7 @@ p { margin: 0 }
 h1 { font-size: 1.55rem; font-weight: 800; line-height: 1.1 }
 h1 span { display: block; color: var(--gold) }
 .reef-name p, dt { color: var(--mist); font-size: 0.8rem }
+.helped { margin-left: 0.4rem; padding: 0 0.4rem; border-radius: 1rem; background: var(--haze); color: var(--lagoon); font-weight: 700 }
 .reef-name h2 { margin: 0; font-size: 1.2rem }
 
 .tally { display: flex; gap: 0.4rem }

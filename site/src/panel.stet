@@ -10,7 +10,10 @@ pub view Panel(on.choose_reef, on.help) {
   <aside class="panel">
     <h1>"The Pufferfish " <span>"Adds a Letter"</span></h1>
     <hgroup class="reef-name">
-      <p>{game.destination.series()}</p>
+      <p>
+        <span>{game.destination.series()}</span>
+        if game.is_helped { <span class="helped">"Helped"</span> }
+      </p>
       <h2>{game.destination.title()}</h2>
     </hgroup>
     <Tally/>
@@ -20,7 +23,10 @@ pub view Panel(on.choose_reef, on.help) {
       <button disabled={not game.can_undo} on.click={game.take_back()}>
         <Icon name={icons.undo_2}/><span>"Undo"</span>
       </button>
-      <button disabled={game.dive == game.level.start} on.click={game.start_over()}>
+      <button
+        disabled={game.dive == game.level.start and not game.is_helped}
+        on.click={game.start_over()}
+      >
         <Icon name={icons.rotate_ccw}/><span>"Restart"</span>
       </button>
       <button disabled={game.dive.is_free()} on.click={game.ask_for_hint()}>

@@ -2,7 +2,6 @@ import ./destination { Destination }
 import ./dive { Dive }
 import ./explorer { Escape, best_escape }
 import ./layout { Cave, cave_index }
-import ./level { Level }
 import ./outings { situations }
 import ./pilot { all_swims, swim_until }
 import ./plan { Plan }
