@@ -2,7 +2,9 @@
 header { display: flex; align-items: center; gap: 0.8rem }
 h2, p { margin: 0 }
 .atlas > h2 { margin: 1rem 0 0.6rem }
-.total { margin-left: auto; color: var(--gold); font-weight: 700 }
+.totals { display: flex; flex-wrap: wrap; justify-content: end; gap: 0 1rem; margin-left: auto; font-weight: 700; white-space: nowrap }
+.total { color: var(--gold) }
+.badges { color: var(--mint) }
 .reefs { display: grid; grid-template-columns: repeat(auto-fill, minmax(min(9.2rem, 45%), 1fr)); gap: 0.5rem }
 .reefs button { flex-direction: column; gap: 0.35rem; height: auto; min-height: 4.4rem; padding: 0.5rem; white-space: normal; font-size: 0.9rem }
 .reefs button[aria-current] { border: 2px solid var(--gold) }

@@ -7,7 +7,7 @@ import ./game
 import ./invent { Depth }
 import ./locker
 import ./logbook { voyage_destinations }
-import ./stars { StarRow }
+import ./stars { Badge, StarRow }
 import ./travel
 
 pub view Atlas(on.close) {
@@ -32,9 +32,14 @@ pub view Atlas(on.close) {
   <Dialog class="atlas" aria-label="Reefs" on.close={on.close()}>
     <header>
       <h2>"The voyage"</h2>
-      <p class="total">
-        "{travel.logbook.voyage_stars()} of {3 * voyage_destinations().size} stars"
-      </p>
+      <div class="totals">
+        <p class="total">
+          "{travel.logbook.voyage_stars()} of {3 * voyage_destinations().size} stars"
+        </p>
+        <p class="badges">
+          "{travel.badges.voyage_count()} of {voyage_destinations().size} unaided"
+        </p>
+      </div>
       <button class="icon" aria-label="Close" on.click={on.close()}><Icon name={icons.x}/></button>
     </header>
     <div class="reefs">
@@ -83,6 +88,7 @@ view ReefButton(reef: Destination, label: Str, under_way: [Destination], on.choo
   <button aria-current={if is_here { "true" }} autofocus={is_here} on.click={on.choose()}>
     <span class="name">{label}</span>
     <StarRow stars={travel.logbook.stars(reef.code())}/>
+    if travel.badges.codes.has(reef.code()) { <Badge/> }
     if under_way.has(reef) { <small class="under-way">"Under way"</small> }
   </button>
 }

@@ -1,9 +1,9 @@
 // The card that's shown once the fish reaches the open sea.
 import icons { Icon }
 import ./game
-import ./logbook { stars_for }
+import ./logbook { earns_badge, stars_for }
 import ./panel { Trail }
-import ./stars { StarRow }
+import ./stars { Badge, StarRow }
 import ./travel
 
 pub view Finish() {
@@ -16,6 +16,7 @@ pub view Finish() {
       if is_voyage_over { "The voyage is complete!" } else { "Open sea!" }
     </h2>
     <div class="score"><StarRow stars={stars}/></div>
+    if earns_badge(stars, game.is_helped) { <Badge/> }
     <ul>
       <Feat is_done={true} text="Out of the reef in {changes.with_noun("change", "changes")}"/>
       <Feat is_done={has_pearl} text={if has_pearl { "Pearl found" } else { "Pearl left behind" }}/>

@@ -100,7 +100,8 @@ fn react(before: Dive, move: Move) {
   if was_swept(before, move, @dive) { announce("Whoosh! The current swept you down.", :whoosh) }
   if @dive.is_free() {
     sound.make(:fanfare)
-    travel.record(@destination, stars_for(@dive.has_pearl, @dive.change_count(), @level.par()))
+    stars = stars_for(@dive.has_pearl, @dive.change_count(), @level.par())
+    travel.record(@destination, stars, @is_helped)
   }
 }
 

@@ -11,8 +11,9 @@ pub const key_prefix = "dive/"
 // This many dives are kept besides the voyage's.
 const far_limit = 20
 
-// A dive is only saved if this many characters are left over, which holds some 500 reefs' stars.
-const room_for_stars = 10_000
+// A dive is only saved if this many characters are left over, which holds some 500 reefs' stars
+// and badges.
+const room_for_stars = 20_000
 
 fn key_for(reef: Destination) -> Text { "{key_prefix}{reef.code()}" }
 

@@ -347,7 +347,7 @@ test "a dive of ten thousand changes opens and plays on, without copying its wor
 const quota = 5 * 1024 * 1024
 
 // The dive is longer than all that finishing saves, which includes a note of Stet's own.
-test "a dive doesn't take the room that a star needs" {
+test "a dive doesn't take the room that a star or a badge needs" {
   set_time_limit(120s)
   tab = open_reef("/?reef=2")
   for _ in 0..21 { tab.press("b") }
@@ -361,4 +361,5 @@ test "a dive doesn't take the room that a star needs" {
   go(tab, "1")
   play_route(tab, Destination.chapter(1).level())
   expect tab.stored(:local, "logbook") == `{"best":{"1":3}}`
+  expect tab.stored(:local, "badges") == `{"codes":["1"]}`
 }

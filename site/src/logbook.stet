@@ -1,4 +1,4 @@
-// The stars that a player has won, which the browser keeps.
+// The stars and badges that a player has won, which the browser keeps.
 import json { Json }
 import ./destination { ChapterNumber, Destination }
 import ./voyage { chapters }
@@ -51,4 +51,30 @@ pub fn Logbook.voyage_stars(self) -> Int {
 // This is where a returning player picks up.
 pub fn Logbook.first_unfinished(self) -> Destination? {
   voyage_destinations().first_where(reef => @stars(reef.code()) == 0)
+}
+
+// Three stars earn an "Unaided" badge, unless the dive was helped.
+pub fn earns_badge(stars: Stars, is_helped: Bool) -> Bool {
+  claim if is_helped { not result } else { result == (stars == 3) }
+
+  stars == 3 and not is_helped
+}
+
+// These are saved apart from the logbook, where a tab that still has the game from before there
+// were badges would drop them with its next star.
+pub data Badges { codes: Set<Text> = Set() }
+Badges is Json
+
+pub fn Badges.add(edit self, code: Str) {
+  claim @codes.has(code)
+
+  // No badge is ever lost, and a dive earns none for any reef but its own.
+  claim every earned in old @codes { @codes.has(earned) }
+  claim every earned in @codes { earned == code or (old @codes).has(earned) }
+
+  @codes.add(code)
+}
+
+pub fn Badges.voyage_count(self) -> Int {
+  voyage_destinations().count(reef => @codes.has(reef.code()))
 }

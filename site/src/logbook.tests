@@ -10,3 +10,9 @@ test "the voyage's total leaves out other reefs, and play picks up at its first 
   for reef in voyage_destinations() { logbook.record(reef.code(), 1) }
   expect logbook.voyage_stars() == 15 and logbook.first_unfinished() is none
 }
+
+test "the voyage's count of badges leaves out other reefs, and counts each once" {
+  var badges = Badges {}
+  for code in ["1", "deep-7", "12", "1"] { badges.add(code) }
+  expect badges.voyage_count() == 2
+}

@@ -8,3 +8,7 @@ pub view StarRow(stars: Stars) {
     }
   </span>
 }
+
+pub view Badge() {
+  <span class="unaided"><Icon name={icons.award}/>"Unaided"</span>
+}

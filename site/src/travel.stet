@@ -4,10 +4,13 @@ import router
 import storage
 import ./destination { ChapterNumber, Destination, Seed }
 import ./invent { Depth }
-import ./logbook { Logbook, Stars }
+import ./logbook { Badges, Logbook, Stars, earns_badge }
 
 live saved = storage.slot("logbook", Logbook {})
 pub live logbook = @saved.value
+
+live saved_badges = storage.slot("badges", Badges {})
+pub live badges = @saved_badges.value
 
 pub live addressed = Destination.parse(router.query("reef") else "")
 
@@ -38,7 +41,10 @@ pub fn after(destination: Destination) -> Destination {
 
 pub fn go_to(destination: Destination) { router.push("?reef={destination.code()}") }
 
-pub fn record(destination: Destination, stars: Stars) {
+pub fn record(destination: Destination, stars: Stars, is_helped: Bool) {
+  claim before Badges.add(_, _) { stars == 3 and not is_helped }
+
   code = destination.code()
   @saved.change(it => it.record(code, stars))
+  if earns_badge(stars, is_helped) { @saved_badges.change(it => it.add(code)) }
 }
