@@ -25,6 +25,8 @@ pub var remark: Text? = none
 // A hint stays up while the fish swims about, until its word, its cave or its pearl changes.
 pub var hint: Hint? = none
 
+pub var is_sonar_on = false
+
 // The fish flinches each time that this goes up.
 pub var refusal_count = 0
 
@@ -45,6 +47,7 @@ task follow_address {
 
   if wanted == @destination { return }
   pause()
+  @is_sonar_on = false
   @destination = wanted
   @level = wanted.level()
   @journey = locker.open(wanted, @level.start)
@@ -124,6 +127,13 @@ pub fn ask_for_hint() {
   @hint = hint_for(@dive, @level.caves)
 }
 
+// This leaves any swim to go on.
+pub fn toggle_sonar() {
+  if @dive.is_free() { return }
+  @is_sonar_on = not @is_sonar_on
+  if @is_sonar_on { take_help() }
+}
+
 // Asking for help counts as playing the reef, even if the dive has had some already.
 fn take_help() {
   @journey.take_help()
@@ -137,5 +147,6 @@ pub fn take_back() {
 
 pub fn start_over() {
   pause()
+  @is_sonar_on = false
   if @journey.restart() { keep() }
 }

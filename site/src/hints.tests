@@ -2,7 +2,7 @@ import ./destination { ChapterNumber, Destination }
 import ./explorer { Escape, best_escape, escape_of }
 import ./layout { cave_index }
 import ./level { Level, course_for }
-import ./outings { situations }
+import ./outings { situations, steps_in }
 import ./pilot { Course, all_swims, offers, swim_until }
 import ./plan { Chamber, Plan, current, gap, shell }
 import ./sounder { slow_best }
@@ -19,7 +19,7 @@ fn obeyed(level: Level, take dive: Dive) -> Dive {
 }
 
 // Returns the moves that carry out the next hint, or none if it says to undo.
-fn hinted_course(level: Level, dive: Dive) -> Course? {
+pub fn hinted_course(level: Level, dive: Dive) -> Course? {
   row = dive.fish.row
   course = match hint_for(dive, level.caves) {
     :step(step, _) => course_for(step, level.caves[cave_index(level.caves, row)], dive)
@@ -44,15 +44,6 @@ fn after_steps(level: Level, steps: [Step]) -> Dive {
   }
 
   dive
-}
-
-// The fish makes each word in turn. "up" climbs to the next cave, and "pearl" fetches the pearl.
-fn steps_in(words: Str) -> List<Step> {
-  words.words().list().map(word => match word {
-    "up" => Step.climb
-    "pearl" => Step.fetch_pearl
-    else => Step.become(word.bytes)
-  })
 }
 
 fn after_words(level: Level, words: Str) -> Dive { after_steps(level, steps_in(words)) }

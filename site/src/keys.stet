@@ -5,7 +5,7 @@ import ./intent
 import ./lookout
 import ./reef { Direction }
 
-pub type Control = swim(Direction) | look_up | look_down | undo | hint | overview
+pub type Control = swim(Direction) | look_up | look_down | undo | hint | sonar | overview
 
 pub const commands: List<Command<Control>> = [
   Command { id: :swim(:up), label: "Swim up", keys: "up" },
@@ -18,6 +18,7 @@ pub const commands: List<Command<Control>> = [
   Command { id: :look_down, label: "Look down", keys: "shift+down" },
   Command { id: :undo, label: "Undo", keys: "backspace" },
   Command { id: :hint, label: "Hint", keys: "?" },
+  Command { id: :sonar, label: "Sonar", keys: "." },
   Command { id: :overview, label: "See the whole reef", keys: "/" },
 ]
 
@@ -34,6 +35,7 @@ pub fn press(event: KeyEvent) {
     some(:look_down) => lookout.scroll_by_canvases(0.5)
     some(:undo) => game.take_back()
     some(:hint) => if not event.repeat { game.ask_for_hint() }
+    some(:sonar) => if not event.repeat { game.toggle_sonar() }
     some(:overview) => if not event.repeat { lookout.toggle_overview() }
     none => if not (event.repeat or event.ctrl or event.meta or event.alt) { pick(event.key) }
   }

@@ -3,6 +3,7 @@ import random
 import ./dive { Dive }
 import ./level { Level }
 import ./pilot { all_swims, offers }
+import ./plan { Step }
 
 // The fish follows the route part of the way, and then makes a few changes at random. This returns
 // it at one place in each row that it can then swim to, so some of the places are in gates.
@@ -23,4 +24,13 @@ pub fn situations(level: Level, seed: Int) -> List<Dive> {
 
 fn places(dive: Dive) -> List<Dive> {
   all_swims(dive).map(course => course.end).filter(there => not there.is_free())
+}
+
+// The fish makes each word in turn. "up" climbs to the next cave, and "pearl" fetches the pearl.
+pub fn steps_in(words: Str) -> List<Step> {
+  words.words().list().map(word => match word {
+    "up" => Step.climb
+    "pearl" => Step.fetch_pearl
+    else => Step.become(word.bytes)
+  })
 }

@@ -31,8 +31,9 @@ dd { margin: 0; font-size: 1.1rem; font-weight: 800; white-space: nowrap }
 .trail li:not(ol:last-child > :last-child)::after { content: " →"; font-weight: 400 }
 .trail ol:last-child > :last-child { color: var(--gold) }
 
-.panel > .tools { display: grid; grid-template-columns: repeat(3, 1fr); gap: 0.4rem; margin-top: auto; position: sticky; bottom: 0; background: var(--night); box-shadow: 0 0.5rem 0 0.7rem var(--night) }
-.tools button { flex-direction: column; gap: 0.1rem; height: auto; padding: 0.45rem 0; font-size: 0.8rem }
+.panel > .controls { margin-top: auto; position: sticky; bottom: 0; background: var(--night); box-shadow: 0 0.5rem 0 0.7rem var(--night) }
+.tools { display: flex; flex-wrap: wrap; gap: 0.4rem }
+.tools button { flex: 1 0 22%; flex-direction: column; gap: 0.1rem; height: auto; padding: 0.45rem 0; font-size: 0.8rem }
 
 @media (max-height: 700px) {
   .panel { gap: 0.6rem; padding-block: 0.7rem }
@@ -47,6 +48,7 @@ dd { margin: 0; font-size: 1.1rem; font-weight: 800; white-space: nowrap }
   .tally div { padding: 0.1rem 0.45rem }
   .reef-name p, dt { font-size: 0.7rem }
   dd { font-size: 0.9rem }
-  .panel > .tools { grid-column: 1 / -1; grid-template-columns: none; grid-auto-flow: column; grid-auto-columns: 1fr; gap: 0.3rem; box-shadow: none }
-  .tools button { padding: 0.3rem 0; font-size: 0.7rem }
+  .panel > .controls { grid-column: 1 / -1; box-shadow: none }
+  .tools { flex-wrap: nowrap; gap: 0.2rem }
+  .tools button { flex: auto; padding: 0.3rem 0; font-size: 0.7rem }
 }

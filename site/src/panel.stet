@@ -3,6 +3,7 @@ import icons { Icon }
 import ./game
 import ./layout { Cave }
 import ./lookout
+import ./sonar { Sonar }
 import ./wording { gate_name, gate_need }
 import ./words { Word, longest, spell }
 
@@ -19,24 +20,30 @@ pub view Panel(on.choose_reef, on.help) {
     <Tally/>
     <Chart/>
     <Trail/>
-    <div class="tools">
-      <button disabled={not game.can_undo} on.click={game.take_back()}>
-        <Icon name={icons.undo_2}/><span>"Undo"</span>
-      </button>
-      <button
-        disabled={game.dive == game.level.start and not game.is_helped}
-        on.click={game.start_over()}
-      >
-        <Icon name={icons.rotate_ccw}/><span>"Restart"</span>
-      </button>
-      <button disabled={game.dive.is_free()} on.click={game.ask_for_hint()}>
-        <Icon name={icons.lightbulb}/><span>"Hint"</span>
-      </button>
-      <button aria-pressed={lookout.is_overview} on.click={lookout.toggle_overview()}>
-        <Icon name={icons.zoom_out}/><span>"Zoom"</span>
-      </button>
-      <button on.click={on.choose_reef()}><Icon name={icons.map}/><span>"Reefs"</span></button>
-      <button on.click={on.help()}><Icon name={icons.life_buoy}/><span>"Help"</span></button>
+    <div class="controls">
+      <Sonar/>
+      <div class="tools">
+        <button disabled={not game.can_undo} on.click={game.take_back()}>
+          <Icon name={icons.undo_2}/><span>"Undo"</span>
+        </button>
+        <button
+          disabled={game.dive == game.level.start and not game.is_helped}
+          on.click={game.start_over()}
+        >
+          <Icon name={icons.rotate_ccw}/><span>"Restart"</span>
+        </button>
+        <button disabled={game.dive.is_free()} on.click={game.ask_for_hint()}>
+          <Icon name={icons.lightbulb}/><span>"Hint"</span>
+        </button>
+        <button aria-pressed={game.is_sonar_on} disabled={game.dive.is_free()} on.click={game.toggle_sonar()}>
+          <Icon name={icons.radar}/><span>"Sonar"</span>
+        </button>
+        <button aria-pressed={lookout.is_overview} on.click={lookout.toggle_overview()}>
+          <Icon name={icons.zoom_out}/><span>"Zoom"</span>
+        </button>
+        <button on.click={on.choose_reef()}><Icon name={icons.map}/><span>"Reefs"</span></button>
+        <button on.click={on.help()}><Icon name={icons.life_buoy}/><span>"Help"</span></button>
+      </div>
     </div>
   </aside>
 }

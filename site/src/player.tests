@@ -1,7 +1,9 @@
 // Helpers for the page tests, which read the page and press its keys.
 import test_tabs { BrowserTab, css, open_tab, wait }
 import ./dive { Dive, Move }
-import ./level { Level }
+import ./layout { cave_index }
+import ./level { Level, course_for }
+import ./outings { steps_in }
 import ./words { spell }
 
 pub fn open_reef(address: Str = "/") -> BrowserTab {
@@ -25,6 +27,19 @@ pub fn press_each(tab: BrowserTab, keys: Str) {
 }
 
 pub fn play_route(tab: BrowserTab, level: Level) { play_moves(tab, level.start, level.route) }
+
+// Makes each word in turn. "up" climbs to the next cave, and "pearl" fetches the pearl. This
+// returns the dive as it is then.
+pub fn play_words(tab: BrowserTab, level: Level, take dive: Dive, words: Str) -> Dive {
+  for step in steps_in(words) {
+    course = course_for(step, level.caves[cave_index(level.caves, dive.fish.row)], dive)
+      else panic("that step can't be taken")
+    play_moves(tab, dive, course.moves)
+    dive = course.end
+  }
+
+  dive
+}
 
 // Plays moves by the arrow keys and the tray's buttons.
 pub fn play_moves(tab: BrowserTab, from: Dive, moves: [Move]) {

@@ -1,0 +1,144 @@
+import test_tabs { BrowserTab, css, wait }
+import ./destination { ChapterNumber, Destination }
+import ./hints { hint_for, hinted_course }
+import ./layout { cave_index }
+import ./level { Level }
+import ./player {
+  is_helped, open_reef, play_moves, play_route, play_words, press_each, status, tally, trail,
+}
+import ./wording { hint_text }
+
+with test_tabs
+
+fn chapter(number: ChapterNumber) -> Level { Destination.chapter(number).level() }
+
+fn stars_in(tab: BrowserTab, part: Str) -> Text {
+  stars = css("{part} .stars")
+  if tab.count(stars) == 0 { "" } else { "{tab.attribute(stars, "aria-label") else "?"}, " }
+}
+
+fn shown(tab: BrowserTab) -> Text {
+  stars_in(tab, ".reading") + tab.texts(css(".reading")).join("")
+}
+
+fn is_on(tab: BrowserTab) -> Bool { tab.attribute("Sonar", "aria-pressed") == "true" }
+
+// Does as each hint says, and returns the stars on the card and the changes that were made.
+fn follow_hints(tab: BrowserTab, level: Level, take dive: Dive) -> Text {
+  while not dive.is_free() {
+    tab.press("?")
+    gate = level.caves[cave_index(level.caves, dive.fish.row)].gate
+    expect status(tab) == hint_text(hint_for(dive, level.caves), gate)
+    course = hinted_course(level, dive) else panic("there's a way")
+    play_moves(tab, dive, course.moves)
+    dive = course.end
+  }
+
+  wait(1s)
+  stars_in(tab, ".finish") + tally(tab)[0]
+}
+
+test "Sonar follows each change and Undo, in a region that a screen reader hears" {
+  set_time_limit(120s)
+  tab = open_reef()
+  expect tab.attribute(css(".sonar"), "aria-live") == "polite" and shown(tab) == ""
+  tab.click("Sonar")
+  expect shown(tab) == "3 of 3 stars, 4 changes to go" and is_on(tab) and is_helped(tab)
+  expect trail(tab) == "PAN" and tab.is_disabled("Undo")
+  tab.press("l")
+  expect shown(tab) == "3 of 3 stars, 3 changes to go"
+  tab.press("l")
+  expect shown(tab) == "2 of 3 stars, 4 changes to go"
+  press_each(tab, "backspace backspace")
+  expect shown(tab) == "3 of 3 stars, 4 changes to go"
+  tab.press(".")
+  expect shown(tab) == "" and not is_on(tab) and is_helped(tab)
+}
+
+test "Sonar counts on turning back for the pearl, and the hints do so" {
+  set_time_limit(120s)
+  (tab, level) = (open_reef(), chapter(1))
+  tab.press(".")
+  dive = play_words(tab, level, level.start, "PLAN up PLANT up")
+  tab.press("?")
+  expect shown(tab) == "3 of 3 stars, 2 changes to go"
+  expect status(tab) == "Hint: swim back down a cave."
+  expect follow_hints(tab, level, dive) == "3 of 3 stars, 4"
+}
+
+test "a climb alone can change the reading, which the hints then keep to" {
+  set_time_limit(120s)
+  (tab, level) = (open_reef("/?reef=3"), chapter(3))
+  tab.press(".")
+  dive = play_words(tab, level, level.start, "HEAR up")
+  expect shown(tab) == "2 of 3 stars, 7 changes to go"
+  expect follow_hints(tab, level, dive) == "2 of 3 stars, 8"
+}
+
+test "Sonar follows a sweep, and says when there's no way" {
+  set_time_limit(120s)
+  (tab, level) = (open_reef(), chapter(1))
+  _ = play_words(tab, level, level.start, "PLAN up PAN")
+  tab.press(".")
+  expect shown(tab) == "2 of 3 stars, 4 changes to go"
+  tab.press("down")
+  expect shown(tab) == "No way straight up"
+}
+
+test "Sonar is off whenever a reef opens, and after Restart" {
+  set_time_limit(120s)
+  tab = open_reef()
+  press_each(tab, "l .")
+  tab.click("Restart")
+  expect not is_on(tab) and shown(tab) == "" and not is_helped(tab)
+  tab.click("Undo")
+  expect not is_on(tab) and is_helped(tab)
+  tab.press(".")
+  tab.click("Reefs")
+  tab.click(css(".atlas .name", text: "2. Shell Game"))
+  expect not is_on(tab) and shown(tab) == "" and not is_helped(tab)
+  tab.press(".")
+  expect shown(tab) == "3 of 3 stars, 5 changes to go"
+  tab.back()
+  expect not is_on(tab) and trail(tab) == "PAN PLAN"
+}
+
+test "in the open sea Sonar shows nothing, and can't be switched on" {
+  set_time_limit(120s)
+  (tab, was_on) = (open_reef(), each(true, false))
+  if was_on { tab.press(".") }
+  play_route(tab, chapter(1))
+  press_each(tab, ".")
+  expect shown(tab) == "" and tab.is_disabled("Sonar") and is_helped(tab) == was_on
+  expect tab.count(css(".finish .unaided")) == (if was_on { 0 } else { 1 })
+  tab.press("backspace")
+  expect shown(tab) == (if was_on { "3 of 3 stars, 1 change to go" } else { "" })
+}
+
+test "switching Sonar on lets a swim go on" {
+  set_time_limit(120s)
+  tab = open_reef()
+  for key in "n up right right right right l .".words() { tab.press(key) }
+  expect trail(tab) == "PAN PA"
+  wait(1s)
+  expect trail(tab) == "PAN PA PAL"
+}
+
+test "Sonar without a move is help, which Restart leaves behind and Undo brings back" {
+  set_time_limit(120s)
+  tab = open_reef("/?reef=2")
+  press_each(tab, each(". .", "."))
+  tab.reload()
+  expect is_helped(tab) and not is_on(tab) and tab.is_enabled("Restart")
+  tab.click("Reefs")
+  expect tab.count(css(".under-way")) == 0
+  tab.click("Close")
+  tab.click("Restart")
+  expect not is_helped(tab)
+  tab.click("Undo")
+  expect is_helped(tab)
+  play_route(tab, chapter(2))
+  wait(1s)
+  expect stars_in(tab, ".finish") == "3 of 3 stars, " and tab.count(css(".unaided")) == 0
+  expect tab.stored(:local, "badges") is none
+}
