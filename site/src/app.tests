@@ -116,9 +116,11 @@ test "holding the key for the whole reef doesn't zoom back in" {
 test "a held key acts once, unless it swims, looks or undoes" {
   set_time_limit(120s)
   once = commands.filter(command => command.id is not (:swim(_) | :look_up | :look_down | :undo))
-  held = each(once.map(command => "{command.keys}") + ["l", "1"])
+  chord = each(once.map(command => "{command.keys}") + ["l", "1"])
   tab = open_reef()
-  tab.key_down(held)
+  keys = chord.split('+').list()
+  held = keys[keys.size - 1]
+  for key in keys { tab.key_down(key) }
   shown = (tab.screen(), tab.attribute("Zoom", "aria-pressed"))
   for _ in 0..3 {
     wait(100ms)

@@ -16,7 +16,7 @@ const stroke_time = 85ms
 
 pub var destination = travel.starting_point()
 pub var level = @destination.level()
-var journey = locker.open(@destination, @level.start)
+pub var journey = locker.open(@destination, @level.start)
 pub live dive = @journey.dive
 
 // This is what the page last had to say about a move. The next move clears it.
@@ -143,6 +143,12 @@ fn take_help() {
 pub fn take_back() {
   pause()
   if @journey.undo() { keep() }
+}
+
+pub fn turn_back(undos: Int) {
+  pause()
+  @journey.turn_back(undos)
+  keep()
 }
 
 pub fn start_over() {

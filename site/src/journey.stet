@@ -83,6 +83,13 @@ pub fn Journey.new(start: Dive) -> Journey { Journey { start, dive: start } }
 
 pub fn Journey.undo_count(self) -> Int { @stops.size }
 
+// Returns the dive that this many Undos lead to.
+pub fn Journey.dive_before(self, undos: Int) -> read Dive {
+  require 0 <= undos <= @undo_count()
+
+  if undos == 0 { @dive } else { @stops[@stops.size - undos].dive }
+}
+
 pub fn was_swept(before: Dive, move: Move, after: Dive) -> Bool {
   after.fish.row > before.fish.row + (if move == :swim(:down) { 1 } else { 0 })
 }
@@ -183,6 +190,12 @@ pub fn Journey.undo(edit self) -> Bool {
   if stop.brings_help { @is_helped = true }
   @wake.clear()
   true
+}
+
+pub fn Journey.turn_back(edit self, undos: Int) {
+  require 0 <= undos <= @undo_count()
+
+  for _ in 0..undos { _ = @undo() }
 }
 
 // Plays the steps again, and lets Undo take back the last `undo_count` of those that it could.

@@ -107,6 +107,19 @@ test "a dive that has had help is helped whenever play comes back to it" (seed: 
   }
 }
 
+test "turning back gives what that many Undos do, and the dive that was foretold" (seed: Int) {
+  var journey = Journey(lagoon_start())
+  for deed in some_deeds(seed) { perform(edit journey, deed) }
+
+  var undone = copy journey
+  for undos in 0..=journey.undo_count() {
+    var turned = copy journey
+    turned.turn_back(undos)
+    expect turned == undone and turned.dive == journey.dive_before(undos)
+    _ = undone.undo()
+  }
+}
+
 test "swimming to and fro adds no steps" {
   var journey = Journey(lagoon_start())
   for way in [Direction.up, :up] { perform(edit journey, :swim(way)) }

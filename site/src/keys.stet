@@ -4,8 +4,9 @@ import ./game
 import ./intent
 import ./lookout
 import ./reef { Direction }
+import ./sonar
 
-pub type Control = swim(Direction) | look_up | look_down | undo | hint | sonar | overview
+pub type Control = swim(Direction) | look_up | look_down | undo | turn_back | hint | sonar | overview
 
 pub const commands: List<Command<Control>> = [
   Command { id: :swim(:up), label: "Swim up", keys: "up" },
@@ -17,6 +18,7 @@ pub const commands: List<Command<Control>> = [
   Command { id: :look_down, label: "Look down", keys: "pagedown" },
   Command { id: :look_down, label: "Look down", keys: "shift+down" },
   Command { id: :undo, label: "Undo", keys: "backspace" },
+  Command { id: :turn_back, label: "Turn back", keys: "shift+backspace" },
   Command { id: :hint, label: "Hint", keys: "?" },
   Command { id: :sonar, label: "Sonar", keys: "." },
   Command { id: :overview, label: "See the whole reef", keys: "/" },
@@ -28,12 +30,18 @@ const repeat_milliseconds = 90.0
 var listener = Listener()
 var last_stroke_time = 0.0
 
+// If Shift is let go first, the Backspace that turned back mustn't go on to undo.
+var is_turning_back = false
+
 pub fn press(event: KeyEvent) {
-  match @listener.press(event, commands) {
+  control = @listener.press(event, commands)
+  if not event.repeat { @is_turning_back = control is some(:turn_back) }
+  match control {
     some(:swim(direction)) => swim(direction, event)
     some(:look_up) => lookout.scroll_by_canvases(-0.5)
     some(:look_down) => lookout.scroll_by_canvases(0.5)
-    some(:undo) => game.take_back()
+    some(:undo) => if not (event.repeat and @is_turning_back) { game.take_back() }
+    some(:turn_back) => if not event.repeat { sonar.take_offer() }
     some(:hint) => if not event.repeat { game.ask_for_hint() }
     some(:sonar) => if not event.repeat { game.toggle_sonar() }
     some(:overview) => if not event.repeat { lookout.toggle_overview() }

@@ -1,13 +1,22 @@
-// Sonar, which says how the dive will end if the player follows the hints.
+// Sonar, which says how the dive will end if the player follows the hints, and where it would
+// end better.
+import icons { Icon }
 import ./dive { Dive }
 import ./game
 import ./logbook { Stars, stars_for }
 import ./position { Position }
 import ./sounder { Sounder }
 import ./stars { StarRow }
+import ./words { Word, spell }
 
 // `changes` are those that are still to be made.
 data Reading { stars: Stars, changes: Int }
+
+// This many Undos lead to this word, and to a reading with these stars.
+data Offer { undos: Int, word: Word, stars: Stars }
+
+// The search for an offer stops this often, to let the fish swim and the page be drawn.
+const time_slice = 8ms
 
 live is_listening = game.is_sonar_on and not game.dive.is_free()
 
@@ -19,6 +28,13 @@ var sounder = Sounder()
 
 // This is none if there's no way.
 var reading: Reading? = none
+live stars = @reading?.stars else 0
+
+// This changes whenever what Undo can reach does. The count alone stays the same at Undo's limit.
+live history =
+  (game.journey.undo_count(), if game.can_undo { some(game.journey.dive_before(1)) } else { none })
+
+var offer: Offer? = none
 
 task take_reading {
   restart on @is_listening, @position, @change_count
@@ -28,8 +44,37 @@ task take_reading {
 
 fn reading_at(dive: Dive) -> Reading? {
   way = try @sounder.hinted_way(Position.of(dive, game.level.caves))
-  stars = stars_for(way.has_pearl, dive.change_count() + way.changes, game.level.par())
-  Reading { stars, changes: way.changes }
+  Reading {
+    stars: stars_for(way.has_pearl, dive.change_count() + way.changes, game.level.par()),
+    changes: way.changes,
+  }
+}
+
+task find_offer {
+  restart on @is_listening, @stars, @history
+
+  @offer = none
+  if not @is_listening or @stars == 3 { return }
+
+  var slice_start = Clock.monotonic()
+  for undos in 1..=game.journey.undo_count() {
+    if Clock.monotonic() - slice_start >= time_slice {
+      await sleep(1ms)
+      slice_start = Clock.monotonic()
+    }
+
+    // A dive that's already over par can't better two stars, so it needs no search.
+    dive = copy game.journey.dive_before(undos)
+    if stars_for(true, dive.change_count(), game.level.par()) <= @stars { continue }
+    if reading_at(dive) is some(there) and there.stars > @stars {
+      @offer = Offer { undos, word: dive.fish.word, stars: there.stars }
+      return
+    }
+  }
+}
+
+pub fn take_offer() {
+  if @offer is some(offer) { game.turn_back(offer.undos) }
 }
 
 // A screen reader only hears changes to a region that was already there, so this one always is.
@@ -50,6 +95,22 @@ pub view Sonar() {
           <span>"No way straight up"</span>
         }
       </p>
+      if @offer is some(offer) { <TurnBack offer={offer}/> }
     }
   </section>
+}
+
+// A held Enter would click again and again, and take each new offer as it came.
+view TurnBack(offer: Offer) {
+  <p class="way-back" id="way-back">
+    <span>"{offer.undos.with_noun("Undo", "Undos")} to {spell(offer.word)} for"</span>
+    <StarRow stars={offer.stars}/>
+  </p>
+  <button
+    aria-describedby="way-back"
+    on.click={take_offer()}
+    on.keydown.enter={if event.repeat { event.prevent_default() }}
+  >
+    <Icon name={icons.history}/>"Turn back"
+  </button>
 }

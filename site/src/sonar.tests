@@ -1,4 +1,6 @@
-import test_tabs { BrowserTab, css, wait }
+import json
+import test_tabs { BrowserTab, becomes_true, css, wait }
+import ./bookmark { forged }
 import ./destination { ChapterNumber, Destination }
 import ./hints { hint_for, hinted_course }
 import ./layout { cave_index }
@@ -13,12 +15,17 @@ with test_tabs
 fn chapter(number: ChapterNumber) -> Level { Destination.chapter(number).level() }
 
 fn stars_in(tab: BrowserTab, part: Str) -> Text {
-  stars = css("{part} .stars")
-  if tab.count(stars) == 0 { "" } else { "{tab.attribute(stars, "aria-label") else "?"}, " }
+  row = css("{part} .stars")
+  if tab.count(row) == 0 { "" } else { "{tab.attribute(row, "aria-label") else "?"}, " }
 }
 
 fn shown(tab: BrowserTab) -> Text {
   stars_in(tab, ".reading") + tab.texts(css(".reading")).join("")
+}
+
+fn way_back(tab: BrowserTab) -> Text {
+  expect tab.count("Turn back") == tab.count(css(".way-back"))
+  stars_in(tab, ".way-back") + tab.texts(css(".way-back")).join("")
 }
 
 fn is_on(tab: BrowserTab) -> Bool { tab.attribute("Sonar", "aria-pressed") == "true" }
@@ -72,6 +79,7 @@ test "a climb alone can change the reading, which the hints then keep to" {
   tab.press(".")
   dive = play_words(tab, level, level.start, "HEAR up")
   expect shown(tab) == "2 of 3 stars, 7 changes to go"
+  expect way_back(tab) == "3 of 3 stars, 1 Undo to EAR for"
   expect follow_hints(tab, level, dive) == "2 of 3 stars, 8"
 }
 
@@ -141,4 +149,114 @@ test "Sonar without a move is help, which Restart leaves behind and Undo brings 
   wait(1s)
   expect stars_in(tab, ".finish") == "3 of 3 stars, " and tab.count(css(".unaided")) == 0
   expect tab.stored(:local, "badges") is none
+}
+
+test "Turn back is offered with fewer than three stars, and goes once it's taken" {
+  set_time_limit(120s)
+  tab = open_reef()
+  press_each(tab, ". l shift+backspace")
+  expect way_back(tab) == "" and trail(tab) == "PAN PLAN"
+  tab.press("l")
+  expect way_back(tab) == "3 of 3 stars, 1 Undo to PLAN for"
+  if each(true, false) { tab.click("Turn back") } else { tab.press("shift+backspace") }
+  expect trail(tab) == "PAN PLAN" and tally(tab)[0] == "1" and way_back(tab) == ""
+  tab.reload()
+  expect trail(tab) == "PAN PLAN"
+}
+
+test "there's no offer while Sonar is off, and its keys do nothing" {
+  set_time_limit(120s)
+  tab = open_reef()
+  press_each(tab, each("l l shift+backspace", ". l l . shift+backspace"))
+  expect way_back(tab) == "" and trail(tab) == "PAN PLAN PAN"
+}
+
+test "Turn back can go to a point whose best way turns back for the pearl" {
+  set_time_limit(120s)
+  (tab, level) = (open_reef(), chapter(1))
+  tab.press(".")
+  _ = play_words(tab, level, level.start, "PLAN up PLANT up PANT")
+  expect shown(tab) == "1 of 3 stars, 1 change to go"
+  expect way_back(tab) == "3 of 3 stars, 1 Undo to PLANT for"
+}
+
+// This has no way, and then an offer at the point that its first offer leads to.
+fn lost_on_reef_9() -> BrowserTab {
+  (tab, level) = (open_reef("/?reef=9"), chapter(9))
+  _ = play_words(
+    tab,
+    level,
+    level.start,
+    "WINDY pearl WIND WIN IN up INK RINK DRINK up RINK INK up",
+  )
+  tab.reload()
+  tab.press(".")
+  tab
+}
+
+test "each Turn back goes to the latest point with more stars, after a reload too" {
+  set_time_limit(120s)
+  tab = lost_on_reef_9()
+  expect shown(tab) == "No way straight up"
+    and way_back(tab) == "2 of 3 stars, 2 Undos to DRINK for"
+  tab.click("Turn back")
+  expect tally(tab)[0] == "7" and shown(tab) == "2 of 3 stars, 11 changes to go"
+  expect way_back(tab) == "3 of 3 stars, 3 Undos to IN for"
+  tab.click("Turn back")
+  expect tally(tab) == ["4", "12", "Found"] and shown(tab) == "3 of 3 stars, 8 changes to go"
+  expect way_back(tab) == ""
+}
+
+test "Turn back leaves the page and the kept dive just as that many Undos do" {
+  set_time_limit(120s)
+  tab = lost_on_reef_9()
+  before = tab.stored(:local, "dive/9")
+  press_each(tab, "? shift+backspace")
+  turned = (tab.screen(), tab.stored(:local, "dive/9"))
+  tab.store(:local, "dive/9", before)
+  tab.reload()
+  press_each(tab, ". ? backspace backspace")
+  expect (tab.screen(), tab.stored(:local, "dive/9")) == turned
+}
+
+test "holding the keys turns back once, even if Shift is let go first" {
+  set_time_limit(120s)
+  tab = lost_on_reef_9()
+  for key in ["shift", "backspace"] { tab.key_down(key) }
+  wait(1s)
+  tab.key_repeat("backspace")
+  tab.key_up("shift")
+  tab.key_repeat("backspace")
+  tab.key_up("backspace")
+  expect tally(tab)[0] == "7"
+  tab.press("backspace")
+  expect tally(tab)[0] == "6"
+}
+
+test "holding Enter on the button turns back once" {
+  set_time_limit(120s)
+  tab = lost_on_reef_9()
+  tab.focus("Turn back")
+  tab.key_down("enter")
+  wait(1s)
+  tab.key_repeat("enter")
+  expect tally(tab)[0] == "7"
+}
+
+// The fish drops its N and swallows it again, so the last point with three stars is the start.
+test "Turn back reaches as far as Undo does, and no farther" {
+  set_time_limit(120s)
+  tab = open_reef()
+  press_each(tab, "n n")
+  saved = tab.stored(:local, "dive/1") else panic("it was kept")
+  steps = "{json.parse(saved).at("steps").text()} ".repeat(500)
+  tab.store(:local, "dive/1", forged("1", steps, undo_count: 1000))
+  tab.reload()
+  tab.press(".")
+  expect becomes_true(1s, () => way_back(tab) == "3 of 3 stars, 1,000 Undos to PAN for")
+  tab.press("n")
+  wait(1s)
+  expect shown(tab) == "2 of 3 stars, 5 changes to go" and way_back(tab) == ""
+  tab.press("shift+backspace")
+  expect tally(tab)[0] == "1001"
 }

@@ -73,7 +73,7 @@ test "the best way is as good as a search on the grid, and turns back only to do
     best = slow_best(dive, level.caves, there => best_escape(there, :in_caves))
     way = sounder.best_way(Position.of(dive, level.caves))
     expect way.map(it => escape_by(it, dive)) == best
-    if way?.first == some(:sink) and dive.fish.row > 1 {
+    if way?.first is some(:sink) and dive.fish.row > 1 {
       expect best_escape(descent(dive, level.caves)[0], :in_caves) != best
     }
   }
