@@ -35,7 +35,12 @@ button.primary, button.primary:hover:enabled { background: var(--gold); color: v
 
 dialog { border-color: var(--haze); border-radius: 20px; background: var(--night); color: var(--cream) }
 
-/* On a phone the panel becomes a bar above the reef. */
-@media (max-width: 760px) {
+/* A phone that's held sideways has no height to spare, so the panel stays beside the reef. */
+@media (max-height: 480px) {
+  .game { grid-template-columns: 14.5rem minmax(0, 1fr) }
+}
+
+/* On one that's upright, the panel becomes a bar above the reef. */
+@media (max-width: 760px) and (min-height: 481px), (max-width: 540px) {
   .game { grid-template: "panel" auto "stage" minmax(0, 1fr) "tray" auto / minmax(0, 1fr) }
 }

@@ -3,7 +3,7 @@ import ./finish { Finish }
 import ./game
 import ./help { Help }
 import ./keys
-import ./panel { Panel }
+import ./panel { ChartButton, Panel }
 import ./sound { MuteButton, Speaker, WebAudio }
 import ./stage { Stage }
 import ./tray { Tray }
@@ -17,6 +17,7 @@ view Page() {
   <main class="game dark" on.keydown={keys.press(event)}>
     <Panel on.choose_reef={@is_choosing_reef = true} on.help={@is_reading_help = true}/>
     <Stage/>
+    <ChartButton/>
     <MuteButton/>
     <Tray/>
     if game.dive.is_free() { <Finish/> }

@@ -6,7 +6,15 @@ import ./lookout
 import ./reef { Direction }
 import ./sonar
 
-pub type Control = swim(Direction) | look_up | look_down | undo | turn_back | hint | sonar | overview
+pub type Control =
+  | swim(Direction)
+  | look_up
+  | look_down
+  | undo
+  | turn_back
+  | hint
+  | sonar
+  | overview
 
 pub const commands: List<Command<Control>> = [
   Command { id: :swim(:up), label: "Swim up", keys: "up" },

@@ -1,5 +1,6 @@
 // The panel beside the reef, with its name, the score so far and a chart of the way up.
 import icons { Icon }
+import widgets/dialog { Dialog }
 import ./game
 import ./layout { Cave }
 import ./lookout
@@ -12,7 +13,7 @@ pub view Panel(on.choose_reef, on.help) {
     <h1>"The Pufferfish " <span>"Adds a Letter"</span></h1>
     <hgroup class="reef-name">
       <p>
-        <span>{game.destination.series()}</span>
+        <span class="series">{game.destination.series()}</span>
         if game.is_helped { <span class="helped">"Helped"</span> }
       </p>
       <h2>{game.destination.title()}</h2>
@@ -35,7 +36,11 @@ pub view Panel(on.choose_reef, on.help) {
         <button disabled={game.dive.is_free()} on.click={game.ask_for_hint()}>
           <Icon name={icons.lightbulb}/><span>"Hint"</span>
         </button>
-        <button aria-pressed={game.is_sonar_on} disabled={game.dive.is_free()} on.click={game.toggle_sonar()}>
+        <button
+          aria-pressed={game.is_sonar_on}
+          disabled={game.dive.is_free()}
+          on.click={game.toggle_sonar()}
+        >
           <Icon name={icons.radar}/><span>"Sonar"</span>
         </button>
         <button aria-pressed={lookout.is_overview} on.click={lookout.toggle_overview()}>
@@ -59,6 +64,24 @@ view Tally() {
       </dd>
     </div>
   </dl>
+}
+
+// A small window has no room for the chart in the panel, so it has this over the reef instead.
+pub view ChartButton() {
+  var is_open = false
+
+  <button class="open-chart" on.click={@is_open = true}><Icon name={icons.layers}/>"Chart"</button>
+  if @is_open {
+    <Dialog class="chart-dialog" aria-label="Chart" on.close={@is_open = false}>
+      <header>
+        <h2>{game.destination.title()}</h2>
+        <button class="icon" aria-label="Close" on.click={@is_open = false}>
+          <Icon name={icons.x}/>
+        </button>
+      </header>
+      <Chart/>
+    </Dialog>
+  }
 }
 
 // The chart lists the caves as the picture stacks them, with the deepest last.

@@ -34,6 +34,7 @@ kbd { padding: 0; border: 0; background: none; box-shadow: none; min-width: 0; c
 
 @media (max-width: 760px) {
   [role="status"] { min-height: 2.5rem; font-size: 0.95rem }
+  [role="group"] { height: 2.8rem }
   kbd, small { display: none }
 }
 
