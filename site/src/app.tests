@@ -104,6 +104,19 @@ test "the help lists the keys, which do nothing to the fish while it's open" {
   expect trail(tab) == "PAN PLAN"
 }
 
+test "the help explains the chart, Sonar, Turn back and badges, and their keys" {
+  set_time_limit(120s)
+  tab = open_reef()
+  tab.click("Help")
+  expect tab.texts(css(".help dt"))[8..12] == ["Undo", "Turn back", "Hint", "Sonar"]
+
+  // The table of keys is hidden in a small window.
+  tab.resize(360, 640)
+  expect tab.texts(css(".help b"))[5..]
+    == ["The chart", "The best way", "Sonar", "Turn back", "An Unaided badge"]
+  for keys in ["The full stop", "Shift and Backspace"] { expect tab.has_text(css(".help"), keys) }
+}
+
 test "holding the key for the whole reef doesn't zoom back in" {
   set_time_limit(120s)
   tab = open_reef()

@@ -9,3 +9,4 @@ b { color: var(--gold) }
 .sides { display: grid; grid-template-columns: repeat(auto-fit, minmax(15rem, 1fr)); gap: 1rem 2rem }
 section p { margin-bottom: 0.6rem }
 ul { display: grid; gap: 0.5rem; margin: 0; padding: 0; list-style: none }
+ul + h3 { margin-top: 1rem }

@@ -29,6 +29,32 @@ pub view Help(on.close) {
           <li>
             <b>"Three stars"</b>" are for getting out with the pearl, in no more changes than par."
           </li>
+          <li>
+            <b>"The chart"</b>" lists each cave's letters and gate. In a small window, press Chart "
+            "to open it. It doesn't count as help."
+          </li>
+        </ul>
+        <h3>"Getting help"</h3>
+        <ul>
+          <li>
+            <b>"The best way"</b>" wins the most stars, in the fewest changes. It may begin by "
+            "swimming back down, for the pearl or a letter. After that it only goes up, and changes "
+            "words only in caves. A hint gives its next step."
+          </li>
+          <li>
+            <b>"Sonar"</b>" shows the stars that following the hints would win, and the changes "
+            "still to make. If it finds no way straight up, there may still be a longer one. The "
+            "full stop switches it on and off."
+          </li>
+          <li>
+            <b>"Turn back"</b>" is Sonar's offer to undo to the latest point with more stars. "
+            "Shift and Backspace takes it too."
+          </li>
+          <li>
+            <b>"An Unaided badge"</b>" is for three stars with no hint and no Sonar. Either one "
+            "marks the dive as helped, which costs no stars. Undo doesn't clear that, but Restart "
+            "begins a dive that isn't helped."
+          </li>
         </ul>
       </section>
       <section>
