@@ -2,7 +2,7 @@
 header { display: flex; align-items: center; gap: 0.8rem }
 h2, p { margin: 0 }
 .atlas > h2 { margin: 1rem 0 0.6rem }
-.totals { display: flex; flex-wrap: wrap; justify-content: end; gap: 0 1rem; margin-left: auto; font-weight: 700; white-space: nowrap }
+.totals { flex: 1 1 0; display: flex; flex-wrap: wrap; justify-content: end; gap: 0 1rem; font-weight: 700; white-space: nowrap }
 .total { color: var(--gold) }
 .badges { color: var(--mint) }
 .reefs { display: grid; grid-template-columns: repeat(auto-fill, minmax(min(9.2rem, 45%), 1fr)); gap: 0.5rem }

@@ -14,3 +14,8 @@ footer { display: flex; gap: 0.6rem; margin-top: 0.3rem }
 @media (max-width: 760px), (max-height: 640px) {
   .finish { grid-area: stage / stage / tray / tray; margin-bottom: 0.6rem }
 }
+
+/* Beside the panel of a short window, the card would cover the button for the sound. */
+@media (max-height: 480px) and (min-width: 541px) {
+  .finish { width: min(26rem, 100% - 4rem); margin-right: 3rem }
+}
