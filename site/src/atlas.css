@@ -1,8 +1,10 @@
 .atlas { width: 48rem; max-width: calc(100vw - 1.5rem) }
 header { display: flex; align-items: center; gap: 0.8rem }
+header h2 { flex: none }
 h2, p { margin: 0 }
 .atlas > h2 { margin: 1rem 0 0.6rem }
-.totals { flex: 1 1 0; display: flex; flex-wrap: wrap; justify-content: end; gap: 0 1rem; font-weight: 700; white-space: nowrap }
+.totals { flex: 1 1 0; display: flex; flex-wrap: wrap; justify-content: end; gap: 0 1rem; font-size: 0.9rem; font-weight: 700 }
+.totals p { white-space: nowrap }
 .total { color: var(--gold) }
 .badges { color: var(--mint) }
 .reefs { display: grid; grid-template-columns: repeat(auto-fill, minmax(min(9.2rem, 45%), 1fr)); gap: 0.5rem }
