@@ -36,6 +36,9 @@ pub live cave = @level.caves[@cave_number]
 pub live can_undo = @journey.undo_count() > 0
 pub live is_helped = @journey.is_helped
 
+// Nobody sees a hint or Sonar in a dive that could still earn a badge.
+tested claim if @is_sonar_on or @hint is not none { @is_helped }
+
 task follow_address {
   restart on travel.addressed
 
@@ -121,6 +124,9 @@ fn pause() {
 }
 
 pub fn ask_for_hint() {
+  // Help never changes the fish, the letters, the changes or the stars.
+  tested claim @dive == old @dive and travel.logbook == old travel.logbook
+
   if @dive.is_free() { return }
   pause()
   take_help()
@@ -129,6 +135,8 @@ pub fn ask_for_hint() {
 
 // This leaves any swim to go on.
 pub fn toggle_sonar() {
+  tested claim @dive == old @dive and travel.logbook == old travel.logbook
+
   if @dive.is_free() { return }
   @is_sonar_on = not @is_sonar_on
   if @is_sonar_on { take_help() }

@@ -159,7 +159,12 @@ pub fn Journey.advance(edit self, step: Step) -> Bool {
 }
 
 // Returns false if the dive is at its start and isn't helped.
-pub fn Journey.restart(edit self) -> Bool { @advance(:restart(@is_helped)) }
+pub fn Journey.restart(edit self) -> Bool {
+  claim result == (old @is_helped or old @dive != @start)
+  claim @dive == @start and not @is_helped
+
+  @advance(:restart(@is_helped))
+}
 
 pub fn Journey.take_help(edit self) {
   claim identical(self, Journey { ..old self, is_helped: true })
@@ -194,8 +199,26 @@ pub fn Journey.undo(edit self) -> Bool {
 
 pub fn Journey.turn_back(edit self, undos: Int) {
   require 0 <= undos <= @undo_count()
+  claim identical(self, undone(old self, undos))
 
-  for _ in 0..undos { _ = @undo() }
+  // So it goes to the very dive that an offer was made for, and it never clears help.
+  claim @dive == old @dive_before(undos) and @undo_count() == old @undo_count() - undos
+  claim if old @is_helped { @is_helped }
+
+  for count in 0..undos {
+    invariant identical(self, undone(old self, count))
+    invariant @stops == old @stops[..@stops.size - count] and @dive == (old self).dive_before(count)
+    invariant if old @is_helped { @is_helped }
+
+    _ = @undo()
+  }
+}
+
+spec fn undone(journey: Journey, count: Int) -> Journey {
+  if count <= 0 { return journey }
+  var earlier = undone(journey, count - 1)
+  _ = earlier.undo()
+  earlier
 }
 
 // Plays the steps again, and lets Undo take back the last `undo_count` of those that it could.
@@ -245,4 +268,20 @@ pub proof fn comes_back_as_it_was(journey: Journey) {
     and back.dive == journey.dive
     and back.is_helped == journey.is_helped
     and dives_of(back.stops) == dives_of(journey.stops)
+}
+
+// A player can't shed help by restarting, reloading and undoing their way back to the helped dive.
+pub proof fn help_comes_back(journey: Journey) {
+  require journey.is_helped
+  claim after_restart_and_undo(journey) is some(back)
+    and back.is_helped
+    and back.dive == journey.dive
+}
+
+fn after_restart_and_undo(journey: Journey) -> Journey? {
+  var restarted = copy journey
+  _ = restarted.restart()
+  var back = try Journey.replay(restarted.start, restarted.steps, restarted.undo_count(), false)
+  _ = back.undo()
+  back
 }

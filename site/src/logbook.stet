@@ -65,14 +65,14 @@ pub fn earns_badge(stars: Stars, is_helped: Bool) -> Bool {
 pub data Badges { codes: Set<Text> = Set() }
 Badges is Json
 
-pub fn Badges.add(edit self, code: Str) {
-  claim @codes.has(code)
+pub fn Badges.record(edit self, code: Str, stars: Stars, is_helped: Bool) {
+  claim @codes.has(code) == ((old @codes).has(code) or (stars == 3 and not is_helped))
 
   // No badge is ever lost, and a dive earns none for any reef but its own.
   claim every earned in old @codes { @codes.has(earned) }
   claim every earned in @codes { earned == code or (old @codes).has(earned) }
 
-  @codes.add(code)
+  if earns_badge(stars, is_helped) { @codes.add(code) }
 }
 
 pub fn Badges.voyage_count(self) -> Int {

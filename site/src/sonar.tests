@@ -148,7 +148,8 @@ test "Sonar without a move is help, which Restart leaves behind and Undo brings 
   play_route(tab, chapter(2))
   wait(1s)
   expect stars_in(tab, ".finish") == "3 of 3 stars, " and tab.count(css(".unaided")) == 0
-  expect tab.stored(:local, "badges") is none
+  tab.click("Reefs")
+  expect tab.texts(css(".atlas .badges")) == ["0 of 12 unaided"]
 }
 
 test "Turn back is offered with fewer than three stars, and goes once it's taken" {

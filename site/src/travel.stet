@@ -4,7 +4,7 @@ import router
 import storage
 import ./destination { ChapterNumber, Destination, Seed }
 import ./invent { Depth }
-import ./logbook { Badges, Logbook, Stars, earns_badge }
+import ./logbook { Badges, Logbook, Stars }
 
 live saved = storage.slot("logbook", Logbook {})
 pub live logbook = @saved.value
@@ -42,9 +42,7 @@ pub fn after(destination: Destination) -> Destination {
 pub fn go_to(destination: Destination) { router.push("?reef={destination.code()}") }
 
 pub fn record(destination: Destination, stars: Stars, is_helped: Bool) {
-  claim before Badges.add(_, _) { stars == 3 and not is_helped }
-
   code = destination.code()
   @saved.change(it => it.record(code, stars))
-  if earns_badge(stars, is_helped) { @saved_badges.change(it => it.add(code)) }
+  @saved_badges.change(it => it.record(code, stars, is_helped))
 }
