@@ -89,7 +89,8 @@ pub view Sonar() {
     if @is_listening {
       <p class="reading">
         if @reading is some(reading) {
-          <StarRow stars={reading.stars}/>
+          // A new row is heard, where a new label on the old one might not be.
+          <StarRow key={reading.stars} stars={reading.stars}/>
           <span>"{reading.changes.with_noun("change", "changes")} to go"</span>
         } else {
           <span>"No way straight up"</span>

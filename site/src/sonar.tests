@@ -181,6 +181,15 @@ test "Turn back can go to a point whose best way turns back for the pearl" {
   expect way_back(tab) == "3 of 3 stars, 1 Undo to PLANT for"
 }
 
+test "Turn back can go to a point that's just at par" {
+  set_time_limit(120s)
+  (tab, level) = (open_reef(), chapter(1))
+  tab.press(".")
+  _ = play_words(tab, level, level.start, "PLAN up PLANT pearl up PANT ANT PANT")
+  expect shown(tab) == "2 of 3 stars, 1 change to go"
+  expect way_back(tab) == "3 of 3 stars, 1 Undo to ANT for"
+}
+
 // This has no way, and then an offer at the point that its first offer leads to.
 fn lost_on_reef_9() -> BrowserTab {
   (tab, level) = (open_reef("/?reef=9"), chapter(9))
