@@ -18,7 +18,7 @@ experimental, and it has only been tried in Chromium.
 
 **What should Sonar show when the hints do better than the best way?** A best way turns back only
 at its beginning, but each hint follows the best way from where the fish is by then. So a change
-along the way can make it worth turning back after all. That happened from about 1 in 250 places
+along the way can make it worth turning back after all. That happened from about 1 in 300 places
 that random play reached. On reef 5, make FINK and INK, climb, make IN, PIN, PINK and PINKY, climb,
 and make PINK. The best way wins one star in 3 changes, but its first word is PINKY, whose own best
 way goes back for the pearl.
@@ -161,6 +161,16 @@ and that keeping or opening a dive writes nothing but dives. Turning the steps i
 which steps Undo is for, and that the page saves after each move and passes the right reef are only
 tested.
 
+**A helped dive earns no badge.** It's proved that a move and Undo never clear help, that a Restart
+records any help before it, and that undoing it brings that back, even after its steps have been
+replayed. A saved dive opens without help only if it says that it had none. Recording a dive gives a
+badge just for three stars without help, and never takes one away or gives one to another reef. That
+a hint and Sonar mark the dive, that the mark is written to text and read back, and that the page
+passes it on at the finish are only tested.
+
+**Turn back gives exactly what that many Undos would,** and the dive that the offer was worked out
+for. Which point it offers is only tested, and so is all that Sonar and the hints say.
+
 **Every reef has a route to the open sea.** That's checked each time that a reef is built, by
 replaying its route through `Dive.play`. It's proved that no `Level` exists unless that replay wins
 the pearl and gets out, that the route passes through every row on the way with the fish fitting
@@ -184,12 +194,20 @@ The proofs are about calls that return, and none covers the page's handlers or w
   the real grid agrees on the voyage and a sample of invented reefs. Changing in gates does no
   better on the first ten of the voyage. That search doesn't try every way to scatter dropped
   letters.
+- The best way. From random places it agrees with that search on the first seven reefs, and with
+  par's solver on a sample of all reefs, each tried from every cave that the fish can swim down to.
 - Hints, on the voyage. They lead out in par from the start. After random wandering on the first
-  eight reefs they do as well as that search, and say to swim back or undo only if it finds no way.
-  On a sample of all reefs, a hint that leads out without the pearl says so.
+  eight reefs they do at least as well as that search, and say to undo only if it finds no way.
+- Sonar's promise. On a sample of all reefs, following the hints on the real grid ends with just the
+  pearl and the changes that were foretold, and a hint that leads out without the pearl says so.
+- What Sonar shows and offers, up to 1,000 Undos back, and that neither it nor a hint changes the
+  dive or the stars. Its speed was measured by hand, on long dives that were grown to be hard for
+  it. The slowest search for an offer took about 0.1 s, in slices, and the longest that the page
+  was held up was 30 ms, as Sonar was first switched on. No real screen reader has been tried.
+- That the chart, the buttons and half a window of canvas fit on the two small screens.
 - That each gate's sign and advice agree with what can really swim through, and so does the reason
   that's given for a bump, going up or down.
-- What keys and taps mean, how far a key scrolls, travel between reefs, and saving stars.
+- What keys and taps mean, how far a key scrolls, travel between reefs, and saving stars and badges.
 - Which dives are kept, dropped, marked and listed, with several tabs, damaged saves and full
   storage. Undo is compared with a plain stack of dives.
 - That each event sends its own notes to the speaker. That the browser then starts a tone for each
@@ -207,9 +225,10 @@ It's all in site/src.
 | Part | Files |
 |-|-|
 | The rules | words, word_log, reef, dive, journey, level, logbook |
-| Making and solving reefs | plan, layout, pilot, invent, voyage, destination, hints |
+| Making and solving reefs | plan, layout, pilot, invent, voyage, destination |
+| Finding the best way | position, lexicon, sounder, hints |
 | Reading the player, and answering | intent, wording, keys, lookout |
-| The page's state | game, travel |
+| The page's state | game, travel, sonar |
 | Keeping dives | bookmark, locker |
 | The canvas | stage, scene, space, outline, picture, brush and paint_* |
 | Around the canvas | app, panel, tray, finish, atlas, help, stars, sound |
