@@ -124,9 +124,6 @@ fn pause() {
 }
 
 pub fn ask_for_hint() {
-  // Help never changes the fish, the letters, the changes or the stars.
-  tested claim @dive == old @dive and travel.logbook == old travel.logbook
-
   if @dive.is_free() { return }
   pause()
   take_help()
@@ -135,8 +132,6 @@ pub fn ask_for_hint() {
 
 // This leaves any swim to go on.
 pub fn toggle_sonar() {
-  tested claim @dive == old @dive and travel.logbook == old travel.logbook
-
   if @dive.is_free() { return }
   @is_sonar_on = not @is_sonar_on
   if @is_sonar_on { take_help() }

@@ -123,6 +123,28 @@ test "in the open sea Sonar shows nothing, and can't be switched on" {
   expect shown(tab) == (if was_on { "3 of 3 stars, 1 change to go" } else { "" })
 }
 
+test "Sonar and hints change neither the fish, the letters, the changes nor the stars" {
+  set_time_limit(120s)
+  (tab, level) = (open_reef(), chapter(1))
+  tab.store(:local, "logbook", `{"best":{"1":2}}`)
+  _ = play_words(tab, level, level.start, "PLAN up PLANT up PANT")
+  before = standing(tab)
+  for key in [".", "?", ".", "?"] {
+    press_each(tab, key)
+    expect standing(tab) == before
+  }
+}
+
+// The saved steps say exactly where the fish and each letter are.
+fn standing(tab: BrowserTab) -> (List<Text>, Text, Text?) {
+  saved = tab.stored(:local, "dive/1") else panic("it was kept")
+  (
+    tab.texts(css(".tally dd, .chart .letters, .trail li, .offer")),
+    "{json.parse(saved).at("steps").text()}",
+    tab.stored(:local, "logbook"),
+  )
+}
+
 test "switching Sonar on lets a swim go on" {
   set_time_limit(120s)
   tab = open_reef()
