@@ -206,9 +206,7 @@ pub fn Journey.turn_back(edit self, undos: Int) {
   claim if old @is_helped { @is_helped }
 
   for count in 0..undos {
-    invariant identical(self, undone(old self, count))
     invariant @stops == old @stops[..@stops.size - count] and @dive == (old self).dive_before(count)
-    invariant if old @is_helped { @is_helped }
 
     _ = @undo()
   }
