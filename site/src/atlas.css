@@ -1,5 +1,5 @@
 .atlas { width: 48rem; max-width: calc(100vw - 1.5rem) }
-header { display: flex; align-items: center; gap: 0.8rem }
+header { display: flex; flex-wrap: nowrap; align-items: center; gap: 0.5rem }
 header h2 { flex: none }
 h2, p { margin: 0 }
 .atlas > h2 { margin: 1rem 0 0.6rem }
