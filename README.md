@@ -14,19 +14,6 @@ experimental, and it has only been tried in Chromium.
 
     stet build slow/every_reef.stet && tmp/every_reef    # grows the reefs, in about an hour
 
-## An open question
-
-**What should Sonar show when the hints do better than the best way?** A best way turns back only
-at its beginning, but each hint follows the best way from where the fish is by then. So a change
-along the way can make it worth turning back after all. That happened from about 1 in 300 places
-that random play reached. On reef 5, make FINK and INK, climb, make IN, PIN, PINK and PINKY, climb,
-and make PINK. The best way wins one star in 3 changes, but its first word is PINKY, whose own best
-way goes back for the pearl.
-
-The ticket can't be met both ways there, and its promise is what must hold. So Sonar and Turn back
-go by what following the hints really wins, which is two stars in 9 changes. That's never worse than
-the best way, and "No way straight up" is shown in just the same places.
-
 ## How to play
 
 Tap the water to swim there, or use the arrow keys. Tap or type a letter to swallow or drop it, or
@@ -40,15 +27,18 @@ switches Sonar on and off, and Shift with Backspace takes its offer to turn back
 - The **oyster** gives its pearl to a word that has its letter and comes close.
 
 There's a star for getting out, one for the pearl, and one for doing both within par. Par is the
-number of changes in the reef's checked route, which never goes back to a lower cave or changes its
-word in a gate. So par can sometimes be beaten, as it can on shallow-2021.
+number of changes in the reef's checked route, which never goes back to a lower cave, changes its
+word in a gate or uses an added word. So par can sometimes be beaten, as it can on shallow-2021.
 
 A few smaller rules:
 
 - Words have two to six letters. The vocabulary has about 4,800, and leaves out any that can't be
   reached from PAN.
-- An address always opens the same reef, since links and saved stars go by it. Changing the
-  vocabulary, or how reefs are invented or carved, would break that.
+- Twenty words were added later, and are in added_words.txt. They count like any other on every
+  reef, and typing, tapping, the tray, hints and Sonar all agree on which words are listed.
+- An address always opens the same reef with the same par, since links, saved stars and kept dives
+  go by it. So reefs are grown from just the original words, in vocabulary.txt. Changing that file,
+  or how reefs are invented or carved, would break this.
 - If 64 plans in a row come to nothing, a voyage reef with as many caves stands in for a daily or
   uncharted one.
 - The fish reaches the ring of cells around it, so in a gate it reaches letters in two caves. That's
@@ -81,8 +71,11 @@ A few smaller rules:
 - Sonar shows the stars and the changes still to make, or "No way straight up". Following the hints
   from any reading gets you out with just those stars, in just those changes. It names no word or
   letter ahead, and a screen reader hears it when it changes.
-- It's off whenever a reef opens, and after Restart. In the open sea it shows nothing and can't be
-  switched, and if it was on, Undo brings it back.
+- Each hint follows the best way from where the fish is by then, so a change along the way can make
+  it worth turning back after all. Where the hints do better than the best way like that, Sonar and
+  Turn back go by what the hints really win.
+- Sonar is off whenever a reef opens, and after Restart. In the open sea it shows nothing and can't
+  be switched, and if it was on, Undo brings it back.
 - With fewer than three stars or no way, it offers to turn back to the latest point that Undo can
   reach that has more stars, if there is one. Turn back gives exactly what that many Undos would.
   Holding its keys takes it once, even if Shift is let go first.

@@ -139,7 +139,7 @@ test "the hints end as promised, and warn a player who'd get out without the pea
   }
 }
 
-// The README's open question is about this. The best way takes 3 changes and leaves the pearl.
+// The best way takes 3 changes and leaves the pearl.
 test "the promise allows for hints that turn back later, and do better than the best way" {
   level = chapter(5)
   dive = after_words(level, "FINK INK up IN PIN PINK PINKY up PINK")
