@@ -2,7 +2,7 @@
 // or the pilot, and only tries moves on a dive. Keep it that way, or one slip could change both.
 import ./dive { Dive, Move }
 import ./reef { Cell, Direction, Fish, Reef }
-import ./words { Letter, inserted, is_listed, removed }
+import ./words { Letter, Word, inserted, is_listed, removed }
 
 // The fish never turns back. It changes its word only in caves, as a plan does, or in gates too,
 // where it reaches letters both above and below.
@@ -19,8 +19,9 @@ pub fn escape_of(dive: Dive) -> Escape? {
   }
 }
 
-// Returns the way out with the fewest changes, among those that win the pearl if any does.
-pub fn best_escape(start: Dive, changing: Changing) -> Escape? {
+// Returns the way out with the fewest changes, among those that win the pearl if any does. It never
+// makes a word that it's `avoiding`.
+pub fn best_escape(start: Dive, changing: Changing, avoiding: [Word] = []) -> Escape? {
   shelves = shelves_of(start.reef.value)
   var layer: List<Dive> = [start], seen = Set<Situation>(), without_pearl: Escape? = none
 
@@ -36,6 +37,7 @@ pub fn best_escape(start: Dive, changing: Changing) -> Escape? {
 
       for move in moves_to_try(dive, changing == :anywhere or not shelves.has(dive.fish.row)) {
         next = dive.after(move) else continue
+        if avoiding.has(next.fish.word) { continue }
         if shelves.any(shelf => dive.fish.row <= shelf < next.fish.row) { continue }
         if move is :swim(_) { layer.push(next) } else { next_layer.push(next) }
       }

@@ -44,7 +44,7 @@ pub fn invent_plan(depth: Depth, edit rng: Rng) -> Plan? {
   for _ in 0..tries_per_plan {
     effort = depth.efforts[plan.chambers.size]
     below = plan.chambers.last()?.gate
-    arrivals = plan.ways_out(depth.efforts[..plan.chambers.size + 1].sum())
+    arrivals = plan.ways_out(:original, depth.efforts[..plan.chambers.size + 1].sum())
     match invent_chamber(arrivals, below, effort, depth.decoys, edit rng) {
       some(chamber) => plan.chambers.push(chamber)
 
@@ -76,7 +76,7 @@ fn invent_chamber(
 
     // The gate plays no part in exploring, so any will do until one is chosen.
     chamber = Chamber { letters, gate: gap(room), room }
-    ways = chamber.explore(arrivals, best.changes + effort)
+    ways = chamber.explore(arrivals, :original, best.changes + effort)
     fitting = possible_gates(ways, room).filter(
       gate => not is_same_kind(gate, below) and is_good_test(gate, ways, best.changes + effort)
     )
@@ -98,14 +98,15 @@ fn letters_for_stroll(
   var stroll: List<Word> = [from], letters = from
   for _ in 0..steps {
     here = stroll[stroll.size - 1]
-    onward = neighbors(here, alphabet).filter(word => word.size <= room and not stroll.has(word))
+    onward = neighbors(here, alphabet, :original)
+      .filter(word => word.size <= room and not stroll.has(word))
     next = rng.choice(onward) else break
     letters.extend(without(next, letters))
     stroll.push(next)
   }
 
   // A decoy makes a word from one on the stroll, so it looks just as useful as the rest.
-  var tempting = stroll.flat_map(word => neighbors(word, alphabet))
+  var tempting = stroll.flat_map(word => neighbors(word, alphabet, :original))
   rng.shuffle(edit tempting)
   wanted = min(letters.size + decoys, from.size + room)
   for word in tempting {

@@ -39,7 +39,7 @@ pub fn Lexicon.next_words(edit self, number: Int, letters: [Letter]) -> List<Int
 fn Lexicon.link(edit self, number: Int) {
   word = copy @words[number]
   var links = List<Link>()
-  for next in neighbors(word, alphabet) {
+  for next in neighbors(word, alphabet, :full) {
     letter = (if next.size > word.size { without(next, word) } else { without(word, next) })[0]
     links.push(Link { to: @number_of(next), letter, count: next.count(own => own == letter) })
   }

@@ -3,6 +3,7 @@ import ./destination { Destination, Seed }
 import ./explorer { Escape, best_escape }
 import ./level { Level }
 import ./sketches { fish_at, sketch_dive }
+import ./words { added_words }
 
 fn level_at(code: Str) -> Level { (Destination.parse(code) else panic("no such reef")).level() }
 
@@ -16,10 +17,19 @@ test "on the grid, par is the least for a fish that changes in caves and never t
   expect best_escape(level.start, :in_caves) == at_par(level)
 }
 
-test "so it is on an invented reef" (seed: Seed) {
+test "so it is on an invented reef, if the fish makes no added word" (seed: Seed) {
   set_time_limit(120s)
   level = Destination.uncharted(:shallow, seed).level()
-  expect best_escape(level.start, :in_caves) == at_par(level)
+  expect best_escape(level.start, :in_caves, avoiding: added_words()) == at_par(level)
+}
+
+test "an added word can beat par on an invented reef, which keeps the par that it had" {
+  set_time_limit(120s)
+  (code, par, least) = each(("shallow-6000", 8, 6), ("deep-5160", 12, 11), ("2027-02-20", 12, 10))
+  level = level_at(code)
+  expect level.par() == par
+  expect best_escape(level.start, :in_caves, avoiding: added_words()) == at_par(level)
+  expect best_escape(level.start, :in_caves) == Escape { has_pearl: true, changes: least }
 }
 
 // The last two reefs have too many situations for a test.
@@ -46,7 +56,8 @@ test "the search sees a word that can only be made in a gate, from letters on bo
   expect best_escape(dive, :in_caves) is none
 }
 
-// This was the only one of the first 2,500 shallow reefs. It ends WE, WED, OWED, TOWED.
+// With the original words, this was the only one of the first 2,500 shallow reefs. It ends WE, WED,
+// OWED, TOWED.
 test "changing in a gate can beat par on an invented reef" {
   set_time_limit(120s)
   level = level_at("shallow-2021")

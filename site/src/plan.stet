@@ -1,5 +1,5 @@
 // A reef as a word puzzle, with the swimming left out, and a solver for it.
-import ./words { Letter, Word, longest, neighbors }
+import ./words { Letter, Vocabulary, Word, longest, neighbors }
 
 pub type GateKind = gap | current | shell(Letter)
 
@@ -36,26 +36,34 @@ pub type Step = become(Word) | fetch_pearl | climb
 pub data Way { word: Word, has_pearl: Bool = false, changes: Int = 0, steps: List<Step> = [] }
 
 // Returns the way out that takes the fewest changes, among those that never swim back down.
-// With `most_changes`, it gives up on ways that take more, which is much quicker.
+// With `most_changes`, it gives up on ways that take more, which is much quicker. A reef's oyster
+// and its par come from this, so it keeps to the original words.
 pub fn Plan.solve(self, needs_pearl: Bool, most_changes: Int = unlimited) -> Way? {
-  @ways_out(most_changes).filter(way => way.has_pearl or not needs_pearl).min_by(way => way.changes)
+  @ways_out(:original, most_changes)
+    .filter(way => way.has_pearl or not needs_pearl)
+    .min_by(way => way.changes)
 }
 
 // Returns the best way to each word that can pass the last gate.
-pub fn Plan.ways_out(self, most_changes: Int = unlimited) -> List<Way> {
+pub fn Plan.ways_out(self, vocabulary: Vocabulary, most_changes: Int = unlimited) -> List<Way> {
   var ways: List<Way> = [Way { word: @word }]
   for chamber in @chambers {
-    ways = climb(chamber.explore(ways, most_changes), chamber.gate)
+    ways = climb(chamber.explore(ways, vocabulary, most_changes), chamber.gate)
   }
 
   ways
 }
 
 // Returns the best way to each word that the fish can become here, given the ways into the chamber.
-pub fn Chamber.explore(self, arrivals: [Way], most_changes: Int) -> List<Way> {
+pub fn Chamber.explore(
+  self,
+  arrivals: [Way],
+  vocabulary: Vocabulary,
+  most_changes: Int,
+) -> List<Way> {
   var best = Map<(Word, Bool), Way>()
   for arrival in arrivals {
-    for way in @explore_from(arrival, most_changes) {
+    for way in @explore_from(arrival, vocabulary, most_changes) {
       outcome = (way.word, way.has_pearl)
       if best.get(outcome) is some(rival) and rival.changes <= way.changes { continue }
       best[outcome] = way
@@ -66,7 +74,12 @@ pub fn Chamber.explore(self, arrivals: [Way], most_changes: Int) -> List<Way> {
 }
 
 // Dropped letters stay in the chamber, so whichever of its letters aren't in the word are loose.
-fn Chamber.explore_from(self, arrival: Way, most_changes: Int) -> List<Way> {
+fn Chamber.explore_from(
+  self,
+  arrival: Way,
+  vocabulary: Vocabulary,
+  most_changes: Int,
+) -> List<Way> {
   claim terminates
 
   if arrival.word.size > @room { return [] }
@@ -81,7 +94,7 @@ fn Chamber.explore_from(self, arrival: Way, most_changes: Int) -> List<Way> {
     proof outcomes_run_out(ways, @room)
     from = copy ways[next]
     next += 1
-    for word in neighbors(from.word, without(all_letters, from.word)) {
+    for word in neighbors(from.word, without(all_letters, from.word), vocabulary) {
       invariant are_distinct_outcomes(ways, seen, @room)
 
       if word.size > @room { continue }

@@ -213,14 +213,16 @@ test "Turn back can go to a point that's just at par" {
 }
 
 // This has no way, and then an offer at the point that its first offer leads to.
-fn lost_on_reef_9() -> BrowserTab {
-  (tab, level) = (open_reef("/?reef=9"), chapter(9))
-  _ = play_words(
-    tab,
-    level,
-    level.start,
-    "WINDY pearl WIND WIN IN up INK RINK DRINK up RINK INK up",
-  )
+fn lost_on_reef_7() -> BrowserTab { reloaded_after(7, "WHET WHEAT up WHET WET up WENT") }
+
+// The only way out of here begins by swimming back down, and needs an added word.
+fn astray_on_reef_9() -> BrowserTab {
+  reloaded_after(9, "WINDY pearl WIND WIN IN up INK RINK DRINK up RINK INK up")
+}
+
+fn reloaded_after(number: ChapterNumber, words: Str) -> BrowserTab {
+  (tab, level) = (open_reef("/?reef={number}"), chapter(number))
+  _ = play_words(tab, level, level.start, words)
   tab.reload()
   tab.press(".")
   tab
@@ -228,12 +230,23 @@ fn lost_on_reef_9() -> BrowserTab {
 
 test "each Turn back goes to the latest point with more stars, after a reload too" {
   set_time_limit(120s)
-  tab = lost_on_reef_9()
-  expect shown(tab) == "No way straight up"
-    and way_back(tab) == "2 of 3 stars, 2 Undos to DRINK for"
+  tab = lost_on_reef_7()
+  expect shown(tab) == "No way straight up" and way_back(tab) == "2 of 3 stars, 1 Undo to WET for"
   tab.click("Turn back")
-  expect tally(tab)[0] == "7" and shown(tab) == "2 of 3 stars, 11 changes to go"
-  expect way_back(tab) == "3 of 3 stars, 3 Undos to IN for"
+  expect tally(tab)[0] == "4" and shown(tab) == "2 of 3 stars, 8 changes to go"
+  expect way_back(tab) == "3 of 3 stars, 2 Undos to WHEAT for"
+  tab.click("Turn back")
+  expect tally(tab) == ["2", "8", "Needs F"] and shown(tab) == "3 of 3 stars, 6 changes to go"
+  expect way_back(tab) == ""
+}
+
+test "an added word gives a way where there was none, so Turn back goes farther" {
+  set_time_limit(120s)
+  tab = astray_on_reef_9()
+  expect shown(tab) == "2 of 3 stars, 9 changes to go"
+  expect way_back(tab) == "3 of 3 stars, 5 Undos to IN for"
+  tab.press("?")
+  expect status(tab) == "Hint: swim back down a cave."
   tab.click("Turn back")
   expect tally(tab) == ["4", "12", "Found"] and shown(tab) == "3 of 3 stars, 8 changes to go"
   expect way_back(tab) == ""
@@ -241,38 +254,38 @@ test "each Turn back goes to the latest point with more stars, after a reload to
 
 test "Turn back leaves the page and the kept dive just as that many Undos do" {
   set_time_limit(120s)
-  tab = lost_on_reef_9()
+  tab = astray_on_reef_9()
   before = tab.stored(:local, "dive/9")
   press_each(tab, "? shift+backspace")
   turned = (tab.screen(), tab.stored(:local, "dive/9"))
   tab.store(:local, "dive/9", before)
   tab.reload()
-  press_each(tab, ". ? backspace backspace")
+  press_each(tab, ". ? " + "backspace ".repeat(5))
   expect (tab.screen(), tab.stored(:local, "dive/9")) == turned
 }
 
 test "holding the keys turns back once, even if Shift is let go first" {
   set_time_limit(120s)
-  tab = lost_on_reef_9()
+  tab = lost_on_reef_7()
   for key in ["shift", "backspace"] { tab.key_down(key) }
   wait(1s)
   tab.key_repeat("backspace")
   tab.key_up("shift")
   tab.key_repeat("backspace")
   tab.key_up("backspace")
-  expect tally(tab)[0] == "7"
+  expect tally(tab)[0] == "4"
   tab.press("backspace")
-  expect tally(tab)[0] == "6"
+  expect tally(tab)[0] == "3"
 }
 
 test "holding Enter on the button turns back once" {
   set_time_limit(120s)
-  tab = lost_on_reef_9()
+  tab = lost_on_reef_7()
   tab.focus("Turn back")
   tab.key_down("enter")
   wait(1s)
   tab.key_repeat("enter")
-  expect tally(tab)[0] == "7"
+  expect tally(tab)[0] == "4"
 }
 
 // The fish drops its N and swallows it again, so the last point with three stars is the start.

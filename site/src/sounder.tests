@@ -32,7 +32,7 @@ pub fn slow_best(dive: Dive, caves: [Cave], straight_up: fn(Dive) -> Escape?) ->
 
 fn by_plan(dive: Dive, caves: [Cave]) -> Escape? {
   position = Position.of(dive, caves)
-  ways = Plan { word: dive.fish.word, chambers: position.chambers[position.cave..] }.ways_out()
+  ways = Plan { word: dive.fish.word, chambers: position.chambers[position.cave..] }.ways_out(:full)
   way = try ways.min_by(way => (not way.has_pearl, way.changes))
   Escape { has_pearl: dive.has_pearl or way.has_pearl, changes: dive.change_count() + way.changes }
 }

@@ -7,9 +7,17 @@ pub type Word = List<Letter>
 pub const shortest = 2
 pub const longest = 6
 
-const vocabulary_text: [u8] = embed "vocabulary.txt"
+// The fish plays with the full vocabulary. Reefs are grown from the original one, since a single
+// word more would change the reef that an address opens. So a new word goes in added_words.txt.
+pub type Vocabulary = original | full
 
-const listed_keys: Set<Int> = Set.of(vocabulary_text.words().list().map(word => key_of(word)))
+const original_text: [u8] = embed "vocabulary.txt"
+const added_text: [u8] = embed "added_words.txt"
+
+const listed_keys: Set<Int> = Set.of(keys_in(original_text) + keys_in(added_text))
+const added_keys: Set<Int> = Set.of(keys_in(added_text))
+
+fn keys_in(text: [u8]) -> List<Int> { text.words().list().map(word => key_of(word)) }
 
 pub fn is_listed(word: [Letter]) -> Bool {
   shortest <= word.size <= longest
@@ -45,9 +53,9 @@ pub fn removed(word: [Letter], at: Int) -> Word {
   shorter
 }
 
-// Returns each listed word that is this one with a letter from `spare` put in, or with one of its
-// own taken out.
-pub fn neighbors(word: [Letter], spare: [Letter]) -> List<Word> {
+// Returns each word of the vocabulary that is this one with a letter from `spare` put in, or with
+// one of its own taken out.
+pub fn neighbors(word: [Letter], spare: [Letter], vocabulary: Vocabulary) -> List<Word> {
   var found = List<Word>()
   for letter in spare {
     for at in 0..=word.size {
@@ -62,6 +70,7 @@ pub fn neighbors(word: [Letter], spare: [Letter]) -> List<Word> {
     if is_listed(shorter) { keep_if_new(edit found, shorter) }
   }
 
+  if vocabulary is :original { found.retain(other => not added_keys.has(key_of(other))) }
   found
 }
 
