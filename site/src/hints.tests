@@ -139,6 +139,26 @@ test "the hints end as promised, and warn a player who'd get out without the pea
   }
 }
 
+// Random play seldom comes to these, so this tries every place that the fish can swim to from each.
+test "the hints end as promised from an added word, and from a way that needs one" {
+  set_time_limit(300s)
+  (number, words) = each(
+    (2, "BOAR up BOARD BARD BAD BRAD BRA"),
+    (4, "ROAN"),
+    (5, "FINK INK up PINK PIN PI"),
+    (7, "WE AWE AW CAW"),
+    (9, "WINDY pearl WIND WIN IN up KIN KIND KID ID"),
+    (9, "WINDY pearl WIND WIN IN up INK RINK DRINK up RINK INK up"),
+    (12, "SEAR SWEAR WEAR WAR WARM up ARM AM RAM GRAM"),
+  )
+  level = chapter(number)
+  dive = after_words(level, words)
+  expect promise(level, dive) is not none
+  for course in all_swims(dive).filter(course => not course.end.is_free()) {
+    expect escape_of(obeyed(level, course.end)) == promise(level, course.end)
+  }
+}
+
 // The best way takes 3 changes and leaves the pearl.
 test "the promise allows for hints that turn back later, and do better than the best way" {
   level = chapter(5)

@@ -240,6 +240,24 @@ test "each Turn back goes to the latest point with more stars, after a reload to
   expect way_back(tab) == ""
 }
 
+test "Sonar and the hints count on an added word that makes a better way" {
+  set_time_limit(120s)
+  (tab, level) = (open_reef("/?reef=9"), chapter(9))
+  dive = play_words(tab, level, level.start, "WINDY pearl WIND WIN IN up KIN KIND KID")
+  press_each(tab, ". ?")
+  expect shown(tab) == "2 of 3 stars, 9 changes to go" and status(tab) == "Hint: make ID."
+  expect follow_hints(tab, level, dive) == "2 of 3 stars, 16"
+}
+
+test "so they do on an uncharted reef, where it beats par" {
+  set_time_limit(120s)
+  (tab, reef) = (open_reef("/?reef=shallow-6000"), Destination.uncharted(:shallow, 6000))
+  level = reef.level()
+  tab.press(".")
+  expect tally(tab)[1] == "8" and shown(tab) == "3 of 3 stars, 6 changes to go"
+  expect follow_hints(tab, level, level.start) == "3 of 3 stars, 6"
+}
+
 test "an added word gives a way where there was none, so Turn back goes farther" {
   set_time_limit(120s)
   tab = astray_on_reef_9()
