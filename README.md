@@ -28,7 +28,8 @@ switches Sonar on and off, and Shift with Backspace takes its offer to turn back
 
 There's a star for getting out, one for the pearl, and one for doing both within par. Par is the
 number of changes in the reef's checked route, which never goes back to a lower cave, changes its
-word in a gate or uses an added word. So par can sometimes be beaten, as it can on shallow-2021.
+word in a gate or uses an added word. So par can sometimes be beaten: in a gate on shallow-2021, and
+by an added word on about 3 in 100 daily and uncharted reefs, such as shallow-6000.
 
 A few smaller rules:
 
@@ -124,7 +125,7 @@ Every move goes through `Dive.play`, in site/src/dive.stet. The page calls it by
 is proved to give the same result. For any reef and any moves:
 
 - Each change inserts or removes exactly one letter, and leaves a word of two to six letters that
-  `is_listed` accepts. That `is_listed` agrees with vocabulary.txt is only tested.
+  `is_listed` accepts. That `is_listed` agrees with the two files of words is only tested.
 - No letter is duplicated or lost. A swallowed one was lying within reach, which is at most a step
   each way from the fish. No letter moves until it's swallowed.
 - A dropped letter lands in empty water within reach if there is any, and otherwise behind the
@@ -169,6 +170,9 @@ replaying its route through `Dive.play`. It's proved that no `Level` exists unle
 the pearl and gets out, that the route passes through every row on the way with the fish fitting
 there, and that following it counts as exactly par.
 
+**Growing a reef only ever asks for original words,** wherever it searches for a word's neighbors.
+That it gets just those, in the same order as ever, and so grows the same reef, is only tested.
+
 **Opening a reef always comes to an end,** whatever the address. The proof doesn't say how soon, or
 that it ends without a panic. That a seed gets a reef of its own, and that the voyage's reefs can be
 built, are only tested.
@@ -177,16 +181,18 @@ The proofs are about calls that return, and none covers the page's handlers or w
 
 ## What's only tested
 
-- The vocabulary. Every spelling that's a letter away from a listed word is compared with the file.
+- The vocabulary. Every spelling that's a letter away from a listed word is compared with the files.
+  Each added word is made by typing and by tapping, and is offered by the tray and by a hint.
 - That an address opens the reef that it always has, for the voyage, three dates and six uncharted
-  reefs. A digest pins the vocabulary.
+  reefs. A digest pins the original words. When the twenty were added, some 11,000 reefs and their
+  routes were compared by hand with the old game's, and none had changed.
 - That seeds get reefs of their own. The tests draw a sample, and slow/every_reef.stet grows all
   300,000 uncharted reefs and the daily ones from 2025 to 2124. None needed a stand-in, and the
   most plans that any took was 25. That reef, abyssal-49827, holds up the page for about a second.
-- That par is the least for a fish that changes in caves and never turns back. A separate search on
-  the real grid agrees on the voyage and a sample of invented reefs. Changing in gates does no
-  better on the first ten of the voyage. That search doesn't try every way to scatter dropped
-  letters.
+- That par is the least for a fish that changes in caves, never turns back and makes no added word.
+  A separate search on the real grid agrees on the voyage and a sample of invented reefs. Added
+  words do no better on the voyage, and nor does changing in gates on its first ten reefs. That
+  search doesn't try every way to scatter dropped letters.
 - The best way. From random places it agrees with that search on the first seven reefs, and with
   par's solver on a sample of all reefs, each tried from every cave that the fish can swim down to.
 - Hints, on the voyage. They lead out in par from the start. After random wandering on the first

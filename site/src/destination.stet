@@ -3,6 +3,7 @@ import time { Date }
 import ./invent { Depth, invent_level, tries_per_level }
 import ./level { Level }
 import ./voyage { chapters }
+import ./words { neighbors }
 
 pub type ChapterNumber = Int where 1 <= it <= 12
 pub type Seed = Int where 0 <= it <= 99_999
@@ -53,6 +54,9 @@ pub fn Destination.advice(self) -> Text {
 pub fn Destination.level(self, tries: Int = tries_per_level) -> Level {
   // No address can leave the page searching for ever.
   claim terminates
+
+  // Adding a word mustn't change the reef that an address opens, or its par.
+  claim before neighbors(_, _, vocabulary) { vocabulary == :original }
 
   @own_level(tries) else chapter_level(stand_in(self))
 }

@@ -46,6 +46,8 @@ pub fn Plan.solve(self, needs_pearl: Bool, most_changes: Int = unlimited) -> Way
 
 // Returns the best way to each word that can pass the last gate.
 pub fn Plan.ways_out(self, vocabulary: Vocabulary, most_changes: Int = unlimited) -> List<Way> {
+  claim before neighbors(_, _, used) { used == vocabulary }
+
   var ways: List<Way> = [Way { word: @word }]
   for chamber in @chambers {
     ways = climb(chamber.explore(ways, vocabulary, most_changes), chamber.gate)
@@ -61,6 +63,8 @@ pub fn Chamber.explore(
   vocabulary: Vocabulary,
   most_changes: Int,
 ) -> List<Way> {
+  claim before neighbors(_, _, used) { used == vocabulary }
+
   var best = Map<(Word, Bool), Way>()
   for arrival in arrivals {
     for way in @explore_from(arrival, vocabulary, most_changes) {
@@ -81,6 +85,7 @@ fn Chamber.explore_from(
   most_changes: Int,
 ) -> List<Way> {
   claim terminates
+  claim before neighbors(_, _, used) { used == vocabulary }
 
   if arrival.word.size > @room { return [] }
 
