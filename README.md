@@ -121,11 +121,14 @@ A few smaller rules:
 
 ## What's proved
 
-Every move goes through `Dive.play`, in site/src/dive.stet. The page calls it by `Dive.after`, which
-is proved to give the same result. For any reef and any moves:
+The proofs cover the rules, and not the page's use of them. That the page calls each rule at the
+right time with the right dive, saves the answer and shows it is only tested. Nor do the proofs rule
+out a panic.
 
-- Each change inserts or removes exactly one letter, and leaves a word of two to six letters that
-  `is_listed` accepts. That `is_listed` agrees with the two files of words is only tested.
+**Every move keeps the rules,** on any reef. They're in `Dive.play`, in site/src/dive.stet.
+
+- Each change inserts or removes exactly one letter, and leaves a listed word of two to six letters.
+  That the listed words are just those in the two files is only tested.
 - No letter is duplicated or lost. A swallowed one was lying within reach, which is at most a step
   each way from the fish. No letter moves until it's swallowed.
 - A dropped letter lands in empty water within reach if there is any, and otherwise behind the
@@ -134,50 +137,47 @@ is proved to give the same result. For any reef and any moves:
 - The fish covers one cell for each letter. It's never in rock, in a shell without its letter, or
   loose in a current.
 - A swim goes one cell in its direction, and then one row down if a current catches it, so it never
-  jumps a shelf. A change of word never lifts the fish or moves it past its own ends, and only
-  sinks it by shrinking in a current.
-- A refused move changes nothing, and every move is refused once the fish is out. Until then,
-  swelling to a listed word is allowed whenever the letter is in reach and there's room. So are
-  shrinking to one and swimming, unless rock or a shut shell is in the way, or the fish would go up
-  a current that it doesn't fill, or be swept to a place that can't hold it.
-- The pearl is won just by reaching the oyster with its letter.
+  jumps a shelf.
+- A change adds or removes one cell at an end of the fish. It never lifts the fish, and only sinks
+  it by shrinking in a current.
+- The fish can swell to a listed word whenever the letter is in reach and there's room.
+- It can swim, or shrink to a listed word, unless rock or a shut shell is in the way. But it can't
+  climb a current that it doesn't fill, or be swept to a place that can't hold it.
+- A refused move changes nothing, and every move is refused once the fish is out.
+- The pearl is won by reaching the oyster with its letter, and in no other way.
 
-It's also proved that `stars_for` gives stars as above, and that recording a dive never takes one
-away or gives one to another reef. That the page passes them the right figures is only tested.
-`sound.make` is proved to play no note while the sound is off, and scrolling to leave the dive as it
-was.
+**Stars are given as described above.** Recording a dive never takes one away, or gives one to
+another reef.
 
-**Nothing saved can give you what play couldn't.** Only a dive's steps are saved, and opening a reef
-plays them again. It's proved that whatever the browser holds, the dive that opens, and each one
-that Undo goes back to, is one that moves and Restarts lead to from the reef's start. It's also
-proved that replaying a dive's own steps always gives back that dive and all that Undo could reach,
-and that keeping or opening a dive writes nothing but dives. Turning the steps into text and back,
-which steps Undo is for, and that the page saves after each move and passes the right reef are only
-tested.
+**No saved dive can give you what play couldn't.** Only a dive's steps are saved, and opening a reef
+plays them again. Whatever the browser holds, the dive that opens could have been played from the
+reef's start, and so could each one that Undo goes back to. Keeping or opening a dive writes nothing
+but dives. Saved stars and badges aren't checked like this, and can be edited by hand.
 
-**A helped dive earns no badge.** It's proved that a move and Undo never clear help, that a Restart
-records any help before it, and that undoing it brings that back, even after its steps have been
-replayed. A saved dive opens without help only if it says that it had none. Recording a dive gives a
-badge just for three stars without help, and never takes one away or gives one to another reef. That
-a hint and Sonar mark the dive, that the mark is written to text and read back, and that the page
-passes it on at the finish are only tested.
+**Replaying a dive's steps gives back that dive,** and all that Undo could reach. That the right
+steps are saved and found again is only tested, and so is where Undo stops. The browser's Back can
+bring up an older dive, which is bug 1 in REVIEWS.md.
 
-**Turn back gives exactly what that many Undos would,** and the dive that the offer was worked out
-for. Which point it offers is only tested, and so is all that Sonar and the hints say.
+**A dive that's marked as helped earns no badge.** Moves and Undo never clear the mark, and undoing
+a Restart brings it back, even after a replay. A saved dive opens without the mark only if it says
+that it had no help. Recording a dive gives a badge just for three stars without the mark, and never
+takes one away or gives one to another reef. That a hint or Sonar sets the mark, and that it's
+saved, are only tested. The mark doesn't reach another tab, or the older dive of bug 1.
+
+**Turn back gives exactly what that many Undos would.** Everything that Sonar and the hints say is
+only tested, including how many Undos an offer takes, and the word and stars that it promises.
 
 **Every reef has a route to the open sea.** That's checked each time that a reef is built, by
-replaying its route through `Dive.play`. It's proved that no `Level` exists unless that replay wins
-the pearl and gets out, that the route passes through every row on the way with the fish fitting
-there, and that following it counts as exactly par.
+playing its route. It's proved that no reef gets past that check unless the route wins the pearl
+and gets out, skips no row on the way, and takes exactly par.
 
-**Growing a reef only ever asks for original words,** wherever it searches for a word's neighbors.
-That it gets just those, in the same order as ever, and so grows the same reef, is only tested.
+**Growing a reef always comes to an end,** though the proof doesn't say how soon. That each address
+gets a reef of its own, and that the voyage's reefs can be built, are only tested.
 
-**Opening a reef always comes to an end,** whatever the address. The proof doesn't say how soon, or
-that it ends without a panic. That a seed gets a reef of its own, and that the voyage's reefs can be
-built, are only tested.
+**Growing a reef searches only the original words.** What's proved is that each search asks for that
+list. That it gets just those words, and so grows the same reef as ever, is only tested.
 
-The proofs are about calls that return, and none covers the page's handlers or what it draws.
+**No note plays while the sound is off, and scrolling never changes the dive.**
 
 ## What's only tested
 
