@@ -1,14 +1,9 @@
 import test_tabs { BrowserTab, css, wait }
-import ./player { is_helped, open_reef, status, tally, trail }
+import ./player { is_helped, open_reef, press_at_once, status, tally, trail }
 
 with test_tabs
 
 fn whereabouts(tab: BrowserTab) -> Text? { tab.attribute(css("canvas"), "aria-label") }
-
-// No time passes, so this suits keys that each make one move.
-fn press_at_once(tab: BrowserTab, keys: Str) {
-  for key in keys.words() { tab.press(key) }
-}
 
 // These take PLAN up the first reef's current, and leave it just above.
 const climb = "l up right right right right up up"

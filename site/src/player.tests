@@ -6,8 +6,8 @@ import ./level { Level, course_for }
 import ./outings { steps_in }
 import ./words { spell }
 
-pub fn open_reef(address: Str = "/") -> BrowserTab {
-  tab = open_tab(address)
+pub fn open_reef(address: Str = "/", browser: Str = "tab") -> BrowserTab {
+  tab = open_tab(address, browser: browser)
   tab.set_frame_rate(4)
   tab
 }
@@ -24,6 +24,11 @@ pub fn press_each(tab: BrowserTab, keys: Str) {
     tab.press(key)
     wait(1s)
   }
+}
+
+// No time passes, so this suits keys that each make one move.
+pub fn press_at_once(tab: BrowserTab, keys: Str) {
+  for key in keys.words() { tab.press(key) }
 }
 
 pub fn play_route(tab: BrowserTab, level: Level) { play_moves(tab, level.start, level.route) }
