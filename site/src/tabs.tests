@@ -1,4 +1,6 @@
 // Several pages on one reef, in other tabs or in the browser's Back cache.
+import json
+import random
 import test_tabs { BrowserTab, css, wait }
 import ./destination { Destination }
 import ./level { Level }
@@ -66,4 +68,47 @@ test "a hint in another tab, or before a Back, costs the badge" {
   expect tab.count(css(".unaided")) == 0
   tab.click("Reefs")
   expect tab.texts(css(".atlas .badges")) == ["0 of 12 unaided"]
+}
+
+// This is all that a page shows of its dive, and the steps that it has kept.
+fn standing(tab: BrowserTab) -> (List<Text>, Bool, Text) {
+  kept = tab.stored(:local, "dive/1") else ""
+  (
+    tab.texts(css(".helped, .tally dd, .chart .letters, .trail li, .offer")),
+    tab.is_disabled("Undo"),
+    if kept == "" { "" } else { "{json.parse(kept).at("steps").text()}" },
+  )
+}
+
+// None of these can leave the first cave. Only N can start a swim, to fetch it back.
+const deeds: List<Text> = ["left", "right", "up", "down", "n", "backspace", "?", "Restart"]
+
+fn perform(tab: BrowserTab, deed: Str) {
+  if deed != "Restart" { tab.press(deed) } else if tab.is_enabled(deed) { tab.click(deed) }
+}
+
+// Each page has a browser of its own, so that the test decides which saves it hears of.
+test "play that's spread over several pages goes just as it does in one" {
+  set_time_limit(300s)
+  var rng = random.new(each(1..=3))
+  alone = open_reef(browser: "alone")
+  pages = List.filled_by(3, i => open_reef(browser: "page {i}"))
+  for _ in 0..30 {
+    (player, deed) = (pages[rng.below(pages.size)], deeds[rng.below(deeds.size)])
+
+    // A page needn't be looked at to take a key, but a button does have to be seen.
+    if deed == "Restart" or rng.below(3) == 0 {
+      player.hide()
+      player.show()
+      expect standing(player) == standing(alone)
+    }
+
+    for tab in [alone, player] { perform(tab, deed) }
+    if deed == "n" { wait(1s) }
+    expect standing(player) == standing(alone)
+    for other in pages.filter(tab => tab != player) {
+      is_heard = rng.below(3) == 0
+      other.store(:local, "dive/1", player.stored(:local, "dive/1"), is_heard: is_heard)
+    }
+  }
 }
