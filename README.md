@@ -89,7 +89,8 @@ A few smaller rules:
   works on a helped dive even at its start. Undo never clears help, and undoing a Restart brings
   back any help from before it.
 - Three stars from a dive that isn't helped earn that reef an "Unaided" badge. A helped dive never
-  does, whatever Undos and reloads come between. A badge is never lost, and nor is a star.
+  does, whatever tabs, Backs, Undos and reloads come between, apart from the limit under Kept dives.
+  A badge is never lost, and nor is a star.
 - The finishing card shows the badge if that dive earned it, as it does the stars. Reefs shows each
   reef's badge, and counts the voyage's.
 - Dives that were kept before there were badges count as helped, and stars from then earn none.
@@ -108,7 +109,16 @@ A few smaller rules:
   uncharted ones that are, latest played first. It goes by a checksum and doesn't replay them, since
   growing 32 reefs takes seconds. So a dive that's forged with a good checksum is marked until its
   reef is opened, which discards it. Help alone doesn't mark a reef.
-- Tabs don't disturb each other's play. If two are on one reef, the dive last played is kept.
+- Play always goes on from the reef's kept dive, so no page erases newer play. When its reef has
+  been played elsewhere, a page catches up with that dive, its help and its Undo, as a reload would.
+  It does so by the time you look at it, in another tab or by Back, and before it takes any move,
+  Undo, Restart or request for help. A page whose reef nobody else has played is left alone.
+- Catching up ends any swim, hint and remark, and switches Sonar off. It plays no sound, saves
+  nothing, and doesn't count as playing. If it takes a press to make a page catch up, the press does
+  what the page showed, or nothing: a word is made only if it's still on offer, Turn back is
+  dropped, and switching Sonar off leaves it off.
+- There's one limit. Where no dive is kept, as after a finish elsewhere or a failed save, a page
+  keeps the dive that it shows. So help that it never heard of doesn't cost that dive its badge.
 - A saved dive that's damaged, or that the rules couldn't have led to, is ignored. If the browser
   won't save, the game plays on without a word, and that reef's older save is dropped. A browser
   that crashes may lose its last minute of saves, and the dive is then as it was before those.
@@ -155,14 +165,13 @@ reef's start, and so could each one that Undo goes back to. Keeping or opening a
 but dives. Saved stars and badges aren't checked like this, and can be edited by hand.
 
 **Replaying a dive's steps gives back that dive,** and all that Undo could reach. That the right
-steps are saved and found again is only tested, and so is where Undo stops. The browser's Back can
-bring up an older dive, which is bug 1 in REVIEWS.md.
+steps are saved and found again is only tested, and so is where Undo stops.
 
 **A dive that's marked as helped earns no badge.** Moves and Undo never clear the mark, and undoing
 a Restart brings it back, even after a replay. A saved dive opens without the mark only if it says
 that it had no help. Recording a dive gives a badge just for three stars without the mark, and never
 takes one away or gives one to another reef. That a hint or Sonar sets the mark, and that it's
-saved, are only tested. The mark doesn't reach another tab, or the older dive of bug 1.
+saved and reaches other pages, are only tested.
 
 **Turn back gives exactly what that many Undos would.** Everything that Sonar and the hints say is
 only tested, including how many Undos an offer takes, and the word and stars that it promises.
@@ -209,6 +218,9 @@ list. That it gets just those words, and so grows the same reef as ever, is only
 - What keys and taps mean, how far a key scrolls, travel between reefs, and saving stars and badges.
 - Which dives are kept, dropped, marked and listed, with several tabs, damaged saves and full
   storage. Undo is compared with a plain stack of dives.
+- That pages on one reef catch up, silently and without saving. Random play among three pages that
+  miss most of each other's saves is compared with one page's. A hidden page that hears of no saves
+  stands in for the browser's Back cache, and the real one was tried by hand.
 - That each event sends its own notes to the speaker. That the browser then starts a tone for each
   was only checked by hand.
 - That a dive of 10,000 changes opens, plays on and shares its words with Undo. Its speed was

@@ -11,6 +11,7 @@ import ./pilot
 import ./sound
 import ./travel
 import ./wording { complaint }
+import ./words { Word }
 
 const stroke_time = 85ms
 
@@ -18,6 +19,9 @@ pub var destination = travel.starting_point()
 pub var level = @destination.level()
 pub var journey = locker.open(@destination, @level.start)
 pub live dive = @journey.dive
+
+// This is the reef's save as this page last found or left it. Any other was played elsewhere.
+var known_save = locker.bookmark_at(@destination)
 
 // This is what the page last had to say about a move. The next move clears it.
 pub var remark: Text? = none
@@ -54,21 +58,56 @@ task follow_address {
   @destination = wanted
   @level = wanted.level()
   @journey = locker.open(wanted, @level.start)
+  @known_save = locker.bookmark_at(wanted)
+}
+
+// A page that's frozen, or in the Back cache, hears of no saves. So it also looks when it's shown.
+task follow_other_pages {
+  loop {
+    await Window.wait_for(["storage", "pageshow", "visibilitychange"])
+    _ = catch_up()
+  }
+}
+
+// Takes up the kept dive if the reef has been played elsewhere, and returns whether it did.
+fn catch_up() -> Bool {
+  kept = locker.bookmark_at(@destination) else return false
+  if kept == @known_save { return false }
+  @known_save = kept
+  @journey = kept.resume(@level.start) else return false
+  @is_sonar_on = false
+  pause()
+  true
+}
+
+// What a key or a tap means depends on the dive, so it's only worked out once that's up to date.
+pub fn obey(intent_for: fn(Dive) -> Intent) {
+  _ = catch_up()
+  follow(intent_for(@dive))
 }
 
 // A new intent takes over from one that's still being carried out.
-pub action follow(intent: Intent) {
+action follow(intent: Intent) {
   restart if running
 
   for i, move in intent.moves {
-    if i > 0 { await sleep(stroke_time) }
+    if i > 0 {
+      await sleep(stroke_time)
+      if catch_up() { return }
+    }
+
     if not play(move) { return }
   }
 
   if intent.remark is not none { @remark = intent.remark }
 }
 
-pub fn make(offer: pilot.Offer) { follow(Intent { moves: [:change(offer.change)] }) }
+// An offer's change could make another word of a newer dive, so this goes by the word.
+pub fn make(word: Word) {
+  _ = catch_up()
+  offer = @offers.first_where(it => it.word == word) else return
+  follow(Intent { moves: [:change(offer.change)] })
+}
 
 // Returns false if the move is refused.
 fn play(move: Move) -> Bool {
@@ -88,7 +127,10 @@ fn play(move: Move) -> Bool {
   true
 }
 
-fn keep() { locker.keep(@destination, @journey) }
+fn keep() {
+  locker.keep(@destination, @journey)
+  @known_save = locker.bookmark_at(@destination)
+}
 
 fn react(before: Dive, move: Move) {
   is_change = move is :change(_)
@@ -124,6 +166,7 @@ fn pause() {
 }
 
 pub fn ask_for_hint() {
+  _ = catch_up()
   if @dive.is_free() { return }
   pause()
   take_help()
@@ -132,8 +175,11 @@ pub fn ask_for_hint() {
 
 // This leaves any swim to go on.
 pub fn toggle_sonar() {
+  // Catching up switches Sonar off, which mustn't turn a press for off into one for help.
+  was_on = @is_sonar_on
+  _ = catch_up()
   if @dive.is_free() { return }
-  @is_sonar_on = not @is_sonar_on
+  @is_sonar_on = not was_on
   if @is_sonar_on { take_help() }
 }
 
@@ -144,17 +190,21 @@ fn take_help() {
 }
 
 pub fn take_back() {
+  _ = catch_up()
   pause()
   if @journey.undo() { keep() }
 }
 
 pub fn turn_back(undos: Int) {
+  // The offer was for the dive that the page had, and it goes when Sonar does.
+  if catch_up() { return }
   pause()
   @journey.turn_back(undos)
   keep()
 }
 
 pub fn start_over() {
+  _ = catch_up()
   pause()
   @is_sonar_on = false
   if @journey.restart() { keep() }

@@ -28,6 +28,8 @@ pub fn for_arrow(dive: Dive, direction: Direction) -> Intent {
 
 // Typing a letter swallows or drops it. If neither works here, the fish goes to fetch one.
 pub fn for_typed(dive: Dive, cave: Cave, letter: Letter) -> Intent {
+  if dive.is_free() { return Intent {} }
+
   choices = offers(dive).filter(offer => offer.letter == letter)
   if choices.any(offer => is_allowed(dive, offer)) { return choose(choices, []) }
 

@@ -60,12 +60,12 @@ pub fn press(event: KeyEvent) {
 fn swim(direction: Direction, event: KeyEvent) {
   if event.repeat and event.time_stamp - @last_stroke_time < repeat_milliseconds { return }
   @last_stroke_time = event.time_stamp
-  game.follow(intent.for_arrow(game.dive, direction))
+  game.obey(dive => intent.for_arrow(dive, direction))
 }
 
 fn pick(key: Str) {
-  if key.size != 1 or game.dive.is_free() { return }
+  if key.size != 1 { return }
   typed = key.upper_ascii()[0]
-  if typed is 'A'..='Z' { game.follow(intent.for_typed(game.dive, game.cave, typed)) }
-  if typed is '1'..='9' and game.offers.get(typed - '1') is some(offer) { game.make(offer) }
+  if typed is 'A'..='Z' { game.obey(dive => intent.for_typed(dive, game.cave, typed)) }
+  if typed is '1'..='9' and game.offers.get(typed - '1') is some(offer) { game.make(offer.word) }
 }

@@ -17,7 +17,7 @@ const room_for_stars = 20_000
 
 fn key_for(reef: Destination) -> Text { "{key_prefix}{reef.code()}" }
 
-fn bookmark_at(reef: Destination) -> Bookmark? {
+pub fn bookmark_at(reef: Destination) -> Bookmark? {
   Bookmark.read(try Storage.get(:local, key_for(reef)), reef.code())
 }
 
@@ -45,7 +45,10 @@ pub fn keep(reef: Destination, journey: Journey) {
   if journey.dive.is_free() { return forget(reef) }
 
   others = if reef is :chapter(_) { [] } else { far_dives(besides: reef) }
-  turn = (others.first()?.bookmark.turn else 0).saturating_add(1)
+
+  // Each save differs from the reef's last, so other pages can tell even if the dive is the same.
+  latest = max(bookmark_at(reef)?.turn else 0, others.first()?.bookmark.turn else 0)
+  turn = latest.saturating_add(1)
   if not save(key_for(reef), Bookmark.of(journey, turn).write(reef.code())) {
     // What was saved before isn't the dive as it will be left.
     return forget(reef)

@@ -71,7 +71,7 @@ pub fn pointer_move(event: PointerEvent) {
 
 pub fn pointer_up(event: PointerEvent) {
   if @pointers.lift(event) and @camera is some(now) {
-    game.follow(intent.for_tap(game.dive, now.to_world(event.x, event.y)))
+    game.obey(dive => intent.for_tap(dive, now.to_world(event.x, event.y)))
   }
 }
 

@@ -16,6 +16,7 @@ pub fn trail(tab: BrowserTab) -> Text { tab.texts(css(".panel .trail li")).join(
 pub fn status(tab: BrowserTab) -> Text { tab.texts(css(".tray [role=status]")).join("") }
 pub fn tally(tab: BrowserTab) -> List<Text> { tab.texts(css(".tally dd")) }
 pub fn is_helped(tab: BrowserTab) -> Bool { tab.texts(css(".helped")) == ["Helped"] }
+pub fn is_sonar_on(tab: BrowserTab) -> Bool { tab.attribute("Sonar", "aria-pressed") == "true" }
 pub fn offered(tab: BrowserTab) -> List<Text> { tab.texts(css(".offer .word")) }
 
 // Each key is given time for the swim that it may start.

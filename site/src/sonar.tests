@@ -1,12 +1,14 @@
 import json
 import test_tabs { BrowserTab, becomes_true, css, wait }
-import ./bookmark { forged }
+import ./bookmark { Bookmark, forged }
+import ./journey { Journey }
 import ./destination { ChapterNumber, Destination }
 import ./hints { hint_for, hinted_course }
 import ./layout { cave_index }
 import ./level { Level }
 import ./player {
-  is_helped, open_reef, play_moves, play_route, play_words, press_each, status, tally, trail,
+  is_helped, is_sonar_on, open_reef, play_moves, play_route, play_words, press_each, status, tally,
+  trail,
 }
 import ./wording { hint_text }
 
@@ -28,8 +30,6 @@ fn way_back(tab: BrowserTab) -> Text {
   stars_in(tab, ".way-back") + tab.texts(css(".way-back")).join("")
 }
 
-fn is_on(tab: BrowserTab) -> Bool { tab.attribute("Sonar", "aria-pressed") == "true" }
-
 // Does as each hint says, and returns the stars on the card and the changes that were made.
 fn follow_hints(tab: BrowserTab, level: Level, take dive: Dive) -> Text {
   while not dive.is_free() {
@@ -50,7 +50,7 @@ test "Sonar follows each change and Undo, in a region that a screen reader hears
   tab = open_reef()
   expect tab.attribute(css(".sonar"), "aria-live") == "polite" and shown(tab) == ""
   tab.click("Sonar")
-  expect shown(tab) == "3 of 3 stars, 4 changes to go" and is_on(tab) and is_helped(tab)
+  expect shown(tab) == "3 of 3 stars, 4 changes to go" and is_sonar_on(tab) and is_helped(tab)
   expect trail(tab) == "PAN" and tab.is_disabled("Undo")
   tab.press("l")
   expect shown(tab) == "3 of 3 stars, 3 changes to go"
@@ -59,7 +59,7 @@ test "Sonar follows each change and Undo, in a region that a screen reader hears
   press_each(tab, "backspace backspace")
   expect shown(tab) == "3 of 3 stars, 4 changes to go"
   tab.press(".")
-  expect shown(tab) == "" and not is_on(tab) and is_helped(tab)
+  expect shown(tab) == "" and not is_sonar_on(tab) and is_helped(tab)
 }
 
 test "Sonar counts on turning back for the pearl, and the hints do so" {
@@ -98,17 +98,17 @@ test "Sonar is off whenever a reef opens, and after Restart" {
   tab = open_reef()
   press_each(tab, "l .")
   tab.click("Restart")
-  expect not is_on(tab) and shown(tab) == "" and not is_helped(tab)
+  expect not is_sonar_on(tab) and shown(tab) == "" and not is_helped(tab)
   tab.click("Undo")
-  expect not is_on(tab) and is_helped(tab)
+  expect not is_sonar_on(tab) and is_helped(tab)
   tab.press(".")
   tab.click("Reefs")
   tab.click(css(".atlas .name", text: "2. Shell Game"))
-  expect not is_on(tab) and shown(tab) == "" and not is_helped(tab)
+  expect not is_sonar_on(tab) and shown(tab) == "" and not is_helped(tab)
   tab.press(".")
   expect shown(tab) == "3 of 3 stars, 5 changes to go"
   tab.back()
-  expect not is_on(tab) and trail(tab) == "PAN PLAN"
+  expect not is_sonar_on(tab) and trail(tab) == "PAN PLAN"
 }
 
 test "in the open sea Sonar shows nothing, and can't be switched on" {
@@ -159,7 +159,7 @@ test "Sonar without a move is help, which Restart leaves behind and Undo brings 
   tab = open_reef("/?reef=2")
   press_each(tab, each(". .", "."))
   tab.reload()
-  expect is_helped(tab) and not is_on(tab) and tab.is_enabled("Restart")
+  expect is_helped(tab) and not is_sonar_on(tab) and tab.is_enabled("Restart")
   tab.click("Reefs")
   expect tab.count(css(".under-way")) == 0
   tab.click("Close")
@@ -270,16 +270,22 @@ test "an added word gives a way where there was none, so Turn back goes farther"
   expect way_back(tab) == ""
 }
 
+// This leaves out the save's turn, which goes up with each Undo.
+fn kept_dive(tab: BrowserTab, number: ChapterNumber) -> Journey {
+  saved = tab.stored(:local, "dive/{number}") else panic("it was kept")
+  Bookmark.read(saved, "{number}")?.resume(chapter(number).start) else panic("it's sound")
+}
+
 test "Turn back leaves the page and the kept dive just as that many Undos do" {
   set_time_limit(120s)
   tab = astray_on_reef_9()
   before = tab.stored(:local, "dive/9")
   press_each(tab, "? shift+backspace")
-  turned = (tab.screen(), tab.stored(:local, "dive/9"))
+  turned = (tab.screen(), kept_dive(tab, 9))
   tab.store(:local, "dive/9", before)
   tab.reload()
   press_each(tab, ". ? " + "backspace ".repeat(5))
-  expect (tab.screen(), tab.stored(:local, "dive/9")) == turned
+  expect (tab.screen(), kept_dive(tab, 9)) == turned
 }
 
 test "holding the keys turns back once, even if Shift is let go first" {

@@ -1,6 +1,6 @@
 import test_tabs { BrowserTab, css }
 import ./destination { Destination }
-import ./player { open_reef, play_route, press_each, status }
+import ./player { open_reef, play_route, press_each, status, trail }
 
 type Ear { notes: List<Note> = [] }
 
@@ -55,6 +55,12 @@ test "a sweep is heard, whether the fish shrinks in a current or swims into one"
   expect heard_after(tab, "l") == notes(:shrink(3)) + notes(:whoosh)
   press_each(tab, "backspace up l")
   expect heard_after(tab, "down") == notes(:whoosh)
+}
+
+test "a page that catches up is silent" {
+  set_time_limit(120s)
+  (tab, other) = (open_reef(), open_reef())
+  expect heard_after(tab, "l") == notes(:swell(4)) and trail(other) == "PAN PLAN"
 }
 
 test "with the sound off nothing plays, until it's turned on again" {

@@ -1,10 +1,14 @@
 // Several pages on one reef, in other tabs or in the browser's Back cache.
-import json
 import random
 import test_tabs { BrowserTab, css, wait }
+import ./bookmark { Bookmark, forged }
 import ./destination { Destination }
+import ./dive { Dive }
+import ./journey { Journey, help_going_back, undo_all }
 import ./level { Level }
-import ./player { is_helped, open_reef, play_words, press_at_once, tally, trail }
+import ./player {
+  is_helped, is_sonar_on, open_reef, play_route, play_words, press_at_once, status, tally, trail,
+}
 
 with test_tabs
 
@@ -70,13 +74,92 @@ test "a hint in another tab, or before a Back, costs the badge" {
   expect tab.texts(css(".atlas .badges")) == ["0 of 12 unaided"]
 }
 
-// This is all that a page shows of its dive, and the steps that it has kept.
-fn standing(tab: BrowserTab) -> (List<Text>, Bool, Text) {
-  kept = tab.stored(:local, "dive/1") else ""
+test "a page whose reef nobody else has played is left alone, even if its saves fail" {
+  set_time_limit(120s)
+  tab = open_reef()
+  press_at_once(tab, "l .")
+  other = open_reef("/?reef=1")
+  other.visit("/?reef=2")
+  other.press("b")
+  expect trail(other) == "OAR BOAR" and trail(tab) == "PAN PLAN" and is_sonar_on(tab)
+  tab.set_storage_full(true)
+  press_at_once(tab, "l l")
+  tab.hide()
+  tab.show()
+  expect trail(tab) == "PAN PLAN PAN PLAN" and tally(tab)[0] == "3" and is_sonar_on(tab)
+}
+
+// The other page's hint leaves the dive just as it was, since Sonar has already helped it.
+test "catching up ends a swim, a hint, a remark and Sonar, and saves nothing" {
+  set_time_limit(120s)
+  tab = open_reef()
+  press_at_once(tab, ". n up right right right right")
+  outlook = status(tab)
+  tab.press(each("l", "?", "z"))
+  other = open_reef()
+  other.press("?")
+  kept = other.stored(:local, "dive/1")
+  wait(1s)
+  expect trail(tab) == "PAN PA" and status(tab) == outlook and not is_sonar_on(tab)
+  expect tab.stored(:local, "dive/1") == kept and status(other).starts_with("Hint: ")
+}
+
+test "a swim doesn't go on over a save that the page hasn't heard of" {
+  set_time_limit(120s)
+  tab = open_reef()
+  press_at_once(tab, "n up right right right right l")
+  newer = forged("1", "-0", undo_count: 1)
+  tab.store(:local, "dive/1", newer, is_heard: false)
+  wait(1s)
+  expect trail(tab) == "PAN AN" and tab.stored(:local, "dive/1") == newer
+}
+
+test "a press on a page that's behind does what it said, or nothing" {
+  set_time_limit(120s)
+  tab = open_reef()
+  press_at_once(tab, "l l .")
+  play_unheard(tab, "backspace")
+  (button, words) = each(
+    ("Turn back", "PAN PLAN"),
+    ("Sonar", "PAN PLAN"),
+    ("Shrink to AN", "PAN PLAN"),
+    ("Restart", "PAN"),
+  )
+  tab.click(button)
+  expect trail(tab) == words and not is_sonar_on(tab) and tab.count(css(".remark")) == 0
+  if button == "Restart" { tab.click("Undo") }
+  expect trail(tab) == "PAN PLAN"
+}
+
+test "where no sound dive is kept, a page keeps the one that it shows" {
+  set_time_limit(120s)
+  tab = open_reef()
+  press_at_once(tab, "l .")
+  tab.store(:local, "dive/1", each(none, some("damaged"), some(forged("1", "-9"))))
+  expect trail(tab) == "PAN PLAN" and is_sonar_on(tab)
+  tab.press("l")
+  tab.reload()
+  expect trail(tab) == "PAN PLAN PAN"
+}
+
+test "a finishing card gives way to a dive that's begun elsewhere" {
+  set_time_limit(120s)
+  tab = open_reef()
+  play_route(tab, first_level())
+  expect tab.count(css(".finish")) == 1
+  play_unheard(tab, "l")
+  tab.press("l")
+  expect tab.count(css(".finish")) == 0 and trail(tab) == "PAN PLAN PAN"
+}
+
+// This is all that a page shows of its dive, and then the kept dive and each one behind it.
+fn standing(tab: BrowserTab, start: Dive) -> (List<Text>, Bool, List<Dive>, List<Bool>) {
+  kept = Bookmark.read(tab.stored(:local, "dive/1") else "", "1")?.resume(start) else Journey(start)
   (
     tab.texts(css(".helped, .tally dd, .chart .letters, .trail li, .offer")),
     tab.is_disabled("Undo"),
-    if kept == "" { "" } else { "{json.parse(kept).at("steps").text()}" },
+    undo_all(kept),
+    help_going_back(kept),
   )
 }
 
@@ -91,6 +174,7 @@ fn perform(tab: BrowserTab, deed: Str) {
 test "play that's spread over several pages goes just as it does in one" {
   set_time_limit(300s)
   var rng = random.new(each(1..=3))
+  start = first_level().start
   alone = open_reef(browser: "alone")
   pages = List.filled_by(3, i => open_reef(browser: "page {i}"))
   for _ in 0..30 {
@@ -100,12 +184,12 @@ test "play that's spread over several pages goes just as it does in one" {
     if deed == "Restart" or rng.below(3) == 0 {
       player.hide()
       player.show()
-      expect standing(player) == standing(alone)
+      expect standing(player, start) == standing(alone, start)
     }
 
     for tab in [alone, player] { perform(tab, deed) }
     if deed == "n" { wait(1s) }
-    expect standing(player) == standing(alone)
+    expect standing(player, start) == standing(alone, start)
     for other in pages.filter(tab => tab != player) {
       is_heard = rng.below(3) == 0
       other.store(:local, "dive/1", player.stored(:local, "dive/1"), is_heard: is_heard)
