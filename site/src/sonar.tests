@@ -329,3 +329,17 @@ test "Turn back reaches as far as Undo does, and no farther" {
   tab.press("shift+backspace")
   expect tally(tab)[0] == "1001"
 }
+
+test "typing the letter that a hint asks for fetches it and asks, if it could be dropped too" {
+  set_time_limit(120s)
+  tab = open_reef("/?reef=deep-74")
+  press_each(tab, "r")
+  tab.click("Swell to DRIVE")
+  press_each(tab, ". ?")
+  expect status(tab) == "Hint: make DRIVER."
+  press_each(tab, "r")
+  expect trail(tab).ends_with(" DRIVE") and tally(tab)[0] == "1"
+  expect status(tab) == "Pick a word: DRIVER or DIVE."
+  tab.click("Swell to DRIVER")
+  expect tally(tab)[0] == "2" and shown(tab) == "3 of 3 stars, 10 changes to go"
+}
