@@ -5,6 +5,7 @@ import ./pilot { change_to }
 import ./plan { gap }
 import ./reef { Fish }
 import ./space { cell_center }
+import ./words { Word }
 import ./sketches { fish_at, sketch_dive, tile_at }
 
 const lagoon = """
@@ -128,6 +129,48 @@ test "a letter in reach or in this cave can be used by typing it, if it can by t
       if not dive.fish.reaches(tile.cell) and not cave.has_row(tile.cell.row) { continue }
       if uses_letter(dive, for_tap(dive, berths(dive)[i].point)) {
         expect uses_letter(dive, for_typed(dive, cave, tile.letter))
+      }
+    }
+  }
+}
+
+// Returns each word that can be made at one of these places, by swallowing or dropping the letter.
+fn words_by(letter: Letter, places: [Dive]) -> List<Word> {
+  possible = places.flat_map(
+    there => offers(there)
+      .filter(offer => offer.letter == letter and there.after(:change(offer.change)) is not none)
+  )
+  Set.of(possible.map(offer => offer.word)).keys()
+}
+
+test "a typed letter is only dropped unasked if this cave has no other use for it" (
+  destination: Destination,
+  seed: u32,
+) {
+  set_time_limit(300s)
+  level = destination.level()
+  for dive in situations(level, seed) {
+    cave = level.caves[cave_index(level.caves, dive.fish.row)]
+    places = all_swims(dive).map(course => course.end).filter(there => cave.has_row(there.fish.row))
+    for letter in dive.fish.word {
+      here = words_by(letter, [dive])
+      if not here.any(word => word.size < dive.fish.word.size) { continue }
+
+      intent = for_typed(dive, cave, letter)
+      words = words_by(letter, places + [dive])
+      if words is [only] {
+        expect intent.moves.size <= 1 and uses_letter(dive, intent)
+        expect intent.remark is not none or outcome(dive, intent).word == only
+        continue
+      }
+
+      var there = copy dive
+      for move in intent.moves { there.play(move) }
+      expect there.change_count() == dive.change_count()
+      expect there == dive or cave.has_row(there.fish.row)
+      asked = (intent.remark else "").replace(".", "").words().list()
+      for word in words {
+        expect asked.has(spell(word)) and change_to(there, word) is not none
       }
     }
   }
