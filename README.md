@@ -47,6 +47,8 @@ A few smaller rules:
 - A dropped letter falls into empty water beside the fish, or stays behind it if there's none. One
   that's left in a gate counts as being in the cave below.
 - To swallow a letter that's tapped or typed, the fish first swims to where there's room.
+- If a typed letter could be dropped, and also swallowed after a swim in this cave, the fish swims
+  there and asks which word you mean.
 - You can strand yourself, by being swept away from letters that you need. Undo goes back to just
   before the last change, sweep or restart, up to 1,000 times. Undo and help cost no stars.
 - A swim that's under way, a hint and a remark all end with Undo, Restart or going to another reef.

@@ -30,8 +30,14 @@ pub fn for_arrow(dive: Dive, direction: Direction) -> Intent {
 pub fn for_typed(dive: Dive, cave: Cave, letter: Letter) -> Intent {
   if dive.is_free() { return Intent {} }
 
-  choices = offers(dive).filter(offer => offer.letter == letter)
-  if choices.any(offer => is_allowed(dive, offer)) { return choose(choices, []) }
+  choices = uses(dive, letter)
+  if can_add(dive, letter) { return choose(choices, []) }
+  if choices.any(offer => is_allowed(dive, offer)) {
+    // It can be dropped here, but the player may mean one that's farther off.
+    course = swim_until(dive, there => cave.has_row(there.fish.row) and can_add(there, letter))
+      else return choose(choices, [])
+    return choose(uses(course.end, letter), course.moves)
+  }
 
   lying = dive.loose.filter(
     tile => tile.letter == letter and (dive.fish.reaches(tile.cell) or cave.has_tile(tile))
@@ -47,6 +53,14 @@ pub fn for_typed(dive: Dive, cave: Cave, letter: Letter) -> Intent {
   at = dive.fish.word.find(letter)
     else return Intent { remark: "There's no {Char(letter)} in this cave." }
   Intent { moves: [:change(:shrink(at))] }
+}
+
+fn uses(dive: Dive, letter: Letter) -> List<Offer> {
+  offers(dive).filter(offer => offer.letter == letter)
+}
+
+fn can_add(dive: Dive, letter: Letter) -> Bool {
+  uses(dive, letter).any(offer => offer.is_swell() and is_allowed(dive, offer))
 }
 
 fn for_tile(dive: Dive, tile: Tile) -> Intent {

@@ -52,6 +52,19 @@ test "a letter that makes two words is left for the player to choose" {
     == Intent { remark: "Pick a word: SPAN or PANS." }
 }
 
+test "so is one that could be dropped here, or swallowed after a swim in this cave" {
+  dive = dive_as("PLANT", 6, 3)
+  expect for_typed(dive, lower_cave, 'L').moves == [:change(:shrink(1))]
+
+  short = dive_as("PAL", 7, 3)
+  intent = for_typed(short, lower_cave, 'L')
+  expect intent.remark == "Pick a word: PALL or PA."
+  expect outcome(short, intent) == fish_at("PAL", 2, 3)
+
+  // The S is in the cave above.
+  expect for_typed(dive_as("PAS", 7, 3), lower_cave, 'S').moves == [:change(:shrink(2))]
+}
+
 test "a fish leaves a gap to make room for a letter" {
   dive = dive_as("AND", 8, 2)
   expect outcome(dive, for_tile(dive, tile_at('S', 7, 1))) == fish_at("SAND", 7, 1)
