@@ -1,0 +1,82 @@
+// Double taps and double clicks on whatever closes a dialog or the finishing card.
+import test_tabs { BrowserTab, css, open_blank_tab, wait }
+import ./destination { Destination }
+import ./player { open_reef, play_route, play_words, trail }
+import ./space { Point }
+
+with test_tabs
+
+fn open_phone() -> BrowserTab {
+  tab = open_blank_tab()
+  tab.add_touch_screen()
+  tab.resize(360, 640)
+  tab.visit("/?reef=1")
+  tab.set_frame_rate(4)
+  tab
+}
+
+fn middle(tab: BrowserTab, target: Str) -> Point {
+  box = tab.bounding_box(target)
+  Point { x: box.x + box.width / 2.0, y: box.y + box.height / 2.0 }
+}
+
+// Returns what can be pressed at this point of the window, and where the point is in it.
+fn surface(tab: BrowserTab, at: Point) -> (Text, F64, F64) {
+  target = css(if tab.count(css("dialog")) > 0 { "dialog" } else { "main" })
+  box = tab.bounding_box(target)
+  (target, at.x - box.x, at.y - box.y)
+}
+
+fn touch(tab: BrowserTab, at: Point) {
+  (target, x, y) = surface(tab, at)
+  tab.finger_down(target, x, y)
+  tab.finger_up()
+}
+
+fn click(tab: BrowserTab, at: Point) {
+  (target, x, y) = surface(tab, at)
+  tab.point_at(target, x, y)
+  tab.pointer_down()
+  tab.pointer_up()
+}
+
+test "a double tap in Reefs opens the dive as it was left, and a later tap there is a move" {
+  set_time_limit(120s)
+  (tab, level) = (open_phone(), Destination.chapter(1).level())
+  _ = play_words(tab, level, level.start, "PLAN up PLANT up PANT ANT")
+  kept = tab.stored(:local, "dive/1")
+  tab.visit("/?reef=2")
+  tab.set_frame_rate(4)
+  tab.tap("Reefs")
+  wait(500ms)
+  spot = middle(tab, css(".atlas .name", text: "1. A Letter More"))
+  touch(tab, spot)
+
+  // The new reef takes no taps until it has been painted.
+  tab.set_frame_rate(30)
+  wait(150ms)
+  tab.set_frame_rate(4)
+  touch(tab, spot)
+  wait(1s)
+  expect tab.name_of(css("canvas")) == "A pufferfish that spells ANT, in cave 3 of 3"
+  expect tab.stored(:local, "dive/1") == kept and tab.stored(:local, "logbook") is none
+
+  touch(tab, spot)
+  wait(1s)
+  expect tab.stored(:local, "dive/1") != kept
+}
+
+test "a double click on Next reef opens it at its start" {
+  set_time_limit(120s)
+  tab = open_reef()
+  play_route(tab, Destination.chapter(1).level())
+  wait(1s)
+  spot = middle(tab, "Next reef")
+  click(tab, spot)
+  wait(300ms)
+  click(tab, spot)
+  wait(1s)
+  expect trail(tab) == "OAR" and tab.is_disabled("Restart")
+  tab.click("Reefs")
+  expect tab.count(css(".under-way")) == 0
+}
