@@ -1,4 +1,5 @@
 // Double taps and double clicks on whatever closes a dialog or the finishing card.
+import random
 import test_tabs { BrowserTab, css, open_blank_tab, wait }
 import ./destination { Destination }
 import ./player { open_reef, play_route, play_words, trail }
@@ -79,4 +80,60 @@ test "a double click on Next reef opens it at its start" {
   expect trail(tab) == "OAR" and tab.is_disabled("Restart")
   tab.click("Reefs")
   expect tab.count(css(".under-way")) == 0
+}
+
+fn press(tab: BrowserTab, at: Point, is_touch: Bool) {
+  if is_touch { touch(tab, at) } else { click(tab, at) }
+}
+
+fn is_covered(tab: BrowserTab) -> Bool { tab.count(css("dialog, .finish")) > 0 }
+
+// Opens a dialog by its button, or the card by Undo, with the same dive behind it each time.
+fn bring_up(tab: BrowserTab, cover: Str, kept: Str?) {
+  tab.store(:local, "dive/1", kept)
+  tab.visit("/?reef=1")
+  tab.set_frame_rate(4)
+  if cover == "card" { tab.press("backspace") } else { tab.press_in(cover, "enter") }
+  wait(1s)
+  expect is_covered(tab)
+}
+
+fn standing(tab: BrowserTab) -> (Text, List<Text?>) {
+  (tab.screen(), tab.stored_keys(:local).map(key => tab.stored(:local, key)))
+}
+
+// The presses are on the cover's own buttons, and on the panel's, which may be behind a backdrop.
+test "whatever a press closes, and whatever is under it, a second one does nothing" {
+  set_time_limit(300s)
+  (is_phone, cover) =
+    each((false, "Reefs"), (false, "card"), (true, "Help"), (true, "Chart"), (true, "card"))
+  tab = if is_phone { open_phone() } else { open_reef() }
+  play_route(tab, Destination.chapter(1).level())
+  tab.press_in("Swim it again", "enter")
+  kept = tab.stored(:local, "dive/1")
+  bring_up(tab, cover, kept)
+  var rng = random.new(1), boxes = tab.bounding_boxes(css("dialog header button, .finish button"))
+  boxes.extend(tab.bounding_boxes(css(".tools button:nth-child(-n+2)")))
+  if cover != "card" {
+    boxes.push(
+      rng.choice(tab.bounding_boxes(css(".tools button"))[2..]) else panic("there are seven")
+    )
+  }
+
+  var closings = 0
+  for box in boxes {
+    bring_up(tab, cover, kept)
+    spot = Point { x: box.x + box.width / 2.0, y: box.y + box.height / 2.0 }
+    press(tab, spot, is_phone)
+    if is_covered(tab) { continue }
+
+    closings += 1
+    before = standing(tab)
+    wait(Duration.from_ms(rng.below(490)))
+    press(tab, Point { x: spot.x + 20.0 * rng.float(), y: spot.y - 20.0 * rng.float() }, is_phone)
+    wait(500ms)
+    expect standing(tab) == before
+  }
+
+  expect closings > 0
 }
