@@ -52,6 +52,8 @@ A few smaller rules:
 - You can strand yourself, by being swept away from letters that you need. Undo goes back to just
   before the last change, sweep or restart, up to 1,000 times. Undo and help cost no stars.
 - A swim that's under way, a hint and a remark all end with Undo, Restart or going to another reef.
+- After a tap or click that closes a dialog or the finishing card, a second one within half a second
+  and 30 pixels does nothing, however slowly the reef opens. Other taps, and all keys, work at once.
 - Reef 12's card calls the voyage complete only if all twelve reefs have a star.
 - A key that looks up or down moves the view by half the canvas's height, and repeats when held. As
   with dragging, the view stops at the surface and the floor, doesn't move while zoomed out, and
@@ -218,6 +220,8 @@ list. That it gets just those words, and so grows the same reef as ever, is only
 - That each gate's sign and advice agree with what can really swim through, and so does the reason
   that's given for a bump, going up or down.
 - What keys and taps mean, how far a key scrolls, travel between reefs, and saving stars and badges.
+- That the second half of a double tap does nothing, after each dialog and the card, by mouse and
+  by finger. That it holds on a page that's kept busy was only checked by hand.
 - Which dives are kept, dropped, marked and listed, with several tabs, damaged saves and full
   storage. Undo is compared with a plain stack of dives.
 - That pages on one reef catch up, silently and without saving. Random play among three pages that
@@ -240,7 +244,7 @@ It's all in site/src.
 | The rules | words, word_log, reef, dive, journey, level, logbook |
 | Making and solving reefs | plan, layout, pilot, invent, voyage, destination |
 | Finding the best way | position, lexicon, sounder, hints |
-| Reading the player, and answering | intent, wording, keys, lookout |
+| Reading the player, and answering | intent, wording, keys, taps, lookout |
 | The page's state | game, travel, sonar |
 | Keeping dives | bookmark, locker |
 | The canvas | stage, scene, space, outline, picture, brush and paint_* |
@@ -249,4 +253,5 @@ It's all in site/src.
 The page uses Stet's look, icons, dialog, shortcuts and extra/gestures. It leaves out toasts, since
 a message belongs in the one line under the reef where the player is already looking. It leaves out
 extra/undo, whose history can't be counted, as a kept dive's has to be.
+It leaves out gestures.Taps, since the limits of a double tap here are the game's own.
 It leaves out extra/zoomable, since the camera follows the fish and the arrow keys are for swimming.

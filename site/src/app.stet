@@ -1,3 +1,4 @@
+import browser
 import ./atlas { Atlas }
 import ./finish { Finish }
 import ./game
@@ -6,6 +7,7 @@ import ./keys
 import ./panel { ChartButton, Panel }
 import ./sound { MuteButton, Speaker, WebAudio }
 import ./stage { Stage }
+import ./taps
 import ./tray { Tray }
 
 with Speaker = WebAudio {}
@@ -14,7 +16,7 @@ view Page() {
   var is_choosing_reef = false
   var is_reading_help = false
 
-  <main class="game dark" on.keydown={keys.press(event)}>
+  <main class="game dark" on.mount={taps.ignore_echoes(element)} on.pointerdown={taps.pointer_down(event)} on.pointerup={taps.pointer_up(event)} on.keydown={keys.press(event)}>
     <Panel on.choose_reef={@is_choosing_reef = true} on.help={@is_reading_help = true}/>
     <Stage/>
     <ChartButton/>

@@ -1,13 +1,13 @@
 // The dialog in which to choose a reef.
 import icons { Icon }
 import storage
-import widgets/dialog { Dialog }
 import ./destination { Destination }
 import ./game
 import ./invent { Depth }
 import ./locker
 import ./logbook { voyage_destinations }
 import ./stars { Badge, StarRow }
+import ./taps { Dialog }
 import ./travel
 
 pub view Atlas(on.close) {

@@ -1,8 +1,8 @@
 // The dialog that explains the game.
 import icons { Icon }
-import widgets/dialog { Dialog }
 import widgets/shortcuts
 import ./keys
+import ./taps { Dialog }
 
 pub view Help(on.close) {
   <Dialog class="help" aria-label="How to play" on.close={on.close()}>

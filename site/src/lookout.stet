@@ -3,6 +3,7 @@ import extra/gestures { Pointers }
 import ./game
 import ./intent
 import ./space { Camera, surface_y }
+import ./taps
 
 pub var is_overview = false
 var camera: Camera? = none
@@ -70,7 +71,7 @@ pub fn pointer_move(event: PointerEvent) {
 }
 
 pub fn pointer_up(event: PointerEvent) {
-  if @pointers.lift(event) and @camera is some(now) {
+  if @pointers.lift(event) and not taps.is_echo() and @camera is some(now) {
     game.obey(dive => intent.for_tap(dive, now.to_world(event.x, event.y)))
   }
 }

@@ -1,10 +1,10 @@
 // The panel beside the reef, with its name, the score so far and a chart of the way up.
 import icons { Icon }
-import widgets/dialog { Dialog }
 import ./game
 import ./layout { Cave }
 import ./lookout
 import ./sonar { Sonar }
+import ./taps { Dialog }
 import ./wording { gate_name, gate_need }
 import ./words { Word, longest, spell }
 

@@ -2,7 +2,7 @@
 import random
 import test_tabs { BrowserTab, css, open_blank_tab, wait }
 import ./destination { Destination }
-import ./player { open_reef, play_route, play_words, trail }
+import ./player { open_reef, play_route, play_words, press_at_once, tally, trail }
 import ./space { Point }
 
 with test_tabs
@@ -80,6 +80,43 @@ test "a double click on Next reef opens it at its start" {
   expect trail(tab) == "OAR" and tab.is_disabled("Restart")
   tab.click("Reefs")
   expect tab.count(css(".under-way")) == 0
+}
+
+// Undo is behind the backdrop of Reefs, and there's a change for each press of it to take back.
+test "a press that's later or farther off works at once, and so does a key" {
+  set_time_limit(120s)
+  tab = open_reef()
+  press_at_once(tab, "l l l l l l")
+  undo = middle(tab, "Undo")
+  for (pause, away, changes) in [(490ms, 29.0, "6"), (510ms, 0.0, "5"), (0ms, 31.0, "4")] {
+    tab.click("Reefs")
+    click(tab, Point { ..undo, y: undo.y - away })
+    wait(pause)
+    click(tab, undo)
+    expect tally(tab)[0] == changes and not is_covered(tab)
+  }
+
+  tab.click("Reefs")
+  click(tab, undo)
+  tab.press("backspace")
+  tab.press_in("Undo", "enter")
+  click(tab, undo)
+  expect tally(tab)[0] == "2"
+
+  // A double click that closes nothing is two clicks.
+  wait(1s)
+  tab.double_click("Undo")
+  expect tally(tab)[0] == "0"
+}
+
+test "a tap is no echo if it was a key that closed the card" {
+  set_time_limit(120s)
+  tab = open_reef()
+  play_route(tab, Destination.chapter(1).level())
+  tab.click("Zoom")
+  tab.press("backspace")
+  tab.click("Zoom")
+  expect not is_covered(tab) and tab.attribute("Zoom", "aria-pressed") == "false"
 }
 
 fn press(tab: BrowserTab, at: Point, is_touch: Bool) {
