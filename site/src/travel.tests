@@ -1,7 +1,9 @@
 import test_tabs { BrowserTab, css, open_blank_tab, wait }
 import ./layout { cave_index }
 import ./level { course_for }
-import ./player { is_helped, open_reef, play_moves, play_route, press_each, tally, trail }
+import ./player {
+  is_helped, open_reef, play_moves, play_route, play_words, press_each, tally, trail,
+}
 import ./voyage { chapters }
 
 with test_tabs
@@ -274,4 +276,30 @@ test "stars from before there were badges earn none, and a dive from then counts
   expect trail(tab) == "OAR" and is_helped(tab)
   tab.click("Reefs")
   expect tab.texts(css(".atlas .total")) == ["3 of 36 stars"]
+}
+
+test "a card keeps its badge when Undo comes back to it from a hint, but the reef is helped" {
+  set_time_limit(120s)
+  (tab, level) = (open_reef(), Destination.chapter(1).level())
+  dive = play_words(tab, level, level.start, "PLAN up PLANT pearl up PANT")
+  _ = play_words(tab, level, dive, "ANT up")
+  wait(1s)
+
+  // The second time round, the Restart is of a dive that the hint has already reached.
+  for keys in ["?", ""] {
+    tab.press_in("Swim it again", "enter")
+    press_each(tab, keys)
+    tab.reload()
+    tab.click("Undo")
+    wait(1s)
+    expect result_stars(tab) == "3 of 3 stars" and card_badges(tab) == ["Unaided"]
+    expect not is_helped(tab)
+  }
+
+  tab.click("Undo")
+  expect trail(tab) == "PAN PLAN PLANT PANT" and tally(tab)[0] == "3" and is_helped(tab)
+  _ = play_words(tab, level, dive, "ANT up")
+  wait(1s)
+  expect result_stars(tab) == "3 of 3 stars" and card_badges(tab) == [] and is_helped(tab)
+  expect atlas_badges(tab) == ["1 of 12 unaided", "1. A Letter More"]
 }
