@@ -1,5 +1,6 @@
 import ./destination { Destination }
 import ./journey { help_going_back, lagoon_start, perform, some_deeds, undo_all }
+import ./sketches { fish_at, sketch_dive }
 import ./words { spell }
 
 fn reopened(text: Str, code: Str, start: Dive) -> Journey? {
@@ -26,6 +27,26 @@ test "a journey comes back as it was, unless it's in the open sea" (seed: Int) {
     expect back.map(it => undo_all(it))
       == if journey.dive.is_free() { none } else { some(undo_all(journey)) }
     if back is some(it) { expect help_going_back(it) == help_going_back(journey) }
+  }
+}
+
+// The fish often gets out here, so Undo has several finishes to come back to. The model is a stack
+// that has, for each of Undo's dives, whether it was helped as it got out.
+test "a finish is as helped as when the fish got out, whatever comes after it" (seed: Int) {
+  start = sketch_dive(".....\n#...#\n#####", fish_at("PAN", 1, 1))
+  var journey = Journey(start), finish: Bool? = none, finishes = List<Bool?>()
+  for at, deed in some_deeds(seed) {
+    undo_count = journey.undo_count()
+    perform(edit journey, deed)
+    if journey.undo_count() > undo_count { finishes.push(finish.take()) }
+    if journey.undo_count() < undo_count { finish = finishes.pop() else panic("it was pushed") }
+
+    if journey.dive.is_free() {
+      if finish is none { finish = journey.is_helped }
+      expect finish == journey.was_helped_in_reef()
+    } else if at % 3 == 0 {
+      journey = reopened(Bookmark.of(journey, 1).write("1"), "1", start) else panic("it's sound")
+    }
   }
 }
 

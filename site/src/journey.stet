@@ -81,6 +81,9 @@ proof fn stop_is_on_the_way(start: Dive, steps: [Step], at: Int) {
 
 pub fn Journey.new(start: Dive) -> Journey { Journey { start, dive: start } }
 
+// This leaves out any help that came after the fish got out.
+pub fn Journey.was_helped_in_reef(self) -> Bool { @is_helped }
+
 pub fn Journey.undo_count(self) -> Int { @stops.size }
 
 // Returns the dive that this many Undos lead to.
