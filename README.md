@@ -97,6 +97,9 @@ A few smaller rules:
   A badge is never lost, and nor is a star.
 - The finishing card shows the badge if that dive earned it, as it does the stars. Reefs shows each
   reef's badge, and counts the voyage's.
+- A card that Undo comes back to shows what it showed when the fish got out, whatever help came
+  later, and one with "Unaided" has no "Helped" beside it. Undoing further, back into the reef, is
+  still helped.
 - Dives that were kept before there were badges count as helped, and stars from then earn none.
 
 ### Kept dives
@@ -176,6 +179,9 @@ a Restart brings it back, even after a replay. A saved dive opens without the ma
 that it had no help. Recording a dive gives a badge just for three stars without the mark, and never
 takes one away or gives one to another reef. That a hint or Sonar sets the mark, and that it's
 saved and reaches other pages, are only tested.
+
+**A finish comes back as helped or unhelped as it was,** after a Restart, any help, a replay and an
+Undo. Longer ways back to it, and what the card then shows, are only tested.
 
 **Turn back gives exactly what that many Undos would.** Everything that Sonar and the hints say is
 only tested, including how many Undos an offer takes, and the word and stars that it promises.

@@ -16,7 +16,13 @@ view Page() {
   var is_choosing_reef = false
   var is_reading_help = false
 
-  <main class="game dark" on.mount={taps.ignore_echoes(element)} on.pointerdown={taps.pointer_down(event)} on.pointerup={taps.pointer_up(event)} on.keydown={keys.press(event)}>
+  <main
+    class="game dark"
+    on.mount={taps.ignore_echoes(element)}
+    on.pointerdown={taps.pointer_down(event)}
+    on.pointerup={taps.pointer_up(event)}
+    on.keydown={keys.press(event)}
+  >
     <Panel on.choose_reef={@is_choosing_reef = true} on.help={@is_reading_help = true}/>
     <Stage/>
     <ChartButton/>

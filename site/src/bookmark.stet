@@ -35,7 +35,7 @@ pub fn Bookmark.of(journey: Journey, turn: Int) -> Bookmark {
     is_under_way: journey.dive != journey.start,
     steps: journey.steps.map(step => step_text(step)).join(" "),
     undo_count: journey.undo_count(),
-    is_helped: journey.is_helped,
+    is_helped: journey.is_helped(),
   }
 }
 
@@ -54,10 +54,14 @@ pub fn Bookmark.resume(self, start: Dive) -> Journey? {
   claim if result is some(journey) { journey.start == start and not journey.dive.is_free() }
 
   // Only a dive that's known to have had no help comes back without it.
-  claim if result is some(journey) { journey.is_helped == (@is_helped != some(false)) }
+  claim if result is some(journey) { journey.is_helped() == (@is_helped != some(false)) }
 
   var steps = List<Step>()
-  for word in @steps.words() { steps.push(try parse_step(word)) }
+  for word in @steps.words() {
+    // Before there were badges, a Restart didn't say whether the dive that it gave up was helped.
+    step = try parse_step(word)
+    steps.push(if step is :restart(_) and @is_helped is none { :restart(:helped) } else { step })
+  }
 
   journey = try Journey.replay(start, steps, @undo_count, @is_helped else true)
   if journey.dive.is_free() or @is_under_way != (journey.dive != start) { return none }
@@ -74,8 +78,9 @@ fn step_text(step: Step) -> Text {
     :move(:change(:shrink(at))) => "-{at}"
     :move(:change(:swell(tile, at))) =>
       "{Char(tile.letter)},{tile.cell.column},{tile.cell.row},{at}"
-    :restart(false) => "!"
-    :restart(true) => "?!"
+    :restart(:unhelped) => "!"
+    :restart(:afterward) => "~!"
+    :restart(:helped) => "?!"
   }
 }
 
@@ -85,8 +90,9 @@ fn parse_step(word: Str) -> Step? {
     "d" => :move(:swim(:down))
     "l" => :move(:swim(:left))
     "r" => :move(:swim(:right))
-    "!" => :restart(false)
-    "?!" => :restart(true)
+    "!" => :restart(:unhelped)
+    "~!" => :restart(:afterward)
+    "?!" => :restart(:helped)
     else => :move(:change(try parse_change(word)))
   }
 }

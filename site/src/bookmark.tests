@@ -42,7 +42,7 @@ test "a finish is as helped as when the fish got out, whatever comes after it" (
     if journey.undo_count() < undo_count { finish = finishes.pop() else panic("it was pushed") }
 
     if journey.dive.is_free() {
-      if finish is none { finish = journey.is_helped }
+      if finish is none { finish = journey.is_helped() }
       expect finish == journey.was_helped_in_reef()
     } else if at % 3 == 0 {
       journey = reopened(Bookmark.of(journey, 1).write("1"), "1", start) else panic("it's sound")
@@ -77,6 +77,14 @@ test "a dive that this version saved still opens" {
     == ["PLAN", "PAN", "PAN", "PAN", "PANT", "PAN"]
   expect help_going_back(back) == [false, false, true, true, true, true]
   expect Bookmark.of(back, 3).write("1") == sample
+}
+
+test "a finish that was saved before there were badges is helped, unlike one from since" {
+  start = sketch_dive(".....\n#...#\n#####", fish_at("PAN", 1, 1))
+  is_helped: Bool? = each(none, some(false), some(true))
+  saved = Bookmark { turn: 1, is_under_way: false, steps: "u !", undo_count: 1, is_helped }
+  var back = reopened(saved.write("1"), "1", start) else panic("it's sound")
+  expect back.undo() and back.dive.is_free() and back.was_helped_in_reef() == (is_helped is none)
 }
 
 test "a text with any one character changed, added or lost is refused, or means the same" {

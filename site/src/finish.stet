@@ -1,14 +1,13 @@
 // The card that's shown once the fish reaches the open sea.
 import icons { Icon }
 import ./game
-import ./logbook { earns_badge, stars_for }
 import ./panel { Trail }
 import ./stars { Badge, StarRow }
 import ./travel
 
 pub view Finish() {
   (changes, par, has_pearl) = (game.dive.change_count(), game.level.par(), game.dive.has_pearl)
-  stars = stars_for(has_pearl, changes, par)
+  stars = game.stars
   is_voyage_over = game.destination == :chapter(12) and travel.logbook.first_unfinished() is none
 
   <section class="finish" aria-label="Result">
@@ -16,7 +15,7 @@ pub view Finish() {
       if is_voyage_over { "The voyage is complete!" } else { "Open sea!" }
     </h2>
     <div class="score"><StarRow stars={stars}/></div>
-    if earns_badge(stars, game.journey.was_helped_in_reef()) { <Badge/> }
+    if game.is_unaided { <Badge/> }
     <ul>
       <Feat is_done={true} text="Out of the reef in {changes.with_noun("change", "changes")}"/>
       <Feat is_done={has_pearl} text={if has_pearl { "Pearl found" } else { "Pearl left behind" }}/>

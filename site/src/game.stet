@@ -6,7 +6,7 @@ import ./intent { Intent }
 import ./journey { was_swept }
 import ./layout { cave_index }
 import ./locker
-import ./logbook { stars_for }
+import ./logbook { earns_badge, stars_for }
 import ./pilot
 import ./sound
 import ./travel
@@ -38,7 +38,15 @@ pub live offers = if @dive.is_free() { [] } else { pilot.offers(@dive) }
 pub live cave_number = cave_index(@level.caves, @dive.fish.row)
 pub live cave = @level.caves[@cave_number]
 pub live can_undo = @journey.undo_count() > 0
-pub live is_helped = @journey.is_helped
+pub live is_helped = @journey.is_helped()
+
+// These are for a fish that's out. A save from before badges that has been played on since can look
+// as if its help came afterward, so that's only believed if the reef did get its badge.
+pub live stars = stars_for(@dive.has_pearl, @dive.change_count(), @level.par())
+
+pub live is_unaided = @dive.is_free()
+  and earns_badge(@stars, @journey.was_helped_in_reef())
+  and (not @is_helped or travel.badges.codes.has(@destination.code()))
 
 // Nobody sees a hint or Sonar in a dive that could still earn a badge.
 tested claim if @is_sonar_on or @hint is not none { @is_helped }
@@ -148,8 +156,7 @@ fn react(before: Dive, move: Move) {
   if was_swept(before, move, @dive) { announce("Whoosh! The current swept you down.", :whoosh) }
   if @dive.is_free() {
     sound.make(:fanfare)
-    stars = stars_for(@dive.has_pearl, @dive.change_count(), @level.par())
-    travel.record(@destination, stars, @is_helped)
+    travel.record(@destination, @stars, @is_helped)
   }
 }
 

@@ -1,19 +1,27 @@
 // A dive, with the steps that led to it and the places that Undo can go back to.
 import ./dive { Dive, Move }
 
-// A Restart records whether the dive that it gave up was helped.
-pub type Step = move(Move) | restart(was_helped: Bool)
+// Help that's `afterward` came once the fish was out, in a later dive that Undo has taken back.
+// It leaves the finish as it was, but counts as soon as the fish is back in the reef.
+pub type Help = unhelped | afterward | helped
+
+// A Restart records the help of the dive that it gave up.
+pub type Step = move(Move) | restart(Help)
+
+fn help_given_up(step: Step) -> Help {
+  if step is :restart(help) { help } else { :unhelped }
+}
 
 pub const undo_limit = 1000
 
-// Undo goes back to a stop, which is the dive as it was after this many steps. It
-// `brings_help` if the next step was the Restart of a helped dive.
-data Stop { step_count: Int, dive: Dive, brings_help: Bool }
+// Undo goes back to a stop, which is the dive as it was after this many steps. If the next step was
+// a Restart, it has the help that was given up.
+data Stop { step_count: Int, dive: Dive, help: Help }
 
 pub type Journey {
   pub readonly start: Dive,
   pub readonly dive: Dive,
-  pub readonly is_helped: Bool = false,
+  pub readonly help: Help = :unhelped,
 
   // These lead from the start to the dive. What was undone isn't here, nor a swim in a circle.
   pub readonly steps: List<Step> = [],
@@ -22,6 +30,9 @@ pub type Journey {
   // This has the dive before each of the last few steps, which were all plain swims.
   wake: List<Dive> = [],
 }
+  // A fish in the reef that has had any help can only get out as a helped one.
+  claim if @help == :afterward { @dive.is_free() }
+
   // However a journey was made, playing its steps by the game's own rules leads to its dive.
   claim reached(@start, @steps) == some(@dive)
 
@@ -41,7 +52,7 @@ pub spec fn reached(start: Dive, steps: [Step]) -> Dive? {
   before = try reached(start, steps[..steps.size - 1])
   match last {
     :move(move) => before.after(move)
-    :restart(was_helped) => if before == start and not was_helped { none } else { start }
+    :restart(help) => if before == start and help == :unhelped { none } else { start }
   }
 }
 
@@ -53,15 +64,13 @@ spec fn stops_on(start: Dive, steps: [Step]) -> [Stop] {
       and reached(start, steps) is some(after)
       and is_undoable(before, last, after) {
     stops_on(start, earlier)
-      + [Stop { step_count: earlier.size, dive: before, brings_help: last == :restart(true) }]
+      + [Stop { step_count: earlier.size, dive: before, help: help_given_up(last) }]
   } else {
     stops_on(start, earlier)
   }
 }
 
-spec fn dives_of(stops: [Stop]) -> [(Dive, Bool)] {
-  stops.map(stop => (stop.dive, stop.brings_help))
-}
+spec fn dives_of(stops: [Stop]) -> [(Dive, Help)] { stops.map(stop => (stop.dive, stop.help)) }
 
 spec fn latest(stops: [Stop], count: Int) -> [Stop] { stops[stops.size - count..] }
 
@@ -81,8 +90,10 @@ proof fn stop_is_on_the_way(start: Dive, steps: [Step], at: Int) {
 
 pub fn Journey.new(start: Dive) -> Journey { Journey { start, dive: start } }
 
+pub fn Journey.is_helped(self) -> Bool { @help != :unhelped }
+
 // This leaves out any help that came after the fish got out.
-pub fn Journey.was_helped_in_reef(self) -> Bool { @is_helped }
+pub fn Journey.was_helped_in_reef(self) -> Bool { @help == :helped }
 
 pub fn Journey.undo_count(self) -> Int { @stops.size }
 
@@ -107,14 +118,14 @@ fn is_undoable(before: Dive, step: Step, after: Dive) -> Bool {
 fn after_step(start: Dive, dive: Dive, step: Step) -> Dive? {
   match step {
     :move(move) => dive.after(move)
-    :restart(was_helped) => if dive == start and not was_helped { none } else { start }
+    :restart(help) => if dive == start and help == :unhelped { none } else { start }
   }
 }
 
 // Returns false if the step is refused.
 pub fn Journey.advance(edit self, step: Step) -> Bool {
   // No Restart can hide that there was help before it.
-  proved require not (@is_helped and step == :restart(false))
+  proved require if @is_helped() and step is :restart(help) { help == @help }
 
   claim result == (reached(@start, old @steps + [step]) is not none)
   claim if result {
@@ -124,14 +135,16 @@ pub fn Journey.advance(edit self, step: Step) -> Bool {
   }
 
   claim @start == old @start
-  claim if result { @is_helped == (old @is_helped and step is :move(_)) }
+  claim if result {
+    @help == (if step is :move(_) { old @help } else { :unhelped })
+  }
 
   // Undo gains the dive from before the step if it's for that step, and has the same ones if not.
   claim if result {
     dives_of(stops_on(@start, @steps))
         == dives_of(stops_on(@start, old @steps))
           + (if is_undoable(old @dive, step, @dive) {
-            [(old @dive, step == :restart(true))]
+            [(old @dive, help_given_up(step))]
           } else {
             []
           })
@@ -144,7 +157,7 @@ pub fn Journey.advance(edit self, step: Step) -> Bool {
   next = after_step(@start, @dive, step) else return false
   if is_undoable(@dive, step, next) {
     if @stops.size == undo_limit { _ = @stops.remove(0) }
-    @stops.push(Stop { step_count: @steps.size, dive: @dive, brings_help: step == :restart(true) })
+    @stops.push(Stop { step_count: @steps.size, dive: @dive, help: help_given_up(step) })
     @steps.push(step)
     @wake.clear()
   } else if @wake.find(next) is some(at) {
@@ -157,22 +170,27 @@ pub fn Journey.advance(edit self, step: Step) -> Bool {
   }
 
   @dive = next
-  if step is :restart(_) { @is_helped = false }
+  if step is :restart(_) { @help = :unhelped }
   true
 }
 
 // Returns false if the dive is at its start and isn't helped.
 pub fn Journey.restart(edit self) -> Bool {
-  claim result == (old @is_helped or old @dive != @start)
-  claim @dive == @start and not @is_helped
+  claim result == (old @is_helped() or old @dive != @start)
+  claim @dive == @start and not @is_helped()
 
-  @advance(:restart(@is_helped))
+  @advance(:restart(@help))
 }
 
 pub fn Journey.take_help(edit self) {
-  claim identical(self, Journey { ..old self, is_helped: true })
+  claim @is_helped() and identical(self, Journey { ..old self, help: @help })
 
-  @is_helped = true
+  @help = with_more(@help, @dive)
+}
+
+// Returns a dive's help once it has had some more.
+fn with_more(help: Help, dive: Dive) -> Help {
+  if dive.is_free() and help != :helped { :afterward } else { :helped }
 }
 
 // Returns false if there's nothing to take back.
@@ -188,14 +206,19 @@ pub fn Journey.undo(edit self) -> Bool {
 
   // Undo never clears help, and undoing a Restart brings back any from before it.
   claim if result {
-    @is_helped == (old @is_helped or old @stops[@stops.size - 1].brings_help)
+    @is_helped() == (old @is_helped() or old @stops[@stops.size - 1].help != :unhelped)
+  }
+
+  // A finish comes back as it was, whatever help came since.
+  claim if result and @dive.is_free() {
+    @was_helped_in_reef() == (old @stops[@stops.size - 1].help == :helped)
   }
 
   stop = @stops.pop() else return false
   proof stop_is_on_the_way(@start, @steps, stops_on(@start, @steps).size - 1)
   @steps.truncate(stop.step_count)
   @dive = stop.dive
-  if stop.brings_help { @is_helped = true }
+  if @help != :unhelped or stop.help != :unhelped { @help = with_more(stop.help, stop.dive) }
   @wake.clear()
   true
 }
@@ -206,7 +229,7 @@ pub fn Journey.turn_back(edit self, undos: Int) {
 
   // So it goes to the very dive that an offer was made for, and it never clears help.
   claim @dive == old @dive_before(undos) and @undo_count() == old @undo_count() - undos
-  claim if old @is_helped { @is_helped }
+  claim if old @is_helped() { @is_helped() }
 
   for count in 0..undos {
     invariant @stops == old @stops[..@stops.size - count] and @dive == (old self).dive_before(count)
@@ -229,7 +252,7 @@ pub fn Journey.replay(start: Dive, steps: [Step], undo_count: Int, is_helped: Bo
     journey.start == start
       and reached(start, steps) == some(journey.dive)
       and journey.undo_count() == undo_count
-      and journey.is_helped == is_helped
+      and journey.is_helped() == is_helped
       and dives_of(stops_on(start, journey.steps)) == dives_of(stops_on(start, steps))
   }
 
@@ -241,7 +264,7 @@ pub fn Journey.replay(start: Dive, steps: [Step], undo_count: Int, is_helped: Bo
   for at, step in steps {
     invariant journey.start == start and reached(start, steps[..at]) == some(journey.dive)
     invariant dives_of(stops_on(start, journey.steps)) == dives_of(stops_on(start, steps[..at]))
-    invariant not journey.is_helped
+    invariant not journey.is_helped()
     invariant journey.undo_count() == min(undo_limit, stops_on(start, steps[..at]).size)
 
     proof refusal_is_final(start, steps, at + 1)
@@ -250,7 +273,7 @@ pub fn Journey.replay(start: Dive, steps: [Step], undo_count: Int, is_helped: Bo
 
   if not 0 <= undo_count <= journey.stops.size { return none }
   journey.stops.remove_range(0, journey.stops.size - undo_count)
-  journey.is_helped = is_helped
+  if is_helped { journey.take_help() }
   journey
 }
 
@@ -264,25 +287,34 @@ proof fn refusal_is_final(start: Dive, steps: [Step], count: Int) {
 // Replaying a journey's steps always gives back its dive, its help, and all that Undo could go back
 // to.
 pub proof fn comes_back_as_it_was(journey: Journey) {
-  claim Journey.replay(journey.start, journey.steps, journey.undo_count(), journey.is_helped)
+  claim Journey.replay(journey.start, journey.steps, journey.undo_count(), journey.is_helped())
       is some(back)
     and back.dive == journey.dive
-    and back.is_helped == journey.is_helped
+    and back.is_helped() == journey.is_helped()
     and dives_of(back.stops) == dives_of(journey.stops)
 }
 
 // A player can't shed help by restarting, reloading and undoing their way back to the helped dive.
 pub proof fn help_comes_back(journey: Journey) {
-  require journey.is_helped
-  claim after_restart_and_undo(journey) is some(back)
-    and back.is_helped
+  require journey.is_helped()
+  claim after_restart_and_undo(journey, false) is some(back)
+    and back.is_helped()
     and back.dive == journey.dive
 }
 
-fn after_restart_and_undo(journey: Journey) -> Journey? {
+// Nor does a finish gain or lose its badge that way, even if there's help in between.
+pub proof fn finish_comes_back(journey: Journey, takes_help: Bool) {
+  require journey.dive.is_free() and not journey.start.is_free()
+  claim after_restart_and_undo(journey, takes_help) is some(back)
+    and back.was_helped_in_reef() == journey.was_helped_in_reef()
+    and back.dive == journey.dive
+}
+
+fn after_restart_and_undo(journey: Journey, takes_help: Bool) -> Journey? {
   var restarted = copy journey
   _ = restarted.restart()
-  var back = try Journey.replay(restarted.start, restarted.steps, restarted.undo_count(), false)
+  var back =
+    try Journey.replay(restarted.start, restarted.steps, restarted.undo_count(), takes_help)
   _ = back.undo()
   back
 }

@@ -60,7 +60,7 @@ test "a journey agrees with a plain stack of dives, and so does its replay" (see
   var journey = Journey(start), dive = start, stack = List<Dive>()
   for deed in some_deeds(seed) {
     if deed == :undo { dive = stack.pop() else dive }
-    if deed == :restart and (dive != start or journey.is_helped) {
+    if deed == :restart and (dive != start or journey.is_helped()) {
       stack.push(replace(edit dive, start))
     }
 
@@ -81,8 +81,8 @@ test "a journey agrees with a plain stack of dives, and so does its replay" (see
 
 // Returns whether the dive is helped, and then whether it is after each Undo.
 pub fn help_going_back(take journey: Journey) -> List<Bool> {
-  var helps: List<Bool> = [journey.is_helped]
-  while journey.undo() { helps.push(journey.is_helped) }
+  var helps: List<Bool> = [journey.is_helped()]
+  while journey.undo() { helps.push(journey.is_helped()) }
   helps
 }
 
@@ -103,7 +103,7 @@ test "a dive that has had help is helped whenever play comes back to it" (seed: 
       if deed == :restart { number = at + 1 }
     }
 
-    expect journey.is_helped == helped.has(number)
+    expect journey.is_helped() == helped.has(number)
   }
 }
 
@@ -160,8 +160,8 @@ test "a replay refuses what the rules do, and more to undo than there was" {
   expect Journey.replay(start, [drop_n], 1, false) is not none
   expect Journey.replay(start, [drop_n], each(-1, 2), false) is none
   expect Journey.replay(start, [drop_n, drop_n], 0, false) is none
-  expect Journey.replay(start, [:restart(false)], 0, false) is none
-  expect Journey.replay(start, [:restart(true)], 1, false) is not none
+  expect Journey.replay(start, [:restart(:unhelped)], 0, false) is none
+  expect Journey.replay(start, [:restart(:helped)], 1, false) is not none
   expect Journey.replay(start, [:move(:swim(:down))], 0, false) is none
   expect Journey.replay(start, [:move(:change(:swell(tile_at('T', 2, 2), 3)))], 0, false) is none
 }

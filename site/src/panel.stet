@@ -14,7 +14,7 @@ pub view Panel(on.choose_reef, on.help) {
     <hgroup class="reef-name">
       <p>
         <span class="series">{game.destination.series()}</span>
-        if game.is_helped { <span class="helped">"Helped"</span> }
+        if game.is_helped and not game.is_unaided { <span class="helped">"Helped"</span> }
       </p>
       <h2>{game.destination.title()}</h2>
     </hgroup>

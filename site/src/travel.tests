@@ -303,3 +303,17 @@ test "a card keeps its badge when Undo comes back to it from a hint, but the ree
   expect result_stars(tab) == "3 of 3 stars" and card_badges(tab) == [] and is_helped(tab)
   expect atlas_badges(tab) == ["1 of 12 unaided", "1. A Letter More"]
 }
+
+// A finish from before there were badges, with a Restart after it, was saved again like this.
+test "a card that Undo comes back to from help shows no badge that its reef never got" {
+  set_time_limit(120s)
+  tab = open_reef()
+  finish_first_reef(tab)
+  tab.press_in("Swim it again", "enter")
+  tab.press("?")
+  tab.store(:local, "badges", none)
+  tab.reload()
+  tab.click("Undo")
+  wait(1s)
+  expect result_stars(tab) == "3 of 3 stars" and card_badges(tab) == [] and is_helped(tab)
+}
