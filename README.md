@@ -121,11 +121,12 @@ A few smaller rules:
   It does so by the time you look at it, in another tab or by Back, and before it takes any move,
   Undo, Restart or request for help. A page whose reef nobody else has played is left alone.
 - Catching up ends any swim, hint and remark, and switches Sonar off. It plays no sound, saves
-  nothing, and doesn't count as playing. If it takes a press to make a page catch up, the press does
-  what the page showed, or nothing: a word is made only if it's still on offer, Turn back is
-  dropped, and switching Sonar off leaves it off.
+  nothing, and doesn't count as playing. A press that makes a page catch up acts on the newer dive.
+  But a word from the tray is made only if it's still on offer, Turn back does nothing, and
+  switching Sonar off leaves it off.
 - There's one limit. Where no dive is kept, as after a finish elsewhere or a failed save, a page
-  keeps the dive that it shows. So help that it never heard of doesn't cost that dive its badge.
+  keeps the dive that it shows. So help that it never heard of doesn't cost that dive its badge. A
+  tab that was following along is left with the last save, a stroke short of the open sea.
 - A saved dive that's damaged, or that the rules couldn't have led to, is ignored. If the browser
   won't save, the game plays on without a word, and that reef's older save is dropped. A browser
   that crashes may lose its last minute of saves, and the dive is then as it was before those.

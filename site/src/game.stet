@@ -40,10 +40,11 @@ pub live cave = @level.caves[@cave_number]
 pub live can_undo = @journey.undo_count() > 0
 pub live is_helped = @journey.is_helped()
 
-// These are for a fish that's out. A save from before badges that has been played on since can look
-// as if its help came afterward, so that's only believed if the reef did get its badge.
+// These are the stars that the dive has won, once the fish is out.
 pub live stars = stars_for(@dive.has_pearl, @dive.change_count(), @level.par())
 
+// A dive from before badges that was saved again can look as if its help only came afterward. So
+// that's only believed if the reef did get its badge.
 pub live is_unaided = @dive.is_free()
   and earns_badge(@stars, @journey.was_helped_in_reef())
   and (not @is_helped or travel.badges.codes.has(@destination.code()))

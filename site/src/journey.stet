@@ -8,10 +8,6 @@ pub type Help = unhelped | afterward | helped
 // A Restart records the help of the dive that it gave up.
 pub type Step = move(Move) | restart(Help)
 
-fn help_given_up(step: Step) -> Help {
-  if step is :restart(help) { help } else { :unhelped }
-}
-
 pub const undo_limit = 1000
 
 // Undo goes back to a stop, which is the dive as it was after this many steps. If the next step was
@@ -68,6 +64,10 @@ spec fn stops_on(start: Dive, steps: [Step]) -> [Stop] {
   } else {
     stops_on(start, earlier)
   }
+}
+
+spec fn help_given_up(step: Step) -> Help {
+  if step is :restart(help) { help } else { :unhelped }
 }
 
 spec fn dives_of(stops: [Stop]) -> [(Dive, Help)] { stops.map(stop => (stop.dive, stop.help)) }
@@ -157,7 +157,8 @@ pub fn Journey.advance(edit self, step: Step) -> Bool {
   next = after_step(@start, @dive, step) else return false
   if is_undoable(@dive, step, next) {
     if @stops.size == undo_limit { _ = @stops.remove(0) }
-    @stops.push(Stop { step_count: @steps.size, dive: @dive, help: help_given_up(step) })
+    help: Help = if step is :restart(given_up) { given_up } else { :unhelped }
+    @stops.push(Stop { step_count: @steps.size, dive: @dive, help })
     @steps.push(step)
     @wake.clear()
   } else if @wake.find(next) is some(at) {
@@ -184,6 +185,7 @@ pub fn Journey.restart(edit self) -> Bool {
 
 pub fn Journey.take_help(edit self) {
   claim @is_helped() and identical(self, Journey { ..old self, help: @help })
+  claim @was_helped_in_reef() == (old @was_helped_in_reef() or not @dive.is_free())
 
   @help = with_more(@help, @dive)
 }
