@@ -130,6 +130,8 @@ A few smaller rules:
 - A saved dive that's damaged, or that the rules couldn't have led to, is ignored. If the browser
   won't save, the game plays on without a word, and that reef's older save is dropped. A browser
   that crashes may lose its last minute of saves, and the dive is then as it was before those.
+- An older copy of the game discards a kept dive that uses a word or a step that it doesn't know,
+  such as ROAN or "~!".
 - A kept dive comes back exactly as it was left, or not at all. Nothing saved can give you a word, a
   letter, a pearl or a count of changes that playing that reef couldn't.
 - Keeping, dropping or failing to save a dive never changes your stars. A dive is only saved if it
