@@ -1,15 +1,14 @@
 // The twenty added words, which play like any other.
 import random
 import test_tabs { BrowserTab, css, wait }
-import ./destination { ChapterNumber, Destination }
-import ./dive { Dive }
 import ./hints { hint_for }
-import ./intent { Intent, for_tap, for_typed }
+import ./intent { for_tap, for_typed }
 import ./layout { lay_out }
 import ./level { course_for }
+import ./outings { after_moves }
 import ./pilot { offers }
 import ./plan { Chamber, Plan, gap, shell, without }
-import ./player { offered, open_reef, play_words, press_each, status, tally, trail }
+import ./player { offered, open_after, open_reef, press_each, status, tally, trail }
 import ./scene { berths }
 import ./words { added_words, spell }
 
@@ -22,11 +21,6 @@ const pairs: List<(Text, Text)> = [
 ]
 
 expect pairs.map(pair => pair.1) == added_words().map(word => spell(word))
-
-fn carried_out(take dive: Dive, intent: Intent) -> Dive {
-  for move in intent.moves { dive.play(move) }
-  dive
-}
 
 test "typing, tapping, the tray and the hints all make each added word, and leave it again" {
   (from, to) = each(pairs)
@@ -47,9 +41,9 @@ test "typing, tapping, the tray and the hints all make each added word, and leav
   expect hint_for(dive, layout.caves) == :step(:become(to.bytes), true)
 
   for word in [to, from, to] {
-    typed = carried_out(dive, for_typed(dive, cave, letter))
+    typed = after_moves(dive, for_typed(dive, cave, letter).moves)
     berth = berths(dive).first_where(it => it.letter == letter) else panic("it's in the reef")
-    expect carried_out(dive, for_tap(dive, berth.point)) == typed
+    expect after_moves(dive, for_tap(dive, berth.point).moves) == typed
     expect spell(typed.fish.word) == word and typed.change_count() == dive.change_count() + 1
     expect offers(typed).any(offer => offer.word == dive.fish.word)
     dive = typed
@@ -57,12 +51,6 @@ test "typing, tapping, the tray and the hints all make each added word, and leav
 
   dive = course_for(:fetch_pearl, cave, dive)?.end else panic("the oyster opens")
   expect course_for(:climb, cave, dive) is some(course) and course.end.is_free()
-}
-
-fn after_words(number: ChapterNumber, words: Str) -> BrowserTab {
-  (tab, level) = (open_reef("/?reef={number}"), Destination.chapter(number).level())
-  _ = play_words(tab, level, level.start, words)
-  tab
 }
 
 // This is the fish's word, and the count of changes.
@@ -85,7 +73,7 @@ test "ROAN wedges in a current, comes back after a reload, and can be undone" wi
 
 test "typing C makes CAW, and typing it again drops it" with test_tabs {
   set_time_limit(120s)
-  tab = after_words(7, "WE AWE AW")
+  tab = open_after("7", "WE AWE AW")
   press_each(tab, "c")
   expect standing(tab) == "CAW 4"
   press_each(tab, "c")
@@ -94,7 +82,7 @@ test "typing C makes CAW, and typing it again drops it" with test_tabs {
 
 test "PIN shrinks to PI, and no farther" with test_tabs {
   set_time_limit(120s)
-  tab = after_words(5, "FINK INK up PINK PIN")
+  tab = open_after("5", "FINK INK up PINK PIN")
   press_each(tab, "n")
   expect standing(tab) == "PI 5"
   press_each(tab, "i")
@@ -103,7 +91,7 @@ test "PIN shrinks to PI, and no farther" with test_tabs {
 
 test "GRAM is listed, and GAM still isn't" with test_tabs {
   set_time_limit(120s)
-  tab = after_words(12, "SEAR SWEAR WEAR WAR WARM up ARM AM RAM")
+  tab = open_after("12", "SEAR SWEAR WEAR WAR WARM up ARM AM RAM")
   press_each(tab, "g")
   expect standing(tab) == "GRAM 9"
   press_each(tab, "r")
@@ -112,7 +100,7 @@ test "GRAM is listed, and GAM still isn't" with test_tabs {
 
 test "BRA leads on to BRAN, which opens the shell" with test_tabs {
   set_time_limit(120s)
-  tab = after_words(2, "BOAR up BOARD BARD BAD BRAD")
+  tab = open_after("2", "BOAR up BOARD BARD BAD BRAD")
   press_each(tab, "d")
   expect standing(tab) == "BRA 6"
   press_each(tab, "n")
@@ -121,7 +109,7 @@ test "BRA leads on to BRAN, which opens the shell" with test_tabs {
 
 test "a dive by way of an added word wins three stars and a badge" with test_tabs {
   set_time_limit(120s)
-  tab = after_words(4, "ROAN up RAN RANT up GRANT pearl up")
+  tab = open_after("4", "ROAN up RAN RANT up GRANT pearl up")
   wait(1s)
   expect trail(tab) == "RAN ROAN RAN RANT GRANT"
   expect tab.attribute(css(".finish .stars"), "aria-label") == "3 of 3 stars"

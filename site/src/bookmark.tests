@@ -1,5 +1,5 @@
-import ./destination { Destination }
 import ./journey { help_going_back, lagoon_start, perform, some_deeds, undo_all }
+import ./outings { level_at }
 import ./sketches { fish_at, sketch_dive }
 import ./words { spell }
 
@@ -51,7 +51,7 @@ test "a finish is as helped as when the fish got out, whatever comes after it" (
 }
 
 test "a reef of the voyage comes back from a step before its end" {
-  level = Destination.chapter(each(1, 5, 8, 12)).level()
+  level = level_at(each("1", "5", "8", "12"))
   var journey = Journey(level.start)
   for move in level.route[..level.route.size - 1] { expect journey.advance(:move(move)) }
   back = reopened(Bookmark.of(journey, 1).write("x"), "x", level.start) else panic("it was played")

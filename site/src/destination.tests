@@ -1,30 +1,26 @@
 import codec
 import sha256 { sha256 }
+import ./outings { after_moves, level_at, reef_at }
 import ./sketches { sketch_of }
 import ./words { spell }
 
-fn chapter(number: Int) -> Destination {
-  :chapter(ChapterNumber.of(number) else panic("no such chapter"))
-}
-
-fn route_words(destination: Destination) -> Text {
-  level = destination.level()
-  var dive = copy level.start
-  for move in level.route { dive.play(move) }
+fn route_words(code: Str) -> Text {
+  level = level_at(code)
+  dive = after_moves(level.start, level.route)
   (dive.earlier_words.list() + [dive.fish.word]).map(word => spell(word)).join(" ")
 }
 
 test "every chapter has a route" {
   expect chapters.size == 12
-  expect List.filled_by(12, i => chapter(i + 1).level().par())
+  expect List.filled_by(12, i => level_at("{i + 1}").par())
     == [4, 5, 6, 4, 8, 8, 8, 12, 12, 12, 19, 19]
 }
 
 test "the lessons go as their advice says" {
-  expect route_words(chapter(1)) == "PAN PLAN PLANT PANT ANT"
-  expect route_words(chapter(2)) == "OAR BOAR BOARD BARD BAD BAND"
-  expect route_words(chapter(3)) == "EAR PEAR PEARL EARL EAR TEAR TAR"
-  expect route_words(chapter(4)) == "RAN RAIN RAN RANT GRANT"
+  expect route_words("1") == "PAN PLAN PLANT PANT ANT"
+  expect route_words("2") == "OAR BOAR BOARD BARD BAD BAND"
+  expect route_words("3") == "EAR PEAR PEARL EARL EAR TEAR TAR"
+  expect route_words("4") == "RAN RAIN RAN RANT GRANT"
 }
 
 test "a code names its reef again" {
@@ -39,12 +35,9 @@ test "other codes name nothing" {
 }
 
 test "each day has its own reef" {
-  friday = Destination.parse("2027-01-08") else panic("it's a date")
-  saturday = Destination.parse("2027-01-09") else panic("it's a date")
-  expect friday.level() == friday.level() and friday.level() != saturday.level()
+  (friday, saturday) = ("2027-01-08", "2027-01-09")
+  expect level_at(friday) == level_at(friday) and level_at(friday) != level_at(saturday)
 }
-
-fn level_at(code: Str) -> Level { (Destination.parse(code) else panic("no such reef")).level() }
 
 // This is a reef's first word, its oyster's letter, its par and a digest of its sketch.
 fn fingerprint(code: Str) -> Text {
@@ -112,7 +105,7 @@ test "any reef's code leads back to it" (destination: Destination) {
 
 test "a reef that runs out of tries has a stand-in of the same depth" {
   (code, caves) = each(("shallow-1", 3), ("deep-1", 4), ("abyssal-1", 5), ("2027-01-08", 4))
-  destination = Destination.parse(code) else panic("no such reef")
+  destination = reef_at(code)
   expect destination.own_level(0) is none
   expect destination.level(tries: 0).caves.size == caves and destination.level().caves.size == caves
 }

@@ -1,8 +1,7 @@
 import ./destination { ChapterNumber, Destination }
 import ./explorer { Escape, best_escape, escape_of }
-import ./layout { cave_index }
 import ./level { Level, course_for }
-import ./outings { situations, steps_in }
+import ./outings { after_words, cave_of, level_at, situations }
 import ./pilot { Course, all_swims, offers, swim_until }
 import ./plan { Chamber, Plan, current, gap, shell }
 import ./sounder { slow_best }
@@ -22,7 +21,7 @@ fn obeyed(level: Level, take dive: Dive) -> Dive {
 pub fn hinted_course(level: Level, dive: Dive) -> Course? {
   row = dive.fish.row
   course = match hint_for(dive, level.caves) {
-    :step(step, _) => course_for(step, level.caves[cave_index(level.caves, row)], dive)
+    :step(step, _) => course_for(step, cave_of(level, dive), dive)
     :swim_on(_) => swim_until(dive, there => there.fish.row == row - 1)
     :swim_back(_) => {
       below = level.caves.last_where(cave => cave.shelf >= row) else panic("there's none below")
@@ -34,42 +33,27 @@ pub fn hinted_course(level: Level, dive: Dive) -> Course? {
   some(course else panic("the hint can't be followed"))
 }
 
-fn chapter(number: ChapterNumber) -> Level { Destination.chapter(number).level() }
-
-fn after_steps(level: Level, steps: [Step]) -> Dive {
-  var dive = copy level.start
-  for step in steps {
-    cave = level.caves[cave_index(level.caves, dive.fish.row)]
-    dive = course_for(step, cave, dive)?.end else panic("that step can't be taken")
-  }
-
-  dive
-}
-
-fn after_words(level: Level, words: Str) -> Dive { after_steps(level, steps_in(words)) }
-
 test "from the start, the hints win the pearl in par" (number: ChapterNumber) {
-  level = chapter(number)
+  level = level_at("{number}")
   end = obeyed(level, level.start)
   expect end.is_free() and end.has_pearl and end.change_count() == level.par()
 }
 
 test "a word that leads nowhere is sent back down" {
-  level = chapter(3)
-  expect hint_for(after_steps(level, [:become("HEAR".bytes), :climb]), level.caves)
-    == :swim_back(true)
+  level = level_at("3")
+  expect hint_for(after_words(level, "HEAR up"), level.caves) == :swim_back(true)
 }
 
 test "a fish that's swept away from its letters is told to undo" {
-  level = chapter(1)
-  var dive = after_steps(level, [:become("PLAN".bytes), :climb, :become("PAN".bytes)])
+  level = level_at("1")
+  var dive = after_words(level, "PLAN up PAN")
   dive =
     swim_until(dive, there => level.caves[0].has_row(there.fish.row))?.end else panic("it's swept")
   expect hint_for(dive, level.caves) == :undo
 }
 
 test "a fish in a current is told to leave it, and not to shrink there" {
-  level = chapter(1)
+  level = level_at("1")
   (words, hint) =
     each(("PLAN up PLANT pearl", Hint.swim_on(true)), ("PLAN up PLANT", :swim_back(true)))
   dive = after_words(level, words)
@@ -79,7 +63,7 @@ test "a fish in a current is told to leave it, and not to shrink there" {
 }
 
 test "a hint turns back for the pearl, and says when it leaves it behind" {
-  level = chapter(1)
+  level = level_at("1")
   passed_by = after_words(level, "PLAN up PLANT up")
   expect advice(level, passed_by) == "Hint: swim back down a cave."
   expect escape_of(obeyed(level, passed_by)) == Escape { has_pearl: true, changes: 4 }
@@ -100,18 +84,18 @@ test "a fish fetches the pearl before it turns back" {
 }
 
 fn advice(level: Level, dive: Dive) -> Text {
-  hint_text(hint_for(dive, level.caves), level.caves[cave_index(level.caves, dive.fish.row)].gate)
+  hint_text(hint_for(dive, level.caves), cave_of(level, dive).gate)
 }
 
 test "a hint in the last gate says that swimming on leaves the pearl behind" {
-  level = chapter(1)
+  level = level_at("1")
   dive = after_words(level, "PLAN up PLANT up PANT ANT")
   in_gate = swim_until(dive, there => there.fish.row == 1)?.end else panic("it fits")
   expect advice(level, in_gate) == "Hint: swim on up. This way leaves the pearl behind."
 }
 
 test "a hint in the last gate turns back for a pearl that can still be won" {
-  level = chapter(3)
+  level = level_at("3")
   dive = after_words(level, "PEAR up PEARL up EARL EAR")
   in_gate = swim_until(dive, there => there.fish.row == 1)?.end else panic("it fits")
   expect hint_for(in_gate, level.caves) == :swim_back(true)
@@ -151,7 +135,7 @@ test "the hints end as promised from an added word, and from a way that needs on
     (9, "WINDY pearl WIND WIN IN up INK RINK DRINK up RINK INK up"),
     (12, "SEAR SWEAR WEAR WAR WARM up ARM AM RAM GRAM"),
   )
-  level = chapter(number)
+  level = level_at("{number}")
   dive = after_words(level, words)
   expect promise(level, dive) is not none
   for course in all_swims(dive).filter(course => not course.end.is_free()) {
@@ -161,7 +145,7 @@ test "the hints end as promised from an added word, and from a way that needs on
 
 // The best way takes 3 changes and leaves the pearl.
 test "the promise allows for hints that turn back later, and do better than the best way" {
-  level = chapter(5)
+  level = level_at("5")
   dive = after_words(level, "FINK INK up IN PIN PINK PINKY up PINK")
   expect slow_best(dive, level.caves, there => best_escape(there, :in_caves))
     == Escape { has_pearl: false, changes: 7 + 3 }
@@ -192,7 +176,7 @@ test "after any wandering, hints that start out for the sea get there" (
   choices: List<(u8, u8)>,
 ) {
   set_time_limit(120s)
-  level = chapter(number)
+  level = level_at("{number}")
   dive = wandered(level, choices)
   expect obeyed(level, dive).is_free() == (hint_for(dive, level.caves) != :undo)
 }
@@ -202,7 +186,7 @@ test "after any wandering, hints do as well as a search on the grid, and give up
   choices: List<(u8, u8)>,
 ) {
   set_time_limit(300s)
-  level = chapter(number)
+  level = level_at("{number}")
   dive = wandered(level, choices)
   hint = hint_for(dive, level.caves)
   best = slow_best(dive, level.caves, there => best_escape(there, :in_caves)) else {
@@ -235,7 +219,7 @@ fn turns_back_later(level: Level, take dive: Dive) -> Bool {
 // changes, so "no way straight up" mustn't be taken to mean that the fish is stranded.
 test "a hint says to undo where the only way out is by changing in a gate" {
   set_time_limit(300s)
-  level = chapter(6)
+  level = level_at("6")
   dive = wandered(level, [(0, 93), (0, 61), (0, 255), (92, 215)])
   expect dive.fish.word == "HER".bytes and level.caves[0].letters(dive).sorted() == "COT".bytes
   expect hint_for(dive, level.caves) == :undo and best_escape(dive, :in_caves) is none
@@ -245,7 +229,7 @@ test "a hint says to undo where the only way out is by changing in a gate" {
 
 test "a fish in any gate of a route is told to swim on, and still gets out in par" {
   set_time_limit(120s)
-  level = chapter(each(1, 2, 3, 4, 5, 6, 7, 8))
+  level = level_at("{each(1..=8)}")
   var dive = copy level.start
   for move in level.route {
     dive.play(move)
@@ -267,7 +251,7 @@ test "a hint never asks for a word that's too wide for the cave" {
   ])
 
   // By way of PLANT would be just as quick, if there were room.
-  dive = after_steps(level, [:fetch_pearl, :climb])
+  dive = after_words(level, "pearl up")
   expect hint_for(dive, level.caves) == :step(:become("PAN".bytes), true)
 }
 
@@ -278,7 +262,7 @@ test "a fish is sent back for a letter that it left two caves down" {
     Chamber { letters: [], gate: shell('T', 4) },
   ])
 
-  dive = after_steps(level, [:fetch_pearl, :climb, :climb])
+  dive = after_words(level, "pearl up up")
   expect hint_for(dive, level.caves) == :swim_back(true)
   expect escape_of(obeyed(level, dive)) == Escape { has_pearl: true, changes: 1 }
 }

@@ -1,6 +1,5 @@
 import ./destination { Destination }
-import ./layout { cave_index }
-import ./outings { situations }
+import ./outings { after_moves, cave_of, situations }
 import ./pilot { change_to }
 import ./plan { gap }
 import ./reef { Fish }
@@ -21,10 +20,7 @@ const lower_cave = Cave { left: 1, right: 11, shelf: 2, floor: 5, gate: gap(3), 
 
 fn dive_as(word: Str, left: Int, row: Int) -> Dive { sketch_dive(lagoon, fish_at(word, left, row)) }
 
-fn outcome(take dive: Dive, intent: Intent) -> Fish {
-  for move in intent.moves { dive.play(move) }
-  dive.fish
-}
+fn outcome(dive: Dive, intent: Intent) -> Fish { after_moves(dive, intent.moves).fish }
 
 test "an arrow slides a fish into an opening that it just misses, and no farther" {
   near = dive_as("PAN", 6, 3)
@@ -137,7 +133,7 @@ test "a letter in reach or in this cave can be used by typing it, if it can by t
   set_time_limit(300s)
   level = destination.level()
   for dive in situations(level, seed) {
-    cave = level.caves[cave_index(level.caves, dive.fish.row)]
+    cave = cave_of(level, dive)
     for i, tile in dive.loose {
       if not dive.fish.reaches(tile.cell) and not cave.has_row(tile.cell.row) { continue }
       if uses_letter(dive, for_tap(dive, berths(dive)[i].point)) {
@@ -163,7 +159,7 @@ test "a typed letter is only dropped unasked if this cave has no other use for i
   set_time_limit(300s)
   level = destination.level()
   for dive in situations(level, seed) {
-    cave = level.caves[cave_index(level.caves, dive.fish.row)]
+    cave = cave_of(level, dive)
     places = all_swims(dive).map(course => course.end).filter(there => cave.has_row(there.fish.row))
     for letter in dive.fish.word {
       here = words_by(letter, [dive])
@@ -177,8 +173,7 @@ test "a typed letter is only dropped unasked if this cave has no other use for i
         continue
       }
 
-      var there = copy dive
-      for move in intent.moves { there.play(move) }
+      there = after_moves(dive, intent.moves)
       expect there.change_count() == dive.change_count()
       expect there == dive or cave.has_row(there.fish.row)
       asked = (intent.remark else "").replace(".", "").words().list()

@@ -1,4 +1,5 @@
 import ./destination { Seed }
+import ./outings { after_moves }
 import ./words { is_listed }
 
 test "every first word is listed" {
@@ -12,8 +13,7 @@ test "an invented reef has a route, and takes the effort that its depth asks for
 ) {
   set_time_limit(120s)
   level = invent_level(depth, seed) else panic("it has a reef")
-  var dive = copy level.start
-  for move in level.route { dive.play(move) }
+  dive = after_moves(level.start, level.route)
   expect dive.is_free() and dive.has_pearl
   expect level.caves.size == depth.efforts.size
   expect 1 <= level.par() - depth.efforts.sum() <= 3

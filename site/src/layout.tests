@@ -1,6 +1,7 @@
 import random
 import ./destination { Destination }
 import ./intent { for_typed }
+import ./outings { level_at }
 import ./pilot { change_to, swim_until }
 import ./plan { current, gap, shell }
 
@@ -66,7 +67,7 @@ test "a gate that's wider than its chamber doesn't fit" {
 }
 
 test "a letter that's left in the last gate, for want of empty water, is one of that cave's" {
-  level = Destination.uncharted(:shallow, 154).level()
+  level = level_at("shallow-154")
   cave = level.caves[2]
   var dive = copy level.start
   for move in level.route {

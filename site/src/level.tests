@@ -1,3 +1,4 @@
+import ./outings { after_moves }
 import ./plan { Chamber, current, gap, shell }
 import ./words { spell }
 
@@ -14,8 +15,7 @@ fn pan_to_ant(oyster: u8) -> Plan {
 
 test "however the reef is carved, its route leads out with the pearl" (seed: u32) {
   level = Level.build(pan_to_ant('T'), seed) else panic("it has a route")
-  var dive = copy level.start
-  for move in level.route { dive.play(move) }
+  dive = after_moves(level.start, level.route)
   expect dive.is_free() and dive.has_pearl
   expect dive.earlier_words.list().map(word => spell(word)) == ["PAN", "PLAN", "PLANT", "PANT"]
   expect level.par() == 4

@@ -1,7 +1,7 @@
 import json
 import test_tabs { BrowserTab, css, role, wait }
 import ./bookmark { forged }
-import ./destination { Seed }
+import ./outings { level_at }
 import ./player { is_helped, open_reef, play_moves, play_route, press_each, status, tally, trail }
 
 with test_tabs
@@ -81,7 +81,7 @@ test "the pearl and the changes are kept, until the fish gets out" {
   set_time_limit(120s)
   tab = open_reef()
   press_each(tab, "n n")
-  level = Destination.chapter(1).level()
+  level = level_at("1")
   var dive = copy level.start, played = 0
   while not dive.has_pearl {
     dive.play(level.route[played])
@@ -101,7 +101,7 @@ test "the pearl and the changes are kept, until the fish gets out" {
 test "a finished dive is kept again after Undo, or behind a new start" {
   set_time_limit(120s)
   tab = open_reef()
-  play_route(tab, Destination.chapter(1).level())
+  play_route(tab, level_at("1"))
   wait(1s)
   tab.click("Swim it again")
   tab.reload()
@@ -173,13 +173,12 @@ test "two tabs on one reef play one dive" {
 test "a dive that the rules couldn't have led to is ignored, and the stars stay" {
   set_time_limit(120s)
   tab = open_reef()
-  play_route(tab, Destination.chapter(1).level())
+  play_route(tab, level_at("1"))
   go(tab, "2")
   press_each(tab, "b")
   saved = tab.stored(:local, "dive/2") else panic("it was kept")
   steps = json.parse(saved).at("steps").text()
-  d = Destination.chapter(2).level().start.loose.first_where(tile => tile.letter == 'D')
-    else panic("it has one")
+  d = level_at("2").start.loose.first_where(tile => tile.letter == 'D') else panic("it has one")
   cheat = "{steps} D,{d.cell.column},{d.cell.row},4"
   tab.store(:local, "dive/2", forged("2", steps))
   tab.reload()
@@ -194,7 +193,7 @@ test "a dive that the rules couldn't have led to is ignored, and the stars stay"
 test "with the storage full the game plays on, and an older dive doesn't come back" {
   set_time_limit(120s)
   tab = open_reef()
-  play_route(tab, Destination.chapter(1).level())
+  play_route(tab, level_at("1"))
   go(tab, "2")
   press_each(tab, "b")
   tab.set_storage_full(true)
@@ -202,23 +201,19 @@ test "with the storage full the game plays on, and an older dive doesn't come ba
   expect trail(tab) == "OAR BOAR OAR" and tab.count(role(:alert)) == 0
   tab.reload()
   expect is_untouched(tab)
-  play_route(tab, Destination.chapter(2).level())
+  play_route(tab, level_at("2"))
   expect status(tab) == "You've reached the open sea!"
   expect tab.stored(:local, "logbook") == `{"best":{"1":3}}`
 }
 
 // The fish makes the first change of the reef's route. This returns its words.
-fn play_a_little(tab: BrowserTab, reef: Destination) -> Text {
-  go(tab, reef.code())
-  level = reef.level()
+fn play_a_little(tab: BrowserTab, code: Str) -> Text {
+  go(tab, code)
+  level = level_at(code)
   first_change = level.route.find_where(move => move is :change(_)) else panic("par isn't 0")
   play_moves(tab, level.start, level.route[..first_change + 1])
   expect tally(tab)[0] == "1"
   trail(tab)
-}
-
-fn shallow(seed: Int) -> Destination {
-  :uncharted(:shallow, Seed.of(seed) else panic("it's small"))
 }
 
 test "the voyage's dives are kept, and those of the twenty other reefs that were played last" {
@@ -226,7 +221,7 @@ test "the voyage's dives are kept, and those of the twenty other reefs that were
   tab = open_reef()
   press_each(tab, "l")
   var trails = List<Text>()
-  for seed in 1..=21 { trails.push(play_a_little(tab, shallow(seed))) }
+  for seed in 1..=21 { trails.push(play_a_little(tab, "shallow-{seed}")) }
   go(tab, "shallow-22")
   latest_first = List.filled_by(20, i => "Shallow reef {21 - i}")
   expect listed(tab) == latest_first
@@ -249,7 +244,7 @@ fn kept_codes(tab: BrowserTab) -> List<Text> {
 test "playing an old dive saves it from being dropped, and a damaged one pushes none out" {
   set_time_limit(120s)
   tab = open_reef()
-  _ = play_a_little(tab, shallow(1))
+  _ = play_a_little(tab, "shallow-1")
   tab.store(:local, "dive/deep-0", "damaged")
   tab.store(:local, "dive/deep-02", forged("deep-2", "u", turn: 99))
   for seed in 2..=20 {
@@ -262,16 +257,16 @@ test "playing an old dive saves it from being dropped, and a damaged one pushes 
   press_each(tab, "up")
   expect kept_codes(tab) == (before + ["3"]).sorted()
 
-  _ = play_a_little(tab, Destination.parse("2027-03-01") else panic("it's a date"))
+  _ = play_a_little(tab, "2027-03-01")
   expect kept_codes(tab) == (before + ["3", "2027-03-01"]).filter(code => code != "deep-2").sorted()
 }
 
 test "Reefs lists the far reefs that are under way by when they were played, and opens them" {
   set_time_limit(120s)
   tab = open_reef()
-  words = play_a_little(tab, shallow(1))
-  _ = play_a_little(tab, Destination.parse("2027-03-01") else panic("it's a date"))
-  _ = play_a_little(tab, shallow(2))
+  words = play_a_little(tab, "shallow-1")
+  _ = play_a_little(tab, "2027-03-01")
+  _ = play_a_little(tab, "shallow-2")
   expect listed(tab) == ["Shallow reef 2", "Reef of 2027-03-01", "Shallow reef 1"]
   choose(tab, "Shallow reef 1")
   expect trail(tab) == words and listed(tab)[0] == "Shallow reef 2"
@@ -285,7 +280,7 @@ test "each hint counts as playing its reef" {
   set_time_limit(120s)
   tab = open_reef()
   for seed in 1..=2 {
-    _ = play_a_little(tab, shallow(seed))
+    _ = play_a_little(tab, "shallow-{seed}")
     tab.press("?")
   }
 
@@ -360,7 +355,7 @@ test "a dive doesn't take the room that a star or a badge needs" {
   tab.store(:local, "x", "x".repeat(quota - used - 4))
   for _ in 0..21 { tab.press("b") }
   go(tab, "1")
-  play_route(tab, Destination.chapter(1).level())
+  play_route(tab, level_at("1"))
   expect tab.stored(:local, "logbook") == `{"best":{"1":3}}`
   expect tab.stored(:local, "badges") == `{"codes":["1"]}`
 }

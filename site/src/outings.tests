@@ -1,9 +1,49 @@
-// Draws situations that a player could get into, to test what the page does and says there.
+// Helpers that open a reef and take the fish somewhere in it, with no page.
 import random
-import ./dive { Dive }
-import ./level { Level }
-import ./pilot { all_swims, offers }
+import ./destination { Destination }
+import ./dive { Dive, Move }
+import ./layout { Cave, cave_index }
+import ./level { Level, course_for }
+import ./pilot { Course, all_swims, offers }
 import ./plan { Step }
+
+pub fn reef_at(code: Str) -> Destination { Destination.parse(code) else panic("no such reef") }
+
+pub fn level_at(code: Str) -> Level { reef_at(code).level() }
+
+// The fish makes each word in turn. "up" climbs to the next cave, and "pearl" fetches the pearl.
+pub fn steps_in(words: Str) -> List<Step> {
+  words.words().list().map(word => match word {
+    "up" => Step.climb
+    "pearl" => Step.fetch_pearl
+    else => Step.become(word.bytes)
+  })
+}
+
+// Returns the moves that take each of these steps in turn.
+pub fn course_through(level: Level, from: Dive, steps: [Step]) -> Course {
+  var moves = List<Move>(), dive = copy from
+  for step in steps {
+    course = course_for(step, cave_of(level, dive), dive) else panic("that step can't be taken")
+    moves.extend(course.moves)
+    dive = course.end
+  }
+
+  Course { moves, end: dive }
+}
+
+pub fn after_words(level: Level, words: Str) -> Dive {
+  course_through(level, level.start, steps_in(words)).end
+}
+
+pub fn after_moves(take dive: Dive, moves: [Move]) -> Dive {
+  for move in moves { dive.play(move) }
+  dive
+}
+
+pub fn cave_of(level: Level, dive: Dive) -> Cave {
+  level.caves[cave_index(level.caves, dive.fish.row)]
+}
 
 // The fish follows the route part of the way, and then makes a few changes at random. This returns
 // it at one place in each row that it can then swim to, so some of the places are in gates.
@@ -24,13 +64,4 @@ pub fn situations(level: Level, seed: Int) -> List<Dive> {
 
 fn places(dive: Dive) -> List<Dive> {
   all_swims(dive).map(course => course.end).filter(there => not there.is_free())
-}
-
-// The fish makes each word in turn. "up" climbs to the next cave, and "pearl" fetches the pearl.
-pub fn steps_in(words: Str) -> List<Step> {
-  words.words().list().map(word => match word {
-    "up" => Step.climb
-    "pearl" => Step.fetch_pearl
-    else => Step.become(word.bytes)
-  })
 }

@@ -1,6 +1,5 @@
 import test_tabs { BoundingBox, BrowserTab, css, wait }
-import ./destination { Destination }
-import ./player { is_helped, open_reef, play_moves, press_each, trail }
+import ./player { is_helped, open_reef, press_each }
 
 with test_tabs
 
@@ -78,8 +77,7 @@ test "with Sonar and its offer showing, a phone's canvas keeps half of its heigh
 test "it does so with a name of two lines above the reef, and a long message below it" {
   set_time_limit(120s)
   phone = each(phones)
-  reef = Destination.parse(each("abyssal-10000", "2027-03-01")) else panic("it's a reef")
-  tab = open_on(phone, reef.code())
+  tab = open_on(phone, each("abyssal-10000", "2027-03-01"))
   tab.press(".")
   for _ in 0..4 { press_each(tab, "{tab.texts(css(".offer")).size}") }
   expect tab.texts(css(".tray [role=status]"))[0].size >= 45

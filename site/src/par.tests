@@ -1,11 +1,10 @@
 // Par comes from a plan, which leaves the swimming out. These compare it with the real grid.
-import ./destination { Destination, Seed }
+import ./destination { Seed }
 import ./explorer { Escape, best_escape }
 import ./level { Level }
+import ./outings { level_at }
 import ./sketches { fish_at, sketch_dive }
 import ./words { added_words }
-
-fn level_at(code: Str) -> Level { (Destination.parse(code) else panic("no such reef")).level() }
 
 fn at_par(level: Level) -> Escape { Escape { has_pearl: true, changes: level.par() } }
 
@@ -19,7 +18,7 @@ test "on the grid, par is the least for a fish that changes in caves and never t
 
 test "so it is on an invented reef, if the fish makes no added word" (seed: Seed) {
   set_time_limit(120s)
-  level = Destination.uncharted(:shallow, seed).level()
+  level = level_at("shallow-{seed}")
   expect best_escape(level.start, :in_caves, avoiding: added_words()) == at_par(level)
 }
 

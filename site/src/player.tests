@@ -1,9 +1,8 @@
 // Helpers for the page tests, which read the page and press its keys.
 import test_tabs { BrowserTab, css, open_tab, wait }
 import ./dive { Dive, Move }
-import ./layout { cave_index }
-import ./level { Level, course_for }
-import ./outings { steps_in }
+import ./level { Level }
+import ./outings { course_through, level_at, steps_in }
 import ./words { spell }
 
 pub fn open_reef(address: Str = "/", browser: Str = "tab") -> BrowserTab {
@@ -34,17 +33,17 @@ pub fn press_at_once(tab: BrowserTab, keys: Str) {
 
 pub fn play_route(tab: BrowserTab, level: Level) { play_moves(tab, level.start, level.route) }
 
-// Makes each word in turn. "up" climbs to the next cave, and "pearl" fetches the pearl. This
-// returns the dive as it is then.
-pub fn play_words(tab: BrowserTab, level: Level, take dive: Dive, words: Str) -> Dive {
-  for step in steps_in(words) {
-    course = course_for(step, level.caves[cave_index(level.caves, dive.fish.row)], dive)
-      else panic("that step can't be taken")
-    play_moves(tab, dive, course.moves)
-    dive = course.end
-  }
+// Plays the words as `steps_in` reads them, and returns the dive as it is then.
+pub fn play_words(tab: BrowserTab, level: Level, from: Dive, words: Str) -> Dive {
+  course = course_through(level, from, steps_in(words))
+  play_moves(tab, from, course.moves)
+  course.end
+}
 
-  dive
+pub fn open_after(code: Str, words: Str) -> BrowserTab {
+  (tab, level) = (open_reef("/?reef={code}"), level_at(code))
+  _ = play_words(tab, level, level.start, words)
+  tab
 }
 
 // Plays moves by the arrow keys and the tray's buttons.

@@ -2,19 +2,16 @@ import json
 import test_tabs { BrowserTab, becomes_true, css, wait }
 import ./bookmark { Bookmark, forged }
 import ./journey { Journey }
-import ./destination { ChapterNumber, Destination }
 import ./hints { hint_for, hinted_course }
-import ./layout { cave_index }
 import ./level { Level }
+import ./outings { cave_of, level_at }
 import ./player {
-  is_helped, is_sonar_on, open_reef, play_moves, play_route, play_words, press_each, status, tally,
-  trail,
+  is_helped, is_sonar_on, open_after, open_reef, play_moves, play_route, play_words, press_each,
+  status, tally, trail,
 }
 import ./wording { hint_text }
 
 with test_tabs
-
-fn chapter(number: ChapterNumber) -> Level { Destination.chapter(number).level() }
 
 fn stars_in(tab: BrowserTab, part: Str) -> Text {
   row = css("{part} .stars")
@@ -34,7 +31,7 @@ fn way_back(tab: BrowserTab) -> Text {
 fn follow_hints(tab: BrowserTab, level: Level, take dive: Dive) -> Text {
   while not dive.is_free() {
     tab.press("?")
-    gate = level.caves[cave_index(level.caves, dive.fish.row)].gate
+    gate = cave_of(level, dive).gate
     expect status(tab) == hint_text(hint_for(dive, level.caves), gate)
     course = hinted_course(level, dive) else panic("there's a way")
     play_moves(tab, dive, course.moves)
@@ -64,7 +61,7 @@ test "Sonar follows each change and Undo, in a region that a screen reader hears
 
 test "Sonar counts on turning back for the pearl, and the hints do so" {
   set_time_limit(120s)
-  (tab, level) = (open_reef(), chapter(1))
+  (tab, level) = (open_reef(), level_at("1"))
   tab.press(".")
   dive = play_words(tab, level, level.start, "PLAN up PLANT up")
   tab.press("?")
@@ -75,7 +72,7 @@ test "Sonar counts on turning back for the pearl, and the hints do so" {
 
 test "a climb alone can change the reading, which the hints then keep to" {
   set_time_limit(120s)
-  (tab, level) = (open_reef("/?reef=3"), chapter(3))
+  (tab, level) = (open_reef("/?reef=3"), level_at("3"))
   tab.press(".")
   dive = play_words(tab, level, level.start, "HEAR up")
   expect shown(tab) == "2 of 3 stars, 7 changes to go"
@@ -85,8 +82,7 @@ test "a climb alone can change the reading, which the hints then keep to" {
 
 test "Sonar follows a sweep, and says when there's no way" {
   set_time_limit(120s)
-  (tab, level) = (open_reef(), chapter(1))
-  _ = play_words(tab, level, level.start, "PLAN up PAN")
+  tab = open_after("1", "PLAN up PAN")
   tab.press(".")
   expect shown(tab) == "2 of 3 stars, 4 changes to go"
   tab.press("down")
@@ -115,7 +111,7 @@ test "in the open sea Sonar shows nothing, and can't be switched on" {
   set_time_limit(120s)
   (tab, was_on) = (open_reef(), each(true, false))
   if was_on { tab.press(".") }
-  play_route(tab, chapter(1))
+  play_route(tab, level_at("1"))
   press_each(tab, ".")
   expect shown(tab) == "" and tab.is_disabled("Sonar") and is_helped(tab) == was_on
   expect tab.count(css(".finish .unaided")) == (if was_on { 0 } else { 1 })
@@ -125,7 +121,7 @@ test "in the open sea Sonar shows nothing, and can't be switched on" {
 
 test "Sonar and hints change neither the fish, the letters, the changes nor the stars" {
   set_time_limit(120s)
-  (tab, level) = (open_reef(), chapter(1))
+  (tab, level) = (open_reef(), level_at("1"))
   tab.store(:local, "logbook", `{"best":{"1":2}}`)
   _ = play_words(tab, level, level.start, "PLAN up PLANT up PANT")
   before = standing(tab)
@@ -167,7 +163,7 @@ test "Sonar without a move is help, which Restart leaves behind and Undo brings 
   expect not is_helped(tab)
   tab.click("Undo")
   expect is_helped(tab)
-  play_route(tab, chapter(2))
+  play_route(tab, level_at("2"))
   wait(1s)
   expect stars_in(tab, ".finish") == "3 of 3 stars, " and tab.count(css(".unaided")) == 0
   tab.click("Reefs")
@@ -196,7 +192,7 @@ test "there's no offer while Sonar is off, and its keys do nothing" {
 
 test "Turn back can go to a point whose best way turns back for the pearl" {
   set_time_limit(120s)
-  (tab, level) = (open_reef(), chapter(1))
+  (tab, level) = (open_reef(), level_at("1"))
   tab.press(".")
   _ = play_words(tab, level, level.start, "PLAN up PLANT up PANT")
   expect shown(tab) == "1 of 3 stars, 1 change to go"
@@ -205,7 +201,7 @@ test "Turn back can go to a point whose best way turns back for the pearl" {
 
 test "Turn back can go to a point that's just at par" {
   set_time_limit(120s)
-  (tab, level) = (open_reef(), chapter(1))
+  (tab, level) = (open_reef(), level_at("1"))
   tab.press(".")
   _ = play_words(tab, level, level.start, "PLAN up PLANT pearl up PANT ANT PANT")
   expect shown(tab) == "2 of 3 stars, 1 change to go"
@@ -213,16 +209,16 @@ test "Turn back can go to a point that's just at par" {
 }
 
 // This has no way, and then an offer at the point that its first offer leads to.
-fn lost_on_reef_7() -> BrowserTab { reloaded_after(7, "WHET WHEAT up WHET WET up WENT") }
+fn lost_on_reef_7() -> BrowserTab {
+  reloaded_with_sonar(open_after("7", "WHET WHEAT up WHET WET up WENT"))
+}
 
 // The only way out of here begins by swimming back down, and needs an added word.
 fn astray_on_reef_9() -> BrowserTab {
-  reloaded_after(9, "WINDY pearl WIND WIN IN up INK RINK DRINK up RINK INK up")
+  reloaded_with_sonar(open_after("9", "WINDY pearl WIND WIN IN up INK RINK DRINK up RINK INK up"))
 }
 
-fn reloaded_after(number: ChapterNumber, words: Str) -> BrowserTab {
-  (tab, level) = (open_reef("/?reef={number}"), chapter(number))
-  _ = play_words(tab, level, level.start, words)
+fn reloaded_with_sonar(tab: BrowserTab) -> BrowserTab {
   tab.reload()
   tab.press(".")
   tab
@@ -242,7 +238,7 @@ test "each Turn back goes to the latest point with more stars, after a reload to
 
 test "Sonar and the hints count on an added word that makes a better way" {
   set_time_limit(120s)
-  (tab, level) = (open_reef("/?reef=9"), chapter(9))
+  (tab, level) = (open_reef("/?reef=9"), level_at("9"))
   dive = play_words(tab, level, level.start, "WINDY pearl WIND WIN IN up KIN KIND KID")
   press_each(tab, ". ?")
   expect shown(tab) == "2 of 3 stars, 9 changes to go" and status(tab) == "Hint: make ID."
@@ -251,8 +247,7 @@ test "Sonar and the hints count on an added word that makes a better way" {
 
 test "so they do on an uncharted reef, where it beats par" {
   set_time_limit(120s)
-  (tab, reef) = (open_reef("/?reef=shallow-6000"), Destination.uncharted(:shallow, 6000))
-  level = reef.level()
+  (tab, level) = (open_reef("/?reef=shallow-6000"), level_at("shallow-6000"))
   tab.press(".")
   expect tally(tab)[1] == "8" and shown(tab) == "3 of 3 stars, 6 changes to go"
   expect follow_hints(tab, level, level.start) == "3 of 3 stars, 6"
@@ -271,9 +266,9 @@ test "an added word gives a way where there was none, so Turn back goes farther"
 }
 
 // This leaves out the save's turn, which goes up with each Undo.
-fn kept_dive(tab: BrowserTab, number: ChapterNumber) -> Journey {
-  saved = tab.stored(:local, "dive/{number}") else panic("it was kept")
-  Bookmark.read(saved, "{number}")?.resume(chapter(number).start) else panic("it's sound")
+fn kept_dive(tab: BrowserTab, code: Str) -> Journey {
+  saved = tab.stored(:local, "dive/{code}") else panic("it was kept")
+  Bookmark.read(saved, code)?.resume(level_at(code).start) else panic("it's sound")
 }
 
 test "Turn back leaves the page and the kept dive just as that many Undos do" {
@@ -281,11 +276,11 @@ test "Turn back leaves the page and the kept dive just as that many Undos do" {
   tab = astray_on_reef_9()
   before = tab.stored(:local, "dive/9")
   press_each(tab, "? shift+backspace")
-  turned = (tab.screen(), kept_dive(tab, 9))
+  turned = (tab.screen(), kept_dive(tab, "9"))
   tab.store(:local, "dive/9", before)
   tab.reload()
   press_each(tab, ". ? " + "backspace ".repeat(5))
-  expect (tab.screen(), kept_dive(tab, 9)) == turned
+  expect (tab.screen(), kept_dive(tab, "9")) == turned
 }
 
 test "holding the keys turns back once, even if Shift is let go first" {

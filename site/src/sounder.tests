@@ -2,8 +2,8 @@ import ./destination { Destination }
 import ./dive { Dive }
 import ./explorer { Escape, best_escape }
 import ./layout { Cave, cave_index }
-import ./outings { situations }
-import ./pilot { all_swims, swim_until }
+import ./outings { level_at, situations }
+import ./pilot { swim_until }
 import ./plan { Plan }
 
 // Returns the fish in each cave that it can swim down to on the real grid, its own first. It has
@@ -67,7 +67,7 @@ test "the best way is as good as a search on the grid, and turns back only to do
   seed: u32,
 ) {
   set_time_limit(300s)
-  level = Destination.chapter(number).level()
+  level = level_at("{number}")
   var sounder = Sounder()
   for dive in situations(level, seed) {
     best = slow_best(dive, level.caves, there => best_escape(there, :in_caves))

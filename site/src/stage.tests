@@ -1,14 +1,11 @@
 import test_tabs { BrowserTab, TestColor, css, wait }
-import ./destination { Destination }
 import ./layout { Cave }
-import ./level { Level }
+import ./outings { level_at }
 import ./player { open_reef, press_each, status, tally, trail }
 import ./reef { Cell }
 import ./space { Camera, Point, cell_center, column_x, fish_center }
 
 with test_tabs
-
-fn first_level() -> Level { Destination.chapter(1).level() }
 
 // With the whole reef in view, each place in it stays at one place on the canvas.
 fn zoomed_out() -> BrowserTab {
@@ -20,7 +17,7 @@ fn zoomed_out() -> BrowserTab {
 
 fn on_canvas(tab: BrowserTab, point: Point) -> Point {
   box = tab.bounding_box(css("canvas"))
-  Camera.overview(box.width, box.height, first_level().start.reef.rows.size).to_screen(point)
+  Camera.overview(box.width, box.height, level_at("1").start.reef.rows.size).to_screen(point)
 }
 
 fn tap(tab: BrowserTab, point: Point) {
@@ -46,7 +43,7 @@ fn gate_center(cave: Cave) -> Point {
 test "the first reef can be played by tapping alone" {
   set_time_limit(120s)
   tab = zoomed_out()
-  level = first_level()
+  level = level_at("1")
   tap(tab, gate_center(level.caves[0]))
   expect status(tab) == "PAN is too small to wedge in the current, which takes 4 letters."
   tap(tab, cell_center(level.start.oyster.cell))
@@ -68,7 +65,7 @@ test "the first reef can be played by tapping alone" {
 test "the fish is painted as wide as its word, and no wider" {
   set_time_limit(120s)
   tab = zoomed_out()
-  fish = first_level().start.fish
+  fish = level_at("1").start.fish
   (left, y) = (fish.left, fish_center(fish).y + 8.0)
   expect is_cream(color(tab, Point { x: column_x(left) + 12.0, y }))
   expect is_cream(color(tab, Point { x: column_x(left + 3) - 12.0, y }))
@@ -84,7 +81,7 @@ test "the fish is painted as wide as its word, and no wider" {
 test "each gate is painted just as wide as it is" {
   set_time_limit(120s)
   tab = zoomed_out()
-  for cave in first_level().caves {
+  for cave in level_at("1").caves {
     (left, right) = (column_x(cave.gate_left), column_x(cave.gate_left + cave.gate.width))
     y = gate_center(cave).y
     expect not is_stone(color(tab, Point { x: left + 4.0, y }))
@@ -97,15 +94,15 @@ test "each gate is painted just as wide as it is" {
 test "a sign turns green for a word that passes, and a dropped letter is painted where it fell" {
   set_time_limit(120s)
   tab = zoomed_out()
-  cave = first_level().caves[0]
+  cave = level_at("1").caves[0]
   sign = Point { x: column_x(cave.gate_left) - 22.0, y: gate_center(cave).y - 14.0 }
-  tile = cell_center(first_level().start.loose[0].cell)
+  tile = cell_center(level_at("1").start.loose[0].cell)
   tile_edge = Point { x: tile.x + 17.0, y: tile.y - 6.0 }
   expect color(tab, sign).g < 60 and color(tab, tile_edge).r > 200
   press_each(tab, "l")
   expect color(tab, sign).g > 200 and color(tab, tile_edge).r < 100
 
-  var dive = copy first_level().start
+  var dive = copy level_at("1").start
   dive.play(:change(:swell(dive.loose[0], 1)))
   dive.play(:change(:shrink(1)))
   dropped = cell_center(dive.loose[1].cell)
@@ -116,7 +113,7 @@ test "a sign turns green for a word that passes, and a dropped letter is painted
 test "a press that's dragged or interrupted isn't a tap" {
   set_time_limit(120s)
   tab = zoomed_out()
-  letter = on_canvas(tab, cell_center(first_level().start.loose[0].cell))
+  letter = on_canvas(tab, cell_center(level_at("1").start.loose[0].cell))
   tab.point_at(css("canvas"), letter.x, letter.y)
   tab.pointer_down()
   tab.point_at(css("canvas"), letter.x, letter.y + 60.0)
@@ -151,7 +148,7 @@ test "on a small phone that's held sideways, the canvas doesn't cut off the fish
   tab.resize(667, 320)
   wait(4s)
   box = tab.bounding_box(css("canvas"))
-  start = Destination.chapter(3).level().start
+  start = level_at("3").start
   camera = Camera.close_up(box.width, box.height, start.reef.rows.size, 0.0)
   x = camera.to_screen(Point { x: column_x(start.fish.left) + 20.0, y: 0.0 }).x
   colors = List.filled_by(20, i => tab.color_at(css("canvas"), x, box.height - 1.0 - 4.0 * F64(i)))
@@ -173,7 +170,7 @@ test "Undo stops a swim that's under way" {
   set_time_limit(120s)
   tab = zoomed_out()
   press_each(tab, "l")
-  far = on_canvas(tab, cell_center(first_level().start.loose[1].cell))
+  far = on_canvas(tab, cell_center(level_at("1").start.loose[1].cell))
   tab.point_at(css("canvas"), far.x, far.y)
   tab.pointer_down()
   tab.pointer_up()

@@ -2,17 +2,14 @@
 import random
 import test_tabs { BrowserTab, css, wait }
 import ./bookmark { Bookmark, forged }
-import ./destination { Destination }
 import ./dive { Dive }
 import ./journey { Journey, help_going_back, undo_all }
-import ./level { Level }
+import ./outings { level_at }
 import ./player {
   is_helped, is_sonar_on, open_reef, play_route, play_words, press_at_once, status, tally, trail,
 }
 
 with test_tabs
-
-fn first_level() -> Level { Destination.chapter(1).level() }
 
 // These take PLAN up the first reef's current, to where the T is in reach.
 const climb = "up right right right right up up"
@@ -62,7 +59,7 @@ test "a forgotten tab shows the newer dive, and its next move goes on from it" {
 
 test "a hint in another tab, or before a Back, costs the badge" {
   set_time_limit(120s)
-  (tab, level) = (open_reef(), first_level())
+  (tab, level) = (open_reef(), level_at("1"))
   dive = play_words(tab, level, level.start, "PLAN")
   if each(true, false) { open_reef().press("?") } else { come_back_after(tab, "?") }
   expect is_helped(tab)
@@ -145,7 +142,7 @@ test "where no sound dive is kept, a page keeps the one that it shows" {
 test "a finishing card gives way to a dive that's begun elsewhere" {
   set_time_limit(120s)
   tab = open_reef()
-  play_route(tab, first_level())
+  play_route(tab, level_at("1"))
   expect tab.count(css(".finish")) == 1
   play_unheard(tab, "l")
   tab.press("l")
@@ -174,7 +171,7 @@ fn perform(tab: BrowserTab, deed: Str) {
 test "play that's spread over several pages goes just as it does in one" {
   set_time_limit(300s)
   var rng = random.new(each(1..=3))
-  start = first_level().start
+  start = level_at("1").start
   alone = open_reef(browser: "alone")
   pages = List.filled_by(3, i => open_reef(browser: "page {i}"))
   for _ in 0..30 {

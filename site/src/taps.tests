@@ -1,7 +1,7 @@
 // Double taps and double clicks on whatever closes a dialog or the finishing card.
 import random
 import test_tabs { BrowserTab, css, open_blank_tab, wait }
-import ./destination { Destination }
+import ./outings { level_at }
 import ./player { open_reef, play_route, play_words, press_at_once, tally, trail }
 import ./space { Point }
 
@@ -43,7 +43,7 @@ fn click(tab: BrowserTab, at: Point) {
 
 test "a double tap in Reefs opens the dive as it was left, and a later tap there is a move" {
   set_time_limit(120s)
-  (tab, level) = (open_phone(), Destination.chapter(1).level())
+  (tab, level) = (open_phone(), level_at("1"))
   _ = play_words(tab, level, level.start, "PLAN up PLANT up PANT ANT")
   kept = tab.stored(:local, "dive/1")
   tab.visit("/?reef=2")
@@ -70,7 +70,7 @@ test "a double tap in Reefs opens the dive as it was left, and a later tap there
 test "a double click on Next reef opens it at its start" {
   set_time_limit(120s)
   tab = open_reef()
-  play_route(tab, Destination.chapter(1).level())
+  play_route(tab, level_at("1"))
   wait(1s)
   spot = middle(tab, "Next reef")
   click(tab, spot)
@@ -112,7 +112,7 @@ test "a press that's later or farther off works at once, and so does a key" {
 test "a tap is no echo if it was a key that closed the card" {
   set_time_limit(120s)
   tab = open_reef()
-  play_route(tab, Destination.chapter(1).level())
+  play_route(tab, level_at("1"))
   tab.click("Zoom")
   tab.press("backspace")
   tab.click("Zoom")
@@ -145,7 +145,7 @@ test "whatever a press closes, and whatever is under it, a second one does nothi
   (is_phone, cover) =
     each((false, "Reefs"), (false, "card"), (true, "Help"), (true, "Chart"), (true, "card"))
   tab = if is_phone { open_phone() } else { open_reef() }
-  play_route(tab, Destination.chapter(1).level())
+  play_route(tab, level_at("1"))
   tab.press_in("Swim it again", "enter")
   kept = tab.stored(:local, "dive/1")
   bring_up(tab, cover, kept)

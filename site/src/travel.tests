@@ -1,6 +1,5 @@
 import test_tabs { BrowserTab, css, open_blank_tab, wait }
-import ./layout { cave_index }
-import ./level { course_for }
+import ./outings { course_through, level_at }
 import ./player {
   is_helped, open_reef, play_moves, play_route, play_words, press_each, tally, trail,
 }
@@ -13,7 +12,7 @@ fn result_stars(tab: BrowserTab) -> Text? { tab.attribute(css(".finish .stars"),
 
 fn atlas_button(label: Str) -> Text { css(".atlas .name", text: label) }
 
-fn finish_first_reef(tab: BrowserTab) { play_route(tab, Destination.chapter(1).level()) }
+fn finish_first_reef(tab: BrowserTab) { play_route(tab, level_at("1")) }
 
 test "par with the pearl wins three stars, and Next reef goes on" {
   set_time_limit(120s)
@@ -58,15 +57,8 @@ test "leaving the pearl behind wins one star, which the atlas shows on that reef
   tab = open_reef("/?reef=2")
   plan = chapters[1].plan
   way = plan.solve(needs_pearl: false) else panic("it has a way out")
-  level = Destination.chapter(2).level()
-  var dive = copy level.start
-  for step in way.steps {
-    course = course_for(step, level.caves[cave_index(level.caves, dive.fish.row)], dive)
-      else panic("it can be swum")
-    play_moves(tab, dive, course.moves)
-    dive = course.end
-  }
-
+  level = level_at("2")
+  play_moves(tab, level.start, course_through(level, level.start, way.steps).moves)
   wait(1s)
   expect result_stars(tab) == "1 of 3 stars"
   expect tab.texts(css(".finish ul li"))[..2]
@@ -90,7 +82,7 @@ test "two tabs each keep what they win" {
   set_time_limit(120s)
   (one, other) = (open_reef("/?reef=1"), open_reef("/?reef=2"))
   finish_first_reef(one)
-  play_route(other, Destination.chapter(2).level())
+  play_route(other, level_at("2"))
   one.click("Reefs")
   expect one.texts(css(".atlas .total")) == ["6 of 36 stars"]
 }
@@ -125,7 +117,7 @@ test "the atlas opens any reef, and choosing this one again loses nothing" {
 test "the page grows the same reef from a link as the tests do, and its route can be played" {
   set_time_limit(120s)
   tab = open_reef("/?reef=deep-2027")
-  play_route(tab, Destination.uncharted(:deep, 2027).level())
+  play_route(tab, level_at("deep-2027"))
   wait(1s)
   expect result_stars(tab) == "3 of 3 stars"
 }
@@ -172,7 +164,7 @@ test "a player who has finished the voyage starts at today's reef" {
 test "an uncharted reef's stars are saved under its code, and the next reef is as deep" {
   set_time_limit(120s)
   tab = open_reef("/?reef=shallow-0")
-  play_route(tab, Destination.uncharted(:shallow, 0).level())
+  play_route(tab, level_at("shallow-0"))
   expect tab.stored(:local, "logbook") == `{"best":{"shallow-0":3}}`
   tab.click("Next reef")
   expect title(tab).starts_with("Shallow reef") and title(tab) != "Shallow reef 0"
@@ -183,7 +175,7 @@ fn headline(tab: BrowserTab) -> Text { tab.texts(css(".finish h2")).join("") }
 test "finishing the last reef alone doesn't complete the voyage" {
   set_time_limit(120s)
   tab = open_reef("/?reef=12")
-  play_route(tab, Destination.chapter(12).level())
+  play_route(tab, level_at("12"))
   wait(1s)
   expect headline(tab) == "Open sea!"
 }
@@ -191,7 +183,7 @@ test "finishing the last reef alone doesn't complete the voyage" {
 test "the voyage is called complete only when every one of its reefs has a star" {
   set_time_limit(120s)
   tab = open_reef("/?reef=12")
-  play_route(tab, Destination.chapter(12).level())
+  play_route(tab, level_at("12"))
 
   // There's no reef 0, so that leaves none out.
   for skipped in 0..12 {
@@ -253,7 +245,7 @@ test "two tabs each keep their badge, even if an older game then saves its stars
   set_time_limit(120s)
   (one, other) = (open_reef("/?reef=1"), open_reef("/?reef=2"))
   finish_first_reef(one)
-  play_route(other, Destination.chapter(2).level())
+  play_route(other, level_at("2"))
   one.store(:local, "logbook", `{"best":{"1":3,"2":3,"3":3}}`)
   one.reload()
   expect atlas_badges(one) == ["2 of 12 unaided", "1. A Letter More", "2. Shell Game"]
@@ -280,7 +272,7 @@ test "stars from before there were badges earn none, and a dive from then counts
 
 test "a card keeps its badge when Undo comes back to it from a hint, but the reef is helped" {
   set_time_limit(120s)
-  (tab, level) = (open_reef(), Destination.chapter(1).level())
+  (tab, level) = (open_reef(), level_at("1"))
   dive = play_words(tab, level, level.start, "PLAN up PLANT pearl up PANT")
   _ = play_words(tab, level, dive, "ANT up")
   wait(1s)
