@@ -8,7 +8,7 @@ import ./level { course_for }
 import ./outings { after_moves }
 import ./pilot { offers }
 import ./plan { Chamber, Plan, gap, shell, without }
-import ./player { offered, open_after, open_reef, press_each, status, tally, trail }
+import ./player { card_stars, offered, open_after, open_reef, press_each, status, tally, trail }
 import ./scene { berths }
 import ./words { added_words, spell }
 
@@ -53,8 +53,7 @@ test "typing, tapping, the tray and the hints all make each added word, and leav
   expect course_for(:climb, cave, dive) is some(course) and course.end.is_free()
 }
 
-// This is the fish's word, and the count of changes.
-fn standing(tab: BrowserTab) -> Text {
+fn word_and_changes(tab: BrowserTab) -> Text {
   "{tab.texts(css(".panel .trail li")).last() else "?"} {tally(tab)[0]}"
 }
 
@@ -63,48 +62,48 @@ test "ROAN wedges in a current, comes back after a reload, and can be undone" wi
   tab = open_reef("/?reef=4")
   expect offered(tab).has("ROAN")
   press_each(tab, "o")
-  expect standing(tab) == "ROAN 1"
+  expect word_and_changes(tab) == "ROAN 1"
   expect status(tab) == "ROAN is just wide enough to wedge in the current."
   tab.reload()
-  expect standing(tab) == "ROAN 1"
+  expect word_and_changes(tab) == "ROAN 1"
   tab.click("Undo")
-  expect standing(tab) == "RAN 0"
+  expect word_and_changes(tab) == "RAN 0"
 }
 
 test "typing C makes CAW, and typing it again drops it" with test_tabs {
   set_time_limit(120s)
   tab = open_after("7", "WE AWE AW")
   press_each(tab, "c")
-  expect standing(tab) == "CAW 4"
+  expect word_and_changes(tab) == "CAW 4"
   press_each(tab, "c")
-  expect standing(tab) == "AW 5" and offered(tab).has("CAW")
+  expect word_and_changes(tab) == "AW 5" and offered(tab).has("CAW")
 }
 
 test "PIN shrinks to PI, and no farther" with test_tabs {
   set_time_limit(120s)
   tab = open_after("5", "FINK INK up PINK PIN")
   press_each(tab, "n")
-  expect standing(tab) == "PI 5"
+  expect word_and_changes(tab) == "PI 5"
   press_each(tab, "i")
-  expect standing(tab) == "PI 5" and status(tab) == "A pufferfish needs at least 2 letters."
+  expect word_and_changes(tab) == "PI 5" and status(tab) == "A pufferfish needs at least 2 letters."
 }
 
 test "GRAM is listed, and GAM still isn't" with test_tabs {
   set_time_limit(120s)
   tab = open_after("12", "SEAR SWEAR WEAR WAR WARM up ARM AM RAM")
   press_each(tab, "g")
-  expect standing(tab) == "GRAM 9"
+  expect word_and_changes(tab) == "GRAM 9"
   press_each(tab, "r")
-  expect standing(tab) == "GRAM 9" and status(tab) == "GAM isn't in the word list."
+  expect word_and_changes(tab) == "GRAM 9" and status(tab) == "GAM isn't in the word list."
 }
 
 test "BRA leads on to BRAN, which opens the shell" with test_tabs {
   set_time_limit(120s)
   tab = open_after("2", "BOAR up BOARD BARD BAD BRAD")
   press_each(tab, "d")
-  expect standing(tab) == "BRA 6"
+  expect word_and_changes(tab) == "BRA 6"
   press_each(tab, "n")
-  expect standing(tab) == "BRAN 7" and status(tab) == "The shell opens for BRAN."
+  expect word_and_changes(tab) == "BRAN 7" and status(tab) == "The shell opens for BRAN."
 }
 
 test "a dive by way of an added word wins three stars and a badge" with test_tabs {
@@ -112,7 +111,7 @@ test "a dive by way of an added word wins three stars and a badge" with test_tab
   tab = open_after("4", "ROAN up RAN RANT up GRANT pearl up")
   wait(1s)
   expect trail(tab) == "RAN ROAN RAN RANT GRANT"
-  expect tab.attribute(css(".finish .stars"), "aria-label") == "3 of 3 stars"
+  expect card_stars(tab) == "3 of 3 stars"
   tab.click("Reefs")
   expect tab.texts(css(".atlas .total, .atlas .badges")) == ["3 of 36 stars", "1 of 12 unaided"]
 }

@@ -1,17 +1,16 @@
 import test_tabs { BrowserTab, css, wait }
-import ./player { is_helped, open_reef, press_at_once, status, tally, trail }
+import ./player {
+  choose_reef, is_helped, open_reef, press_at_once, status, tally, trail, up_first_current,
+}
 
 with test_tabs
 
 fn whereabouts(tab: BrowserTab) -> Text? { tab.attribute(css("canvas"), "aria-label") }
 
-// These take PLAN up the first reef's current, and leave it just above.
-const climb = "l up right right right right up up"
-
 test "swimming down into a current can be undone, back to its very edge" {
   set_time_limit(120s)
   tab = open_reef()
-  press_at_once(tab, "{climb} l down")
+  press_at_once(tab, "l {up_first_current} l down")
   expect status(tab) == "Whoosh! The current swept you down."
   expect whereabouts(tab) == "A pufferfish that spells PAN, in cave 1 of 3"
   press_at_once(tab, "left left backspace")
@@ -26,7 +25,7 @@ test "swimming down into a current can be undone, back to its very edge" {
 test "a wedged fish that swims down a current isn't swept, so Undo goes back to its last change" {
   set_time_limit(120s)
   tab = open_reef()
-  press_at_once(tab, "{climb} down down")
+  press_at_once(tab, "l {up_first_current} down down")
   expect status(tab) == "PLAN is just wide enough to wedge in the current."
   expect whereabouts(tab) == "A pufferfish that spells PLAN, in cave 1 of 3"
   press_at_once(tab, "backspace")
@@ -62,8 +61,7 @@ test "a swim that's left alone goes on to its letter" {
 test "a swim, a hint or a remark ends when the player goes to another reef" {
   set_time_limit(120s)
   tab = open_reef("/?reef=2")
-  tab.click("Reefs")
-  tab.click(css(".atlas .name", text: "1. A Letter More"))
+  choose_reef(tab, "1. A Letter More")
   leave(tab, each(Leftover.all))
   tab.back()
   wait(1s)
@@ -114,7 +112,7 @@ test "a hint to climb goes once the fish is in the gate" {
 test "a hint to fetch the pearl goes once it's won, and Undo gives the pearl back" {
   set_time_limit(120s)
   tab = open_reef()
-  press_at_once(tab, "{climb} t ?")
+  press_at_once(tab, "l {up_first_current} t ?")
   expect status(tab) == "Hint: swim to the oyster."
   tab.press("right")
   expect status(tab) == "You've found the pearl!" and tally(tab) == ["2", "4", "Found"]

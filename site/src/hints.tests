@@ -169,10 +169,10 @@ fn wandered(level: Level, choices: [(u8, u8)]) -> Dive {
   dive
 }
 
-type EarlyChapter = Int where 1 <= it <= 8
+type FirstEight = Int where 1 <= it <= 8
 
 test "after any wandering, hints that start out for the sea get there" (
-  number: EarlyChapter,
+  number: FirstEight,
   choices: List<(u8, u8)>,
 ) {
   set_time_limit(120s)
@@ -182,7 +182,7 @@ test "after any wandering, hints that start out for the sea get there" (
 }
 
 test "after any wandering, hints do as well as a search on the grid, and give up only if it does" (
-  number: EarlyChapter,
+  number: FirstEight,
   choices: List<(u8, u8)>,
 ) {
   set_time_limit(300s)

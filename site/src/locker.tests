@@ -2,19 +2,12 @@ import json
 import test_tabs { BrowserTab, css, role, wait }
 import ./bookmark { forged }
 import ./outings { level_at }
-import ./player { is_helped, open_reef, play_moves, play_route, press_each, status, tally, trail }
+import ./player {
+  card_stars, choose_reef, finish_first_reef, is_helped, load, open_reef, play_moves, play_route,
+  press_each, status, tally, trail,
+}
 
 with test_tabs
-
-fn go(tab: BrowserTab, code: Str) {
-  tab.visit("/?reef={code}")
-  tab.set_frame_rate(4)
-}
-
-fn choose(tab: BrowserTab, name: Str) {
-  tab.click("Reefs")
-  tab.click(css(".atlas .name", text: name))
-}
 
 fn is_untouched(tab: BrowserTab) -> Bool { tab.is_disabled("Restart") and tab.is_disabled("Undo") }
 
@@ -54,7 +47,7 @@ test "Back, Forward and a new tab each find a reef's own dive" {
   set_time_limit(120s)
   tab = open_reef()
   press_each(tab, "l")
-  choose(tab, "2. Shell Game")
+  choose_reef(tab, "2. Shell Game")
   press_each(tab, "b")
   tab.back()
   expect trail(tab) == "PAN PLAN"
@@ -92,7 +85,7 @@ test "the pearl and the changes are kept, until the fish gets out" {
   tab.reload()
   expect tally(tab) == ["4", "4", "Found"] and trail(tab) == "PAN PA PAN PLAN PLANT"
   play_moves(tab, dive, level.route[played..])
-  expect tab.attribute(css(".finish .stars"), "aria-label") == "2 of 3 stars"
+  expect card_stars(tab) == "2 of 3 stars"
   tab.reload()
   expect trail(tab) == "PAN" and is_untouched(tab) and voyage_stars(tab) == "2 of 36 stars"
   expect marked(tab) == []
@@ -101,7 +94,7 @@ test "the pearl and the changes are kept, until the fish gets out" {
 test "a finished dive is kept again after Undo, or behind a new start" {
   set_time_limit(120s)
   tab = open_reef()
-  play_route(tab, level_at("1"))
+  finish_first_reef(tab)
   wait(1s)
   tab.click("Swim it again")
   tab.reload()
@@ -138,7 +131,7 @@ test "help is kept with the dive, and only Restart begins one without it" {
   tab.click("Undo")
   tab.reload()
   expect is_helped(tab) and trail(tab) == "PAN"
-  choose(tab, "2. Shell Game")
+  choose_reef(tab, "2. Shell Game")
   expect not is_helped(tab)
 }
 
@@ -173,8 +166,8 @@ test "two tabs on one reef play one dive" {
 test "a dive that the rules couldn't have led to is ignored, and the stars stay" {
   set_time_limit(120s)
   tab = open_reef()
-  play_route(tab, level_at("1"))
-  go(tab, "2")
+  finish_first_reef(tab)
+  load(tab, "/?reef=2")
   press_each(tab, "b")
   saved = tab.stored(:local, "dive/2") else panic("it was kept")
   steps = json.parse(saved).at("steps").text()
@@ -193,8 +186,8 @@ test "a dive that the rules couldn't have led to is ignored, and the stars stay"
 test "with the storage full the game plays on, and an older dive doesn't come back" {
   set_time_limit(120s)
   tab = open_reef()
-  play_route(tab, level_at("1"))
-  go(tab, "2")
+  finish_first_reef(tab)
+  load(tab, "/?reef=2")
   press_each(tab, "b")
   tab.set_storage_full(true)
   press_each(tab, "b")
@@ -208,7 +201,7 @@ test "with the storage full the game plays on, and an older dive doesn't come ba
 
 // The fish makes the first change of the reef's route. This returns its words.
 fn play_a_little(tab: BrowserTab, code: Str) -> Text {
-  go(tab, code)
+  load(tab, "/?reef={code}")
   level = level_at(code)
   first_change = level.route.find_where(move => move is :change(_)) else panic("par isn't 0")
   play_moves(tab, level.start, level.route[..first_change + 1])
@@ -222,18 +215,18 @@ test "the voyage's dives are kept, and those of the twenty other reefs that were
   press_each(tab, "l")
   var trails = List<Text>()
   for seed in 1..=21 { trails.push(play_a_little(tab, "shallow-{seed}")) }
-  go(tab, "shallow-22")
+  load(tab, "/?reef=shallow-22")
   latest_first = List.filled_by(20, i => "Shallow reef {21 - i}")
   expect listed(tab) == latest_first
 
   for seed in 2..=21 {
-    go(tab, "shallow-{seed}")
+    load(tab, "/?reef=shallow-{seed}")
     expect trail(tab) == trails[seed - 1]
   }
 
-  go(tab, "1")
+  load(tab, "/?reef=1")
   expect trail(tab) == "PAN PLAN"
-  go(tab, "shallow-1")
+  load(tab, "/?reef=shallow-1")
   expect is_untouched(tab) and listed(tab) == latest_first
 }
 
@@ -253,7 +246,7 @@ test "playing an old dive saves it from being dropped, and a damaged one pushes 
 
   before = kept_codes(tab)
   tab.click("Restart")
-  go(tab, "3")
+  load(tab, "/?reef=3")
   press_each(tab, "up")
   expect kept_codes(tab) == (before + ["3"]).sorted()
 
@@ -268,7 +261,7 @@ test "Reefs lists the far reefs that are under way by when they were played, and
   _ = play_a_little(tab, "2027-03-01")
   _ = play_a_little(tab, "shallow-2")
   expect listed(tab) == ["Shallow reef 2", "Reef of 2027-03-01", "Shallow reef 1"]
-  choose(tab, "Shallow reef 1")
+  choose_reef(tab, "Shallow reef 1")
   expect trail(tab) == words and listed(tab)[0] == "Shallow reef 2"
   tab.click("Restart")
   expect marked(tab) == ["Today's reef", "Shallow reef 2", "Reef of 2027-03-01"]
@@ -284,7 +277,7 @@ test "each hint counts as playing its reef" {
     tab.press("?")
   }
 
-  choose(tab, "Shallow reef 1")
+  choose_reef(tab, "Shallow reef 1")
   tab.press("?")
   expect listed(tab) == ["Shallow reef 1", "Shallow reef 2"]
 }
@@ -354,8 +347,8 @@ test "a dive doesn't take the room that a star or a badge needs" {
   // That leaves room for the dive and three characters more.
   tab.store(:local, "x", "x".repeat(quota - used - 4))
   for _ in 0..21 { tab.press("b") }
-  go(tab, "1")
-  play_route(tab, level_at("1"))
+  load(tab, "/?reef=1")
+  finish_first_reef(tab)
   expect tab.stored(:local, "logbook") == `{"best":{"1":3}}`
   expect tab.stored(:local, "badges") == `{"codes":["1"]}`
 }

@@ -1,17 +1,7 @@
 import test_tabs { BrowserTab, TestColor, css, wait }
-import ./player { open_reef, press_each, status, trail }
+import ./player { open_reef, press_each, sideways_phone, status, trail }
 
 with test_tabs
-
-// The camera of a calm page goes straight to its place, and nothing else in the picture moves.
-fn small_window() -> BrowserTab {
-  tab = open_reef("/?reef=12")
-  tab.set_reduced_motion(true)
-  tab.resize(667, 320)
-  tab.reload()
-  wait(2s)
-  tab
-}
 
 // Returns some pixels from all over the canvas, which tell one view from another.
 fn glimpse(tab: BrowserTab) -> List<TestColor> {
@@ -36,7 +26,8 @@ fn hold(tab: BrowserTab, keys: Str) {
 
 test "a held key looks up as far as the surface, and a swim brings the view back" {
   set_time_limit(120s)
-  tab = small_window()
+  tab = open_reef("/?reef=12", size: sideways_phone, is_calm: true)
+  wait(2s)
   before = tab.screen()
   hold(tab, each("pageup", "shift+up"))
   at_surface = glimpse(tab)
@@ -60,7 +51,8 @@ test "a held key looks up as far as the surface, and a swim brings the view back
 
 test "a held key looks down as far as the floor, and no farther" {
   set_time_limit(120s)
-  tab = small_window()
+  tab = open_reef("/?reef=12", size: sideways_phone, is_calm: true)
+  wait(2s)
   tab.scroll_by(css("canvas"), 0.0, 9000.0)
   at_floor = glimpse(tab)
   hold(tab, "pageup")
@@ -73,7 +65,8 @@ test "a held key looks down as far as the floor, and no farther" {
 test "each press moves the view by half the canvas's height" {
   set_time_limit(120s)
   (key, share) = each(("pageup", -0.5), ("shift+up", -0.5), ("pagedown", 0.5), ("shift+down", 0.5))
-  tab = small_window()
+  tab = open_reef("/?reef=12", size: sideways_phone, is_calm: true)
+  wait(2s)
   tab.scroll_by(css("canvas"), 0.0, -400.0)
   before = glimpse(tab)
   tab.press(key)
@@ -85,7 +78,8 @@ test "each press moves the view by half the canvas's height" {
 
 test "the keys don't move the view while it's zoomed out, or leave it moved afterward" {
   set_time_limit(120s)
-  tab = small_window()
+  tab = open_reef("/?reef=12", size: sideways_phone, is_calm: true)
+  wait(2s)
   close_up = glimpse(tab)
   tab.press("/")
   overview = glimpse(tab)

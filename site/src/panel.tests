@@ -1,20 +1,14 @@
 import test_tabs { BoundingBox, BrowserTab, css, wait }
-import ./player { is_helped, open_reef, press_each }
+import ./player {
+  WindowSize, is_helped, open_reef, press_each, sideways_phone, stars_in, status, upright_phone,
+}
 
 with test_tabs
 
-data Phone { width: Int, height: Int }
-
-const phones = [Phone { width: 360, height: 640 }, Phone { width: 667, height: 320 }]
-
-fn open_on(phone: Phone, code: Str) -> BrowserTab {
-  tab = open_reef("/?reef={code}")
-  tab.resize(phone.width, phone.height)
-  tab
-}
+const phones = [upright_phone, sideways_phone]
 
 // Each is in the window, and none lies over another.
-fn expect_in_view(boxes: [BoundingBox], phone: Phone) {
+fn expect_in_view(boxes: [BoundingBox], phone: WindowSize) {
   for i, box in boxes {
     expect box.x >= 0.0 and box.x + box.width <= F64(phone.width)
     expect box.y >= 0.0 and box.y + box.height <= F64(phone.height)
@@ -22,7 +16,7 @@ fn expect_in_view(boxes: [BoundingBox], phone: Phone) {
   }
 }
 
-fn expect_room_to_play(tab: BrowserTab, phone: Phone) {
+fn expect_room_to_play(tab: BrowserTab, phone: WindowSize) {
   wait(1s)
   expect tab.is_visible("Turn back") and not tab.overflows_horizontally(css("html"))
   expect tab.bounding_box(css("canvas")).height >= 0.5 * F64(phone.height)
@@ -33,7 +27,7 @@ fn expect_room_to_play(tab: BrowserTab, phone: Phone) {
 test "a small window can open the whole chart, which isn't help" {
   set_time_limit(120s)
   phone = each(phones)
-  tab = open_on(phone, "12")
+  tab = open_reef("/?reef=12", size: phone)
   tab.click("Chart")
   wait(1s)
   expect tab.texts(css("dialog .gate")) == [
@@ -63,11 +57,11 @@ test "a large window has the chart in its panel, and no button for it" {
 test "with Sonar and its offer showing, a phone's canvas keeps half of its height" {
   set_time_limit(120s)
   phone = each(phones)
-  tab = open_on(phone, "12")
+  tab = open_reef("/?reef=12", size: phone)
   tab.click("Swell to SEAM")
   tab.click("Shrink to SEA")
   tab.click("Sonar")
-  expect tab.attribute(css(".reading .stars"), "aria-label") == "2 of 3 stars"
+  expect stars_in(tab, ".reading") == "2 of 3 stars"
   expect tab.texts(css(".sonar p")) == ["19 changes to go", "2 Undos to SEA for"]
   expect_room_to_play(tab, phone)
   tab.click("Turn back")
@@ -77,9 +71,9 @@ test "with Sonar and its offer showing, a phone's canvas keeps half of its heigh
 test "it does so with a name of two lines above the reef, and a long message below it" {
   set_time_limit(120s)
   phone = each(phones)
-  tab = open_on(phone, each("abyssal-10000", "2027-03-01"))
+  tab = open_reef(each("/?reef=abyssal-10000", "/?reef=2027-03-01"), size: phone)
   tab.press(".")
   for _ in 0..4 { press_each(tab, "{tab.texts(css(".offer")).size}") }
-  expect tab.texts(css(".tray [role=status]"))[0].size >= 45
+  expect status(tab).size >= 45
   expect_room_to_play(tab, phone)
 }

@@ -1,14 +1,42 @@
 // Helpers for the page tests, which read the page and press its keys.
-import test_tabs { BrowserTab, css, open_tab, wait }
+import test_tabs { BrowserTab, css, open_blank_tab, wait }
 import ./dive { Dive, Move }
 import ./level { Level }
 import ./outings { course_through, level_at, steps_in }
 import ./words { spell }
 
-pub fn open_reef(address: Str = "/", browser: Str = "tab") -> BrowserTab {
-  tab = open_tab(address, browser: browser)
-  tab.set_frame_rate(4)
+pub data WindowSize { width: Int, height: Int }
+
+pub const upright_phone = WindowSize { width: 360, height: 640 }
+pub const sideways_phone = WindowSize { width: 667, height: 320 }
+
+// The camera of a calm page goes straight to its place, and nothing else in the picture moves.
+pub fn open_reef(
+  address: Str = "/",
+  browser: Str = "tab",
+  size: WindowSize? = none,
+  has_touch: Bool = false,
+  is_calm: Bool = false,
+) -> BrowserTab {
+  tab = open_blank_tab(browser: browser)
+  if has_touch { tab.add_touch_screen() }
+  if is_calm { tab.set_reduced_motion(true) }
+  if size is some(window) { tab.resize(window.width, window.height) }
+  load(tab, address)
   tab
+}
+
+// With few frames to paint, a test's waits are quick.
+pub fn load(tab: BrowserTab, address: Str) {
+  tab.visit(address)
+  tab.set_frame_rate(4)
+}
+
+pub fn atlas_button(label: Str) -> Text { css(".atlas .name", text: label) }
+
+pub fn choose_reef(tab: BrowserTab, label: Str) {
+  tab.click("Reefs")
+  tab.click(atlas_button(label))
 }
 
 pub fn trail(tab: BrowserTab) -> Text { tab.texts(css(".panel .trail li")).join(" ") }
@@ -17,6 +45,18 @@ pub fn tally(tab: BrowserTab) -> List<Text> { tab.texts(css(".tally dd")) }
 pub fn is_helped(tab: BrowserTab) -> Bool { tab.texts(css(".helped")) == ["Helped"] }
 pub fn is_sonar_on(tab: BrowserTab) -> Bool { tab.attribute("Sonar", "aria-pressed") == "true" }
 pub fn offered(tab: BrowserTab) -> List<Text> { tab.texts(css(".offer .word")) }
+
+// Returns the label of the stars in a part of the page, or none if it has no stars.
+pub fn stars_in(tab: BrowserTab, part: Str) -> Text? {
+  row = css("{part} .stars")
+  if tab.count(row) == 0 { none } else { tab.attribute(row, "aria-label") else panic("no label") }
+}
+
+pub fn card_stars(tab: BrowserTab) -> Text? { stars_in(tab, ".finish") }
+pub fn card_badges(tab: BrowserTab) -> List<Text> { tab.texts(css(".finish .unaided")) }
+
+// These keys take PLAN up the first reef's current, to where the T is in reach.
+pub const up_first_current = "up right right right right up up"
 
 // Each key is given time for the swim that it may start.
 pub fn press_each(tab: BrowserTab, keys: Str) {
@@ -32,6 +72,8 @@ pub fn press_at_once(tab: BrowserTab, keys: Str) {
 }
 
 pub fn play_route(tab: BrowserTab, level: Level) { play_moves(tab, level.start, level.route) }
+
+pub fn finish_first_reef(tab: BrowserTab) { play_route(tab, level_at("1")) }
 
 // Plays the words as `steps_in` reads them, and returns the dive as it is then.
 pub fn play_words(tab: BrowserTab, level: Level, from: Dive, words: Str) -> Dive {

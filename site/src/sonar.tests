@@ -6,25 +6,25 @@ import ./hints { hint_for, hinted_course }
 import ./level { Level }
 import ./outings { cave_of, level_at }
 import ./player {
-  is_helped, is_sonar_on, open_after, open_reef, play_moves, play_route, play_words, press_each,
-  status, tally, trail,
+  card_badges, card_stars, choose_reef, finish_first_reef, is_helped, is_sonar_on, open_after,
+  open_reef, play_moves, play_route, play_words, press_at_once, press_each, stars_in, status, tally,
+  trail,
 }
 import ./wording { hint_text }
 
 with test_tabs
 
-fn stars_in(tab: BrowserTab, part: Str) -> Text {
-  row = css("{part} .stars")
-  if tab.count(row) == 0 { "" } else { "{tab.attribute(row, "aria-label") else "?"}, " }
+// Returns a line of Sonar's, with its stars before its words.
+fn sonar_line(tab: BrowserTab, part: Str) -> Text {
+  words = tab.texts(css(part)).join("")
+  if stars_in(tab, part) is some(stars) { "{stars}, {words}" } else { words }
 }
 
-fn shown(tab: BrowserTab) -> Text {
-  stars_in(tab, ".reading") + tab.texts(css(".reading")).join("")
-}
+fn shown(tab: BrowserTab) -> Text { sonar_line(tab, ".reading") }
 
 fn way_back(tab: BrowserTab) -> Text {
   expect tab.count("Turn back") == tab.count(css(".way-back"))
-  stars_in(tab, ".way-back") + tab.texts(css(".way-back")).join("")
+  sonar_line(tab, ".way-back")
 }
 
 // Does as each hint says, and returns the stars on the card and the changes that were made.
@@ -39,7 +39,7 @@ fn follow_hints(tab: BrowserTab, level: Level, take dive: Dive) -> Text {
   }
 
   wait(1s)
-  stars_in(tab, ".finish") + tally(tab)[0]
+  "{card_stars(tab) else "no card"}, {tally(tab)[0]}"
 }
 
 test "Sonar follows each change and Undo, in a region that a screen reader hears" {
@@ -98,8 +98,7 @@ test "Sonar is off whenever a reef opens, and after Restart" {
   tab.click("Undo")
   expect not is_sonar_on(tab) and is_helped(tab)
   tab.press(".")
-  tab.click("Reefs")
-  tab.click(css(".atlas .name", text: "2. Shell Game"))
+  choose_reef(tab, "2. Shell Game")
   expect not is_sonar_on(tab) and shown(tab) == "" and not is_helped(tab)
   tab.press(".")
   expect shown(tab) == "3 of 3 stars, 5 changes to go"
@@ -111,10 +110,10 @@ test "in the open sea Sonar shows nothing, and can't be switched on" {
   set_time_limit(120s)
   (tab, was_on) = (open_reef(), each(true, false))
   if was_on { tab.press(".") }
-  play_route(tab, level_at("1"))
+  finish_first_reef(tab)
   press_each(tab, ".")
   expect shown(tab) == "" and tab.is_disabled("Sonar") and is_helped(tab) == was_on
-  expect tab.count(css(".finish .unaided")) == (if was_on { 0 } else { 1 })
+  expect card_badges(tab).size == (if was_on { 0 } else { 1 })
   tab.press("backspace")
   expect shown(tab) == (if was_on { "3 of 3 stars, 1 change to go" } else { "" })
 }
@@ -124,15 +123,15 @@ test "Sonar and hints change neither the fish, the letters, the changes nor the 
   (tab, level) = (open_reef(), level_at("1"))
   tab.store(:local, "logbook", `{"best":{"1":2}}`)
   _ = play_words(tab, level, level.start, "PLAN up PLANT up PANT")
-  before = standing(tab)
+  before = dive_and_stars(tab)
   for key in [".", "?", ".", "?"] {
     press_each(tab, key)
-    expect standing(tab) == before
+    expect dive_and_stars(tab) == before
   }
 }
 
 // The saved steps say exactly where the fish and each letter are.
-fn standing(tab: BrowserTab) -> (List<Text>, Text, Text?) {
+fn dive_and_stars(tab: BrowserTab) -> (List<Text>, Text, Text?) {
   saved = tab.stored(:local, "dive/1") else panic("it was kept")
   (
     tab.texts(css(".tally dd, .chart .letters, .trail li, .offer")),
@@ -144,7 +143,7 @@ fn standing(tab: BrowserTab) -> (List<Text>, Text, Text?) {
 test "switching Sonar on lets a swim go on" {
   set_time_limit(120s)
   tab = open_reef()
-  for key in "n up right right right right l .".words() { tab.press(key) }
+  press_at_once(tab, "n up right right right right l .")
   expect trail(tab) == "PAN PA"
   wait(1s)
   expect trail(tab) == "PAN PA PAL"
@@ -165,7 +164,7 @@ test "Sonar without a move is help, which Restart leaves behind and Undo brings 
   expect is_helped(tab)
   play_route(tab, level_at("2"))
   wait(1s)
-  expect stars_in(tab, ".finish") == "3 of 3 stars, " and tab.count(css(".unaided")) == 0
+  expect card_stars(tab) == "3 of 3 stars" and tab.count(css(".unaided")) == 0
   tab.click("Reefs")
   expect tab.texts(css(".atlas .badges")) == ["0 of 12 unaided"]
 }

@@ -1,6 +1,5 @@
 import test_tabs { BrowserTab, css }
-import ./outings { level_at }
-import ./player { open_reef, play_route, press_each, status, trail }
+import ./player { finish_first_reef, open_reef, press_each, status, trail }
 
 type Ear { notes: List<Note> = [] }
 
@@ -36,7 +35,7 @@ test "a swell rises to its word's pitch, and a shrink falls to it" {
 
 test "a dive plays each change, the pearl and then the fanfare, and its swims are silent" {
   set_time_limit(120s)
-  play_route(open_reef(), level_at("1"))
+  finish_first_reef(open_reef())
   sounds: List<Sound> = [:swell(4), :swell(5), :pearl, :shrink(4), :shrink(3), :fanfare]
   expect Speaker.notes == sounds.flat_map(sound => notes(sound))
 }
@@ -69,7 +68,7 @@ test "with the sound off nothing plays, until it's turned on again" {
   tab.click("Turn sound off")
   press_each(tab, "a l up right right up l")
   tab.click("Restart")
-  play_route(tab, level_at("1"))
+  finish_first_reef(tab)
   expect tab.count(css(".finish")) == 1 and Speaker.notes == []
   tab.click("Turn sound on")
   tab.click("Swim it again")

@@ -60,10 +60,10 @@ test "the best way is par's solver's, from whichever cave below is best" (
   }
 }
 
-type EarlyChapter = Int where 1 <= it <= 7
+type FirstSeven = Int where 1 <= it <= 7
 
 test "the best way is as good as a search on the grid, and turns back only to do better" (
-  number: EarlyChapter,
+  number: FirstSeven,
   seed: u32,
 ) {
   set_time_limit(300s)

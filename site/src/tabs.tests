@@ -6,13 +6,11 @@ import ./dive { Dive }
 import ./journey { Journey, help_going_back, undo_all }
 import ./outings { level_at }
 import ./player {
-  is_helped, is_sonar_on, open_reef, play_route, play_words, press_at_once, status, tally, trail,
+  card_stars, finish_first_reef, is_helped, is_sonar_on, open_reef, play_words, press_at_once,
+  status, tally, trail, up_first_current,
 }
 
 with test_tabs
-
-// These take PLAN up the first reef's current, to where the T is in reach.
-const climb = "up right right right right up up"
 
 // A test's Back loads the page afresh. So this stands in for the Back cache, where a page is hidden
 // and hears nothing while a later one takes these keys.
@@ -35,7 +33,7 @@ test "Back shows the newer dive, and the next move goes on from it" {
   set_time_limit(120s)
   tab = open_reef("/?reef=1")
   tab.press("l")
-  come_back_after(tab, "{climb} t")
+  come_back_after(tab, "{up_first_current} t")
   expect trail(tab) == "PAN PLAN PLANT" and tally(tab)[0] == "2"
   tab.press("right")
   tab.reload()
@@ -49,7 +47,7 @@ test "Back shows the newer dive, and the next move goes on from it" {
 test "a forgotten tab shows the newer dive, and its next move goes on from it" {
   set_time_limit(120s)
   (tab, forgotten) = (open_reef(), open_reef())
-  press_at_once(tab, "l {climb} t")
+  press_at_once(tab, "l {up_first_current} t")
   tab.close()
   expect trail(forgotten) == "PAN PLAN PLANT" and tally(forgotten)[0] == "2"
   forgotten.press("left")
@@ -65,7 +63,7 @@ test "a hint in another tab, or before a Back, costs the badge" {
   expect is_helped(tab)
   _ = play_words(tab, level, dive, "up PLANT pearl up PANT ANT up")
   wait(1s)
-  expect tab.attribute(css(".finish .stars"), "aria-label") == "3 of 3 stars"
+  expect card_stars(tab) == "3 of 3 stars"
   expect tab.count(css(".unaided")) == 0
   tab.click("Reefs")
   expect tab.texts(css(".atlas .badges")) == ["0 of 12 unaided"]
@@ -142,7 +140,7 @@ test "where no sound dive is kept, a page keeps the one that it shows" {
 test "a finishing card gives way to a dive that's begun elsewhere" {
   set_time_limit(120s)
   tab = open_reef()
-  play_route(tab, level_at("1"))
+  finish_first_reef(tab)
   expect tab.count(css(".finish")) == 1
   play_unheard(tab, "l")
   tab.press("l")
@@ -150,7 +148,7 @@ test "a finishing card gives way to a dive that's begun elsewhere" {
 }
 
 // This is all that a page shows of its dive, and then the kept dive and each one behind it.
-fn standing(tab: BrowserTab, start: Dive) -> (List<Text>, Bool, List<Dive>, List<Bool>) {
+fn shown_and_kept(tab: BrowserTab, start: Dive) -> (List<Text>, Bool, List<Dive>, List<Bool>) {
   kept = Bookmark.read(tab.stored(:local, "dive/1") else "", "1")?.resume(start) else Journey(start)
   (
     tab.texts(css(".helped, .tally dd, .chart .letters, .trail li, .offer")),
@@ -181,12 +179,12 @@ test "play that's spread over several pages goes just as it does in one" {
     if deed == "Restart" or rng.below(3) == 0 {
       player.hide()
       player.show()
-      expect standing(player, start) == standing(alone, start)
+      expect shown_and_kept(player, start) == shown_and_kept(alone, start)
     }
 
     for tab in [alone, player] { perform(tab, deed) }
     if deed == "n" { wait(1s) }
-    expect standing(player, start) == standing(alone, start)
+    expect shown_and_kept(player, start) == shown_and_kept(alone, start)
     for other in pages.filter(tab => tab != player) {
       is_heard = rng.below(3) == 0
       other.store(:local, "dive/1", player.stored(:local, "dive/1"), is_heard: is_heard)

@@ -1,20 +1,14 @@
 // Double taps and double clicks on whatever closes a dialog or the finishing card.
 import random
-import test_tabs { BrowserTab, css, open_blank_tab, wait }
+import test_tabs { BrowserTab, css, wait }
 import ./outings { level_at }
-import ./player { open_reef, play_route, play_words, press_at_once, tally, trail }
+import ./player {
+  atlas_button, finish_first_reef, load, open_reef, play_words, press_at_once, tally, trail,
+  upright_phone,
+}
 import ./space { Point }
 
 with test_tabs
-
-fn open_phone() -> BrowserTab {
-  tab = open_blank_tab()
-  tab.add_touch_screen()
-  tab.resize(360, 640)
-  tab.visit("/?reef=1")
-  tab.set_frame_rate(4)
-  tab
-}
 
 fn middle(tab: BrowserTab, target: Str) -> Point {
   box = tab.bounding_box(target)
@@ -43,14 +37,13 @@ fn click(tab: BrowserTab, at: Point) {
 
 test "a double tap in Reefs opens the dive as it was left, and a later tap there is a move" {
   set_time_limit(120s)
-  (tab, level) = (open_phone(), level_at("1"))
+  (tab, level) = (open_reef(size: upright_phone, has_touch: true), level_at("1"))
   _ = play_words(tab, level, level.start, "PLAN up PLANT up PANT ANT")
   kept = tab.stored(:local, "dive/1")
-  tab.visit("/?reef=2")
-  tab.set_frame_rate(4)
+  load(tab, "/?reef=2")
   tab.tap("Reefs")
   wait(500ms)
-  spot = middle(tab, css(".atlas .name", text: "1. A Letter More"))
+  spot = middle(tab, atlas_button("1. A Letter More"))
   touch(tab, spot)
 
   // The new reef takes no taps until it has been painted.
@@ -70,7 +63,7 @@ test "a double tap in Reefs opens the dive as it was left, and a later tap there
 test "a double click on Next reef opens it at its start" {
   set_time_limit(120s)
   tab = open_reef()
-  play_route(tab, level_at("1"))
+  finish_first_reef(tab)
   wait(1s)
   spot = middle(tab, "Next reef")
   click(tab, spot)
@@ -112,7 +105,7 @@ test "a press that's later or farther off works at once, and so does a key" {
 test "a tap is no echo if it was a key that closed the card" {
   set_time_limit(120s)
   tab = open_reef()
-  play_route(tab, level_at("1"))
+  finish_first_reef(tab)
   tab.click("Zoom")
   tab.press("backspace")
   tab.click("Zoom")
@@ -128,14 +121,13 @@ fn is_covered(tab: BrowserTab) -> Bool { tab.count(css("dialog, .finish")) > 0 }
 // Opens a dialog by its button, or the card by Undo, with the same dive behind it each time.
 fn bring_up(tab: BrowserTab, cover: Str, kept: Str?) {
   tab.store(:local, "dive/1", kept)
-  tab.visit("/?reef=1")
-  tab.set_frame_rate(4)
+  load(tab, "/?reef=1")
   if cover == "card" { tab.press("backspace") } else { tab.press_in(cover, "enter") }
   wait(1s)
   expect is_covered(tab)
 }
 
-fn standing(tab: BrowserTab) -> (Text, List<Text?>) {
+fn screen_and_storage(tab: BrowserTab) -> (Text, List<Text?>) {
   (tab.screen(), tab.stored_keys(:local).map(key => tab.stored(:local, key)))
 }
 
@@ -144,8 +136,8 @@ test "whatever a press closes, and whatever is under it, a second one does nothi
   set_time_limit(300s)
   (is_phone, cover) =
     each((false, "Reefs"), (false, "card"), (true, "Help"), (true, "Chart"), (true, "card"))
-  tab = if is_phone { open_phone() } else { open_reef() }
-  play_route(tab, level_at("1"))
+  tab = if is_phone { open_reef(size: upright_phone, has_touch: true) } else { open_reef() }
+  finish_first_reef(tab)
   tab.press_in("Swim it again", "enter")
   kept = tab.stored(:local, "dive/1")
   bring_up(tab, cover, kept)
@@ -165,11 +157,11 @@ test "whatever a press closes, and whatever is under it, a second one does nothi
     if is_covered(tab) { continue }
 
     closings += 1
-    before = standing(tab)
+    before = screen_and_storage(tab)
     wait(Duration.from_ms(rng.below(490)))
     press(tab, Point { x: spot.x + 20.0 * rng.float(), y: spot.y - 20.0 * rng.float() }, is_phone)
     wait(500ms)
-    expect standing(tab) == before
+    expect screen_and_storage(tab) == before
   }
 
   expect closings > 0

@@ -1,18 +1,14 @@
 import test_tabs { BrowserTab, css, open_blank_tab, wait }
 import ./outings { course_through, level_at }
 import ./player {
-  is_helped, open_reef, play_moves, play_route, play_words, press_each, tally, trail,
+  atlas_button, card_badges, card_stars, choose_reef, finish_first_reef, is_helped, load, open_reef,
+  play_moves, play_route, play_words, press_each, tally, trail,
 }
 import ./voyage { chapters }
 
 with test_tabs
 
 fn title(tab: BrowserTab) -> Text { tab.texts(css(".reef-name h2")).join("") }
-fn result_stars(tab: BrowserTab) -> Text? { tab.attribute(css(".finish .stars"), "aria-label") }
-
-fn atlas_button(label: Str) -> Text { css(".atlas .name", text: label) }
-
-fn finish_first_reef(tab: BrowserTab) { play_route(tab, level_at("1")) }
 
 test "par with the pearl wins three stars, and Next reef goes on" {
   set_time_limit(120s)
@@ -20,7 +16,7 @@ test "par with the pearl wins three stars, and Next reef goes on" {
   expect tab.address() == "/?reef=1"
   finish_first_reef(tab)
   wait(1s)
-  expect result_stars(tab) == "3 of 3 stars"
+  expect card_stars(tab) == "3 of 3 stars"
   expect tab.texts(css(".finish ul li")) == [
     "Done: Out of the reef in 4 changes",
     "Done: Pearl found",
@@ -46,7 +42,7 @@ test "a slower dive wins fewer stars, and doesn't replace a better score" {
   press_each(tab, "n n")
   finish_first_reef(tab)
   wait(1s)
-  expect result_stars(tab) == "2 of 3 stars"
+  expect card_stars(tab) == "2 of 3 stars"
   expect tab.texts(css(".finish ul li"))[2] == "Missed: With the pearl, in 4 changes or fewer"
   tab.click("Reefs")
   expect tab.texts(css(".atlas .total")) == ["3 of 36 stars"]
@@ -60,7 +56,7 @@ test "leaving the pearl behind wins one star, which the atlas shows on that reef
   level = level_at("2")
   play_moves(tab, level.start, course_through(level, level.start, way.steps).moves)
   wait(1s)
-  expect result_stars(tab) == "1 of 3 stars"
+  expect card_stars(tab) == "1 of 3 stars"
   expect tab.texts(css(".finish ul li"))[..2]
     == ["Done: Out of the reef in 3 changes", "Missed: Pearl left behind"]
   tab.click("Reefs")
@@ -103,11 +99,9 @@ test "the atlas opens any reef, and choosing this one again loses nothing" {
   tab.press("p")
   tab.click(atlas_button("1. A Letter More"))
   expect trail(tab) == "PAN PLAN"
-  tab.click("Reefs")
-  tab.click(atlas_button("12. Blue Planet"))
+  choose_reef(tab, "12. Blue Planet")
   expect title(tab) == "Blue Planet" and tally(tab) == ["0", "19", "Needs D"]
-  tab.click("Reefs")
-  tab.click(atlas_button("Today's reef"))
+  choose_reef(tab, "Today's reef")
   expect tab.address() == "/?reef=2027-03-01"
   tab.click("Reefs")
   tab.click("New shallow reef")
@@ -119,7 +113,7 @@ test "the page grows the same reef from a link as the tests do, and its route ca
   tab = open_reef("/?reef=deep-2027")
   play_route(tab, level_at("deep-2027"))
   wait(1s)
-  expect result_stars(tab) == "3 of 3 stars"
+  expect card_stars(tab) == "3 of 3 stars"
 }
 
 test "today's reef goes by the player's own calendar, and shows the stars saved under its date" {
@@ -129,11 +123,9 @@ test "today's reef goes by the player's own calendar, and shows the stars saved 
   // It's 09:00 on March 1st in UTC, so it's still February in Honolulu.
   tab.set_time_zone("Pacific/Honolulu")
   tab.store(:local, "logbook", `{"best": {"1": 3, "2027-02-28": 2, "2027-03-01": 1}}`)
-  tab.visit("/")
-  tab.set_frame_rate(4)
+  load(tab, "/")
   expect title(tab) == "Shell Game"
-  tab.click("Reefs")
-  tab.click(atlas_button("Today's reef"))
+  choose_reef(tab, "Today's reef")
   expect tab.address() == "/?reef=2027-02-28" and title(tab) == "Reef of 2027-02-28"
   tab.click("Reefs")
   expect tab.count(css(".atlas [aria-current] .won")) == 2
@@ -195,8 +187,6 @@ test "the voyage is called complete only when every one of its reefs has a star"
   }
 }
 
-fn card_badges(tab: BrowserTab) -> List<Text> { tab.texts(css(".finish .unaided")) }
-
 // Returns the Reefs dialog's count of badges, and then the reefs that have one.
 fn atlas_badges(tab: BrowserTab) -> List<Text> {
   tab.click("Reefs")
@@ -213,7 +203,7 @@ test "only three stars without help earn a badge, which is then never lost" {
   expect is_helped(tab)
   finish_first_reef(tab)
   wait(1s)
-  expect result_stars(tab) == "3 of 3 stars" and card_badges(tab) == []
+  expect card_stars(tab) == "3 of 3 stars" and card_badges(tab) == []
   expect atlas_badges(tab) == ["0 of 12 unaided"]
 
   tab.click("Swim it again")
@@ -226,7 +216,7 @@ test "only three stars without help earn a badge, which is then never lost" {
   tab.click("Hint")
   finish_first_reef(tab)
   wait(1s)
-  expect result_stars(tab) == "3 of 3 stars" and card_badges(tab) == []
+  expect card_stars(tab) == "3 of 3 stars" and card_badges(tab) == []
   tab.reload()
   expect atlas_badges(tab) == ["1 of 12 unaided", "1. A Letter More"]
 }
@@ -237,7 +227,7 @@ test "two stars without help earn no badge" {
   press_each(tab, "n n")
   finish_first_reef(tab)
   wait(1s)
-  expect result_stars(tab) == "2 of 3 stars" and card_badges(tab) == [] and not is_helped(tab)
+  expect card_stars(tab) == "2 of 3 stars" and card_badges(tab) == [] and not is_helped(tab)
   expect atlas_badges(tab) == ["0 of 12 unaided"]
 }
 
@@ -260,8 +250,7 @@ test "stars from before there were badges earn none, and a dive from then counts
     "dive/2",
     `{"turn":1,"is_under_way":true,"steps":"B,10,5,0","undo_count":1,"checksum":2785955802}`,
   )
-  tab.visit("/?reef=2")
-  tab.set_frame_rate(4)
+  load(tab, "/?reef=2")
   expect trail(tab) == "OAR BOAR" and is_helped(tab)
   expect atlas_badges(tab) == ["0 of 12 unaided"]
   tab.click("Undo")
@@ -284,7 +273,7 @@ test "a card keeps its badge when Undo comes back to it from a hint, but the ree
     tab.reload()
     tab.click("Undo")
     wait(1s)
-    expect result_stars(tab) == "3 of 3 stars" and card_badges(tab) == ["Unaided"]
+    expect card_stars(tab) == "3 of 3 stars" and card_badges(tab) == ["Unaided"]
     expect not is_helped(tab)
   }
 
@@ -292,7 +281,7 @@ test "a card keeps its badge when Undo comes back to it from a hint, but the ree
   expect trail(tab) == "PAN PLAN PLANT PANT" and tally(tab)[0] == "3" and is_helped(tab)
   _ = play_words(tab, level, dive, "ANT up")
   wait(1s)
-  expect result_stars(tab) == "3 of 3 stars" and card_badges(tab) == [] and is_helped(tab)
+  expect card_stars(tab) == "3 of 3 stars" and card_badges(tab) == [] and is_helped(tab)
   expect atlas_badges(tab) == ["1 of 12 unaided", "1. A Letter More"]
 }
 
@@ -307,5 +296,5 @@ test "a card that Undo comes back to from help shows no badge that its reef neve
   tab.reload()
   tab.click("Undo")
   wait(1s)
-  expect result_stars(tab) == "3 of 3 stars" and card_badges(tab) == [] and is_helped(tab)
+  expect card_stars(tab) == "3 of 3 stars" and card_badges(tab) == [] and is_helped(tab)
 }
