@@ -1,7 +1,9 @@
+import test_tabs
 import ./destination { Destination }
 import ./outings { after_moves, cave_of, situations }
 import ./pilot { change_to }
 import ./plan { gap }
+import ./player { open_reef, press_each, sonar_reading, status, tally, trail }
 import ./reef { Fish }
 import ./space { cell_center }
 import ./words { Word }
@@ -48,7 +50,7 @@ test "a letter that makes two words is left for the player to choose" {
     == Intent { remark: "Pick a word: SPAN or PANS." }
 }
 
-test "so is one that could be dropped here, or swallowed after a swim in this cave" {
+test "typing a letter that could be dropped here, or swallowed after a swim, asks which" {
   dive = dive_as("PLANT", 6, 3)
   expect for_typed(dive, lower_cave, 'L').moves == [:change(:shrink(1))]
 
@@ -61,12 +63,12 @@ test "so is one that could be dropped here, or swallowed after a swim in this ca
   expect for_typed(dive_as("PAS", 7, 3), lower_cave, 'S').moves == [:change(:shrink(2))]
 }
 
-test "a fish leaves a gap to make room for a letter" {
+test "a fish leaves a gap to make room for a tapped letter" {
   dive = dive_as("AND", 8, 2)
   expect outcome(dive, for_tile(dive, tile_at('S', 7, 1))) == fish_at("SAND", 7, 1)
 }
 
-test "so it does for a letter that's typed" {
+test "a fish leaves a gap to make room for a typed letter" {
   dive = dive_as("AND", 8, 2)
   upper_cave = Cave { ..lower_cave, shelf: 0, floor: 2 }
   expect outcome(dive, for_typed(dive, upper_cave, 'S')) == fish_at("SAND", 7, 1)
@@ -182,4 +184,19 @@ test "a typed letter is only dropped unasked if this cave has no other use for i
       }
     }
   }
+}
+
+test "typing the letter that a hint asks for fetches it and asks, if it could be dropped too"
+    with test_tabs {
+  set_time_limit(120s)
+  tab = open_reef("/?reef=deep-74")
+  press_each(tab, "r")
+  tab.click("Swell to DRIVE")
+  press_each(tab, ". ?")
+  expect status(tab) == "Hint: make DRIVER."
+  press_each(tab, "r")
+  expect trail(tab).ends_with(" DRIVE") and tally(tab)[0] == "1"
+  expect status(tab) == "Pick a word: DRIVER or DIVE."
+  tab.click("Swell to DRIVER")
+  expect tally(tab)[0] == "2" and sonar_reading(tab) == "3 of 3 stars, 10 changes to go"
 }

@@ -146,23 +146,6 @@ test "tabs on different reefs each keep their dive" {
   expect trail(one) == "PAN PLAN PAN" and trail(other) == "OAR BOAR"
 }
 
-test "two tabs on one reef play one dive" {
-  set_time_limit(120s)
-  (one, other, idle) = (open_reef(), open_reef(), open_reef())
-  one.press("l")
-  other.press("l")
-  expect trail(one) == "PAN PLAN PAN" and trail(open_reef()) == "PAN PLAN PAN"
-  for _ in 0..2 { one.press("backspace") }
-  expect trail(other) == "PAN"
-
-  // None of these counts as playing.
-  kept = idle.stored(:local, "dive/1")
-  for key in ["backspace", "a", "down", "pageup", "/"] { idle.press(key) }
-  idle.close()
-  other.reload()
-  expect other.stored(:local, "dive/1") == kept
-}
-
 test "a dive that the rules couldn't have led to is ignored, and the stars stay" {
   set_time_limit(120s)
   tab = open_reef()

@@ -68,7 +68,7 @@ test "with Sonar and its offer showing, a phone's canvas keeps half of its heigh
   expect tab.texts(css(".sonar p")) == ["19 changes to go"] and tab.is_disabled("Undo")
 }
 
-test "it does so with a name of two lines above the reef, and a long message below it" {
+test "a phone's canvas keeps half of its height with Sonar, a long name and a long message" {
   set_time_limit(120s)
   phone = each(phones)
   tab = open_reef(each("/?reef=abyssal-10000", "/?reef=2027-03-01"), size: phone)

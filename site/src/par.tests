@@ -16,7 +16,9 @@ test "on the grid, par is the least for a fish that changes in caves and never t
   expect best_escape(level.start, :in_caves) == at_par(level)
 }
 
-test "so it is on an invented reef, if the fish makes no added word" (seed: Seed) {
+test "on an invented reef, par is the least for a fish in caves that makes no added word" (
+  seed: Seed,
+) {
   set_time_limit(120s)
   level = level_at("shallow-{seed}")
   expect best_escape(level.start, :in_caves, avoiding: added_words()) == at_par(level)

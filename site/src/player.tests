@@ -55,6 +55,14 @@ pub fn stars_in(tab: BrowserTab, part: Str) -> Text? {
 pub fn card_stars(tab: BrowserTab) -> Text? { stars_in(tab, ".finish") }
 pub fn card_badges(tab: BrowserTab) -> List<Text> { tab.texts(css(".finish .unaided")) }
 
+// Returns a line of Sonar's, with its stars before its words.
+pub fn sonar_line(tab: BrowserTab, part: Str) -> Text {
+  words = tab.texts(css(part)).join("")
+  if stars_in(tab, part) is some(stars) { "{stars}, {words}" } else { words }
+}
+
+pub fn sonar_reading(tab: BrowserTab) -> Text { sonar_line(tab, ".reading") }
+
 // These keys take PLAN up the first reef's current, to where the T is in reach.
 pub const up_first_current = "up right right right right up up"
 

@@ -7,20 +7,12 @@ import ./level { Level }
 import ./outings { cave_of, level_at }
 import ./player {
   card_badges, card_stars, choose_reef, finish_first_reef, is_helped, is_sonar_on, open_after,
-  open_reef, play_moves, play_route, play_words, press_at_once, press_each, stars_in, status, tally,
-  trail,
+  open_reef, play_moves, play_route, play_words, press_at_once, press_each, sonar_line,
+  sonar_reading, status, tally, trail,
 }
 import ./wording { hint_text }
 
 with test_tabs
-
-// Returns a line of Sonar's, with its stars before its words.
-fn sonar_line(tab: BrowserTab, part: Str) -> Text {
-  words = tab.texts(css(part)).join("")
-  if stars_in(tab, part) is some(stars) { "{stars}, {words}" } else { words }
-}
-
-fn shown(tab: BrowserTab) -> Text { sonar_line(tab, ".reading") }
 
 fn way_back(tab: BrowserTab) -> Text {
   expect tab.count("Turn back") == tab.count(css(".way-back"))
@@ -45,18 +37,20 @@ fn follow_hints(tab: BrowserTab, level: Level, take dive: Dive) -> Text {
 test "Sonar follows each change and Undo, in a region that a screen reader hears" {
   set_time_limit(120s)
   tab = open_reef()
-  expect tab.attribute(css(".sonar"), "aria-live") == "polite" and shown(tab) == ""
+  expect tab.attribute(css(".sonar"), "aria-live") == "polite" and sonar_reading(tab) == ""
   tab.click("Sonar")
-  expect shown(tab) == "3 of 3 stars, 4 changes to go" and is_sonar_on(tab) and is_helped(tab)
+  expect sonar_reading(tab) == "3 of 3 stars, 4 changes to go"
+    and is_sonar_on(tab)
+    and is_helped(tab)
   expect trail(tab) == "PAN" and tab.is_disabled("Undo")
   tab.press("l")
-  expect shown(tab) == "3 of 3 stars, 3 changes to go"
+  expect sonar_reading(tab) == "3 of 3 stars, 3 changes to go"
   tab.press("l")
-  expect shown(tab) == "2 of 3 stars, 4 changes to go"
+  expect sonar_reading(tab) == "2 of 3 stars, 4 changes to go"
   press_each(tab, "backspace backspace")
-  expect shown(tab) == "3 of 3 stars, 4 changes to go"
+  expect sonar_reading(tab) == "3 of 3 stars, 4 changes to go"
   tab.press(".")
-  expect shown(tab) == "" and not is_sonar_on(tab) and is_helped(tab)
+  expect sonar_reading(tab) == "" and not is_sonar_on(tab) and is_helped(tab)
 }
 
 test "Sonar counts on turning back for the pearl, and the hints do so" {
@@ -65,7 +59,7 @@ test "Sonar counts on turning back for the pearl, and the hints do so" {
   tab.press(".")
   dive = play_words(tab, level, level.start, "PLAN up PLANT up")
   tab.press("?")
-  expect shown(tab) == "3 of 3 stars, 2 changes to go"
+  expect sonar_reading(tab) == "3 of 3 stars, 2 changes to go"
   expect status(tab) == "Hint: swim back down a cave."
   expect follow_hints(tab, level, dive) == "3 of 3 stars, 4"
 }
@@ -75,7 +69,7 @@ test "a climb alone can change the reading, which the hints then keep to" {
   (tab, level) = (open_reef("/?reef=3"), level_at("3"))
   tab.press(".")
   dive = play_words(tab, level, level.start, "HEAR up")
-  expect shown(tab) == "2 of 3 stars, 7 changes to go"
+  expect sonar_reading(tab) == "2 of 3 stars, 7 changes to go"
   expect way_back(tab) == "3 of 3 stars, 1 Undo to EAR for"
   expect follow_hints(tab, level, dive) == "2 of 3 stars, 8"
 }
@@ -84,9 +78,9 @@ test "Sonar follows a sweep, and says when there's no way" {
   set_time_limit(120s)
   tab = open_after("1", "PLAN up PAN")
   tab.press(".")
-  expect shown(tab) == "2 of 3 stars, 4 changes to go"
+  expect sonar_reading(tab) == "2 of 3 stars, 4 changes to go"
   tab.press("down")
-  expect shown(tab) == "No way straight up"
+  expect sonar_reading(tab) == "No way straight up"
 }
 
 test "Sonar is off whenever a reef opens, and after Restart" {
@@ -94,14 +88,14 @@ test "Sonar is off whenever a reef opens, and after Restart" {
   tab = open_reef()
   press_each(tab, "l .")
   tab.click("Restart")
-  expect not is_sonar_on(tab) and shown(tab) == "" and not is_helped(tab)
+  expect not is_sonar_on(tab) and sonar_reading(tab) == "" and not is_helped(tab)
   tab.click("Undo")
   expect not is_sonar_on(tab) and is_helped(tab)
   tab.press(".")
   choose_reef(tab, "2. Shell Game")
-  expect not is_sonar_on(tab) and shown(tab) == "" and not is_helped(tab)
+  expect not is_sonar_on(tab) and sonar_reading(tab) == "" and not is_helped(tab)
   tab.press(".")
-  expect shown(tab) == "3 of 3 stars, 5 changes to go"
+  expect sonar_reading(tab) == "3 of 3 stars, 5 changes to go"
   tab.back()
   expect not is_sonar_on(tab) and trail(tab) == "PAN PLAN"
 }
@@ -112,10 +106,10 @@ test "in the open sea Sonar shows nothing, and can't be switched on" {
   if was_on { tab.press(".") }
   finish_first_reef(tab)
   press_each(tab, ".")
-  expect shown(tab) == "" and tab.is_disabled("Sonar") and is_helped(tab) == was_on
+  expect sonar_reading(tab) == "" and tab.is_disabled("Sonar") and is_helped(tab) == was_on
   expect card_badges(tab).size == (if was_on { 0 } else { 1 })
   tab.press("backspace")
-  expect shown(tab) == (if was_on { "3 of 3 stars, 1 change to go" } else { "" })
+  expect sonar_reading(tab) == (if was_on { "3 of 3 stars, 1 change to go" } else { "" })
 }
 
 test "Sonar and hints change neither the fish, the letters, the changes nor the stars" {
@@ -194,7 +188,7 @@ test "Turn back can go to a point whose best way turns back for the pearl" {
   (tab, level) = (open_reef(), level_at("1"))
   tab.press(".")
   _ = play_words(tab, level, level.start, "PLAN up PLANT up PANT")
-  expect shown(tab) == "1 of 3 stars, 1 change to go"
+  expect sonar_reading(tab) == "1 of 3 stars, 1 change to go"
   expect way_back(tab) == "3 of 3 stars, 1 Undo to PLANT for"
 }
 
@@ -203,7 +197,7 @@ test "Turn back can go to a point that's just at par" {
   (tab, level) = (open_reef(), level_at("1"))
   tab.press(".")
   _ = play_words(tab, level, level.start, "PLAN up PLANT pearl up PANT ANT PANT")
-  expect shown(tab) == "2 of 3 stars, 1 change to go"
+  expect sonar_reading(tab) == "2 of 3 stars, 1 change to go"
   expect way_back(tab) == "3 of 3 stars, 1 Undo to ANT for"
 }
 
@@ -226,12 +220,14 @@ fn reloaded_with_sonar(tab: BrowserTab) -> BrowserTab {
 test "each Turn back goes to the latest point with more stars, after a reload too" {
   set_time_limit(120s)
   tab = lost_on_reef_7()
-  expect shown(tab) == "No way straight up" and way_back(tab) == "2 of 3 stars, 1 Undo to WET for"
+  expect sonar_reading(tab) == "No way straight up"
+    and way_back(tab) == "2 of 3 stars, 1 Undo to WET for"
   tab.click("Turn back")
-  expect tally(tab)[0] == "4" and shown(tab) == "2 of 3 stars, 8 changes to go"
+  expect tally(tab)[0] == "4" and sonar_reading(tab) == "2 of 3 stars, 8 changes to go"
   expect way_back(tab) == "3 of 3 stars, 2 Undos to WHEAT for"
   tab.click("Turn back")
-  expect tally(tab) == ["2", "8", "Needs F"] and shown(tab) == "3 of 3 stars, 6 changes to go"
+  expect tally(tab) == ["2", "8", "Needs F"]
+    and sonar_reading(tab) == "3 of 3 stars, 6 changes to go"
   expect way_back(tab) == ""
 }
 
@@ -240,27 +236,28 @@ test "Sonar and the hints count on an added word that makes a better way" {
   (tab, level) = (open_reef("/?reef=9"), level_at("9"))
   dive = play_words(tab, level, level.start, "WINDY pearl WIND WIN IN up KIN KIND KID")
   press_each(tab, ". ?")
-  expect shown(tab) == "2 of 3 stars, 9 changes to go" and status(tab) == "Hint: make ID."
+  expect sonar_reading(tab) == "2 of 3 stars, 9 changes to go" and status(tab) == "Hint: make ID."
   expect follow_hints(tab, level, dive) == "2 of 3 stars, 16"
 }
 
-test "so they do on an uncharted reef, where it beats par" {
+test "Sonar and the hints count on an added word that beats par on an uncharted reef" {
   set_time_limit(120s)
   (tab, level) = (open_reef("/?reef=shallow-6000"), level_at("shallow-6000"))
   tab.press(".")
-  expect tally(tab)[1] == "8" and shown(tab) == "3 of 3 stars, 6 changes to go"
+  expect tally(tab)[1] == "8" and sonar_reading(tab) == "3 of 3 stars, 6 changes to go"
   expect follow_hints(tab, level, level.start) == "3 of 3 stars, 6"
 }
 
 test "an added word gives a way where there was none, so Turn back goes farther" {
   set_time_limit(120s)
   tab = astray_on_reef_9()
-  expect shown(tab) == "2 of 3 stars, 9 changes to go"
+  expect sonar_reading(tab) == "2 of 3 stars, 9 changes to go"
   expect way_back(tab) == "3 of 3 stars, 5 Undos to IN for"
   tab.press("?")
   expect status(tab) == "Hint: swim back down a cave."
   tab.click("Turn back")
-  expect tally(tab) == ["4", "12", "Found"] and shown(tab) == "3 of 3 stars, 8 changes to go"
+  expect tally(tab) == ["4", "12", "Found"]
+    and sonar_reading(tab) == "3 of 3 stars, 8 changes to go"
   expect way_back(tab) == ""
 }
 
@@ -319,21 +316,7 @@ test "Turn back reaches as far as Undo does, and no farther" {
   expect becomes_true(1s, () => way_back(tab) == "3 of 3 stars, 1,000 Undos to PAN for")
   tab.press("n")
   wait(1s)
-  expect shown(tab) == "2 of 3 stars, 5 changes to go" and way_back(tab) == ""
+  expect sonar_reading(tab) == "2 of 3 stars, 5 changes to go" and way_back(tab) == ""
   tab.press("shift+backspace")
   expect tally(tab)[0] == "1001"
-}
-
-test "typing the letter that a hint asks for fetches it and asks, if it could be dropped too" {
-  set_time_limit(120s)
-  tab = open_reef("/?reef=deep-74")
-  press_each(tab, "r")
-  tab.click("Swell to DRIVE")
-  press_each(tab, ". ?")
-  expect status(tab) == "Hint: make DRIVER."
-  press_each(tab, "r")
-  expect trail(tab).ends_with(" DRIVE") and tally(tab)[0] == "1"
-  expect status(tab) == "Pick a word: DRIVER or DIVE."
-  tab.click("Swell to DRIVER")
-  expect tally(tab)[0] == "2" and shown(tab) == "3 of 3 stars, 10 changes to go"
 }

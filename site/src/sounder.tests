@@ -23,7 +23,8 @@ fn descent(dive: Dive, caves: [Cave]) -> List<Dive> {
   found
 }
 
-// This is the ticket's best way, given something that finds the best one that never turns back.
+// This is the best way as README.md defines it, given something that finds the best one that never
+// turns back.
 pub fn slow_best(dive: Dive, caves: [Cave], straight_up: fn(Dive) -> Escape?) -> Escape? {
   descent(dive, caves)
     .filter_map(there => straight_up(there))

@@ -29,6 +29,23 @@ fn play_unheard(tab: BrowserTab, keys: Str) {
   later.close()
 }
 
+test "two tabs on one reef play one dive" {
+  set_time_limit(120s)
+  (one, other, idle) = (open_reef(), open_reef(), open_reef())
+  one.press("l")
+  other.press("l")
+  expect trail(one) == "PAN PLAN PAN" and trail(open_reef()) == "PAN PLAN PAN"
+  for _ in 0..2 { one.press("backspace") }
+  expect trail(other) == "PAN"
+
+  // None of these counts as playing.
+  kept = idle.stored(:local, "dive/1")
+  for key in ["backspace", "a", "down", "pageup", "/"] { idle.press(key) }
+  idle.close()
+  other.reload()
+  expect other.stored(:local, "dive/1") == kept
+}
+
 test "Back shows the newer dive, and the next move goes on from it" {
   set_time_limit(120s)
   tab = open_reef("/?reef=1")

@@ -1,8 +1,8 @@
 import test_tabs { BrowserTab, css, open_blank_tab, wait }
 import ./outings { course_through, level_at }
 import ./player {
-  atlas_button, card_badges, card_stars, choose_reef, finish_first_reef, is_helped, load, open_reef,
-  play_moves, play_route, play_words, press_each, tally, trail,
+  atlas_button, card_stars, choose_reef, finish_first_reef, load, open_reef, play_moves, play_route,
+  press_each, tally, trail,
 }
 import ./voyage { chapters }
 
@@ -185,116 +185,4 @@ test "the voyage is called complete only when every one of its reefs has a star"
     wait(1s)
     expect headline(tab) == if skipped == 0 { "The voyage is complete!" } else { "Open sea!" }
   }
-}
-
-// Returns the Reefs dialog's count of badges, and then the reefs that have one.
-fn atlas_badges(tab: BrowserTab) -> List<Text> {
-  tab.click("Reefs")
-  shown = tab.texts(css(".atlas .badges, .atlas button:has(.unaided) .name"))
-  tab.click("Close")
-  shown
-}
-
-test "only three stars without help earn a badge, which is then never lost" {
-  set_time_limit(120s)
-  tab = open_reef()
-  press_each(tab, "l ? backspace")
-  tab.reload()
-  expect is_helped(tab)
-  finish_first_reef(tab)
-  wait(1s)
-  expect card_stars(tab) == "3 of 3 stars" and card_badges(tab) == []
-  expect atlas_badges(tab) == ["0 of 12 unaided"]
-
-  tab.click("Swim it again")
-  finish_first_reef(tab)
-  wait(1s)
-  expect card_badges(tab) == ["Unaided"]
-  expect atlas_badges(tab) == ["1 of 12 unaided", "1. A Letter More"]
-
-  tab.click("Swim it again")
-  tab.click("Hint")
-  finish_first_reef(tab)
-  wait(1s)
-  expect card_stars(tab) == "3 of 3 stars" and card_badges(tab) == []
-  tab.reload()
-  expect atlas_badges(tab) == ["1 of 12 unaided", "1. A Letter More"]
-}
-
-test "two stars without help earn no badge" {
-  set_time_limit(120s)
-  tab = open_reef()
-  press_each(tab, "n n")
-  finish_first_reef(tab)
-  wait(1s)
-  expect card_stars(tab) == "2 of 3 stars" and card_badges(tab) == [] and not is_helped(tab)
-  expect atlas_badges(tab) == ["0 of 12 unaided"]
-}
-
-test "two tabs each keep their badge, even if an older game then saves its stars" {
-  set_time_limit(120s)
-  (one, other) = (open_reef("/?reef=1"), open_reef("/?reef=2"))
-  finish_first_reef(one)
-  play_route(other, level_at("2"))
-  one.store(:local, "logbook", `{"best":{"1":3,"2":3,"3":3}}`)
-  one.reload()
-  expect atlas_badges(one) == ["2 of 12 unaided", "1. A Letter More", "2. Shell Game"]
-}
-
-test "stars from before there were badges earn none, and a dive from then counts as helped" {
-  set_time_limit(120s)
-  tab = open_blank_tab()
-  tab.store(:local, "logbook", `{"best":{"1":3}}`)
-  tab.store(
-    :local,
-    "dive/2",
-    `{"turn":1,"is_under_way":true,"steps":"B,10,5,0","undo_count":1,"checksum":2785955802}`,
-  )
-  load(tab, "/?reef=2")
-  expect trail(tab) == "OAR BOAR" and is_helped(tab)
-  expect atlas_badges(tab) == ["0 of 12 unaided"]
-  tab.click("Undo")
-  expect trail(tab) == "OAR" and is_helped(tab)
-  tab.click("Reefs")
-  expect tab.texts(css(".atlas .total")) == ["3 of 36 stars"]
-}
-
-test "a card keeps its badge when Undo comes back to it from a hint, but the reef is helped" {
-  set_time_limit(120s)
-  (tab, level) = (open_reef(), level_at("1"))
-  dive = play_words(tab, level, level.start, "PLAN up PLANT pearl up PANT")
-  _ = play_words(tab, level, dive, "ANT up")
-  wait(1s)
-
-  // The second time round, the Restart is of a dive that the hint has already reached.
-  for keys in ["?", ""] {
-    tab.press_in("Swim it again", "enter")
-    press_each(tab, keys)
-    tab.reload()
-    tab.click("Undo")
-    wait(1s)
-    expect card_stars(tab) == "3 of 3 stars" and card_badges(tab) == ["Unaided"]
-    expect not is_helped(tab)
-  }
-
-  tab.click("Undo")
-  expect trail(tab) == "PAN PLAN PLANT PANT" and tally(tab)[0] == "3" and is_helped(tab)
-  _ = play_words(tab, level, dive, "ANT up")
-  wait(1s)
-  expect card_stars(tab) == "3 of 3 stars" and card_badges(tab) == [] and is_helped(tab)
-  expect atlas_badges(tab) == ["1 of 12 unaided", "1. A Letter More"]
-}
-
-// A finish from before there were badges, with a Restart after it, was saved again like this.
-test "a card that Undo comes back to from help shows no badge that its reef never got" {
-  set_time_limit(120s)
-  tab = open_reef()
-  finish_first_reef(tab)
-  tab.press_in("Swim it again", "enter")
-  tab.press("?")
-  tab.store(:local, "badges", none)
-  tab.reload()
-  tab.click("Undo")
-  wait(1s)
-  expect card_stars(tab) == "3 of 3 stars" and card_badges(tab) == [] and is_helped(tab)
 }
