@@ -1,6 +1,6 @@
 // The twenty added words, which play like any other.
 import random
-import test_tabs { BrowserTab, css, wait }
+import test_tabs { css, wait }
 import ./hints { hint_for }
 import ./intent { for_tap, for_typed }
 import ./layout { lay_out }
@@ -8,7 +8,9 @@ import ./level { course_for }
 import ./outings { after_moves }
 import ./pilot { offers }
 import ./plan { Chamber, Plan, gap, shell, without }
-import ./player { card_stars, offered, open_after, open_reef, press_each, status, tally, trail }
+import ./player {
+  card_stars, offered, open_after, open_reef, press_each, status, trail, word_and_changes,
+}
 import ./scene { berths }
 import ./words { added_words, spell }
 
@@ -51,10 +53,6 @@ test "typing, tapping, the tray and the hints all make each added word, and leav
 
   dive = course_for(:fetch_pearl, cave, dive)?.end else panic("the oyster opens")
   expect course_for(:climb, cave, dive) is some(course) and course.end.is_free()
-}
-
-fn word_and_changes(tab: BrowserTab) -> Text {
-  "{tab.texts(css(".panel .trail li")).last() else "?"} {tally(tab)[0]}"
 }
 
 test "ROAN wedges in a current, comes back after a reload, and can be undone" with test_tabs {

@@ -3,7 +3,7 @@ import test_tabs { BrowserTab, css, open_blank_tab, wait }
 import ./outings { level_at }
 import ./player {
   card_badges, card_stars, finish_first_reef, is_helped, load, open_reef, play_route, play_words,
-  press_each, tally, trail,
+  press_each, tally, trail, word_and_changes,
 }
 
 with test_tabs
@@ -118,4 +118,34 @@ test "a card that Undo comes back to from help shows no badge that its reef neve
   tab.click("Undo")
   wait(1s)
   expect card_stars(tab) == "3 of 3 stars" and card_badges(tab) == [] and is_helped(tab)
+}
+
+test "a two-star card that Undo comes back to from a hint has no badge, and is helped" {
+  set_time_limit(120s)
+  tab = open_reef()
+  press_each(tab, "n n")
+  finish_first_reef(tab)
+  wait(1s)
+  for button in ["Swim it again", "Hint", "Undo"] { tab.press_in(button, "enter") }
+  wait(1s)
+  expect card_stars(tab) == "2 of 3 stars" and tally(tab)[0] == "6"
+  expect card_badges(tab) == [] and is_helped(tab)
+}
+
+test "a saved Restart remembers that help only came after the finish" {
+  set_time_limit(120s)
+  tab = open_blank_tab()
+  tab.store(:local, "badges", `{"codes":["1"]}`)
+  tab.store(
+    :local,
+    "dive/1",
+    `{"turn":1,"is_under_way":false,"steps":"L,4,8,1 u r r r r u u T,6,6,4 r l l u l l u u -1 -0 u r r r r u u ~!","undo_count":5,"is_helped":false,"checksum":19567848}`,
+  )
+  load(tab, "/?reef=1")
+  expect trail(tab) == "PAN" and not is_helped(tab)
+  tab.click("Undo")
+  wait(1s)
+  expect card_badges(tab) == ["Unaided"] and not is_helped(tab)
+  tab.click("Undo")
+  expect word_and_changes(tab) == "PANT 3" and is_helped(tab)
 }

@@ -1,6 +1,7 @@
 import test_tabs { BrowserTab, css, wait }
 import ./player {
   choose_reef, is_helped, open_reef, press_at_once, status, tally, trail, up_first_current,
+  word_and_changes,
 }
 
 with test_tabs
@@ -20,6 +21,15 @@ test "swimming down into a current can be undone, back to its very edge" {
   expect status(tab) == "Whoosh! The current swept you down."
   press_at_once(tab, "backspace backspace")
   expect whereabouts(tab) == "A pufferfish that spells PLAN, in cave 2 of 3"
+}
+
+test "after a sweep a hint says to undo, and after that Undo it has a way again" {
+  set_time_limit(120s)
+  tab = open_reef()
+  press_at_once(tab, "l {up_first_current} l down ?")
+  expect status(tab) == "Hint: there's no way straight up from here. Undo, and ask again."
+  press_at_once(tab, "backspace ?")
+  expect word_and_changes(tab) == "PAN 2" and status(tab) == "Hint: make PLAN."
 }
 
 test "a wedged fish that swims down a current isn't swept, so Undo goes back to its last change" {

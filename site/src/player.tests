@@ -46,6 +46,10 @@ pub fn is_helped(tab: BrowserTab) -> Bool { tab.texts(css(".helped")) == ["Helpe
 pub fn is_sonar_on(tab: BrowserTab) -> Bool { tab.attribute("Sonar", "aria-pressed") == "true" }
 pub fn offered(tab: BrowserTab) -> List<Text> { tab.texts(css(".offer .word")) }
 
+pub fn word_and_changes(tab: BrowserTab) -> Text {
+  "{tab.texts(css(".panel .trail li")).last() else "?"} {tally(tab)[0]}"
+}
+
 // Returns the label of the stars in a part of the page, or none if it has no stars.
 pub fn stars_in(tab: BrowserTab, part: Str) -> Text? {
   row = css("{part} .stars")

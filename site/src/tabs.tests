@@ -6,8 +6,8 @@ import ./dive { Dive }
 import ./journey { Journey, help_going_back, undo_all }
 import ./outings { level_at }
 import ./player {
-  card_stars, finish_first_reef, is_helped, is_sonar_on, open_reef, play_words, press_at_once,
-  status, tally, trail, up_first_current,
+  card_badges, card_stars, finish_first_reef, is_helped, is_sonar_on, open_reef, play_words,
+  press_at_once, press_each, status, tally, trail, up_first_current, word_and_changes,
 }
 
 with test_tabs
@@ -152,6 +152,17 @@ test "where no sound dive is kept, a page keeps the one that it shows" {
   tab.press("l")
   tab.reload()
   expect trail(tab) == "PAN PLAN PAN"
+}
+
+test "a tab that follows a finish is left a stroke short, and can finish unaided too" {
+  set_time_limit(120s)
+  (tab, other) = (open_reef(), open_reef())
+  finish_first_reef(other)
+  expect tab.stored(:local, "dive/1") is none
+  expect word_and_changes(tab) == "ANT 4" and tally(tab)[2] == "Found"
+  expect tab.count(css(".finish")) == 0
+  press_each(tab, "up")
+  expect card_stars(tab) == "3 of 3 stars" and card_badges(tab) == ["Unaided"]
 }
 
 test "a finishing card gives way to a dive that's begun elsewhere" {

@@ -2,7 +2,7 @@ import test_tabs { BrowserTab, css, open_blank_tab, wait }
 import ./outings { course_through, level_at }
 import ./player {
   atlas_button, card_stars, choose_reef, finish_first_reef, load, open_reef, play_moves, play_route,
-  press_each, tally, trail,
+  press_each, tally, trail, word_and_changes,
 }
 import ./voyage { chapters }
 
@@ -160,6 +160,33 @@ test "an uncharted reef's stars are saved under its code, and the next reef is a
   expect tab.stored(:local, "logbook") == `{"best":{"shallow-0":3}}`
   tab.click("Next reef")
   expect title(tab).starts_with("Shallow reef") and title(tab) != "Shallow reef 0"
+}
+
+test "Next reef goes on to a deep reef, after the voyage's last or a daily one" {
+  set_time_limit(120s)
+  code = each("12", "2027-01-08")
+  tab = open_reef("/?reef={code}")
+  play_route(tab, level_at(code))
+  tab.click("Next reef")
+  expect title(tab).starts_with("Deep reef ") and tab.is_visible("Uncharted waters")
+  expect tab.count(css(".chart .gate")) == 4
+}
+
+test "an address with leading zeros opens the same reef, and the same kept dive" {
+  set_time_limit(120s)
+  tab = open_reef()
+  press_each(tab, "l")
+  load(tab, "/?reef=001")
+  expect trail(tab) == "PAN PLAN"
+  press_each(tab, "l")
+  load(tab, "/?reef=1")
+  expect word_and_changes(tab) == "PAN 2"
+
+  load(tab, "/?reef=deep-74")
+  press_each(tab, "r")
+  tab.click("Swell to DRIVE")
+  load(tab, "/?reef=deep-0074")
+  expect title(tab) == "Deep reef 74" and word_and_changes(tab) == "DRIVE 1"
 }
 
 fn headline(tab: BrowserTab) -> Text { tab.texts(css(".finish h2")).join("") }
