@@ -2,7 +2,7 @@ import browser
 import ./atlas { Atlas }
 import ./finish { Finish }
 import ./game
-import ./help { Help }
+import ./how_to_play { HowToPlay }
 import ./keys
 import ./panel { ChartButton, Panel }
 import ./sound { MuteButton, Speaker, WebAudio }
@@ -30,6 +30,6 @@ view Page() {
     <Tray/>
     if game.dive.is_free() { <Finish/> }
     if @is_choosing_reef { <Atlas on.close={@is_choosing_reef = false}/> }
-    if @is_reading_help { <Help on.close={@is_reading_help = false}/> }
+    if @is_reading_help { <HowToPlay on.close={@is_reading_help = false}/> }
   </main>
 }

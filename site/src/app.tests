@@ -97,9 +97,9 @@ test "the help lists the keys, which do nothing to the fish while it's open" {
   set_time_limit(120s)
   tab = open_reef()
   tab.click("Help")
-  expect tab.has_text(css(".help"), "See the whole reef")
+  expect tab.has_text(css(".how-to-play"), "See the whole reef")
   press_each(tab, "l escape")
-  expect trail(tab) == "PAN" and tab.count(css(".help")) == 0
+  expect trail(tab) == "PAN" and tab.count(css(".how-to-play")) == 0
   press_each(tab, "l")
   expect trail(tab) == "PAN PLAN"
 }
@@ -108,13 +108,15 @@ test "the help explains the chart, Sonar, Turn back and badges, and their keys" 
   set_time_limit(120s)
   tab = open_reef()
   tab.click("Help")
-  expect tab.texts(css(".help dt"))[8..12] == ["Undo", "Turn back", "Hint", "Sonar"]
+  expect tab.texts(css(".how-to-play dt"))[8..12] == ["Undo", "Turn back", "Hint", "Sonar"]
 
   // The table of keys is hidden in a small window.
   tab.resize(360, 640)
-  expect tab.texts(css(".help b"))[5..]
+  expect tab.texts(css(".how-to-play b"))[5..]
     == ["The chart", "The best way", "Sonar", "Turn back", "An Unaided badge"]
-  for keys in ["The full stop", "Shift and Backspace"] { expect tab.has_text(css(".help"), keys) }
+  for keys in ["The full stop", "Shift and Backspace"] {
+    expect tab.has_text(css(".how-to-play"), keys)
+  }
 }
 
 test "holding the key for the whole reef doesn't zoom back in" {

@@ -1,13 +1,12 @@
 // The dialog in which to choose a reef.
-import icons { Icon }
 import storage
 import ./destination { Destination }
+import ./dialog { CloseButton, Dialog }
 import ./game
 import ./invent { Depth }
 import ./locker
 import ./logbook { voyage_destinations }
 import ./stars { Badge, StarRow }
-import ./taps { Dialog }
 import ./travel
 
 pub view Atlas(on.close) {
@@ -40,7 +39,7 @@ pub view Atlas(on.close) {
           "{travel.badges.voyage_count()} of {voyage_destinations().size} unaided"
         </p>
       </div>
-      <button class="icon" aria-label="Close" on.click={on.close()}><Icon name={icons.x}/></button>
+      <CloseButton on.close={on.close()}/>
     </header>
     <div class="reefs">
       for reef in voyage_destinations() key reef.code() {

@@ -10,7 +10,8 @@ pub view Finish() {
   stars = game.stars
   is_voyage_over = game.destination == :chapter(12) and travel.logbook.first_unfinished() is none
 
-  <section class="finish" aria-label="Result">
+  // `data-cover` has taps.stet ignore the second half of a double tap that closes the card.
+  <section class="finish" aria-label="Result" data-cover="">
     <h2>
       if is_voyage_over { "The voyage is complete!" } else { "Open sea!" }
     </h2>

@@ -104,11 +104,11 @@ test "the help lists the keys for looking, in a small window too" {
   set_time_limit(120s)
   tab = open_reef()
   tab.click("Help")
-  expect tab.texts(css(".help dt"))[4..8] == ["Look up", "Look up", "Look down", "Look down"]
-  expect tab.texts(css(".help dd"))[4..8] == ["Page Up", "Shift ↑", "Page Down", "Shift ↓"]
+  expect tab.texts(css(".how-to-play dt"))[4..8] == ["Look up", "Look up", "Look down", "Look down"]
+  expect tab.texts(css(".how-to-play dd"))[4..8] == ["Page Up", "Shift ↑", "Page Down", "Shift ↓"]
   tab.resize(667, 320)
   expect tab.has_text(
-    css(".help"),
+    css(".how-to-play"),
     "Page Up or Page Down, or hold Shift with the up and down arrows",
   )
 }

@@ -1,10 +1,10 @@
 // The panel beside the reef, with its name, the score so far and a chart of the way up.
 import icons { Icon }
+import ./dialog { CloseButton, Dialog }
 import ./game
 import ./layout { Cave }
 import ./lookout
 import ./sonar { Sonar }
-import ./taps { Dialog }
 import ./wording { gate_name, gate_need }
 import ./words { Word, longest, spell }
 
@@ -75,9 +75,7 @@ pub view ChartButton() {
     <Dialog class="chart-dialog" aria-label="Chart" on.close={@is_open = false}>
       <header>
         <h2>{game.destination.title()}</h2>
-        <button class="icon" aria-label="Close" on.click={@is_open = false}>
-          <Icon name={icons.x}/>
-        </button>
+        <CloseButton on.close={@is_open = false}/>
       </header>
       <Chart/>
     </Dialog>

@@ -1,7 +1,6 @@
 // If the first half of a double tap closes a dialog or the finishing card, the second lands on
 // whatever was behind it. That one is an echo, and does nothing.
 import browser
-import widgets/dialog as widget
 import ./space { Point }
 
 const echo_milliseconds = 500.0
@@ -12,7 +11,8 @@ data Tap { point: Point, time: F64 }
 
 var last_tap: Tap? = none
 
-// These are the dialogs and the card that were open for that tap.
+// These are the covers that were open for that tap. A cover is a dialog, or anything else that lies
+// over the game and is marked `data-cover`.
 var covers = List<Element>()
 
 // This is true if the latest press came soon after that tap, and near it.
@@ -26,7 +26,9 @@ pub fn pointer_down(event: PointerEvent) {
   @is_repeat = @last_tap is some(last)
     and event.time_stamp - last.time <= echo_milliseconds
     and place_of(event).distance(last.point) <= echo_pixels
-  if not is_echo() { @covers = document.query_selector_all("dialog, .finish") }
+  if not is_echo() {
+    @covers = document.query_selector_all("dialog, [data-cover]")
+  }
 }
 
 pub fn pointer_up(event: PointerEvent) {
@@ -51,16 +53,4 @@ pub fn ignore_echoes(page: HTMLElement) {
 
   // What a key goes on to close wasn't closed by the tap.
   page.on_keydown(_ => @covers.retain(cover => not cover.is_connected), capture: true)
-}
-
-// A dialog keeps its presses from the page, so the game's dialogs are all drawn by this.
-pub view Dialog(on.close, children: view(), ...dialog) {
-  <widget.Dialog
-    ...
-    on.close={on.close()}
-    on.pointerdown={pointer_down(event)}
-    on.pointerup={pointer_up(event)}
-  >
-    children()
-  </widget.Dialog>
 }

@@ -1,14 +1,13 @@
 // The dialog that explains the game.
-import icons { Icon }
 import widgets/shortcuts
+import ./dialog { CloseButton, Dialog }
 import ./keys
-import ./taps { Dialog }
 
-pub view Help(on.close) {
-  <Dialog class="help" aria-label="How to play" on.close={on.close()}>
+pub view HowToPlay(on.close) {
+  <Dialog class="how-to-play" aria-label="How to play" on.close={on.close()}>
     <header>
       <h2>"How to play"</h2>
-      <button class="icon" aria-label="Close" on.click={on.close()}><Icon name={icons.x}/></button>
+      <CloseButton on.close={on.close()}/>
     </header>
     <p class="example" aria-hidden="true">
       for word in ["PAN", "PLAN", "PLANT", "PANT", "ANT"] { <span>{word}</span> }
