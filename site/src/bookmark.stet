@@ -2,6 +2,7 @@
 import crc
 import json { Json }
 import ./dive { Change, Dive, Tile }
+import ./help { Help }
 import ./journey { Journey, Step }
 import ./reef { Cell }
 
@@ -14,7 +15,8 @@ pub type Bookmark {
   steps: Text,
   undo_count: Int,
 
-  // This is none in a dive that was kept before there were badges, which counts as helped.
+  // This is how help is saved, and only `saved_help` reads it. A kept dive is never in the open
+  // sea, so its help is never `afterward`.
   is_helped: Bool? = none,
 
   // Damage can leave steps that are legal but aren't the player's, which only a checksum shows.
@@ -23,9 +25,20 @@ pub type Bookmark {
 
 Bookmark is Json { is_saved = true }
 
+// `of_every_restart` overrules the help that the steps give, and `summed` goes into the checksum.
+data SavedHelp { of_dive: Help, of_every_restart: Help? = none, summed: Text }
+
+table saved_help(is_helped: Bool?) -> SavedHelp {
+  some(false) => SavedHelp { of_dive: :unhelped, summed: "false " }
+  some(true)  => SavedHelp { of_dive: :helped, summed: "true " }
+
+  // Before there were badges, nothing recorded help. So all of such a save's dives count as helped.
+  none        => SavedHelp { of_dive: :helped, of_every_restart: :helped, summed: "" }
+}
+
 // The reef's code is summed too, so that a bookmark is no good on another reef.
 fn Bookmark.sum(self, code: Str) -> u32 {
-  help = if @is_helped is some(is_helped) { "{is_helped} " } else { "" }
+  help = saved_help(@is_helped).summed
   crc.crc32(crc.crc32(0, "{code} {@turn} {@is_under_way} {@undo_count} {help}"), @steps)
 }
 
@@ -56,14 +69,14 @@ pub fn Bookmark.resume(self, start: Dive) -> Journey? {
   // Only a dive that's known to have had no help comes back without it.
   claim if result is some(journey) { journey.is_helped() == (@is_helped != some(false)) }
 
+  help = saved_help(@is_helped)
   var steps = List<Step>()
   for word in @steps.words() {
-    // Before there were badges, a Restart didn't say whether the dive that it gave up was helped.
     step = try parse_step(word)
-    steps.push(if step is :restart(_) and @is_helped is none { :restart(:helped) } else { step })
+    steps.push(if step is :restart(own) { :restart(help.of_every_restart else own) } else { step })
   }
 
-  journey = try Journey.replay(start, steps, @undo_count, @is_helped else true)
+  journey = try Journey.replay(start, steps, @undo_count, help.of_dive)
   if journey.dive.is_free() or @is_under_way != (journey.dive != start) { return none }
   journey
 }

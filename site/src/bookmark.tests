@@ -43,7 +43,7 @@ test "a finish is as helped as when the fish got out, whatever comes after it" (
 
     if journey.dive.is_free() {
       if finish is none { finish = journey.is_helped() }
-      expect finish == journey.was_helped_in_reef()
+      expect finish == (journey.help == :helped)
     } else if at % 3 == 0 {
       journey = reopened(Bookmark.of(journey, 1).write("1"), "1", start) else panic("it's sound")
     }
@@ -84,7 +84,7 @@ test "a finish that was saved before there were badges is helped, unlike one fro
   is_helped: Bool? = each(none, some(false), some(true))
   saved = Bookmark { turn: 1, is_under_way: false, steps: "u !", undo_count: 1, is_helped }
   var back = reopened(saved.write("1"), "1", start) else panic("it's sound")
-  expect back.undo() and back.dive.is_free() and back.was_helped_in_reef() == (is_helped is none)
+  expect back.undo() and back.dive.is_free() and (back.help == :helped) == (is_helped is none)
 }
 
 test "a text with any one character changed, added or lost is refused, or means the same" {

@@ -16,7 +16,7 @@ pub view Finish() {
       if is_voyage_over { "The voyage is complete!" } else { "Open sea!" }
     </h2>
     <div class="score"><StarRow stars={stars}/></div>
-    if game.is_unaided { <Badge/> }
+    if game.mark == :unaided { <Badge/> }
     <ul>
       <Feat is_done={true} text="Out of the reef in {changes.with_noun("change", "changes")}"/>
       <Feat is_done={has_pearl} text={if has_pearl { "Pearl found" } else { "Pearl left behind" }}/>

@@ -1,12 +1,13 @@
 // The game that's being played.
 import router
 import ./dive { Dive, Move }
+import ./help { mark_for }
 import ./hints { Hint, hint_for }
 import ./intent { Intent }
 import ./journey { was_swept }
 import ./layout { cave_index }
 import ./locker
-import ./logbook { earns_badge, stars_for }
+import ./logbook { Stars, stars_for }
 import ./pilot
 import ./sound
 import ./travel
@@ -38,19 +39,19 @@ pub live offers = if @dive.is_free() { [] } else { pilot.offers(@dive) }
 pub live cave_number = cave_index(@level.caves, @dive.fish.row)
 pub live cave = @level.caves[@cave_number]
 pub live can_undo = @journey.undo_count() > 0
-pub live is_helped = @journey.is_helped()
+pub live can_restart = @dive != @level.start or @journey.is_helped()
 
-// These are the stars that the dive has won, once the fish is out.
-pub live stars = stars_for(@dive.has_pearl, @dive.change_count(), @level.par())
+// A dive has won no stars until the fish is out.
+pub live stars: Stars = if @dive.is_free() {
+  stars_for(@dive.has_pearl, @dive.change_count(), @level.par())
+} else {
+  0
+}
 
-// A dive from before badges that was saved again can look as if its help only came afterward. So
-// that's only believed if the reef did get its badge.
-pub live is_unaided = @dive.is_free()
-  and earns_badge(@stars, @journey.was_helped_in_reef())
-  and (not @is_helped or travel.badges.codes.has(@destination.code()))
+pub live mark = mark_for(@journey.help, @stars, travel.badges.codes.has(@destination.code()))
 
 // Nobody sees a hint or Sonar in a dive that could still earn a badge.
-tested claim if @is_sonar_on or @hint is not none { @is_helped }
+tested claim if @is_sonar_on or @hint is not none { @journey.is_helped() }
 
 task follow_address {
   restart on travel.addressed
@@ -157,7 +158,7 @@ fn react(before: Dive, move: Move) {
   if was_swept(before, move, @dive) { announce("Whoosh! The current swept you down.", :whoosh) }
   if @dive.is_free() {
     sound.make(:fanfare)
-    travel.record(@destination, @stars, @is_helped)
+    travel.record(@destination, @stars, @journey.help)
   }
 }
 

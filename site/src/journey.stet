@@ -1,9 +1,6 @@
 // A dive, with the steps that led to it and the places that Undo can go back to.
 import ./dive { Dive, Move }
-
-// Help that's `afterward` came once the fish was out, in a later dive that Undo has taken back.
-// It leaves the finish as it was, but counts as soon as the fish is back in the reef.
-pub type Help = unhelped | afterward | helped
+import ./help { Help }
 
 // A Restart records the help of the dive that it gave up.
 pub type Step = move(Move) | restart(Help)
@@ -91,9 +88,6 @@ proof fn stop_is_on_the_way(start: Dive, steps: [Step], at: Int) {
 pub fn Journey.new(start: Dive) -> Journey { Journey { start, dive: start } }
 
 pub fn Journey.is_helped(self) -> Bool { @help != :unhelped }
-
-// This leaves out any help that came after the fish got out.
-pub fn Journey.was_helped_in_reef(self) -> Bool { @help == :helped }
 
 pub fn Journey.undo_count(self) -> Int { @stops.size }
 
@@ -185,14 +179,9 @@ pub fn Journey.restart(edit self) -> Bool {
 
 pub fn Journey.take_help(edit self) {
   claim @is_helped() and identical(self, Journey { ..old self, help: @help })
-  claim @was_helped_in_reef() == (old @was_helped_in_reef() or not @dive.is_free())
+  claim (@help == :helped) == (old @help == :helped or not @dive.is_free())
 
-  @help = with_more(@help, @dive)
-}
-
-// Returns a dive's help once it has had some more.
-fn with_more(help: Help, dive: Dive) -> Help {
-  if dive.is_free() and help != :helped { :afterward } else { :helped }
+  @help = @help.after_hint_or_sonar(@dive.is_free())
 }
 
 // Returns false if there's nothing to take back.
@@ -213,14 +202,14 @@ pub fn Journey.undo(edit self) -> Bool {
 
   // A finish comes back as it was, whatever help came since.
   claim if result and @dive.is_free() {
-    @was_helped_in_reef() == (old @stops[@stops.size - 1].help == :helped)
+    (@help == :helped) == (old @stops[@stops.size - 1].help == :helped)
   }
 
   stop = @stops.pop() else return false
   proof stop_is_on_the_way(@start, @steps, stops_on(@start, @steps).size - 1)
   @steps.truncate(stop.step_count)
   @dive = stop.dive
-  if @help != :unhelped or stop.help != :unhelped { @help = with_more(stop.help, stop.dive) }
+  @help = @help.after_undo(stop.help, stop.dive.is_free())
   @wake.clear()
   true
 }
@@ -249,17 +238,18 @@ spec fn undone(journey: Journey, count: Int) -> Journey {
 
 // Plays the steps again, and lets Undo take back the last `undo_count` of those that it could.
 // Returns none if the rules couldn't have led to that.
-pub fn Journey.replay(start: Dive, steps: [Step], undo_count: Int, is_helped: Bool) -> Journey? {
+pub fn Journey.replay(start: Dive, steps: [Step], undo_count: Int, help: Help) -> Journey? {
   claim if result is some(journey) {
     journey.start == start
       and reached(start, steps) == some(journey.dive)
       and journey.undo_count() == undo_count
-      and journey.is_helped() == is_helped
+      and journey.help == help
       and dives_of(stops_on(start, journey.steps)) == dives_of(stops_on(start, steps))
   }
 
   claim (result is not none)
-    == (reached(start, steps) is not none
+    == (reached(start, steps) is some(end)
+      and (help != :afterward or end.is_free())
       and 0 <= undo_count <= min(undo_limit, stops_on(start, steps).size))
 
   var journey = Journey(start)
@@ -274,8 +264,9 @@ pub fn Journey.replay(start: Dive, steps: [Step], undo_count: Int, is_helped: Bo
   }
 
   if not 0 <= undo_count <= journey.stops.size { return none }
+  if help == :afterward and not journey.dive.is_free() { return none }
   journey.stops.remove_range(0, journey.stops.size - undo_count)
-  if is_helped { journey.take_help() }
+  journey.help = help
   journey
 }
 
@@ -289,10 +280,10 @@ proof fn refusal_is_final(start: Dive, steps: [Step], count: Int) {
 // Replaying a journey's steps always gives back its dive, its help, and all that Undo could go back
 // to.
 pub proof fn comes_back_as_it_was(journey: Journey) {
-  claim Journey.replay(journey.start, journey.steps, journey.undo_count(), journey.is_helped())
+  claim Journey.replay(journey.start, journey.steps, journey.undo_count(), journey.help)
       is some(back)
     and back.dive == journey.dive
-    and back.is_helped() == journey.is_helped()
+    and back.help == journey.help
     and dives_of(back.stops) == dives_of(journey.stops)
 }
 
@@ -308,15 +299,16 @@ pub proof fn help_comes_back(journey: Journey) {
 pub proof fn finish_comes_back(journey: Journey, takes_help: Bool) {
   require journey.dive.is_free() and not journey.start.is_free()
   claim after_restart_and_undo(journey, takes_help) is some(back)
-    and back.was_helped_in_reef() == journey.was_helped_in_reef()
+    and (back.help == :helped) == (journey.help == :helped)
     and back.dive == journey.dive
 }
 
 fn after_restart_and_undo(journey: Journey, takes_help: Bool) -> Journey? {
   var restarted = copy journey
   _ = restarted.restart()
+  if takes_help { restarted.take_help() }
   var back =
-    try Journey.replay(restarted.start, restarted.steps, restarted.undo_count(), takes_help)
+    try Journey.replay(restarted.start, restarted.steps, restarted.undo_count(), restarted.help)
   _ = back.undo()
   back
 }

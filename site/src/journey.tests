@@ -74,7 +74,7 @@ test "a journey agrees with a plain stack of dives, and so does its replay" (see
     expect journey.dive == dive and journey.undo_count() == stack.size
   }
 
-  replayed = Journey.replay(start, journey.steps, stack.size, false) else panic("it was played")
+  replayed = Journey.replay(start, journey.steps, stack.size, :unhelped) else panic("it was played")
   expect undo_all(journey) == [dive] + stack.reversed()
   expect undo_all(replayed) == [dive] + stack.reversed()
 }
@@ -136,7 +136,7 @@ test "a swim to the oyster and back keeps the pearl" {
   var journey = Journey(start)
   for way in [Direction.right, :right, :left, :left] { perform(edit journey, :swim(way)) }
   expect journey.dive.fish == start.fish and journey.dive.has_pearl
-  expect Journey.replay(start, journey.steps, 0, false)?.dive == journey.dive
+  expect Journey.replay(start, journey.steps, 0, :unhelped)?.dive == journey.dive
 }
 
 test "Undo reaches back a thousand steps, and a replay doesn't give it more" {
@@ -148,8 +148,8 @@ test "Undo reaches back a thousand steps, and a replay doesn't give it more" {
 
   expect journey.undo_count() == 1000
   for _ in 0..997 { expect journey.undo() }
-  replayed =
-    Journey.replay(start, journey.steps, journey.undo_count(), false) else panic("it was played")
+  replayed = Journey.replay(start, journey.steps, journey.undo_count(), :unhelped)
+    else panic("it was played")
   expect journey.steps.size == 9 and undo_all(journey).size == 4
   expect undo_all(replayed) == undo_all(journey)
 }
@@ -157,11 +157,13 @@ test "Undo reaches back a thousand steps, and a replay doesn't give it more" {
 test "a replay refuses what the rules do, and more to undo than there was" {
   start = lagoon_start()
   drop_n = Step.move(:change(:shrink(2)))
-  expect Journey.replay(start, [drop_n], 1, false) is not none
-  expect Journey.replay(start, [drop_n], each(-1, 2), false) is none
-  expect Journey.replay(start, [drop_n, drop_n], 0, false) is none
-  expect Journey.replay(start, [:restart(:unhelped)], 0, false) is none
-  expect Journey.replay(start, [:restart(:helped)], 1, false) is not none
-  expect Journey.replay(start, [:move(:swim(:down))], 0, false) is none
-  expect Journey.replay(start, [:move(:change(:swell(tile_at('T', 2, 2), 3)))], 0, false) is none
+  expect Journey.replay(start, [drop_n], 1, :unhelped) is not none
+  expect Journey.replay(start, [drop_n], each(-1, 2), :unhelped) is none
+  expect Journey.replay(start, [drop_n, drop_n], 0, :unhelped) is none
+  expect Journey.replay(start, [drop_n], 1, :afterward) is none
+  expect Journey.replay(start, [:restart(:unhelped)], 0, :unhelped) is none
+  expect Journey.replay(start, [:restart(:helped)], 1, :unhelped) is not none
+  expect Journey.replay(start, [:move(:swim(:down))], 0, :unhelped) is none
+  expect Journey.replay(start, [:move(:change(:swell(tile_at('T', 2, 2), 3)))], 0, :unhelped)
+    is none
 }

@@ -1,6 +1,7 @@
 // The stars and badges that a player has won, which the browser keeps.
 import json { Json }
 import ./destination { ChapterNumber, Destination }
+import ./help { Help, mark_for }
 import ./voyage { chapters }
 
 pub type Stars = Int where 0 <= it <= 3
@@ -53,26 +54,19 @@ pub fn Logbook.first_unfinished(self) -> Destination? {
   voyage_destinations().first_where(reef => @stars(reef.code()) == 0)
 }
 
-// Three stars earn an "Unaided" badge, unless the dive was helped.
-pub fn earns_badge(stars: Stars, is_helped: Bool) -> Bool {
-  claim if is_helped { not result } else { result == (stars == 3) }
-
-  stars == 3 and not is_helped
-}
-
 // These are saved apart from the logbook, where a tab that still has the game from before there
 // were badges would drop them with its next star.
 pub data Badges { codes: Set<Text> = Set() }
 Badges is Json
 
-pub fn Badges.record(edit self, code: Str, stars: Stars, is_helped: Bool) {
-  claim @codes.has(code) == ((old @codes).has(code) or (stars == 3 and not is_helped))
+pub fn Badges.record(edit self, code: Str, stars: Stars, help: Help) {
+  claim @codes.has(code) == ((old @codes).has(code) or (stars == 3 and help == :unhelped))
 
   // No badge is ever lost, and a dive earns none for any reef but its own.
   claim every earned in old @codes { @codes.has(earned) }
   claim every earned in @codes { earned == code or (old @codes).has(earned) }
 
-  if earns_badge(stars, is_helped) { @codes.add(code) }
+  if mark_for(help, stars, @codes.has(code)) == :unaided { @codes.add(code) }
 }
 
 pub fn Badges.voyage_count(self) -> Int {

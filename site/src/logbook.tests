@@ -13,6 +13,6 @@ test "the voyage's total leaves out other reefs, and play picks up at its first 
 
 test "the voyage's count of badges leaves out other reefs, and counts each once" {
   var badges = Badges {}
-  for code in ["1", "deep-7", "12", "1"] { badges.record(code, 3, is_helped: false) }
+  for code in ["1", "deep-7", "12", "1"] { badges.record(code, 3, :unhelped) }
   expect badges.voyage_count() == 2
 }

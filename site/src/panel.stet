@@ -14,7 +14,7 @@ pub view Panel(on.choose_reef, on.help) {
     <hgroup class="reef-name">
       <p>
         <span class="series">{game.destination.series()}</span>
-        if game.is_helped and not game.is_unaided { <span class="helped">"Helped"</span> }
+        if game.mark == :helped { <span class="helped">"Helped"</span> }
       </p>
       <h2>{game.destination.title()}</h2>
     </hgroup>
@@ -27,10 +27,7 @@ pub view Panel(on.choose_reef, on.help) {
         <button disabled={not game.can_undo} on.click={game.take_back()}>
           <Icon name={icons.undo_2}/><span>"Undo"</span>
         </button>
-        <button
-          disabled={game.dive == game.level.start and not game.is_helped}
-          on.click={game.start_over()}
-        >
+        <button disabled={not game.can_restart} on.click={game.start_over()}>
           <Icon name={icons.rotate_ccw}/><span>"Restart"</span>
         </button>
         <button disabled={game.dive.is_free()} on.click={game.ask_for_hint()}>

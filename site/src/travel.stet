@@ -3,6 +3,7 @@ import locale
 import router
 import storage
 import ./destination { ChapterNumber, Destination, Seed }
+import ./help { Help }
 import ./invent { Depth }
 import ./logbook { Badges, Logbook, Stars }
 
@@ -41,8 +42,8 @@ pub fn after(destination: Destination) -> Destination {
 
 pub fn go_to(destination: Destination) { router.push("?reef={destination.code()}") }
 
-pub fn record(destination: Destination, stars: Stars, is_helped: Bool) {
+pub fn record(destination: Destination, stars: Stars, help: Help) {
   code = destination.code()
   @saved.change(it => it.record(code, stars))
-  @saved_badges.change(it => it.record(code, stars, is_helped))
+  @saved_badges.change(it => it.record(code, stars, help))
 }
