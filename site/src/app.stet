@@ -4,6 +4,7 @@ import ./finish { Finish }
 import ./game
 import ./how_to_play { HowToPlay }
 import ./keys
+import ./locker
 import ./panel { ChartButton, Panel }
 import ./sound { MuteButton, Speaker, WebAudio }
 import ./stage { Stage }
@@ -11,6 +12,10 @@ import ./taps
 import ./tray { Tray }
 
 with Speaker = WebAudio {}
+
+// Only `obey` saves a dive, since it's what catches up with other pages first. The other
+// exception saves nothing, but stopping a swim counts as using all that the swim does.
+claim never uses locker.keep except [game.obey, game.end_swim_and_message]
 
 view Page() {
   var is_choosing_reef = false

@@ -24,7 +24,7 @@ pub view Finish() {
     </ul>
     <Trail/>
     <footer>
-      <button on.click={game.start_over()}>"Swim it again"</button>
+      <button on.click={game.obey(:restart)}>"Swim it again"</button>
       <button class="primary" autofocus on.click={travel.go_to(travel.after(game.destination))}>
         "Next reef"<Icon name={icons.arrow_right}/>
       </button>

@@ -1,7 +1,6 @@
 // The keyboard. Letters and digits pick words, so the other commands use other keys.
 import widgets/shortcuts { Command, Listener }
 import ./game
-import ./intent
 import ./lookout
 import ./reef { Direction }
 import ./sonar
@@ -48,10 +47,10 @@ pub fn press(event: KeyEvent) {
     some(:swim(direction)) => swim(direction, event)
     some(:look_up) => lookout.scroll_by_canvases(-0.5)
     some(:look_down) => lookout.scroll_by_canvases(0.5)
-    some(:undo) => if not (event.repeat and @is_turning_back) { game.take_back() }
+    some(:undo) => if not (event.repeat and @is_turning_back) { game.obey(:undo) }
     some(:turn_back) => if not event.repeat { sonar.take_offer() }
-    some(:hint) => if not event.repeat { game.ask_for_hint() }
-    some(:sonar) => if not event.repeat { game.toggle_sonar() }
+    some(:hint) => if not event.repeat { game.obey(:hint) }
+    some(:sonar) => if not event.repeat { game.obey(:switch_sonar(not game.is_sonar_on)) }
     some(:overview) => if not event.repeat { lookout.toggle_overview() }
     none => if not (event.repeat or event.ctrl or event.meta or event.alt) { pick(event.key) }
   }
@@ -60,12 +59,14 @@ pub fn press(event: KeyEvent) {
 fn swim(direction: Direction, event: KeyEvent) {
   if event.repeat and event.time_stamp - @last_stroke_time < repeat_milliseconds { return }
   @last_stroke_time = event.time_stamp
-  game.obey(dive => intent.for_arrow(dive, direction))
+  game.obey(:swim(direction))
 }
 
 fn pick(key: Str) {
   if key.size != 1 { return }
   typed = key.upper_ascii()[0]
-  if typed is 'A'..='Z' { game.obey(dive => intent.for_typed(dive, game.cave, typed)) }
-  if typed is '1'..='9' and game.offers.get(typed - '1') is some(offer) { game.make(offer.word) }
+  if typed is 'A'..='Z' { game.obey(:type_letter(typed)) }
+  if typed is '1'..='9' and game.offers.get(typed - '1') is some(offer) {
+    game.obey(:make(offer.word))
+  }
 }

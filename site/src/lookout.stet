@@ -1,7 +1,6 @@
 // Where the player is looking. The camera follows the fish unless they've moved it or zoomed out.
 import extra/gestures { Pointers }
 import ./game
-import ./intent
 import ./space { Camera, surface_y }
 import ./taps
 
@@ -72,7 +71,7 @@ pub fn pointer_move(event: PointerEvent) {
 
 pub fn pointer_up(event: PointerEvent) {
   if @pointers.lift(event) and not taps.is_echo() and @camera is some(now) {
-    game.obey(dive => intent.for_tap(dive, now.to_world(event.x, event.y)))
+    game.obey(:tap(now.to_world(event.x, event.y)))
   }
 }
 

@@ -24,19 +24,19 @@ pub view Panel(on.choose_reef, on.help) {
     <div class="controls">
       <Sonar/>
       <div class="tools">
-        <button disabled={not game.can_undo} on.click={game.take_back()}>
+        <button disabled={not game.can_undo} on.click={game.obey(:undo)}>
           <Icon name={icons.undo_2}/><span>"Undo"</span>
         </button>
-        <button disabled={not game.can_restart} on.click={game.start_over()}>
+        <button disabled={not game.can_restart} on.click={game.obey(:restart)}>
           <Icon name={icons.rotate_ccw}/><span>"Restart"</span>
         </button>
-        <button disabled={game.dive.is_free()} on.click={game.ask_for_hint()}>
+        <button disabled={game.dive.is_free()} on.click={game.obey(:hint)}>
           <Icon name={icons.lightbulb}/><span>"Hint"</span>
         </button>
         <button
           aria-pressed={game.is_sonar_on}
           disabled={game.dive.is_free()}
-          on.click={game.toggle_sonar()}
+          on.click={game.obey(:switch_sonar(not game.is_sonar_on))}
         >
           <Icon name={icons.radar}/><span>"Sonar"</span>
         </button>

@@ -31,8 +31,10 @@ var reading: Reading? = none
 live stars = @reading?.stars else 0
 
 // This changes whenever what Undo can reach does. The count alone stays the same at Undo's limit.
-live history =
-  (game.journey.undo_count(), if game.can_undo { some(game.journey.dive_before(1)) } else { none })
+live history = (
+  game.visit.journey.undo_count(),
+  if game.can_undo { some(game.visit.journey.dive_before(1)) } else { none },
+)
 
 var offer: Offer? = none
 
@@ -57,14 +59,14 @@ task find_offer {
   if not @is_listening or @stars == 3 { return }
 
   var slice_start = Clock.monotonic()
-  for undos in 1..=game.journey.undo_count() {
+  for undos in 1..=game.visit.journey.undo_count() {
     if Clock.monotonic() - slice_start >= time_slice {
       await sleep(1ms)
       slice_start = Clock.monotonic()
     }
 
     // A dive that's already over par can't better two stars, so it needs no search.
-    dive = copy game.journey.dive_before(undos)
+    dive = copy game.visit.journey.dive_before(undos)
     if stars_for(true, dive.change_count(), game.level.par()) <= @stars { continue }
     if reading_at(dive) is some(there) and there.stars > @stars {
       @offer = Offer { undos, word: dive.fish.word, stars: there.stars }
@@ -74,7 +76,7 @@ task find_offer {
 }
 
 pub fn take_offer() {
-  if @offer is some(offer) { game.turn_back(offer.undos) }
+  if @offer is some(offer) { game.obey(:turn_back(offer.undos)) }
 }
 
 // A screen reader only hears changes to a region that was already there, so this one always is.

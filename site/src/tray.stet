@@ -46,7 +46,7 @@ view OfferButton(offer: Offer, number: Int) {
     class.hinted={game.hint is some(:step(:become(wanted), _)) and wanted == offer.word}
     class.refused={game.dive.after(:change(offer.change)) is none}
     aria-label="{if offer.is_swell() { "Swell" } else { "Shrink" }} to {word}"
-    on.click={game.make(offer.word)}
+    on.click={game.obey(:make(offer.word))}
   >
     if number <= 9 { <kbd>"{number}"</kbd> }
     <span class="word">
