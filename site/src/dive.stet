@@ -1,5 +1,5 @@
 // One attempt at a reef. Every move in the game goes through Dive.play.
-import ./reef { Blocked, Cell, Direction, Fish, Reef, sea_row }
+import ./reef { Cell, Direction, Fish, Reef, sea_row }
 import ./word_log { WordLog }
 import ./words { Letter, inserted, is_listed, removed }
 

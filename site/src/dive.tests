@@ -1,3 +1,4 @@
+import ./reef { Blocked }
 import ./sketches { fish_at, sketch_dive, tile_at }
 import ./words { spell }
 

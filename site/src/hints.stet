@@ -1,13 +1,13 @@
 // Finds the next step toward the sea, from wherever a player has got to.
 import ./dive { Dive }
 import ./layout { Cave }
-import ./plan { Step }
+import ./plan { Goal }
 import ./position { Position }
 import ./sounder { Sounder }
 
 // `keeps_pearl` is true if the hints will lead out with the pearl.
 pub type Hint =
-  | step(step: Step, keeps_pearl: Bool)
+  | goal(goal: Goal, keeps_pearl: Bool)
   | swim_on(keeps_pearl: Bool)
   | swim_back(keeps_pearl: Bool)
   | undo
@@ -18,7 +18,7 @@ pub fn hint_for(dive: Dive, caves: [Cave]) -> Hint {
   is_in_cave = caves.any(cave => cave.has_row(dive.fish.row))
   match way.first {
     some(:sink) => :swim_back(way.has_pearl)
-    some(:step(step)) if is_in_cave => :step(step, way.has_pearl)
+    some(:goal(goal)) if is_in_cave => :goal(goal, way.has_pearl)
 
     // In a gate there may be no room to change, and shrinking there could undo the climb.
     else => :swim_on(way.has_pearl)

@@ -21,7 +21,7 @@ fn obeyed(level: Level, take dive: Dive) -> Dive {
 pub fn hinted_course(level: Level, dive: Dive) -> Course? {
   row = dive.fish.row
   course = match hint_for(dive, level.caves) {
-    :step(step, _) => course_for(step, cave_of(level, dive), dive)
+    :goal(goal, _) => course_for(goal, cave_of(level, dive), dive)
     :swim_on(_) => swim_until(dive, there => there.fish.row == row - 1)
     :swim_back(_) => {
       below = level.caves.last_where(cave => cave.shelf >= row) else panic("there's none below")
@@ -67,8 +67,8 @@ test "a hint turns back for the pearl, and says when it leaves it behind" {
   passed_by = after_words(level, "PLAN up PLANT up")
   expect advice(level, passed_by) == "Hint: swim back down a cave."
   expect escape_of(obeyed(level, passed_by)) == Escape { has_pearl: true, changes: 4 }
-  expect hint_for(after_words(level, "PLAN up PLANT up PANT"), level.caves) is :step(_, false)
-  expect hint_for(level.start, level.caves) is :step(_, true)
+  expect hint_for(after_words(level, "PLAN up PLANT up PANT"), level.caves) is :goal(_, false)
+  expect hint_for(level.start, level.caves) is :goal(_, true)
 }
 
 test "a fish fetches the pearl before it turns back" {
@@ -78,7 +78,7 @@ test "a fish fetches the pearl before it turns back" {
   ])
 
   var dive = after_words(level, "PLAN up")
-  expect hint_for(dive, level.caves) == :step(:fetch_pearl, true)
+  expect hint_for(dive, level.caves) == :goal(:fetch_pearl, true)
   dive = hinted_course(level, dive)?.end else panic("there's a way")
   expect hint_for(dive, level.caves) == :swim_back(true)
 }
@@ -199,7 +199,7 @@ test "after any wandering, hints do as well as a search on the grid, and give up
   expect end == promise(level, dive)
   expect (not end.has_pearl, end.changes) <= (not best.has_pearl, best.changes)
   expect end == best or turns_back_later(level, dive)
-  expect hint is :step(_, keeps_pearl) | :swim_on(keeps_pearl) | :swim_back(keeps_pearl)
+  expect hint is :goal(_, keeps_pearl) | :swim_on(keeps_pearl) | :swim_back(keeps_pearl)
     and keeps_pearl == end.has_pearl
 }
 
@@ -208,7 +208,7 @@ fn turns_back_later(level: Level, take dive: Dive) -> Bool {
   while not dive.is_free() {
     hint = hint_for(dive, level.caves)
     if hint is :swim_back(_) and has_set_out { return true }
-    if hint is :step(:become(_) | :climb, _) { has_set_out = true }
+    if hint is :goal(:become(_) | :climb, _) { has_set_out = true }
     dive = hinted_course(level, dive)?.end else panic("there's a way")
   }
 
@@ -252,7 +252,7 @@ test "a hint never asks for a word that's too wide for the cave" {
 
   // By way of PLANT would be just as quick, if there were room.
   dive = after_words(level, "pearl up")
-  expect hint_for(dive, level.caves) == :step(:become("PAN".bytes), true)
+  expect hint_for(dive, level.caves) == :goal(:become("PAN".bytes), true)
 }
 
 test "a fish is sent back for a letter that it left two caves down" {

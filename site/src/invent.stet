@@ -2,7 +2,7 @@
 // stroll used, some decoys, and a gate that takes thought to pass.
 import random { Rng }
 import ./level { Level }
-import ./plan { Chamber, Gate, Plan, Way, current, gap, shell, without }
+import ./plan { Ascent, Chamber, Gate, Plan, current, gap, shell, without }
 import ./words { Letter, Word, longest, neighbors }
 
 // `efforts` has the number of changes that each chamber should take, from the deepest up.
@@ -44,7 +44,7 @@ pub fn invent_plan(depth: Depth, edit rng: Rng) -> Plan? {
   for _ in 0..tries_per_plan {
     effort = depth.efforts[plan.chambers.size]
     below = plan.chambers.last()?.gate
-    arrivals = plan.ways_out(:original, depth.efforts[..plan.chambers.size + 1].sum())
+    arrivals = plan.ascents_out(:original, depth.efforts[..plan.chambers.size + 1].sum())
     match invent_chamber(arrivals, below, effort, depth.decoys, edit rng) {
       some(chamber) => plan.chambers.push(chamber)
 
@@ -60,25 +60,25 @@ pub fn invent_plan(depth: Depth, edit rng: Rng) -> Plan? {
   none
 }
 
-// The chamber adds exactly `effort` changes to the best way up, and its gate is of another kind
+// The chamber adds exactly `effort` changes to the best ascent, and its gate is of another kind
 // than the one below.
 fn invent_chamber(
-  arrivals: [Way],
+  arrivals: [Ascent],
   below: Gate?,
   effort: Int,
   decoys: Int,
   edit rng: Rng,
 ) -> Chamber? {
-  best = try arrivals.min_by(way => way.changes)
+  best = try arrivals.min_by(ascent => ascent.changes)
   for _ in 0..tries_per_chamber {
     room = if below is some(gate) and rng.chance(0.25) { max(gate.width, 4) } else { longest }
     letters = letters_for_stroll(best.word, effort + 1, room, decoys, edit rng)
 
     // The gate plays no part in exploring, so any will do until one is chosen.
     chamber = Chamber { letters, gate: gap(room), room }
-    ways = chamber.explore(arrivals, :original, best.changes + effort)
-    fitting = possible_gates(ways, room).filter(
-      gate => not is_same_kind(gate, below) and is_good_test(gate, ways, best.changes + effort)
+    ascents = chamber.explore(arrivals, :original, best.changes + effort)
+    fitting = possible_gates(ascents, room).filter(
+      gate => not is_same_kind(gate, below) and is_good_test(gate, ascents, best.changes + effort)
     )
 
     weights = fitting.map(gate => appeal(gate))
@@ -117,21 +117,21 @@ fn letters_for_stroll(
   letters[from.size..].sorted()
 }
 
-fn possible_gates(ways: [Way], room: Int) -> List<Gate> {
+fn possible_gates(ascents: [Ascent], room: Int) -> List<Gate> {
   var gates = List<Gate>()
   for width in 2..=room {
     if width < room { gates.push(gap(width)) }
     if width > 2 { gates.push(current(width)) }
   }
 
-  for letter in letters_of(ways) {
+  for letter in letters_of(ascents) {
     for width in 3..=min(room, 5) { gates.push(shell(letter, width)) }
   }
 
   gates
 }
 
-fn letters_of(ways: [Way]) -> Set<Letter> { Set.of(ways.flat_map(way => way.word)) }
+fn letters_of(ascents: [Ascent]) -> Set<Letter> { Set.of(ascents.flat_map(ascent => ascent.word)) }
 
 fn is_same_kind(gate: Gate, other: Gate?) -> Bool {
   match (gate.kind, other?.kind) {
@@ -140,15 +140,16 @@ fn is_same_kind(gate: Gate, other: Gate?) -> Bool {
   }
 }
 
-// The quickest way through a good gate takes just this many changes, and never retraces a step.
-fn is_good_test(gate: Gate, ways: [Way], changes: Int) -> Bool {
-  best = ways.filter(way => gate.admits(way.word)).min_by(way => way.changes) else return false
+// The quickest ascent through a good gate takes just this many changes, and never retraces a step.
+fn is_good_test(gate: Gate, ascents: [Ascent], changes: Int) -> Bool {
+  best = ascents.filter(ascent => gate.admits(ascent.word)).min_by(ascent => ascent.changes)
+    else return false
   best.changes == changes and repeats(best) == 0
 }
 
-// Counts the times that a way comes back to a word that it has already made.
-fn repeats(way: Way) -> Int {
-  words = way.steps.filter_map(step => if step is :become(word) { some(word) } else { none })
+// Counts the times that an ascent comes back to a word that it has already made.
+fn repeats(ascent: Ascent) -> Int {
+  words = ascent.goals.filter_map(goal => if goal is :become(word) { some(word) } else { none })
   words.size - Set.of(words).size
 }
 
@@ -172,9 +173,9 @@ fn with_oyster(plan: Plan, quickest: Int, edit rng: Rng) -> Plan? {
   for (i, letter) in rng.sample(choices, min(choices.size, 10)) {
     var trial = plan
     trial.chambers[i].oyster = letter
-    way = trial.solve(needs_pearl: true, most_changes: quickest + longest_detour) else continue
-    if way.changes == quickest { continue }
-    if repeats(way) == 0 { return trial }
+    ascent = trial.solve(needs_pearl: true, most_changes: quickest + longest_detour) else continue
+    if ascent.changes == quickest { continue }
+    if repeats(ascent) == 0 { return trial }
     there_and_back = trial
   }
 

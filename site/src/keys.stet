@@ -48,7 +48,7 @@ pub fn press(event: KeyEvent) {
     some(:look_up) => lookout.scroll_by_canvases(-0.5)
     some(:look_down) => lookout.scroll_by_canvases(0.5)
     some(:undo) => if not (event.repeat and @is_turning_back) { game.obey(:undo) }
-    some(:turn_back) => if not event.repeat { sonar.take_offer() }
+    some(:turn_back) => if not event.repeat { sonar.turn_back() }
     some(:hint) => if not event.repeat { game.obey(:hint) }
     some(:sonar) => if not event.repeat { game.obey(:switch_sonar(not game.is_sonar_on)) }
     some(:overview) => if not event.repeat { lookout.toggle_overview() }

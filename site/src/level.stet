@@ -3,7 +3,7 @@ import random
 import ./dive { Dive, Move }
 import ./layout { Cave, lay_out }
 import ./pilot { Course, change_to, swim_until }
-import ./plan { Plan, Step }
+import ./plan { Goal, Plan }
 
 pub type Level {
   pub readonly caves: List<Cave>,
@@ -52,9 +52,9 @@ proof fn crosses(start: Dive, moves: [Move], row: Int) {
 // doesn't lead out.
 pub fn Level.build(plan: Plan, seed: Int) -> Level? {
   var rng = random.new(seed)
-  way = try plan.solve(needs_pearl: true)
+  ascent = try plan.solve(needs_pearl: true)
   layout = try lay_out(plan, edit rng)
-  route = try route_for(way.steps, layout.caves, layout.start)
+  route = try route_for(ascent.goals, layout.caves, layout.start)
   Level.checked(layout.caves, layout.start, route)
 }
 
@@ -88,21 +88,21 @@ proof fn counts_changes(start: Dive, moves: [Move]) {
   if moves.size > 0 { counts_changes(start, moves[..moves.size - 1]) }
 }
 
-fn route_for(steps: [Step], caves: [Cave], start: Dive) -> List<Move>? {
+fn route_for(goals: [Goal], caves: [Cave], start: Dive) -> List<Move>? {
   var route = List<Move>(), dive = start, cave = 0
-  for step in steps {
-    course = try course_for(step, caves[cave], dive)
+  for goal in goals {
+    course = try course_for(goal, caves[cave], dive)
     route.extend(course.moves)
     dive = course.end
-    if step == :climb { cave += 1 }
+    if goal == :climb { cave += 1 }
   }
 
   route
 }
 
-// Returns the moves that carry out one step of a plan in this cave.
-pub fn course_for(step: Step, cave: Cave, dive: Dive) -> Course? {
-  match step {
+// Returns the moves that reach one goal of a plan in this cave.
+pub fn course_for(goal: Goal, cave: Cave, dive: Dive) -> Course? {
+  match goal {
     :climb => swim_until(dive, there => there.fish.row == cave.shelf - 1)
     :fetch_pearl => swim_until(dive, there => there.has_pearl)
     :become(word) => {

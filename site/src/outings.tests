@@ -5,26 +5,26 @@ import ./dive { Dive, Move }
 import ./layout { Cave, cave_index }
 import ./level { Level, course_for }
 import ./pilot { Course, all_swims, offers }
-import ./plan { Step }
+import ./plan { Goal }
 
 pub fn reef_at(code: Str) -> Destination { Destination.parse(code) else panic("no such reef") }
 
 pub fn level_at(code: Str) -> Level { reef_at(code).level() }
 
 // The fish makes each word in turn. "up" climbs to the next cave, and "pearl" fetches the pearl.
-pub fn steps_in(words: Str) -> List<Step> {
+pub fn goals_in(words: Str) -> List<Goal> {
   words.words().list().map(word => match word {
-    "up" => Step.climb
-    "pearl" => Step.fetch_pearl
-    else => Step.become(word.bytes)
+    "up" => Goal.climb
+    "pearl" => Goal.fetch_pearl
+    else => Goal.become(word.bytes)
   })
 }
 
-// Returns the moves that take each of these steps in turn.
-pub fn course_through(level: Level, from: Dive, steps: [Step]) -> Course {
+// Returns the moves that reach each of these goals in turn.
+pub fn course_through(level: Level, from: Dive, goals: [Goal]) -> Course {
   var moves = List<Move>(), dive = copy from
-  for step in steps {
-    course = course_for(step, cave_of(level, dive), dive) else panic("that step can't be taken")
+  for goal in goals {
+    course = course_for(goal, cave_of(level, dive), dive) else panic("that goal can't be reached")
     moves.extend(course.moves)
     dive = course.end
   }
@@ -33,7 +33,7 @@ pub fn course_through(level: Level, from: Dive, steps: [Step]) -> Course {
 }
 
 pub fn after_words(level: Level, words: Str) -> Dive {
-  course_through(level, level.start, steps_in(words)).end
+  course_through(level, level.start, goals_in(words)).end
 }
 
 pub fn after_moves(take dive: Dive, moves: [Move]) -> Dive {

@@ -30,47 +30,53 @@ pub data Plan { word: Word, chambers: List<Chamber> }
 
 const unlimited = Int.max_value()
 
-pub type Step = become(Word) | fetch_pearl | climb
+// A goal is one thing to do in a cave, with the swimming left to the pilot.
+pub type Goal = become(Word) | fetch_pearl | climb
 
-// A way is a series of steps, with the word that they end at and the changes that they take.
-pub data Way { word: Word, has_pearl: Bool = false, changes: Int = 0, steps: List<Step> = [] }
+// An ascent is a series of goals that never swims back down, with the word that they end at and the
+// changes that they take.
+pub data Ascent { word: Word, has_pearl: Bool = false, changes: Int = 0, goals: List<Goal> = [] }
 
-// Returns the way out that takes the fewest changes, among those that never swim back down.
-// With `most_changes`, it gives up on ways that take more, which is much quicker. A reef's oyster
-// and its par come from this, so it keeps to the original words.
-pub fn Plan.solve(self, needs_pearl: Bool, most_changes: Int = unlimited) -> Way? {
-  @ways_out(:original, most_changes)
-    .filter(way => way.has_pearl or not needs_pearl)
-    .min_by(way => way.changes)
+// Returns the ascent to the sea that takes the fewest changes. With `most_changes`, it gives up on
+// those that take more, which is much quicker. A reef's oyster and its par come from this, so it
+// keeps to the original words.
+pub fn Plan.solve(self, needs_pearl: Bool, most_changes: Int = unlimited) -> Ascent? {
+  @ascents_out(:original, most_changes)
+    .filter(ascent => ascent.has_pearl or not needs_pearl)
+    .min_by(ascent => ascent.changes)
 }
 
-// Returns the best way to each word that can pass the last gate.
-pub fn Plan.ways_out(self, vocabulary: Vocabulary, most_changes: Int = unlimited) -> List<Way> {
+// Returns the best ascent to each word that can pass the last gate.
+pub fn Plan.ascents_out(
+  self,
+  vocabulary: Vocabulary,
+  most_changes: Int = unlimited,
+) -> List<Ascent> {
   claim before neighbors(_, _, used) { used == vocabulary }
 
-  var ways: List<Way> = [Way { word: @word }]
+  var ascents: List<Ascent> = [Ascent { word: @word }]
   for chamber in @chambers {
-    ways = climb(chamber.explore(ways, vocabulary, most_changes), chamber.gate)
+    ascents = climb(chamber.explore(ascents, vocabulary, most_changes), chamber.gate)
   }
 
-  ways
+  ascents
 }
 
-// Returns the best way to each word that the fish can become here, given the ways into the chamber.
+// Returns the best ascent to each word that the fish can become here, given those into the chamber.
 pub fn Chamber.explore(
   self,
-  arrivals: [Way],
+  arrivals: [Ascent],
   vocabulary: Vocabulary,
   most_changes: Int,
-) -> List<Way> {
+) -> List<Ascent> {
   claim before neighbors(_, _, used) { used == vocabulary }
 
-  var best = Map<(Word, Bool), Way>()
+  var best = Map<(Word, Bool), Ascent>()
   for arrival in arrivals {
-    for way in @explore_from(arrival, vocabulary, most_changes) {
-      outcome = (way.word, way.has_pearl)
-      if best.get(outcome) is some(rival) and rival.changes <= way.changes { continue }
-      best[outcome] = way
+    for ascent in @explore_from(arrival, vocabulary, most_changes) {
+      outcome = (ascent.word, ascent.has_pearl)
+      if best.get(outcome) is some(rival) and rival.changes <= ascent.changes { continue }
+      best[outcome] = ascent
     }
   }
 
@@ -80,61 +86,61 @@ pub fn Chamber.explore(
 // Dropped letters stay in the chamber, so whichever of its letters aren't in the word are loose.
 fn Chamber.explore_from(
   self,
-  arrival: Way,
+  arrival: Ascent,
   vocabulary: Vocabulary,
   most_changes: Int,
-) -> List<Way> {
+) -> List<Ascent> {
   claim terminates
   claim before neighbors(_, _, used) { used == vocabulary }
 
   if arrival.word.size > @room { return [] }
 
   all_letters = arrival.word + @letters
-  var ways: List<Way> = [@with_pearl_if_open(arrival)], next = 0
-  var seen = Set.of(ways.map(way => (way.word, way.has_pearl)))
-  while next < ways.size and ways[next].changes < most_changes {
-    invariant 0 <= next and are_distinct_outcomes(ways, seen, @room)
+  var ascents: List<Ascent> = [@with_pearl_if_open(arrival)], next = 0
+  var seen = Set.of(ascents.map(ascent => (ascent.word, ascent.has_pearl)))
+  while next < ascents.size and ascents[next].changes < most_changes {
+    invariant 0 <= next and are_distinct_outcomes(ascents, seen, @room)
     decreases spellings(@room + 1).size - next
 
-    proof outcomes_run_out(ways, @room)
-    from = copy ways[next]
+    proof outcomes_run_out(ascents, @room)
+    from = copy ascents[next]
     next += 1
     for word in neighbors(from.word, without(all_letters, from.word), vocabulary) {
-      invariant are_distinct_outcomes(ways, seen, @room)
+      invariant are_distinct_outcomes(ascents, seen, @room)
 
       if word.size > @room { continue }
-      way = @with_pearl_if_open(from.becoming(word))
-      if seen.has((word, way.has_pearl)) { continue }
-      seen.add((word, way.has_pearl))
-      ways.push(way)
+      ascent = @with_pearl_if_open(from.becoming(word))
+      if seen.has((word, ascent.has_pearl)) { continue }
+      seen.add((word, ascent.has_pearl))
+      ascents.push(ascent)
     }
   }
 
-  ways
+  ascents
 }
 
 // The search ends because no outcome is listed twice, and only so many spellings fit the chamber.
-spec fn are_distinct_outcomes(ways: [Way], seen: Set<(Word, Bool)>, room: Int) -> Bool {
-  ways.all_distinct(way => (way.word, way.has_pearl)) and every way in ways {
-    seen.has((way.word, way.has_pearl)) and way.word.size <= room
+spec fn are_distinct_outcomes(ascents: [Ascent], seen: Set<(Word, Bool)>, room: Int) -> Bool {
+  ascents.all_distinct(ascent => (ascent.word, ascent.has_pearl)) and every ascent in ascents {
+    seen.has((ascent.word, ascent.has_pearl)) and ascent.word.size <= room
   }
 }
 
-proof fn outcomes_run_out(ways: [Way], room: Int) {
-  require ways.all_distinct(way => (way.word, way.has_pearl))
-  require every way in ways { way.word.size <= room }
-  claim ways.size <= spellings(room + 1).size
+proof fn outcomes_run_out(ascents: [Ascent], room: Int) {
+  require ascents.all_distinct(ascent => (ascent.word, ascent.has_pearl))
+  require every ascent in ascents { ascent.word.size <= room }
+  claim ascents.size <= spellings(room + 1).size
 
-  prove every way in ways { spellings(room + 1).has(marked(way)) } by {
-    is_a_spelling(marked(way), room + 1)
+  prove every ascent in ascents { spellings(room + 1).has(marked(ascent)) } by {
+    is_a_spelling(marked(ascent), room + 1)
   }
 
-  pigeonhole(ways, marked, spellings(room + 1))
+  pigeonhole(ascents, marked, spellings(room + 1))
 }
 
-// This is a way's word, after a byte that says whether it has the pearl.
-spec fn marked(way: Way) -> [u8] {
-  [if way.has_pearl { 1 } else { 0 }] + way.word
+// This is an ascent's word, after a byte that says whether it has the pearl.
+spec fn marked(ascent: Ascent) -> [u8] {
+  [if ascent.has_pearl { 1 } else { 0 }] + ascent.word
 }
 
 // These are all the strings of up to `size` bytes.
@@ -155,23 +161,23 @@ proof fn is_a_spelling(bytes: [u8], size: Int) {
   }
 }
 
-fn Way.becoming(self, word: Word) -> Way {
-  Way { word, has_pearl: @has_pearl, changes: @changes + 1, steps: @steps + [Step.become(word)] }
+fn Ascent.becoming(self, word: Word) -> Ascent {
+  Ascent { word, has_pearl: @has_pearl, changes: @changes + 1, goals: @goals + [Goal.become(word)] }
 }
 
-fn Chamber.with_pearl_if_open(self, take way: Way) -> Way {
-  if @oyster is some(letter) and way.word.has(letter) and not way.has_pearl {
-    way.has_pearl = true
-    way.steps.push(:fetch_pearl)
+fn Chamber.with_pearl_if_open(self, take ascent: Ascent) -> Ascent {
+  if @oyster is some(letter) and ascent.word.has(letter) and not ascent.has_pearl {
+    ascent.has_pearl = true
+    ascent.goals.push(:fetch_pearl)
   }
 
-  way
+  ascent
 }
 
-// Returns the ways that get through the gate.
-fn climb(ways: [Way], gate: Gate) -> List<Way> {
-  var through = ways.filter(way => gate.admits(way.word))
-  for edit way in through { way.steps.push(:climb) }
+// Returns the ascents that get through the gate.
+fn climb(ascents: [Ascent], gate: Gate) -> List<Ascent> {
+  var through = ascents.filter(ascent => gate.admits(ascent.word))
+  for edit ascent in through { ascent.goals.push(:climb) }
   through
 }
 

@@ -3,12 +3,12 @@ import ./words { spell }
 fn chamber(letters: Str, gate: Gate) -> Chamber { Chamber { letters: letters.bytes, gate } }
 
 fn solution(word: Str, chambers: List<Chamber>, needs_pearl: Bool = false) -> Text? {
-  way = try Plan { word: word.bytes, chambers }.solve(needs_pearl)
-  way.steps.map(step => describe(step)).join(" ")
+  ascent = try Plan { word: word.bytes, chambers }.solve(needs_pearl)
+  ascent.goals.map(goal => describe(goal)).join(" ")
 }
 
-fn describe(step: Step) -> Text {
-  match step {
+fn describe(goal: Goal) -> Text {
+  match goal {
     :become(word) => spell(word)
     :fetch_pearl => "pearl"
     :climb => "up"

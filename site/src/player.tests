@@ -2,7 +2,7 @@
 import test_tabs { BrowserTab, css, open_blank_tab, wait }
 import ./dive { Dive, Move }
 import ./level { Level }
-import ./outings { course_through, level_at, steps_in }
+import ./outings { course_through, goals_in, level_at }
 import ./words { spell }
 
 pub data WindowSize { width: Int, height: Int }
@@ -87,9 +87,9 @@ pub fn play_route(tab: BrowserTab, level: Level) { play_moves(tab, level.start, 
 
 pub fn finish_first_reef(tab: BrowserTab) { play_route(tab, level_at("1")) }
 
-// Plays the words as `steps_in` reads them, and returns the dive as it is then.
+// Plays the words as `goals_in` reads them, and returns the dive as it is then.
 pub fn play_words(tab: BrowserTab, level: Level, from: Dive, words: Str) -> Dive {
-  course = course_through(level, from, steps_in(words))
+  course = course_through(level, from, goals_in(words))
   play_moves(tab, from, course.moves)
   course.end
 }

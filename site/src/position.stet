@@ -1,7 +1,7 @@
 // A dive with the swimming left out, which is all that its best way depends on.
 import ./dive { Dive, Tile }
 import ./layout { Cave, cave_index }
-import ./plan { Chamber, Step, without }
+import ./plan { Chamber, Goal, without }
 import ./reef { Reef, sea_row }
 import ./words { Word }
 
@@ -54,21 +54,21 @@ pub fn Position.can_sink(self) -> Bool {
   gate.admits(@word) or (gate.kind == :current and @word.size < gate.width)
 }
 
-// A way out is made of a plan's steps, and of swims down to the cave below.
-pub type Leg = step(Step) | sink
+// A way out is made of a plan's goals, and of swims down to the cave below.
+pub type Leg = goal(Goal) | sink
 
 pub fn Position.go(edit self, leg: Leg) {
   match leg {
-    :step(:become(word)) => {
+    :goal(:become(word)) => {
       edit chamber = @chambers[@cave]
       chamber.letters = without(@word + chamber.letters, word).sorted()
       @word = word
     }
-    :step(:fetch_pearl) => {
+    :goal(:fetch_pearl) => {
       @chambers[@cave].oyster = none
       @has_pearl = true
     }
-    :step(:climb) => @cave += 1
+    :goal(:climb) => @cave += 1
     :sink => @cave -= 1
   }
 }

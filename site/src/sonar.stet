@@ -12,8 +12,9 @@ import ./words { Word, spell }
 // `changes` are those that are still to be made.
 data Reading { stars: Stars, changes: Int }
 
-// This many Undos lead to this word, and to a reading with these stars.
-data Offer { undos: Int, word: Word, stars: Stars }
+// This is where Sonar offers to turn back to. This many Undos lead to this word, and to a reading
+// with these stars.
+data TurningPoint { undos: Int, word: Word, stars: Stars }
 
 // The search for an offer stops this often, to let the fish swim and the page be drawn.
 const time_slice = 8ms
@@ -36,7 +37,7 @@ live history = (
   if game.can_undo { some(game.visit.journey.dive_before(1)) } else { none },
 )
 
-var offer: Offer? = none
+var turning_point: TurningPoint? = none
 
 task take_reading {
   restart on @is_listening, @position, @change_count
@@ -52,10 +53,10 @@ fn reading_at(dive: Dive) -> Reading? {
   }
 }
 
-task find_offer {
+task find_turning_point {
   restart on @is_listening, @stars, @history
 
-  @offer = none
+  @turning_point = none
   if not @is_listening or @stars == 3 { return }
 
   var slice_start = Clock.monotonic()
@@ -69,14 +70,14 @@ task find_offer {
     dive = copy game.visit.journey.dive_before(undos)
     if stars_for(true, dive.change_count(), game.level.par()) <= @stars { continue }
     if reading_at(dive) is some(there) and there.stars > @stars {
-      @offer = Offer { undos, word: dive.fish.word, stars: there.stars }
+      @turning_point = TurningPoint { undos, word: dive.fish.word, stars: there.stars }
       return
     }
   }
 }
 
-pub fn take_offer() {
-  if @offer is some(offer) { game.obey(:turn_back(offer.undos)) }
+pub fn turn_back() {
+  if @turning_point is some(point) { game.obey(:turn_back(point.undos)) }
 }
 
 // A screen reader only hears changes to a region that was already there, so this one always is.
@@ -98,20 +99,20 @@ pub view Sonar() {
           <span>"No way straight up"</span>
         }
       </p>
-      if @offer is some(offer) { <TurnBack offer={offer}/> }
+      if @turning_point is some(point) { <TurnBack point={point}/> }
     }
   </section>
 }
 
 // A held Enter would click again and again, and take each new offer as it came.
-view TurnBack(offer: Offer) {
+view TurnBack(point: TurningPoint) {
   <p class="way-back" id="way-back">
-    <span>"{offer.undos.with_noun("Undo", "Undos")} to {spell(offer.word)} for"</span>
-    <StarRow stars={offer.stars}/>
+    <span>"{point.undos.with_noun("Undo", "Undos")} to {spell(point.word)} for"</span>
+    <StarRow stars={point.stars}/>
   </p>
   <button
     aria-describedby="way-back"
-    on.click={take_offer()}
+    on.click={turn_back()}
     on.keydown.enter={if event.repeat { event.prevent_default() }}
   >
     <Icon name={icons.history}/>"Turn back"

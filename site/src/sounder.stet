@@ -3,7 +3,7 @@
 import ./lexicon { Lexicon }
 import ./plan { Chamber }
 import ./position { Leg, Position }
-import ./words { Letter, Word }
+import ./words { Letter }
 
 // A way ends with or without the pearl after this many more changes. Only its first leg is kept,
 // which is none if there's no cave left to climb.
@@ -36,7 +36,7 @@ pub fn Sounder.hinted_way(edit self, from: Position) -> Way? {
     var next = copy from
     next.go(leg)
     rest = @hinted_way(next) else panic("the rest of the way is still open")
-    changes = rest.changes + (if leg is :step(:become(_)) { 1 } else { 0 })
+    changes = rest.changes + (if leg is :goal(:become(_)) { 1 } else { 0 })
     way = Way { has_pearl: rest.has_pearl, changes, first: leg }
   }
 
@@ -51,8 +51,8 @@ fn Sounder.best_way(edit self, from: Position) -> Way? {
   var ways = List<Way>(), there = copy from, first: Leg? = none
   loop {
     if there.can_fetch_pearl() {
-      there.go(:step(:fetch_pearl))
-      first = first else Leg.step(:fetch_pearl)
+      there.go(:goal(:fetch_pearl))
+      first = first else Leg.goal(:fetch_pearl)
     }
 
     ahead = there.chambers[there.cave..]
@@ -92,7 +92,7 @@ fn Sounder.way_up(edit self, word: Int, chambers: [Chamber], stacks: [Int]) -> W
     ways.push(Way {
       has_pearl: shape.has_pearl or rest.has_pearl,
       changes: shape.changes + rest.changes,
-      first: :step(if shape.first_word is some(it) { :become(@lexicon.words[it]) } else { :climb }),
+      first: :goal(if shape.first_word is some(it) { :become(@lexicon.words[it]) } else { :climb }),
     })
   }
 

@@ -33,9 +33,12 @@ pub fn slow_best(dive: Dive, caves: [Cave], straight_up: fn(Dive) -> Escape?) ->
 
 fn by_plan(dive: Dive, caves: [Cave]) -> Escape? {
   position = Position.of(dive, caves)
-  ways = Plan { word: dive.fish.word, chambers: position.chambers[position.cave..] }.ways_out(:full)
-  way = try ways.min_by(way => (not way.has_pearl, way.changes))
-  Escape { has_pearl: dive.has_pearl or way.has_pearl, changes: dive.change_count() + way.changes }
+  plan = Plan { word: dive.fish.word, chambers: position.chambers[position.cave..] }
+  best = try plan.ascents_out(:full).min_by(ascent => (not ascent.has_pearl, ascent.changes))
+  Escape {
+    has_pearl: dive.has_pearl or best.has_pearl,
+    changes: dive.change_count() + best.changes,
+  }
 }
 
 fn escape_by(way: Way, dive: Dive) -> Escape {

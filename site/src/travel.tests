@@ -52,9 +52,9 @@ test "leaving the pearl behind wins one star, which the atlas shows on that reef
   set_time_limit(120s)
   tab = open_reef("/?reef=2")
   plan = chapters[1].plan
-  way = plan.solve(needs_pearl: false) else panic("it has a way out")
+  ascent = plan.solve(needs_pearl: false) else panic("it has a way out")
   level = level_at("2")
-  play_moves(tab, level.start, course_through(level, level.start, way.steps).moves)
+  play_moves(tab, level.start, course_through(level, level.start, ascent.goals).moves)
   wait(1s)
   expect card_stars(tab) == "1 of 3 stars"
   expect tab.texts(css(".finish ul li"))[..2]

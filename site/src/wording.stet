@@ -62,9 +62,9 @@ pub fn outlook(dive: Dive, caves: [Cave]) -> Text {
 
 pub fn hint_text(hint: Hint, gate: Gate) -> Text {
   match hint {
-    :step(:become(word), keeps_pearl) => advise("make {spell(word)}", keeps_pearl)
-    :step(:fetch_pearl, keeps_pearl) => advise("swim to the oyster", keeps_pearl)
-    :step(:climb, keeps_pearl) =>
+    :goal(:become(word), keeps_pearl) => advise("make {spell(word)}", keeps_pearl)
+    :goal(:fetch_pearl, keeps_pearl) => advise("swim to the oyster", keeps_pearl)
+    :goal(:climb, keeps_pearl) =>
       advise("swim up through the {gate_name(gate).lower_ascii()}", keeps_pearl)
     :swim_on(keeps_pearl) => advise("swim on up", keeps_pearl)
     :swim_back(keeps_pearl) => advise("swim back down a cave", keeps_pearl)
