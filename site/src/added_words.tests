@@ -40,7 +40,7 @@ test "typing, tapping, the tray and the hints all make each added word, and leav
   layout = lay_out(Plan { word: from.bytes, chambers: [chamber] }, edit rng) else panic("it fits")
   cave = layout.caves[0]
   var dive = course_for(:fetch_pearl, cave, layout.start)?.end else layout.start
-  expect hint_for(dive, layout.caves) == :goal(:become(to.bytes), true)
+  expect hint_for(dive, layout.caves) == :way_out(:goal(:become(to.bytes)), true)
 
   for word in [to, from, to] {
     typed = after_moves(dive, for_typed(dive, cave, letter).moves)

@@ -5,22 +5,22 @@ import ./plan { Goal }
 import ./position { Position }
 import ./sounder { Sounder }
 
-// `keeps_pearl` is true if the hints will lead out with the pearl.
-pub type Hint =
-  | goal(goal: Goal, keeps_pearl: Bool)
-  | swim_on(keeps_pearl: Bool)
-  | swim_back(keeps_pearl: Bool)
-  | undo
+pub type Lead = goal(Goal) | swim_on | swim_back
+
+// `keeps_pearl` is true if the hints will get the fish out with the pearl.
+pub type Hint = way_out(lead: Lead, keeps_pearl: Bool) | undo
 
 pub fn hint_for(dive: Dive, caves: [Cave]) -> Hint {
   var sounder = Sounder()
   way = sounder.hinted_way(Position.of(dive, caves)) else return :undo
   is_in_cave = caves.any(cave => cave.has_row(dive.fish.row))
-  match way.first {
-    some(:sink) => :swim_back(way.has_pearl)
-    some(:goal(goal)) if is_in_cave => :goal(goal, way.has_pearl)
+  lead: Lead = match way.first {
+    some(:sink) => :swim_back
+    some(:goal(goal)) if is_in_cave => :goal(goal)
 
     // In a gate there may be no room to change, and shrinking there could undo the climb.
-    else => :swim_on(way.has_pearl)
+    else => :swim_on
   }
+
+  :way_out(lead, way.has_pearl)
 }

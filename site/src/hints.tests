@@ -20,14 +20,14 @@ fn obeyed(level: Level, take dive: Dive) -> Dive {
 // Returns the moves that carry out the next hint, or none if it says to undo.
 pub fn hinted_course(level: Level, dive: Dive) -> Course? {
   row = dive.fish.row
-  course = match hint_for(dive, level.caves) {
-    :goal(goal, _) => course_for(goal, cave_of(level, dive), dive)
-    :swim_on(_) => swim_until(dive, there => there.fish.row == row - 1)
-    :swim_back(_) => {
+  :way_out(lead, _) = hint_for(dive, level.caves) else return none
+  course = match lead {
+    :goal(goal) => course_for(goal, cave_of(level, dive), dive)
+    :swim_on => swim_until(dive, there => there.fish.row == row - 1)
+    :swim_back => {
       below = level.caves.last_where(cave => cave.shelf >= row) else panic("there's none below")
       swim_until(dive, there => below.has_row(there.fish.row))
     }
-    :undo => return none
   }
 
   some(course else panic("the hint can't be followed"))
@@ -41,7 +41,7 @@ test "from the start, the hints win the pearl in par" (number: ChapterNumber) {
 
 test "a word that leads nowhere is sent back down" {
   level = level_at("3")
-  expect hint_for(after_words(level, "HEAR up"), level.caves) == :swim_back(true)
+  expect hint_for(after_words(level, "HEAR up"), level.caves) == :way_out(:swim_back, true)
 }
 
 test "a fish that's swept away from its letters is told to undo" {
@@ -54,12 +54,11 @@ test "a fish that's swept away from its letters is told to undo" {
 
 test "a fish in a current is told to leave it, and not to shrink there" {
   level = level_at("1")
-  (words, hint) =
-    each(("PLAN up PLANT pearl", Hint.swim_on(true)), ("PLAN up PLANT", :swim_back(true)))
+  (words, lead) = each(("PLAN up PLANT pearl", Lead.swim_on), ("PLAN up PLANT", :swim_back))
   dive = after_words(level, words)
   wedged =
     swim_until(dive, there => there.fish.row == level.caves[1].shelf)?.end else panic("it fits")
-  expect hint_for(wedged, level.caves) == hint
+  expect hint_for(wedged, level.caves) == :way_out(lead, true)
 }
 
 test "a hint turns back for the pearl, and says when it leaves it behind" {
@@ -67,8 +66,9 @@ test "a hint turns back for the pearl, and says when it leaves it behind" {
   passed_by = after_words(level, "PLAN up PLANT up")
   expect advice(level, passed_by) == "Hint: swim back down a cave."
   expect escape_of(obeyed(level, passed_by)) == Escape { has_pearl: true, changes: 4 }
-  expect hint_for(after_words(level, "PLAN up PLANT up PANT"), level.caves) is :goal(_, false)
-  expect hint_for(level.start, level.caves) is :goal(_, true)
+  expect hint_for(after_words(level, "PLAN up PLANT up PANT"), level.caves)
+    is :way_out(:goal(_), false)
+  expect hint_for(level.start, level.caves) is :way_out(:goal(_), true)
 }
 
 test "a fish fetches the pearl before it turns back" {
@@ -78,9 +78,9 @@ test "a fish fetches the pearl before it turns back" {
   ])
 
   var dive = after_words(level, "PLAN up")
-  expect hint_for(dive, level.caves) == :goal(:fetch_pearl, true)
+  expect hint_for(dive, level.caves) == :way_out(:goal(:fetch_pearl), true)
   dive = hinted_course(level, dive)?.end else panic("there's a way")
-  expect hint_for(dive, level.caves) == :swim_back(true)
+  expect hint_for(dive, level.caves) == :way_out(:swim_back, true)
 }
 
 fn advice(level: Level, dive: Dive) -> Text {
@@ -98,7 +98,7 @@ test "a hint in the last gate turns back for a pearl that can still be won" {
   level = level_at("3")
   dive = after_words(level, "PEAR up PEARL up EARL EAR")
   in_gate = swim_until(dive, there => there.fish.row == 1)?.end else panic("it fits")
-  expect hint_for(in_gate, level.caves) == :swim_back(true)
+  expect hint_for(in_gate, level.caves) == :way_out(:swim_back, true)
   expect escape_of(obeyed(level, in_gate)) == Escape { has_pearl: true, changes: level.par() }
 }
 
@@ -199,16 +199,15 @@ test "after any wandering, hints do as well as a search on the grid, and give up
   expect end == promise(level, dive)
   expect (not end.has_pearl, end.changes) <= (not best.has_pearl, best.changes)
   expect end == best or turns_back_later(level, dive)
-  expect hint is :goal(_, keeps_pearl) | :swim_on(keeps_pearl) | :swim_back(keeps_pearl)
-    and keeps_pearl == end.has_pearl
+  expect hint is :way_out(_, keeps_pearl) and keeps_pearl == end.has_pearl
 }
 
 fn turns_back_later(level: Level, take dive: Dive) -> Bool {
   var has_set_out = false
   while not dive.is_free() {
     hint = hint_for(dive, level.caves)
-    if hint is :swim_back(_) and has_set_out { return true }
-    if hint is :goal(:become(_) | :climb, _) { has_set_out = true }
+    if hint is :way_out(:swim_back, _) and has_set_out { return true }
+    if hint is :way_out(:goal(:become(_) | :climb), _) { has_set_out = true }
     dive = hinted_course(level, dive)?.end else panic("there's a way")
   }
 
@@ -234,7 +233,7 @@ test "a fish in any gate of a route is told to swim on, and still gets out in pa
   for move in level.route {
     dive.play(move)
     if level.caves.any(cave => cave.shelf == dive.fish.row) {
-      expect hint_for(dive, level.caves) == :swim_on(true)
+      expect hint_for(dive, level.caves) == :way_out(:swim_on, true)
       expect escape_of(obeyed(level, dive)) == Escape { has_pearl: true, changes: level.par() }
     }
   }
@@ -252,7 +251,7 @@ test "a hint never asks for a word that's too wide for the cave" {
 
   // By way of PLANT would be just as quick, if there were room.
   dive = after_words(level, "pearl up")
-  expect hint_for(dive, level.caves) == :goal(:become("PAN".bytes), true)
+  expect hint_for(dive, level.caves) == :way_out(:goal(:become("PAN".bytes)), true)
 }
 
 test "a fish is sent back for a letter that it left two caves down" {
@@ -263,6 +262,6 @@ test "a fish is sent back for a letter that it left two caves down" {
   ])
 
   dive = after_words(level, "pearl up up")
-  expect hint_for(dive, level.caves) == :swim_back(true)
+  expect hint_for(dive, level.caves) == :way_out(:swim_back, true)
   expect escape_of(obeyed(level, dive)) == Escape { has_pearl: true, changes: 1 }
 }

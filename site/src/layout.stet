@@ -21,6 +21,10 @@ pub fn Cave.letters(self, dive: Dive) -> List<Letter> {
   dive.loose.filter(tile => @has_tile(tile)).map(tile => tile.letter)
 }
 
+pub fn Cave.holds_pearl(self, dive: Dive) -> Bool {
+  not dive.has_pearl and @has_row(dive.oyster.cell.row)
+}
+
 pub fn Cave.room(self) -> Int { min(@right - @left, longest) }
 
 // This row is kept clear from wall to wall, and all of the cave is within reach of it.

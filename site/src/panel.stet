@@ -102,9 +102,7 @@ view CaveRow(cave: Cave, is_here: Bool) {
       for i, letter in letters.sorted() key i { <span class="tile">"{Char(letter)}"</span> }
       if letters.is_empty() { <small>"no letters"</small> }
       if cave.room() < longest { <small>"{cave.room()} wide"</small> }
-      if cave.has_row(game.dive.oyster.cell.row) and not game.dive.has_pearl {
-        <small class="pearl">"pearl"</small>
-      }
+      if cave.holds_pearl(game.dive) { <small class="pearl">"pearl"</small> }
     </p>
   </li>
 }

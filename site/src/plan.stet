@@ -14,6 +14,11 @@ pub fn Gate.admits(self, word: [Letter]) -> Bool {
   }
 }
 
+// A current also carries down any word that fits between its walls.
+pub fn Gate.lets_down(self, word: [Letter]) -> Bool {
+  @admits(word) or (@kind == :current and word.size < @width)
+}
+
 pub data Chamber {
   letters: List<Letter>,
   gate: Gate,

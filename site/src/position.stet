@@ -21,14 +21,13 @@ pub fn Position.of(dive: Dive, caves: [Cave]) -> Position {
 
 // The letters are sorted, so that it doesn't matter in which order they were dropped.
 fn as_it_stands(cave: Cave, dive: Dive) -> Chamber {
-  has_oyster = not dive.has_pearl and cave.has_row(dive.oyster.cell.row)
   usable =
     dive.loose.filter(tile => cave.has_tile(tile) and has_room_by(tile, cave, dive.reef.value))
   Chamber {
     letters: usable.map(tile => tile.letter).sorted(),
     gate: cave.gate,
     room: cave.room(),
-    oyster: if has_oyster { dive.oyster.letter } else { none },
+    oyster: if cave.holds_pearl(dive) { dive.oyster.letter } else { none },
   }
 }
 
@@ -47,12 +46,7 @@ pub fn Position.can_fetch_pearl(self) -> Bool {
   @chambers.get(@cave) is some(chamber) and chamber.oyster is some(letter) and @word.has(letter)
 }
 
-// A current carries down any word that fits between its walls.
-pub fn Position.can_sink(self) -> Bool {
-  if @cave == 0 { return false }
-  gate = @chambers[@cave - 1].gate
-  gate.admits(@word) or (gate.kind == :current and @word.size < gate.width)
-}
+pub fn Position.can_sink(self) -> Bool { @cave > 0 and @chambers[@cave - 1].gate.lets_down(@word) }
 
 // A way out is made of a plan's goals, and of swims down to the cave below.
 pub type Leg = goal(Goal) | sink

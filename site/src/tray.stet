@@ -43,7 +43,7 @@ view OfferButton(offer: Offer, number: Int) {
 
   <button
     class="offer"
-    class.hinted={game.hint is some(:goal(:become(wanted), _)) and wanted == offer.word}
+    class.hinted={game.hint is some(:way_out(:goal(:become(wanted)), _)) and wanted == offer.word}
     class.refused={game.dive.after(:change(offer.change)) is none}
     aria-label="{if offer.is_swell() { "Swell" } else { "Shrink" }} to {word}"
     on.click={game.obey(:make(offer.word))}

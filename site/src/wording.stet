@@ -53,7 +53,7 @@ pub fn outlook(dive: Dive, caves: [Cave]) -> Text {
   }
 
   cave = caves[cave_index(caves, dive.fish.row)]
-  if not dive.has_pearl and cave.has_row(dive.oyster.cell.row) and word.has(dive.oyster.letter) {
+  if cave.holds_pearl(dive) and word.has(dive.oyster.letter) {
     return "The oyster will open for {spell(word)}. Swim up close to take its pearl."
   }
 
@@ -61,18 +61,16 @@ pub fn outlook(dive: Dive, caves: [Cave]) -> Text {
 }
 
 pub fn hint_text(hint: Hint, gate: Gate) -> Text {
-  match hint {
-    :goal(:become(word), keeps_pearl) => advise("make {spell(word)}", keeps_pearl)
-    :goal(:fetch_pearl, keeps_pearl) => advise("swim to the oyster", keeps_pearl)
-    :goal(:climb, keeps_pearl) =>
-      advise("swim up through the {gate_name(gate).lower_ascii()}", keeps_pearl)
-    :swim_on(keeps_pearl) => advise("swim on up", keeps_pearl)
-    :swim_back(keeps_pearl) => advise("swim back down a cave", keeps_pearl)
-    :undo => "Hint: there's no way straight up from here. Undo, and ask again."
+  :way_out(lead, keeps_pearl) =
+    hint else return "Hint: there's no way straight up from here. Undo, and ask again."
+  advice: Text = match lead {
+    :goal(:become(word)) => "make {spell(word)}"
+    :goal(:fetch_pearl) => "swim to the oyster"
+    :goal(:climb) => "swim up through the {gate_name(gate).lower_ascii()}"
+    :swim_on => "swim on up"
+    :swim_back => "swim back down a cave"
   }
-}
 
-fn advise(advice: Str, keeps_pearl: Bool) -> Text {
   "Hint: {advice}.{if keeps_pearl { "" } else { " This way leaves the pearl behind." }}"
 }
 
@@ -86,10 +84,8 @@ pub fn complaint(dive: Dive, caves: [Cave], move: Move) -> Text? {
     :swim(direction) => {
       if direction.rows == 0 { return none }
       cave = try caves.first_where(cave => cave.shelf == dive.fish.row + direction.rows)
-
-      // A current carries down any word that fits between its walls.
-      can_ride = direction == :down and cave.gate.kind == :current and word.size < cave.gate.width
-      if not can_ride and not cave.gate.admits(word) { return verdict(cave.gate, word) }
+      can_pass = if direction == :down { cave.gate.lets_down(word) } else { cave.gate.admits(word) }
+      if not can_pass { return verdict(cave.gate, word) }
       "Line up with the {gate_name(cave.gate).lower_ascii()} first."
     }
     :change(:swell(tile, at)) => {
