@@ -26,69 +26,89 @@ pub fn for_arrow(dive: Dive, direction: Direction) -> Intent {
   Intent { moves: [stroke] }
 }
 
-// Typing a letter swallows or drops it. If neither works here, the fish goes to fetch one.
+// A typed letter means the first of these that's possible.
 pub fn for_typed(dive: Dive, cave: Cave, letter: Letter) -> Intent {
   if dive.is_free() { return Intent {} }
 
-  choices = uses(dive, letter)
-  if can_add(dive, letter) { return choose(choices, []) }
-  if choices.any(offer => is_allowed(dive, offer)) {
-    // It can be dropped here, but the player may mean one that's farther off.
-    course = swim_until(dive, there => cave.has_row(there.fish.row) and can_add(there, letter))
-      else return choose(choices, [])
-    return choose(uses(course.end, letter), course.moves)
-  }
-
-  lying = dive.loose.filter(
-    tile => tile.letter == letter and (dive.fish.reaches(tile.cell) or cave.has_tile(tile))
-  )
-  swims = all_swims(dive)
-  usable = lying.first_where(tile => swims.any(course => can_swallow(course.end, tile)))
-  if usable is some(tile) { return for_tile(dive, tile) }
-
-  // The letter can't be used. The fish tries anyway, so that the player is told why.
-  if not choices.is_empty() { return choose(choices, []) }
-  if lying.first() is some(tile) { return for_tile(dive, tile) }
-
-  at = dive.fish.word.find(letter)
-    else return Intent { remark: "There's no {Char(letter)} in this cave." }
-  Intent { moves: [:change(:shrink(at))] }
+  swallow_here(dive, letter)
+    else drop_or_ask(dive, cave, letter)
+    else fetch(dive, cave, letter)
+    else try_in_vain(dive, cave, letter)
 }
 
+// This asks if the letter has several uses here, such as being dropped too.
+fn swallow_here(dive: Dive, letter: Letter) -> Intent? {
+  if can_swallow(dive, letter) { choose(uses(dive, letter), []) } else { none }
+}
+
+// The player may mean another of that letter, farther off in this cave. If one could be swallowed,
+// the fish swims there and asks.
+fn drop_or_ask(dive: Dive, cave: Cave, letter: Letter) -> Intent? {
+  choices = uses(dive, letter)
+  if not choices.any(offer => not offer.is_swell() and is_allowed(dive, offer)) { return none }
+
+  course = swim_until(dive, there => cave.has_row(there.fish.row) and can_swallow(there, letter))
+    else return choose(choices, [])
+  choose(uses(course.end, letter), course.moves)
+}
+
+fn fetch(dive: Dive, cave: Cave, letter: Letter) -> Intent? {
+  swims = all_swims(dive)
+  usable = try tiles_nearby(dive, cave, letter).first_where(
+    tile => swims.any(it => it.end.fish.reaches(tile.cell) and can_swallow(it.end, letter))
+  )
+  for_tile(dive, usable)
+}
+
+// The letter can't be used. The fish tries anyway, so that the player is told why.
+fn try_in_vain(dive: Dive, cave: Cave, letter: Letter) -> Intent {
+  choices = uses(dive, letter)
+  if not choices.is_empty() {
+    choose(choices, [])
+  } else if tiles_nearby(dive, cave, letter).first() is some(tile) {
+    for_tile(dive, tile)
+  } else if dive.fish.word.find(letter) is some(at) {
+    Intent { moves: [:change(:shrink(at))] }
+  } else {
+    Intent { remark: "There's no {Char(letter)} in this cave." }
+  }
+}
+
+fn tiles_nearby(dive: Dive, cave: Cave, letter: Letter) -> List<Tile> {
+  dive.loose.filter(
+    tile => tile.letter == letter and (dive.fish.reaches(tile.cell) or cave.has_tile(tile))
+  )
+}
+
+// Returns the offers that would swallow or drop this letter.
 fn uses(dive: Dive, letter: Letter) -> List<Offer> {
   offers(dive).filter(offer => offer.letter == letter)
 }
 
-fn can_add(dive: Dive, letter: Letter) -> Bool {
+// If the fish can swallow one tile of a letter that's in reach, it can swallow any other that is.
+fn can_swallow(dive: Dive, letter: Letter) -> Bool {
   uses(dive, letter).any(offer => offer.is_swell() and is_allowed(dive, offer))
 }
+
+fn is_allowed(dive: Dive, offer: Offer) -> Bool { dive.after(:change(offer.change)) is not none }
 
 fn for_tile(dive: Dive, tile: Tile) -> Intent {
   swims = all_swims(dive)
     .filter(course => course.end.fish.reaches(tile.cell) and not course.end.is_free())
 
   // A place where there's room to swell is better than a nearer one where there isn't.
-  course =
-    swims.min_by(course => not can_swallow(course.end, tile)) else return for_cell(dive, tile.cell)
+  course = swims.min_by(course => not can_swallow(course.end, tile.letter))
+    else return for_cell(dive, tile.cell)
 
-  choices = swells(course.end, tile)
+  // An offer may be for another tile of the same letter, and the player means this one.
+  choices = uses(course.end, tile.letter)
+    .filter(offer => offer.is_swell())
+    .map(offer => Offer { ..copy offer, change: :swell(tile, offer.at) })
   if choices.is_empty() {
     return Intent { moves: course.moves, remark: misfit(tile.letter, dive.fish.word) }
   }
 
   choose(choices, course.moves)
-}
-
-fn can_swallow(dive: Dive, tile: Tile) -> Bool {
-  swells(dive, tile).any(offer => is_allowed(dive, offer))
-}
-
-fn is_allowed(dive: Dive, offer: Offer) -> Bool { dive.after(:change(offer.change)) is not none }
-
-// Returns the offers that would swallow this very tile.
-fn swells(dive: Dive, tile: Tile) -> List<Offer> {
-  same_letter = offers(dive).filter(offer => offer.is_swell() and offer.letter == tile.letter)
-  same_letter.map(offer => Offer { ..copy offer, change: :swell(tile, offer.at) })
 }
 
 fn choose(choices: [Offer], take swim: List<Move>) -> Intent {
