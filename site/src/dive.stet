@@ -290,6 +290,7 @@ fn Dive.is_empty_water(self, cell: Cell) -> Bool {
     and not @loose.any(tile => tile.cell == cell)
 }
 
+// This is the spec of `Dive.after`, which repeats it so that a faster one would still be checked.
 spec fn by_play(dive: Dive, move: Move) -> Dive? {
   var played = dive
   played.play(move) catch _ { return none }

@@ -56,6 +56,7 @@ fn shelves_of(reef: Reef) -> List<Int> {
     .filter(row => reef.rows[row].any(terrain => terrain != :water and terrain != :rock))
 }
 
+// This is much like the pilot's `offers`, which it can't use, since the routes that it judges do.
 fn moves_to_try(dive: Dive, may_change: Bool) -> List<Move> {
   var moves = Direction.all.map(direction => Move.swim(direction))
   if not may_change { return moves }

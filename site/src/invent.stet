@@ -38,7 +38,7 @@ pub fn invent_level(depth: Depth, seed: Int, tries: Int = tries_per_level) -> Le
   none
 }
 
-pub fn invent_plan(depth: Depth, edit rng: Rng) -> Plan? {
+fn invent_plan(depth: Depth, edit rng: Rng) -> Plan? {
   word = first_words[rng.below(first_words.size)].bytes.list()
   var plan = Plan { word, chambers: [] }
   for _ in 0..tries_per_plan {

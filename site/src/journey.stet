@@ -5,7 +5,7 @@ import ./help { Help }
 // A Restart records the help of the dive that it gave up.
 pub type Step = move(Move) | restart(Help)
 
-pub const undo_limit = 1000
+const undo_limit = 1000
 
 // Undo goes back to a stop, which is the dive as it was after this many steps. If the next step was
 // a Restart, it has the help that was given up.
@@ -39,7 +39,8 @@ pub type Journey {
       and stops_on(@start, @steps[..@steps.size - @wake.size + at]) == stops_on(@start, @steps)
   }
 
-// Returns the dive after these steps, or none if one of them is refused.
+// Returns the dive after these steps, or none if one of them is refused. The claims judge
+// `after_step` by this, so it mustn't call that, or one slip would change both.
 pub spec fn reached(start: Dive, steps: [Step]) -> Dive? {
   last = steps.last() else return start
   before = try reached(start, steps[..steps.size - 1])
@@ -63,6 +64,7 @@ spec fn stops_on(start: Dive, steps: [Step]) -> [Stop] {
   }
 }
 
+// `advance` works this out for itself, so that its claims check it.
 spec fn help_given_up(step: Step) -> Help {
   if step is :restart(help) { help } else { :unhelped }
 }
@@ -109,6 +111,7 @@ fn is_undoable(before: Dive, step: Step, after: Dive) -> Bool {
   move is :change(_) or was_swept(before, move, after)
 }
 
+// This is the code that runs, and `reached` is its spec. They look alike, but keep them apart.
 fn after_step(start: Dive, dive: Dive, step: Step) -> Dive? {
   match step {
     :move(move) => dive.after(move)

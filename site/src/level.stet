@@ -14,7 +14,8 @@ pub type Level {
   claim played(@start, @route) is some(end) and end.is_free() and end.has_pearl
   claim not @start.is_free() and not @start.has_pearl and @start.change_count() == 0
 
-// Returns the dive after these moves, or none if one of them is refused.
+// Returns the dive after these moves, or none if one of them is refused. It's the spec of the
+// replay in `Level.checked`, so that mustn't share its code.
 spec fn played(start: Dive, moves: [Move]) -> Dive? {
   last = moves.last() else return start
   before = try played(start, moves[..moves.size - 1])

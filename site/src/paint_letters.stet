@@ -6,7 +6,7 @@ import ./paint_fish { sway }
 import ./scene { Scene, Sprite }
 import ./space { mix }
 
-pub const tile_radius = 24.0
+const tile_radius = 24.0
 
 pub fn paint_letters(pen: Pen, scene: Scene, dive: Dive) {
   for sprite in scene.sprites {

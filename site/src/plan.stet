@@ -1,4 +1,5 @@
-// A reef as a word puzzle, with the swimming left out, and a solver for it.
+// A reef as a word puzzle, with the swimming left out, and a solver for it. The sounder searches
+// the same caves faster, for hints, and is tested against this solver. So keep the two apart.
 import ./words { Letter, Vocabulary, Word, longest, neighbors }
 
 pub type GateKind = gap | current | shell(Letter)

@@ -1,5 +1,8 @@
 // Finds the best way out from any position. It remembers what it has worked out, since the
 // positions of one dive have most of their caves in common.
+//
+// plan.stet has a solver much like this. That one sets par, so its answers can never change. It's
+// also the plain model that sounder.tests checks this by, so the two must share no search.
 import ./lexicon { Lexicon }
 import ./plan { Chamber }
 import ./position { Leg, Position }
