@@ -1,6 +1,8 @@
 import test_tabs { css, wait }
 import ./keys { commands }
-import ./player { offered, open_reef, press_each, status, tally, trail }
+import ./player {
+  card_badges, card_stars, offered, open_reef, press_each, status, tally, trail, whereabouts,
+}
 
 with test_tabs
 
@@ -12,6 +14,26 @@ test "the first screen has the reef's name, its par and its chart" {
   expect tab.texts(css(".chart .gate")) == ["Gap up to 3", "Current exactly 5", "Current exactly 4"]
   expect tab.texts(css(".chart .letters")) == ["no letters", "T pearl", "L"]
   expect tab.is_disabled("Undo") and tab.is_disabled("Restart")
+}
+
+test "the README's walk through reef 1 plays as shown" {
+  set_time_limit(120s)
+  tab = open_reef("/?reef=1")
+  for (keys, fish, pearl) in [
+    ("l", "PLAN, in cave 1 of 3", "Needs T"),
+    ("up right right right right up up", "PLAN, in cave 2 of 3", "Needs T"),
+    ("t", "PLANT, in cave 2 of 3", "Needs T"),
+    ("right", "PLANT, in cave 2 of 3", "Found"),
+    ("left left up left left up up", "PLANT, in cave 3 of 3", "Found"),
+    ("l p", "ANT, in cave 3 of 3", "Found"),
+    ("up right right right right up up", "ANT, in the open sea", "Found"),
+  ] {
+    press_each(tab, keys)
+    expect whereabouts(tab) == "A pufferfish that spells {fish}" and tally(tab)[2] == pearl
+  }
+
+  expect trail(tab) == "PAN PLAN PLANT PANT ANT" and tally(tab)[..2] == ["4", "4"]
+  expect card_stars(tab) == "3 of 3 stars" and card_badges(tab) == ["Unaided"]
 }
 
 test "a word can be picked by its button, its number or its letter" {

@@ -1,12 +1,10 @@
-import test_tabs { BrowserTab, css, wait }
+import test_tabs { BrowserTab, wait }
 import ./player {
   choose_reef, is_helped, open_reef, press_at_once, status, tally, trail, up_first_current,
-  word_and_changes,
+  whereabouts, word_and_changes,
 }
 
 with test_tabs
-
-fn whereabouts(tab: BrowserTab) -> Text? { tab.attribute(css("canvas"), "aria-label") }
 
 test "swimming down into a current can be undone, back to its very edge" {
   set_time_limit(120s)

@@ -1,5 +1,5 @@
 import test_tabs { BrowserTab, TestColor, css, wait }
-import ./player { open_reef, press_each, sideways_phone, status, trail }
+import ./player { open_reef, press_each, sideways_phone, status, trail, whereabouts }
 
 with test_tabs
 
@@ -33,8 +33,7 @@ test "a held key looks up as far as the surface, and a swim brings the view back
   at_surface = glimpse(tab)
   expect tab.color_at(css("canvas"), 5.0, 5.0).g > 200
   expect tab.screen() == before and tab.is_disabled("Restart")
-  expect tab.attribute(css("canvas"), "aria-label")
-    == "A pufferfish that spells SEA, in cave 1 of 5"
+  expect whereabouts(tab) == "A pufferfish that spells SEA, in cave 1 of 5"
 
   tab.scroll_by(css("canvas"), 0.0, -9000.0)
   expect glimpse(tab) == at_surface

@@ -45,6 +45,7 @@ pub fn tally(tab: BrowserTab) -> List<Text> { tab.texts(css(".tally dd")) }
 pub fn is_helped(tab: BrowserTab) -> Bool { tab.texts(css(".helped")) == ["Helped"] }
 pub fn is_sonar_on(tab: BrowserTab) -> Bool { tab.attribute("Sonar", "aria-pressed") == "true" }
 pub fn offered(tab: BrowserTab) -> List<Text> { tab.texts(css(".offer .word")) }
+pub fn whereabouts(tab: BrowserTab) -> Text? { tab.attribute(css("canvas"), "aria-label") }
 
 pub fn word_and_changes(tab: BrowserTab) -> Text {
   "{tab.texts(css(".panel .trail li")).last() else "?"} {tally(tab)[0]}"
